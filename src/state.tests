@@ -1,0 +1,18 @@
+// These tests break each rule in `State.rules` on purpose. The routes never do, so nothing else
+// would notice if a rule were weakened or removed.
+import ./samples { march, spring }
+
+// Whether the rules let Ann, in this role, make this edit.
+fn is_allowed(role: Int, make_edit: fn(edit State)) -> Bool {
+  before = State {}
+  var after = copy before, tx = saved_state.fake_tx("ann", march(1).start_of_day(), role)
+  make_edit(edit after)
+  saved_state.run_rules(before, after, edit tx)
+  tx.broken_rule is none
+}
+
+test "only the principal changes the published schedule" {
+  role = each(access.family_role, access.office_role, access.principal_role)
+  is_principal = role == access.principal_role
+  expect is_allowed(role, state => state.terms.put("t", spring())) == is_principal
+}
