@@ -1,6 +1,7 @@
 // Values that the tests of several modules share.
 import time { Date }
 import ./term { RotationDay, Term }
+import ./timetable { Bells, Event, Minute }
 
 // March 1, 2027 is a Monday.
 pub fn march(day: Int) -> Date { Date.of(2027, 3, day) else panic("March has no such day") }
@@ -18,5 +19,18 @@ pub fn spring() -> Term {
       RotationDay { name: "B", periods: ["3", "1"] },
       RotationDay { name: "C", periods: ["2", "3"] },
     ],
+  }
+}
+
+pub fn at(hour: Int, minute: Int) -> Minute { hour * 60 + minute }
+
+// With two classes a day, each has 175 minutes.
+pub fn regular_bells() -> Bells {
+  Bells {
+    start: at(8, 0),
+    end: at(14, 30),
+    passing: 5,
+    shortest_class: 30,
+    lunches: [Event { name: "Lunch", start: at(11, 0), end: at(11, 30) }],
   }
 }

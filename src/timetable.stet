@@ -1,0 +1,181 @@
+// Builds one day's bell times. Lunches and assemblies keep their times, and the classes share out
+// the stretches between them.
+import ./term { Name }
+
+// A time of day, in minutes after midnight.
+pub type Minute = Int where 0 <= it < 1_440
+pub type PassingMinutes = Int where 0 <= it <= 60
+pub type ClassMinutes = Int where 1 <= it < 1_440
+
+// A lunch or an assembly.
+pub data Event { name: Name, start: Minute, end: Minute } where start < end
+
+// A regular day's times, and what any day has to keep.
+pub data Bells {
+  start: Minute,
+  end: Minute,
+  passing: PassingMinutes,
+  shortest_class: ClassMinutes,
+  lunches: List<Event>,
+}
+
+pub type Activity = class(Name) | passing | free | lunch(Name) | assembly(Name)
+pub data Block { start: Minute, end: Minute, activity: Activity } where start < end
+
+pub type Timetable {
+  pub readonly start: Minute,
+  pub readonly end: Minute,
+  pub readonly blocks: List<Block> = [],
+}
+  // The blocks fill the day from its start to its end, and each begins as the one before it ends.
+  claim if @blocks.is_empty() {
+    @start == @end
+  } else {
+    @blocks[0].start == @start and @blocks[@blocks.size - 1].end == @end
+  }
+  claim every i in 1..@blocks.size { @blocks[i - 1].end == @blocks[i].start }
+
+pub table Misfit  | message: Literal {
+  outside_the_day | "a lunch or an assembly is outside the school day"
+  events_overlap  | "two lunches or assemblies overlap"
+  day_too_short   | "the classes don't fit, without one being shorter than is allowed"
+}
+
+// The periods that these blocks teach, in order.
+spec fn classes_in(blocks: [Block]) -> [Name] {
+  blocks.filter_map(block => if block.activity is :class(period) { period } else { none })
+}
+
+pub fn build(bells: Bells, start: Minute, assemblies: [Event], periods: [Name]) -> Timetable {
+  claim if succeeds { result.start == start and result.end == bells.end }
+  claim if succeeds {
+    every lunch in bells.lunches { result.blocks.has(lunch.as_lunch()) }
+      and every assembly in assemblies { result.blocks.has(assembly.as_assembly()) }
+  }
+
+  claim if succeeds { classes_in(result.blocks) == periods }
+
+  if start >= bells.end { fail Misfit.day_too_short }
+  var fixed = bells.lunches.map(lunch => lunch.as_lunch())
+    + assemblies.map(assembly => assembly.as_assembly())
+  fixed.sort_by(block => block.start)
+  if fixed.any(block => block.start < start or block.end > bells.end) {
+    fail Misfit.outside_the_day
+  }
+
+  for i in 1..fixed.size {
+    if fixed[i].start < fixed[i - 1].end { fail Misfit.events_overlap }
+  }
+
+  stretches = List.filled_by(fixed.size + 1, i => stretch_before(fixed, i, start, bells))
+  counts = share_out(periods.size, stretches, bells)
+  var timetable = Timetable { start, end: start }, placed = 0
+  for i, stretch in stretches {
+    invariant timetable.start == start
+    invariant timetable.end == if i < stretches.size { stretches[i].start } else { bells.end }
+    invariant every j in 0..min(i, fixed.size) { timetable.blocks.has(fixed[j]) }
+    invariant placed == counts[..i].sum() and classes_in(timetable.blocks) == periods[..placed]
+
+    timetable.add_classes(stretch, periods[placed..placed + counts[i]], bells)
+    placed += counts[i]
+    if i < fixed.size { timetable.add_until(fixed[i].end, fixed[i].activity) }
+  }
+
+  timetable
+}
+
+fn Event.as_lunch(self) -> Block { Block { start: @start, end: @end, activity: :lunch(@name) } }
+
+fn Event.as_assembly(self) -> Block {
+  Block { start: @start, end: @end, activity: :assembly(@name) }
+}
+
+// Time that no lunch or assembly takes. Students need passing time to get between one of those and
+// a class, but none at either end of the day.
+data Stretch {
+  start: Minute,
+  end: Minute,
+  passing_before: PassingMinutes,
+  passing_after: PassingMinutes,
+}
+
+// The stretch before `fixed[i]`, or the day's last if there's no such block.
+fn stretch_before(fixed: [Block], i: Size, day_start: Minute, bells: Bells) -> Stretch {
+  Stretch {
+    start: if i > 0 { fixed[i - 1].end } else { day_start },
+    end: if i < fixed.size { fixed[i].start } else { bells.end },
+    passing_before: if i > 0 { bells.passing } else { 0 },
+    passing_after: if i < fixed.size { bells.passing } else { 0 },
+  }
+}
+
+// The minutes that are left for teaching, if the stretch has this many classes.
+fn Stretch.room_for(self, classes: Int, passing: PassingMinutes) -> Int {
+  @end - @start - @passing_before - @passing_after - (classes - 1) * passing
+}
+
+spec fn Stretch.holds(self, classes: Int, bells: Bells) -> Bool {
+  classes == 0
+    or @end - @start - @passing_before - @passing_after - (classes - 1) * bells.passing
+      >= classes * bells.shortest_class
+}
+
+// Returns how many classes each stretch gets. Each class goes where it would be longest, which
+// makes the day's shortest class as long as it can be.
+fn share_out(classes: Size, stretches: [Stretch], bells: Bells) -> List<Size> {
+  claim if succeeds {
+    result.size == stretches.size
+      and result.sum() == classes
+      and every i in 0..result.size { stretches[i].holds(result[i], bells) }
+  }
+
+  var counts = List<Size>.filled(stretches.size, 0)
+  for placed in 0..classes {
+    invariant counts.size == stretches.size and counts.sum() == placed
+    invariant every i in 0..counts.size { stretches[i].holds(counts[i], bells) }
+
+    lengths = List.filled_by(stretches.size, i => {
+      stretches[i].room_for(counts[i] + 1, bells.passing) / (counts[i] + 1)
+    })
+
+    best = lengths.find_max_by(length => length) else panic("a day has at least one stretch")
+    if lengths[best] < bells.shortest_class { fail Misfit.day_too_short }
+    counts[best] += 1
+  }
+
+  counts
+}
+
+// Fills a stretch with classes of equal length. Any odd minutes go to the earliest.
+fn Timetable.add_classes(edit self, stretch: Stretch, periods: [Name], bells: Bells) {
+  proved require @end == stretch.start <= stretch.end and stretch.holds(periods.size, bells)
+  claim @start == old @start and @end == stretch.end
+  claim every block in old @blocks { @blocks.has(block) }
+  claim classes_in(@blocks) == classes_in(old @blocks) + periods
+
+  if periods.is_empty() { return @add_until(stretch.end, :free) }
+
+  var room = stretch.room_for(periods.size, bells.passing)
+  for i, period in periods {
+    invariant room >= (periods.size - i) * bells.shortest_class
+    invariant @end + room + (periods.size - i) * bells.passing + stretch.passing_after
+      == stretch.end + if i == 0 { bells.passing - stretch.passing_before } else { 0 }
+    invariant classes_in(@blocks) == classes_in(old @blocks) + periods[..i]
+    invariant @start == old @start and every block in old @blocks { @blocks.has(block) }
+
+    @add_until(@end + if i == 0 { stretch.passing_before } else { bells.passing }, :passing)
+    length = room.ceil_div(periods.size - i)
+    @add_until(@end + length, :class(period))
+    room -= length
+  }
+
+  @add_until(stretch.end, :passing)
+}
+
+fn Timetable.add_until(edit self, end: Minute, activity: Activity) {
+  proved require end >= @end
+
+  if end == @end { return }
+  @blocks.push(Block { start: @end, end, activity })
+  @end = end
+}
