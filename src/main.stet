@@ -3,18 +3,22 @@
 import cores
 import settings
 import system
+import tzdata
 import server/auth
 import server/config
 import server/http
 import server/members
+import server/rules
 import server/saved_state
 import ./access
 import ./accounts
+import ./calendar_routes
 import ./state { database }
 import ./term_routes
 
 fn add_routes(edit router: http.Router<Text>) {
   accounts.add_routes(edit router)
+  calendar_routes.add_routes(edit router)
   term_routes.add_routes(edit router)
   router.health("/healthz", () => true)
 }
@@ -23,10 +27,21 @@ fn sign_in(request: http.SignInRequest) -> auth.SignIn<Text> {
   members.identify_caller(request, database.members())
 }
 
+// There's no default, since a wrong zone would let a day be changed after it has begun.
+fn time_zone_setting() -> Text {
+  name = settings.text("SCHOOL_TIME_ZONE") else ""
+  if tzdata.load(name) is none {
+    fail settings.invalid("SCHOOL_TIME_ZONE", "must be a time zone, such as America/Chicago")
+  }
+
+  "{name}"
+}
+
 fn main() {
   system.private_file_modes()  // so that this machine's other users can't read what it saves
   host = settings.host("HOST") else "127.0.0.1"
   port = settings.port("PORT") else 8080
+  time_zone = time_zone_setting()
   http_config = http.Config {
     max_body: 262_144,
     staff_role: access.office_role,
@@ -36,6 +51,10 @@ fn main() {
   // Check the settings first, since opening the data may upgrade it, and that can't be undone.
   http_config.validate(host)
   with saved_state.Store = database.open() {
+    if database.state().time_zone != time_zone {
+      database.change(rules.no_caller(), (state, _) => { state.time_zone = time_zone })
+    }
+
     members.add_admin_from_env(
       "PRINCIPAL_NAME",
       "PRINCIPAL_PASSWORD",

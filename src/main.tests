@@ -1,9 +1,15 @@
 // These tests run the real server on a simulated network, disk and clock. Each starts on Monday,
-// March 1, 2027.
+// March 1, 2027, just after 03:00 at the school.
 import server/scenarios { Reply, TestClient, anonymous, as_user, day, kill, start, wait }
 
 fn with_server(scene: fn()) {
-  scenarios.run(main, settings: ["PRINCIPAL_NAME=pat", "PRINCIPAL_PASSWORD=pat password"], scene)
+  variables: List<Str> = [
+    "SCHOOL_TIME_ZONE=America/Chicago",
+    "PRINCIPAL_NAME=pat",
+    "PRINCIPAL_PASSWORD=pat password",
+  ]
+
+  scenarios.run(main, settings: variables, scene)
 }
 
 fn sign_up(name: Str) -> TestClient {
@@ -19,7 +25,9 @@ fn refusal(reply: Reply) -> Text { "{reply.status()} {reply.text_at("error")}" }
 
 const spring = `{"name":"Spring","first_day":"2027-03-08","last_day":"2027-03-19",`
   + `"periods":["1","2","3"],"rotation":[{"name":"A","periods":["1","2"]},`
-  + `{"name":"B","periods":["3","1"]},{"name":"C","periods":["2","3"]}]}`
+  + `{"name":"B","periods":["3","1"]},{"name":"C","periods":["2","3"]}],`
+  + `"start":"08:00","end":"14:30","passing_minutes":5,"shortest_class_minutes":30,`
+  + `"lunches":[{"name":"Lunch","start":"11:00","end":"11:30"}]}`
 
 test "only the principal sets up a term, and it survives a crash" with scenarios {
   with_server(() => {
@@ -42,5 +50,36 @@ test "an old session needs the password to delete the account" with scenarios {
     wait(day)
     expect ann.delete("/me").status() == 403
     expect ann.call("DELETE", "/me", `{"password":"ann password"}`).status() == 204
+  })
+}
+
+test "a term that can't be taught, or has begun, is refused" with scenarios {
+  with_server(() => {
+    pat = log_in("pat")
+    expect refusal(pat.post("/terms", spring.replace("11:30", "11:00"))) == "400 no_length"
+    expect refusal(pat.post("/terms", spring.replace("11:30", "15:00"))) == "400 outside_the_day"
+    expect refusal(pat.post("/terms", spring.replace(":30,", ":176,"))) == "400 day_too_short"
+    expect refusal(pat.post("/terms", spring.replace("03-08", "02-26"))) == "409 past_day"
+    expect anonymous().get("/terms").int_at("terms.size") == 0
+  })
+}
+
+test "anyone can read today's bells, by the school's own clock" with scenarios {
+  with_server(() => {
+    id = log_in("pat").post("/terms", spring).text_at("id")
+    expect anonymous().get("/terms").text_at("terms.0.id") == id
+    expect anonymous().get("/terms/{id}").int_at("days.size") == 10
+    expect anonymous().get("/days/2027-03-09").text_at("rotation_day") == "B"
+    expect anonymous().get("/days/2027-03-13").text_at("schedule") == "no_school"
+    expect anonymous().get("/today").text_at("schedule") == "no_school"
+
+    wait(7 * day + 20h)  // It's 23:00 on the 8th at the school, and already the 9th in UTC.
+    expect anonymous().get("/today").body
+      == `{"date":"2027-03-08","schedule":"regular","rotation_day":"A","blocks":[`
+        + `{"start":"08:00","end":"10:55","kind":"class","name":"1"},`
+        + `{"start":"10:55","end":"11:00","kind":"passing"},`
+        + `{"start":"11:00","end":"11:30","kind":"lunch","name":"Lunch"},`
+        + `{"start":"11:30","end":"11:35","kind":"passing"},`
+        + `{"start":"11:35","end":"14:30","kind":"class","name":"2"}]}`
   })
 }

@@ -19,6 +19,7 @@ pub fn spring() -> Term {
       RotationDay { name: "B", periods: ["3", "1"] },
       RotationDay { name: "C", periods: ["2", "3"] },
     ],
+    bells: regular_bells(),
   }
 }
 

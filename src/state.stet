@@ -1,23 +1,43 @@
 // The stored data, and the rules that every change to it follows.
+import time { Date }
+import tzdata
 import server/saved_state { Tx }
 import server/store
 import ./access
+import ./day { Day, SchoolTime }
 import ./term { Term }
 
-pub type State { pub terms: store.Table<Text, Term> = store.Table() }
+pub type State {
+  // An IANA name, which main copies from its setting so that the rules can tell the time.
+  pub time_zone: Text = "UTC",
+  pub terms: store.Table<Text, Term> = store.Table(),
+  pub days: store.Table<Date, Day> = store.Table(),
+}
+
 pub State is store.Tables
 
 pub const database = saved_state.Database<State>.new()
+
+pub fn State.school_time(self, now: Moment) -> SchoolTime {
+  zone = tzdata.load(@time_zone) else panic("main only saves a zone that exists")
+  local = zone.to_local(now)
+  SchoolTime { date: local.date, minute: local.time.hour * 60 + local.time.minute }
+}
+
+pub fn State.days_of(self, term: Term) -> List<Day> {
+  @days.all().from(term.first_day).through(term.last_day).values()
+}
 
 pub State is saved_state.Stored {
   keeps_members = true
 
   fn rules(before: State, after: State, edit tx: Tx) {
     // A new table won't compile until it's listed here.
-    State { terms } = after
+    State { time_zone: _, terms, days } = after
 
     is_principal = tx.role >= access.principal_role
     by_principal = terms.all_changes(before.terms, (_, _, _) => is_principal)
+      and days.all_changes(before.days, (_, _, _) => is_principal)
     tx.guard_rule("only the principal changes the published schedule", by_principal)
   }
 }

@@ -1,5 +1,6 @@
 // These tests break each rule in `State.rules` on purpose. The routes never do, so nothing else
 // would notice if a rule were weakened or removed.
+import ./day
 import ./samples { march, spring }
 
 // Whether the rules let Ann, in this role, make this edit.
@@ -15,4 +16,6 @@ test "only the principal changes the published schedule" {
   role = each(access.family_role, access.office_role, access.principal_role)
   is_principal = role == access.principal_role
   expect is_allowed(role, state => state.terms.put("t", spring())) == is_principal
+  first = day.lay_out(spring())[0]
+  expect is_allowed(role, state => state.days.put(first.date, first)) == is_principal
 }

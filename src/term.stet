@@ -1,7 +1,7 @@
 // A term as the principal sets it up, before any snow.
 import time { Date }
-
-pub type Name = Text where not it.is_blank() and it.size <= 200, "must have 1 to 200 bytes of text"
+import ./names { Name, has_repeats }
+import ./timetable { Bells }
 
 // A period is known by its name, such as "1" or "Blue".
 pub type Periods = List<Name> where 1 <= it.size <= 20, "must have 1 to 20 periods"
@@ -18,6 +18,7 @@ pub data Term {
   holidays: List<Date>,
   periods: Periods,
   rotation: Rotation,
+  bells: Bells,
 }
 
 pub table Flaw          | message: Literal {
@@ -60,5 +61,3 @@ pub fn Term.can_teach(self, periods: [Name]) -> Bool {
 pub fn Term.school_dates(self) -> List<Date> {
   @first_day.through(@last_day).filter(date => date.weekday() <= 5 and not @holidays.has(date))
 }
-
-pub fn has_repeats(names: [Name]) -> Bool { Set.of(names).size < names.size }

@@ -2,15 +2,24 @@
 import error
 import json { Json }
 import time { Date }
-import server/http { Created, Reply, Request, Response }
+import server/http { Anyone, Created, Reply, Request, Response }
 import server/verbs { Verbs }
 import ./access { Principal }
+import ./day
+import ./names { Name }
 import ./state { database }
-import ./term { Name, Periods, Rotation, Term }
+import ./term { Periods, Rotation, Term }
+import ./timetable { Bells, ClassMinutes, PassingMinutes }
+import ./views { ClockTime, DayView, EventView }
 
-pub fn add_routes(edit router: http.Router<Text>) { router.write("POST /terms", create) }
+pub fn add_routes(edit router: http.Router<Text>) {
+  router.write("POST /terms", create)
+  router.read("GET /terms", list)
+  router.read("GET /terms/:id", show)
+}
 
 type Holidays = List<Date> where it.size <= 366, "must have at most 366 dates"
+type Lunches = List<EventView> where it.size <= 10, "must have at most 10 lunches"
 
 data TermBody is Json {
   name: Name,
@@ -19,26 +28,71 @@ data TermBody is Json {
   holidays: Holidays = [],
   periods: Periods,
   rotation: Rotation,
+  start: ClockTime,
+  end: ClockTime,
+  passing_minutes: PassingMinutes,
+  shortest_class_minutes: ClassMinutes,
+  lunches: Lunches,
 }
 
 fn TermBody.to_term(self) -> Term {
-  TermBody { name, first_day, last_day, holidays, periods, rotation } = self
-  Term { name, first_day, last_day, holidays, periods, rotation }
+  TermBody { name, first_day, last_day, holidays, periods, rotation, .. } = self
+  bells = Bells {
+    start: @start.minute,
+    end: @end.minute,
+    passing: @passing_minutes,
+    shortest_class: @shortest_class_minutes,
+    lunches: @lunches.map(lunch => lunch.to_event()),
+  }
+
+  Term { name, first_day, last_day, holidays, periods, rotation, bells }
 }
 
-data NewId is Json { id: Text }
+data TermSummary is Json { id: Text, name: Text, first_day: Date, last_day: Date, periods: Periods }
+
+fn TermSummary.of(id: Str, term: Term) -> TermSummary {
+  Term { name, first_day, last_day, periods, .. } = term
+  TermSummary { id, name, first_day, last_day, periods }
+}
 
 fn create(principal: Principal, request: Request, body: TermBody) -> Response {
   term = body.to_term()
   if term.flaw() is some(flaw) { fail error.bad_request("{flaw.message}", code: "{flaw}") }
+  days = day.lay_out(term) catch misfit {
+    fail error.bad_request("{misfit.message}", code: "{misfit}")
+  }
 
   database.write(request, principal.caller, (state, tx) => {
     if state.terms.all().values().any(other => other.overlaps(term)) {
       fail error.conflict("another term has some of these dates", code: "terms_overlap")
     }
 
+    if days[0].has_begun(state.school_time(tx.now)) {
+      fail error.conflict("the term's first school day has already begun", code: "past_day")
+    }
+
     id = tx.new_id()
     state.terms.insert(id, term)
-    Created(NewId { id }).respond()
+    for each in days { state.days.insert(each.date, each) }
+    Created(TermSummary.of(id, term)).respond()
+  })
+}
+
+data TermList is Json { terms: List<TermSummary> }
+
+fn list(_: Anyone, request: Request) -> TermList {
+  database.read(request, state => {
+    terms = state.terms.all().to_list().map(((id, term)) => TermSummary.of(id, term))
+    TermList { terms: terms.sorted_by(term => term.first_day) }
+  })
+}
+
+data TermCalendar is Json { term: TermSummary, days: List<DayView> }
+
+fn show(_: Anyone, request: Request, id: Str) -> TermCalendar {
+  database.read(request, state => {
+    term = error.found(state.terms.get(id))
+    days = state.days_of(term)
+    TermCalendar { term: TermSummary.of(id, term), days: days.map(each => DayView.of(each)) }
   })
 }

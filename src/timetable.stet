@@ -1,6 +1,7 @@
 // Builds one day's bell times. Lunches and assemblies keep their times, and the classes share out
 // the stretches between them.
-import ./term { Name }
+import server/store
+import ./names { Name }
 
 // A time of day, in minutes after midnight.
 pub type Minute = Int where 0 <= it < 1_440
@@ -34,6 +35,8 @@ pub type Timetable {
     @blocks[0].start == @start and @blocks[@blocks.size - 1].end == @end
   }
   claim every i in 1..@blocks.size { @blocks[i - 1].end == @blocks[i].start }
+
+pub Timetable is store.Row
 
 pub table Misfit  | message: Literal {
   outside_the_day | "a lunch or an assembly is outside the school day"

@@ -1,0 +1,79 @@
+// How times and days are written in requests and replies.
+import error
+import json { Json }
+import time { Date }
+import ./day { Day }
+import ./names { Name }
+import ./timetable { Block, Event, Minute }
+
+// A time of day, written as "08:05".
+pub data ClockTime { minute: Minute }
+
+pub ClockTime is Shown {
+  fn text(self) -> Text { "{(@minute / 60).zero_pad(2)}:{(@minute % 60).zero_pad(2)}" }
+}
+
+pub ClockTime is FromText {
+  misfit = "must be a time such as 08:05"
+
+  fn read(text: Str) -> ClockTime? {
+    if text.size != 5 { return none }
+    parsed = try time.TimeOfDay.parse(text)
+    ClockTime { minute: parsed.hour * 60 + parsed.minute }
+  }
+}
+
+pub fn ClockTime.new(minute: Minute) -> ClockTime { ClockTime { minute } }
+
+pub data EventView is Json { name: Name, start: ClockTime, end: ClockTime }
+
+pub fn EventView.of(event: Event) -> EventView {
+  EventView { name: event.name, start: ClockTime(event.start), end: ClockTime(event.end) }
+}
+
+pub fn EventView.to_event(self) -> Event {
+  if @end.minute <= @start.minute {
+    fail error.bad_request("a lunch or an assembly has to end after it starts", code: "no_length")
+  }
+
+  Event { name: @name, start: @start.minute, end: @end.minute }
+}
+
+pub data BlockView is Json { start: ClockTime, end: ClockTime, kind: Text, name: Text? }
+
+pub fn BlockView.of(block: Block) -> BlockView {
+  (kind, name): (Text, Text?) = match block.activity {
+    :class(period) => ("class", period)
+    :passing => ("passing", none)
+    :free => ("break", none)
+    :lunch(lunch) => ("lunch", lunch)
+    :assembly(assembly) => ("assembly", assembly)
+  }
+
+  BlockView { start: ClockTime(block.start), end: ClockTime(block.end), kind, name }
+}
+
+pub type Schedule = regular | late_start | assembly | late_start_and_assembly | no_school
+
+pub data DayView is Json {
+  date: Date,
+  schedule: Schedule,
+  rotation_day: Text? = none,
+  blocks: List<BlockView> = [],
+}
+
+pub fn DayView.of(day: Day) -> DayView {
+  DayView {
+    date: day.date,
+    schedule: open_schedule(day.hours.late_start is not none, not day.hours.assemblies.is_empty()),
+    rotation_day: day.lineup.rotation_day,
+    blocks: day.timetable.blocks.map(block => BlockView.of(block)),
+  }
+}
+
+table open_schedule(starts_late: Bool, has_assembly: Bool) -> Schedule {
+  false | false => :regular
+  true  | false => :late_start
+  false | true  => :assembly
+  true  | true  => :late_start_and_assembly
+}
