@@ -1,4 +1,5 @@
-// Signing up, logging in and leaving.
+// Signing up, logging in, changing a password and leaving.
+import json { Json }
 import server/account
 import server/http { Anyone, NoLimit, Request, Response, SignedIn }
 import server/members
@@ -12,6 +13,7 @@ pub fn add_routes(edit router: http.Router<Text>) {
   router.with(members.slow, group => {
     group.write("POST /join", join)
     group.write("POST /login", log_in)
+    group.write("POST /password", change_password)
     group.write("DELETE /me", leave)
   })
 }
@@ -27,6 +29,19 @@ fn log_in(_: Anyone<NoLimit>, request: Request) -> Response {
 
 fn log_out(caller: SignedIn<Text>, request: Request) -> Response {
   members.log_out(request, caller, database)
+}
+
+data NewPassword is Json { old_password: account.Password, new_password: account.Password }
+
+fn change_password(caller: SignedIn<Text>, request: Request, body: NewPassword) -> Response {
+  members.new_password(
+    request,
+    caller,
+    body.old_password,
+    body.new_password,
+    database,
+    (_, member) => { member.to_response() },
+  )
 }
 
 // Ten minutes after logging in, a member has to send their password to do this.

@@ -13,12 +13,14 @@ import server/saved_state
 import ./access
 import ./accounts
 import ./calendar_routes
+import ./staff_routes
 import ./state { database }
 import ./term_routes
 
 fn add_routes(edit router: http.Router<Text>) {
   accounts.add_routes(edit router)
   calendar_routes.add_routes(edit router)
+  staff_routes.add_routes(edit router)
   term_routes.add_routes(edit router)
   router.health("/healthz", () => true)
 }

@@ -21,6 +21,14 @@ fn log_in(name: Str) -> TestClient {
     .with_login(anonymous().post("/login", "name={name}&password={name}+password", :form))
 }
 
+// Signs someone up, and has the principal appoint them to the office. Returns their id too.
+fn hire(principal: TestClient, name: Str) -> (TestClient, Text) {
+  joined = anonymous().post("/join", "name={name}&password={name}+password", :form)
+  id = joined.text_at("id")
+  expect principal.put("/staff/{id}", "").status() == 204
+  (as_user(name).with_login(joined), id)
+}
+
 fn refusal(reply: Reply) -> Text { "{reply.status()} {reply.text_at("error")}" }
 
 const spring = `{"name":"Spring","first_day":"2027-03-08","last_day":"2027-03-19",`
@@ -81,5 +89,43 @@ test "anyone can read today's bells, by the school's own clock" with scenarios {
         + `{"start":"11:00","end":"11:30","kind":"lunch","name":"Lunch"},`
         + `{"start":"11:30","end":"11:35","kind":"passing"},`
         + `{"start":"11:35","end":"14:30","kind":"class","name":"2"}]}`
+  })
+}
+
+test "only the principal appoints and dismisses office staff" with scenarios {
+  with_server(() => {
+    pat = log_in("pat")
+    pat_id = pat.get("/staff").text_at("staff.0.id")
+    (oli, oli_id) = hire(pat, "oli")
+    _ = sign_up("ann")
+    expect pat.get("/staff").int_at("staff.size") == 2
+    expect oli.delete("/staff/{pat_id}").status() == 403
+    expect oli.post("/terms", spring).status() == 403
+    expect refusal(pat.delete("/staff/{pat_id}")) == "409 own_role"
+    expect pat.put("/staff/nobody", "").status() == 404
+    expect pat.delete("/staff/{oli_id}").status() == 204
+    expect pat.get("/staff").int_at("staff.size") == 1
+  })
+}
+
+test "a new principal can dismiss the old one" with scenarios {
+  with_server(() => {
+    pat = log_in("pat")
+    pat_id = pat.get("/staff").text_at("staff.0.id")
+    kill()
+    start(["PRINCIPAL_NAME=quinn", "PRINCIPAL_PASSWORD=quinn password"])
+    expect log_in("quinn").delete("/staff/{pat_id}").status() == 204
+    expect pat.post("/terms", spring).status() == 403
+  })
+}
+
+test "the principal can replace the password that the server was started with" with scenarios {
+  with_server(() => {
+    body = `{"old_password":"pat password","new_password":"known only to pat"}`
+    expect log_in("pat").post("/password", body).status() == 200
+    kill()
+    start([])
+    expect anonymous().post("/login", "name=pat&password=pat+password", :form).status() == 401
+    expect anonymous().post("/login", "name=pat&password=known+only+to+pat", :form).status() == 200
   })
 }
