@@ -1,8 +1,9 @@
 // One school day, as it's published.
 import time { Date }
 import ./names { Name }
+import ./refusal { Refusal }
 import ./term { Periods, RotationDay, Term }
-import ./timetable { Event, Minute, Timetable }
+import ./timetable { Block, Event, Minute, Timetable }
 
 // What the school's own clock shows.
 pub data SchoolTime { date: Date, minute: Minute }
@@ -14,17 +15,30 @@ pub fn Lineup.of(day: RotationDay) -> Lineup {
   Lineup { rotation_day: day.name, periods: day.periods }
 }
 
+// The rotation day that follows this one.
+pub fn Lineup.next_in(self, term: Term) -> Lineup {
+  at = term.rotation.find_where(each => each.name == @rotation_day)
+    else panic("a lineup comes from its term's rotation")
+  Lineup.of(term.rotation[(at + 1) % term.rotation.size])
+}
+
 // How an open day differs from a regular one.
 pub data Hours { late_start: Minute? = none, assemblies: List<Event> = [] }
 
+// What becomes of a closed day's lineup.
+pub type Recovery = skip | push
+
 // The bell times are stored, and not built as they're read, so that a release which builds them
 // differently can't move a past day.
-pub data Day { date: Date, lineup: Lineup, hours: Hours, timetable: Timetable }
+pub type Status = open(hours: Hours, timetable: Timetable) | closed(Recovery)
 
-pub fn open_day(term: Term, date: Date, hours: Hours, lineup: Lineup) -> Day {
+// A closed day keeps the lineup that it would have had, in case the closure is called off.
+pub data Day { date: Date, lineup: Lineup, status: Status, is_exam: Bool = false }
+
+fn open_day(term: Term, date: Date, hours: Hours, lineup: Lineup) -> Day {
   start = hours.late_start else term.bells.start
   times = timetable.build(term.bells, start, hours.assemblies, lineup.periods)
-  Day { date, lineup, hours, timetable: times }
+  Day { date, lineup, status: :open(hours, times) }
 }
 
 // Deals the rotation out over a new term's school days. It fails if any of the rotation's days
@@ -40,6 +54,62 @@ pub fn lay_out(term: Term) -> List<Day> {
   })
 }
 
+pub fn Day.is_open(self) -> Bool { @status is :open(_, _) }
+
+pub fn Day.hours(self) -> Hours? {
+  if @status is :open(hours, _) { hours } else { none }
+}
+
+pub fn Day.blocks(self) -> [Block] {
+  if @status is :open(_, times) { times.blocks } else { [] }
+}
+
+pub fn Day.first_bell(self) -> Minute? {
+  if @status is :open(_, times) { times.start } else { none }
+}
+
+// A closed day has no first bell, so it's only past once its date is.
 pub fn Day.has_begun(self, now: SchoolTime) -> Bool {
-  @date < now.date or (@date == now.date and @timetable.start <= now.minute)
+  @date < now.date or (@date == now.date and @first_bell() is some(bell) and bell <= now.minute)
+}
+
+pub fn Day.is_fixed(self, now: SchoolTime) -> Bool { @is_exam or @has_begun(now) }
+
+// Returns the position of the day that has this date, if that day may still be changed.
+pub fn find_movable(days: [Day], date: Date, now: SchoolTime) -> Size {
+  at = days.find_where(each => each.date == date)
+    else fail Refusal { date, reason: :not_a_school_day }
+  if days[at].has_begun(now) { fail Refusal { date, reason: :past_day } }
+  if days[at].is_exam { fail Refusal { date, reason: :exam_day } }
+  at
+}
+
+// Returns this day, open with these hours and this lineup.
+pub fn Day.opened(self, term: Term, hours: Hours, lineup: Lineup, now: SchoolTime) -> Day {
+  if @hours() == hours and @lineup == lineup { return self }
+
+  changed = open_day(term, @date, hours, lineup) catch reason {
+    fail Refusal { date: @date, reason }
+  }
+
+  if changed.has_begun(now) { fail Refusal { date: @date, reason: :past_day } }
+  changed
+}
+
+// Past days and pinned exam days stay exactly as they were, and no day is given a bell that should
+// already have rung. This shares nothing with `is_fixed`, so that it would catch a slip there.
+pub spec fn keeps_fixed_days(before: [Day], after: [Day], now: SchoolTime) -> Bool {
+  after.size == before.size and every i in 0..before.size {
+    after[i].date == before[i].date
+      and if before[i].is_exam or is_past(before[i], now) or is_past(after[i], now) {
+        after[i] == before[i]
+      }
+  }
+}
+
+spec fn is_past(day: Day, now: SchoolTime) -> Bool {
+  match day.status {
+    :open(_, times) if day.date == now.date => now.minute >= times.start
+    else => now.date > day.date
+  }
 }

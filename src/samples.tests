@@ -1,5 +1,6 @@
 // Values that the tests of several modules share.
 import time { Date }
+import ./day { SchoolTime }
 import ./term { RotationDay, Term }
 import ./timetable { Bells, Event, Minute }
 
@@ -35,3 +36,5 @@ pub fn regular_bells() -> Bells {
     lunches: [Event { name: "Lunch", start: at(11, 0), end: at(11, 30) }],
   }
 }
+
+pub fn early_on(day: Int) -> SchoolTime { SchoolTime { date: march(day), minute: at(5, 0) } }

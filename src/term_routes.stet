@@ -58,8 +58,8 @@ fn TermSummary.of(id: Str, term: Term) -> TermSummary {
 fn create(principal: Principal, request: Request, body: TermBody) -> Response {
   term = body.to_term()
   if term.flaw() is some(flaw) { fail error.bad_request("{flaw.message}", code: "{flaw}") }
-  days = day.lay_out(term) catch misfit {
-    fail error.bad_request("{misfit.message}", code: "{misfit}")
+  days = day.lay_out(term) catch reason {
+    fail error.bad_request("{reason.message}", code: "{reason}")
   }
 
   database.write(request, principal.caller, (state, tx) => {

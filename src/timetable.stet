@@ -2,6 +2,7 @@
 // the stretches between them.
 import server/store
 import ./names { Name }
+import ./refusal { Reason }
 
 // A time of day, in minutes after midnight.
 pub type Minute = Int where 0 <= it < 1_440
@@ -38,12 +39,6 @@ pub type Timetable {
 
 pub Timetable is store.Row
 
-pub table Misfit  | message: Literal {
-  outside_the_day | "a lunch or an assembly is outside the school day"
-  events_overlap  | "two lunches or assemblies overlap"
-  day_too_short   | "the classes don't fit, without one being shorter than is allowed"
-}
-
 // The periods that these blocks teach, in order.
 spec fn classes_in(blocks: [Block]) -> [Name] {
   blocks.filter_map(block => if block.activity is :class(period) { period } else { none })
@@ -58,16 +53,16 @@ pub fn build(bells: Bells, start: Minute, assemblies: [Event], periods: [Name]) 
 
   claim if succeeds { classes_in(result.blocks) == periods }
 
-  if start >= bells.end { fail Misfit.day_too_short }
+  if start >= bells.end { fail Reason.day_too_short }
   var fixed = bells.lunches.map(lunch => lunch.as_lunch())
     + assemblies.map(assembly => assembly.as_assembly())
   fixed.sort_by(block => block.start)
   if fixed.any(block => block.start < start or block.end > bells.end) {
-    fail Misfit.outside_the_day
+    fail Reason.outside_the_day
   }
 
   for i in 1..fixed.size {
-    if fixed[i].start < fixed[i - 1].end { fail Misfit.events_overlap }
+    if fixed[i].start < fixed[i - 1].end { fail Reason.events_overlap }
   }
 
   stretches = List.filled_by(fixed.size + 1, i => stretch_before(fixed, i, start, bells))
@@ -142,7 +137,7 @@ fn share_out(classes: Size, stretches: [Stretch], bells: Bells) -> List<Size> {
     })
 
     best = lengths.find_max_by(length => length) else panic("a day has at least one stretch")
-    if lengths[best] < bells.shortest_class { fail Misfit.day_too_short }
+    if lengths[best] < bells.shortest_class { fail Reason.day_too_short }
     counts[best] += 1
   }
 

@@ -53,7 +53,7 @@ pub fn BlockView.of(block: Block) -> BlockView {
   BlockView { start: ClockTime(block.start), end: ClockTime(block.end), kind, name }
 }
 
-pub type Schedule = regular | late_start | assembly | late_start_and_assembly | no_school
+pub type Schedule = regular | late_start | assembly | late_start_and_assembly | closed | no_school
 
 pub data DayView is Json {
   date: Date,
@@ -63,11 +63,12 @@ pub data DayView is Json {
 }
 
 pub fn DayView.of(day: Day) -> DayView {
+  hours = day.hours() else return DayView { date: day.date, schedule: :closed }
   DayView {
     date: day.date,
-    schedule: open_schedule(day.hours.late_start is not none, not day.hours.assemblies.is_empty()),
+    schedule: open_schedule(hours.late_start is not none, not hours.assemblies.is_empty()),
     rotation_day: day.lineup.rotation_day,
-    blocks: day.timetable.blocks.map(block => BlockView.of(block)),
+    blocks: day.blocks().map(block => BlockView.of(block)),
   }
 }
 

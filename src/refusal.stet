@@ -1,0 +1,22 @@
+// Why a day can't be as someone asked.
+import error
+import time { Date }
+
+pub table Reason      | message: Literal {
+  outside_the_day     | "a lunch or an assembly is outside the school day"
+  events_overlap      | "two lunches or assemblies overlap"
+  day_too_short       | "the classes don't fit, without one being shorter than is allowed"
+  not_a_school_day    | "it isn't one of the term's school days"
+  past_day            | "the day has begun, or would have by now"
+  exam_day            | "it's a pinned exam day"
+  closed_day          | "the school is closed that day"
+  not_late            | "a late start has to be after the regular one"
+  too_many_assemblies | "a day can have at most 10 assemblies"
+}
+
+pub data Refusal { date: Date, reason: Reason }
+
+// The reply's "field" is the date.
+pub fn Refusal.to_error(self) -> error.Error {
+  error.with_field(error.conflict("{@reason.message}", code: "{@reason}"), "{@date}")
+}

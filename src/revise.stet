@@ -1,0 +1,91 @@
+// Works out what closures, late starts and assemblies do to a term's days.
+import time { Date }
+import ./day { Day, Hours, Lineup, Recovery, SchoolTime }
+import ./refusal { Reason, Refusal }
+import ./term { Term }
+import ./timetable { Event, Minute }
+
+// `regular` calls off whatever was planned for the day.
+pub type Action = closure | late_start(Minute) | assembly(Event) | regular
+pub data Change { date: Date, action: Action }
+
+const max_assemblies = 10
+
+// Returns the term's days as they'd be after these changes, which apply in order.
+pub fn revise(
+  term: Term,
+  days: [Day],
+  changes: [Change],
+  recovery: Recovery,
+  now: SchoolTime,
+) -> List<Day> {
+  claim if succeeds { day.keeps_fixed_days(days, result, now) }
+
+  var hours = days.map(each => each.hours())
+  for Change { date, action } in changes {
+    at = day.find_movable(days, date, now)
+    hours[at] = hours_after(term, hours[at], action) catch reason { fail Refusal { date, reason } }
+  }
+
+  lineups = match recovery {
+    :skip => days.map(each => each.lineup)
+    :push => pushed_lineups(term, days, hours, now)
+  }
+
+  var revised = copy days
+  for i, each in days {
+    invariant day.keeps_fixed_days(days, revised, now)
+
+    if each.is_fixed(now) { continue }
+    if hours[i] is some(wanted) {
+      revised[i] = each.opened(term, wanted, lineups[i], now)
+    } else if each.is_open() {
+      revised[i].status = :closed(recovery)
+    }
+  }
+
+  revised
+}
+
+// Hours of none mean that the day is closed.
+fn hours_after(term: Term, hours: Hours?, action: Action) -> Hours? {
+  match action {
+    :closure => none
+    :regular => Hours {}
+    :late_start(start) => {
+      open = hours else fail Reason.closed_day
+      if start <= term.bells.start { fail Reason.not_late }
+      Hours { ..open, late_start: start }
+    }
+    :assembly(assembly) => {
+      open = hours else fail Reason.closed_day
+      if open.assemblies.size >= max_assemblies { fail Reason.too_many_assemblies }
+      Hours { ..open, assemblies: open.assemblies + [assembly] }
+    }
+  }
+}
+
+// Deals the lineups that are still to be taught out over the days that will be open, stepping over
+// the fixed ones. Those that are left over are lost. If a closure was called off, there are too
+// few, and the rotation carries on.
+fn pushed_lineups(term: Term, days: [Day], hours: [Hours?], now: SchoolTime) -> List<Lineup> {
+  var waiting = Deque<Lineup>()
+  for i, each in days {
+    has_turn = match each.status {
+      :open(_, _) => true
+      :closed(:skip) => hours[i] is not none
+      :closed(:push) => false  // Its lineup has already moved to a later day.
+    }
+
+    if has_turn and not each.is_fixed(now) { waiting.push_back(each.lineup) }
+  }
+
+  var lineups = days.map(each => each.lineup), previous: Lineup? = none
+  for i, each in days {
+    if each.is_fixed(now) or hours[i] is none { continue }
+    lineups[i] = waiting.pop_front() else previous.map(last => last.next_in(term)) else each.lineup
+    previous = lineups[i]
+  }
+
+  lineups
+}
