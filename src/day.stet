@@ -8,18 +8,25 @@ import ./timetable { Block, Event, Minute, Timetable }
 // What the school's own clock shows.
 pub data SchoolTime { date: Date, minute: Minute }
 
-// What a day teaches.
-pub data Lineup { rotation_day: Name, periods: Periods }
+// What a day teaches. Once it's swapped, its periods aren't those of its rotation day.
+pub data Lineup { rotation_day: Name, periods: Periods, is_swapped: Bool = false }
 
 pub fn Lineup.of(day: RotationDay) -> Lineup {
   Lineup { rotation_day: day.name, periods: day.periods }
 }
 
+fn Lineup.place_in(self, term: Term) -> Size {
+  term.rotation.find_where(each => each.name == @rotation_day)
+    else panic("a lineup comes from its term's rotation")
+}
+
 // The rotation day that follows this one.
 pub fn Lineup.next_in(self, term: Term) -> Lineup {
-  at = term.rotation.find_where(each => each.name == @rotation_day)
-    else panic("a lineup comes from its term's rotation")
-  Lineup.of(term.rotation[(at + 1) % term.rotation.size])
+  Lineup.of(term.rotation[(@place_in(term) + 1) % term.rotation.size])
+}
+
+pub fn Lineup.teaching(self, periods: Periods, term: Term) -> Lineup {
+  Lineup { ..self, periods, is_swapped: periods != term.rotation[@place_in(term)].periods }
 }
 
 // How an open day differs from a regular one.

@@ -83,7 +83,7 @@ test "anyone can read today's bells, by the school's own clock" with scenarios {
 
     wait(7 * day + 20h)  // It's 23:00 on the 8th at the school, and already the 9th in UTC.
     expect anonymous().get("/today").body
-      == `{"date":"2027-03-08","schedule":"regular","rotation_day":"A","blocks":[`
+      == `{"date":"2027-03-08","schedule":"regular","rotation_day":"A","swapped":false,"blocks":[`
         + `{"start":"08:00","end":"10:55","kind":"class","name":"1"},`
         + `{"start":"10:55","end":"11:00","kind":"passing"},`
         + `{"start":"11:00","end":"11:30","kind":"lunch","name":"Lunch"},`

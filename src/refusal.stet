@@ -12,6 +12,7 @@ pub table Reason      | message: Literal {
   closed_day          | "the school is closed that day"
   not_late            | "a late start has to be after the regular one"
   too_many_assemblies | "a day can have at most 10 assemblies"
+  bad_swap            | "a swap needs a different one of the term's periods for each of the day's classes"
 }
 
 pub data Refusal { date: Date, reason: Reason }

@@ -59,6 +59,7 @@ pub data DayView is Json {
   date: Date,
   schedule: Schedule,
   rotation_day: Text? = none,
+  swapped: Bool = false,
   blocks: List<BlockView> = [],
 }
 
@@ -68,6 +69,7 @@ pub fn DayView.of(day: Day) -> DayView {
     date: day.date,
     schedule: open_schedule(hours.late_start is not none, not hours.assemblies.is_empty()),
     rotation_day: day.lineup.rotation_day,
+    swapped: day.lineup.is_swapped,
     blocks: day.blocks().map(block => BlockView.of(block)),
   }
 }

@@ -1,0 +1,102 @@
+// Counts each period's teaching minutes, and judges swaps by them.
+import time { Date }
+import ./day { Day, Lineup, SchoolTime }
+import ./names { Name }
+import ./refusal { Refusal }
+import ./term { Periods, Term }
+import ./timetable { Block }
+
+// What the claims mean by a period's teaching time.
+pub spec fn taught(days: [Day], period: Name) -> Int {
+  days.sum(each => match each.status {
+    :open(_, times) => times.blocks.sum(block => {
+      if block.activity == :class(period) { block.end - block.start } else { 0 }
+    })
+    :closed(_) => 0
+  })
+}
+
+pub fn minutes_taught(days: [Day], period: Name) -> Int {
+  claim result == taught(days, period)
+
+  days.sum(each => each.blocks().sum(block => minutes_in(block, period)))
+}
+
+fn minutes_in(block: Block, period: Name) -> Int {
+  if block.activity is :class(name) and name == period { block.end - block.start } else { 0 }
+}
+
+// How many more minutes the most taught period gets than the least.
+pub fn gap(periods: Periods, days: [Day]) -> Int {
+  claim every a in periods {
+    every b in periods { taught(days, a) - taught(days, b) <= result }
+  }
+
+  claim any a in periods {
+    any b in periods { taught(days, a) - taught(days, b) == result }
+  }
+
+  totals = periods.map(period => minutes_taught(days, period))
+  most = totals.max() else panic("a term has a period")
+  least = totals.min() else panic("a term has a period")
+  most - least
+}
+
+// On this date, these periods meet in place of the planned ones, at the same bell times.
+pub data Swap { date: Date, periods: Periods }
+
+pub fn with_swap(term: Term, days: [Day], swap: Swap, now: SchoolTime) -> List<Day> {
+  claim if succeeds { day.keeps_fixed_days(days, result, now) }
+  claim if succeeds {
+    every i in 0..days.size {
+      if days[i].date != swap.date { result[i] == days[i] }
+    }
+  }
+
+  Swap { date, periods } = swap
+  at = day.find_movable(days, date, now)
+  hours = days[at].hours() else fail Refusal { date, reason: :closed_day }
+  if periods.size != days[at].lineup.periods.size or not term.can_teach(periods) {
+    fail Refusal { date, reason: :bad_swap }
+  }
+
+  var swapped = copy days
+  swapped[at] = days[at].opened(term, hours, days[at].lineup.teaching(periods, term), now)
+  swapped
+}
+
+// Only `judge` makes one, so nothing else can call a swap fairer.
+pub type Verdict {
+  pub readonly swap: Swap,
+  pub readonly gap_before: Int,
+  pub readonly gap_after: Int,
+  pub readonly is_fairer: Bool,
+}
+  claim @is_fairer == (@gap_after < @gap_before)
+
+// Returns the days after a swap, and whether it made them fairer.
+pub fn judge(term: Term, days: [Day], swap: Swap, now: SchoolTime) -> (List<Day>, Verdict) {
+  claim if succeeds {
+    result.0 == with_swap(term, days, swap, now)
+      and result.1.swap == swap
+      and result.1.gap_before == gap(term.periods, days)
+      and result.1.gap_after == gap(term.periods, result.0)
+  }
+
+  // After a fairer swap, no two periods are as far apart as some two were before it.
+  claim if succeeds and result.1.is_fairer {
+    any a in term.periods {
+      any b in term.periods {
+        every c in term.periods {
+          every d in term.periods {
+            taught(result.0, c) - taught(result.0, d) < taught(days, a) - taught(days, b)
+          }
+        }
+      }
+    }
+  }
+
+  swapped = with_swap(term, days, swap, now)
+  (gap_before, gap_after) = (gap(term.periods, days), gap(term.periods, swapped))
+  (swapped, Verdict { swap, gap_before, gap_after, is_fairer: gap_after < gap_before })
+}
