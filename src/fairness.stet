@@ -4,7 +4,6 @@ import ./day { Day, Lineup, SchoolTime }
 import ./names { Name }
 import ./refusal { Refusal }
 import ./term { Periods, Term }
-import ./timetable { Block }
 
 // What the claims mean by a period's teaching time.
 pub spec fn taught(days: [Day], period: Name) -> Int {
@@ -19,11 +18,13 @@ pub spec fn taught(days: [Day], period: Name) -> Int {
 pub fn minutes_taught(days: [Day], period: Name) -> Int {
   claim result == taught(days, period)
 
-  days.sum(each => each.blocks().sum(block => minutes_in(block, period)))
+  days.sum(each => minutes_in_day(each, period))
 }
 
-fn minutes_in(block: Block, period: Name) -> Int {
-  if block.activity is :class(name) and name == period { block.end - block.start } else { 0 }
+pub fn minutes_in_day(day: Day, period: Name) -> Int {
+  day.blocks().sum(block => {
+    if block.activity is :class(name) and name == period { block.end - block.start } else { 0 }
+  })
 }
 
 // How many more minutes the most taught period gets than the least.

@@ -1,0 +1,124 @@
+// Searches for swaps that even out teaching minutes. The search only proposes, and
+// `fairness.judge` decides.
+import ./day { Day, SchoolTime }
+import ./fairness { Swap, Verdict }
+import ./term { Term }
+
+const max_suggestions = 20
+
+// Returns swaps on different days, each fairer given those before it, and the days after them all.
+pub fn suggest(term: Term, days: [Day], now: SchoolTime) -> (List<Day>, List<Verdict>) {
+  claim if succeeds {
+    narrows(result.1, fairness.gap(term.periods, days), fairness.gap(term.periods, result.0))
+  }
+
+  var trial = copy days, verdicts = List<Verdict>()
+  while verdicts.size < max_suggestions {
+    invariant narrows(verdicts, fairness.gap(term.periods, days), fairness.gap(term.periods, trial))
+
+    swap = propose(term, trial, verdicts, now) else break
+    (swapped, verdict) = fairness.judge(term, trial, swap, now)
+    if not verdict.is_fairer { break }
+    trial = swapped
+    verdicts.push(verdict)
+  }
+
+  (trial, verdicts)
+}
+
+// The swaps take the gap from `first` to `last`, and every one of them narrows it.
+spec fn narrows(verdicts: [Verdict], first: Int, last: Int) -> Bool {
+  if verdicts.is_empty() { return first == last }
+
+  verdicts[0].gap_before == first
+    and verdicts[verdicts.size - 1].gap_after == last
+    and (every i in 1..verdicts.size { verdicts[i].gap_before == verdicts[i - 1].gap_after })
+    and every verdict in verdicts { verdict.gap_after < verdict.gap_before }
+}
+
+// Returns the swap that narrows the gap most for each class that it moves, on the earliest day if
+// there's a tie. Today is left out, so that families get some notice.
+fn propose(term: Term, days: [Day], earlier: [Verdict], now: SchoolTime) -> Swap? {
+  totals = term.periods.map(period => fairness.minutes_taught(days, period))
+  gap = spread(totals)
+  var best: Swap? = none, best_gain = 0, best_moved = 1
+  for each in days {
+    if each.date <= now.date or each.is_exam or not each.is_open() { continue }
+    if earlier.any(verdict => verdict.swap.date == each.date) { continue }
+
+    // When several periods are equally far behind, no one trade narrows the gap. So trade for as
+    // long as the minutes get more even, and weigh each lineup on the way.
+    var trial = Trial.of(term, each, totals)
+    while trial.best_trade() is some((giver, taker)) {
+      trial.trade(giver, taker)
+      (gain, moved) = (gap - spread(trial.totals), trial.classes_moved())
+      if gain * best_moved > best_gain * moved {
+        best = Swap { date: each.date, periods: trial.lineup.map(period => term.periods[period]) }
+        best_gain = gain
+        best_moved = moved
+      }
+    }
+  }
+
+  best
+}
+
+fn spread(totals: [Int]) -> Int {
+  most = totals.max() else panic("a term has a period")
+  least = totals.min() else panic("a term has a period")
+  most - least
+}
+
+// A day whose periods are being traded. Here a period is its position in the term's list.
+type Trial {
+  planned: List<Size>,
+  lineup: List<Size>,
+  minutes: List<Int>,  // Each period's on this day, which is 0 if it doesn't meet.
+  totals: List<Int>,   // Each period's over the whole term.
+}
+
+fn Trial.of(term: Term, day: Day, totals: [Int]) -> Trial {
+  planned: List<Size> = day.lineup.periods.map(period => {
+    term.periods.find(period) else panic("a lineup has only its term's periods")
+  })
+
+  minutes = term.periods.map(period => fairness.minutes_in_day(day, period))
+  Trial { planned, lineup: planned, minutes, totals }
+}
+
+// Returns the two periods whose trading places would most lower the sum of the totals' squares.
+// Once no trade lowers it, no lineup for this day leaves a narrower gap.
+fn Trial.best_trade(self) -> (Size, Size)? {
+  var best: (Size, Size)? = none, best_drop = 0
+  for giver in @lineup {
+    for taker in 0..@totals.size {
+      given = @minutes[giver] - @minutes[taker]
+      drop = given * (@totals[giver] - @totals[taker] - given)
+      if drop > best_drop {
+        best = (giver, taker)
+        best_drop = drop
+      }
+    }
+  }
+
+  best
+}
+
+fn Trial.trade(edit self, giver: Size, taker: Size) {
+  given = @minutes[giver] - @minutes[taker]
+  @totals[giver] -= given
+  @totals[taker] += given
+  @minutes.swap(giver, taker)
+  for edit period in @lineup {
+    if period == giver { period = taker } else if period == taker { period = giver }
+  }
+}
+
+fn Trial.classes_moved(self) -> Int {
+  var moved = 0
+  for i, period in @lineup {
+    if period != @planned[i] { moved += 1 }
+  }
+
+  moved
+}

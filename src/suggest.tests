@@ -1,0 +1,108 @@
+import ./names { Name }
+import ./revise { Action, Change }
+import ./samples { at, early_on, march, spring }
+import ./term { RotationDay }
+
+fn describe(verdicts: [Verdict]) -> List<Text> {
+  verdicts.map(each => "{each.swap.date.day}: {each.swap.periods.join(" ")} -> {each.gap_after}")
+}
+
+fn after_skipping(term: Term, changes: [Change]) -> List<Day> {
+  revise.revise(term, day.lay_out(term), changes, :skip, early_on(1))
+}
+
+fn closed(date: Int) -> Change { Change { date: march(date), action: :closure } }
+
+fn alternating() -> Term {
+  Term {
+    ..spring(),
+    periods: ["1", "2", "3", "4"],
+    rotation: [
+      RotationDay { name: "A", periods: ["1", "2"] },
+      RotationDay { name: "B", periods: ["3", "4"] },
+    ],
+  }
+}
+
+test "an even term needs no swaps" {
+  expect suggest(alternating(), day.lay_out(alternating()), early_on(1)).1.is_empty()
+}
+
+test "the least taught period takes one class from the most taught, on the first day after today" {
+  days = after_skipping(spring(), [closed(9), closed(12)])
+  expect describe(suggest(spring(), days, early_on(8)).1) == ["11: 1 3 -> 175"]
+}
+
+test "periods that are equally far behind get a whole day" {
+  days = after_skipping(alternating(), [closed(8), closed(10)])
+  expect describe(suggest(alternating(), days, early_on(8)).1) == ["9: 1 2 -> 0"]
+}
+
+test "a gap that no swap can narrow gets no suggestion" {
+  days = after_skipping(alternating(), [closed(8)])
+  expect fairness.gap(alternating().periods, days) == 175
+  expect suggest(alternating(), days, early_on(8)).1.is_empty()
+}
+
+type DayIndex = Int where 0 <= it < 10
+type Delay = Int where 1 <= it <= 180
+type Mishap = snow | late(Delay) | exam
+
+// The gap, counted afresh from the blocks.
+fn plain_gap(term: Term, days: [Day]) -> Int {
+  var totals = Map.of(term.periods, period => (period, 0))
+  for each in days {
+    for block in each.blocks() {
+      if block.activity is :class(period) { totals[period] += block.end - block.start }
+    }
+  }
+
+  sorted = totals.values().sorted()
+  sorted[sorted.size - 1] - sorted[0]
+}
+
+// Every way to fill this many classes.
+fn lineups(periods: [Name], classes: Int) -> List<List<Name>> {
+  if classes == 0 { return [[]] }
+
+  lineups(periods, classes - 1).flat_map(start => {
+    periods.filter(period => not start.has(period)).map(period => start + [period])
+  })
+}
+
+test "each suggestion narrows the gap, and they stop only when no other day's swap would" (
+  mishaps: Map<DayIndex, Mishap>,
+  today: DayIndex,
+) {
+  long_day = RotationDay { name: "C", periods: ["4", "1", "3"] }
+  term = Term { ..alternating(), rotation: alternating().rotation + [long_day] }
+  var days = day.lay_out(term)
+  for i, mishap in mishaps {
+    action: Action = match mishap {
+      :snow => :closure
+      :late(delay) => :late_start(at(8, 0) + delay)
+      :exam => :regular
+    }
+
+    days = revise.revise(term, days, [Change { date: days[i].date, action }], :skip, early_on(1))
+    days[i].is_exam = mishap is :exam
+  }
+
+  now = early_on(days[today].date.day)
+  (evened, verdicts) = suggest(term, days, now)
+  for verdict in verdicts {
+    expect verdict.swap.date > now.date and verdict.gap_before == plain_gap(term, days)
+    days = fairness.with_swap(term, days, verdict.swap, now)
+    expect plain_gap(term, days) == verdict.gap_after < verdict.gap_before
+  }
+
+  expect days == evened
+  for each in days[today + 1..] {
+    is_used = verdicts.any(verdict => verdict.swap.date == each.date)
+    if is_used or each.is_exam or not each.is_open() { continue }
+    for periods in lineups(term.periods, each.lineup.periods.size) {
+      swapped = fairness.with_swap(term, days, Swap { date: each.date, periods }, now)
+      expect plain_gap(term, swapped) >= plain_gap(term, days)
+    }
+  }
+}
