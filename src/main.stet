@@ -13,6 +13,7 @@ import server/saved_state
 import ./access
 import ./accounts
 import ./calendar_routes
+import ./draft_routes
 import ./staff_routes
 import ./state { database }
 import ./term_routes
@@ -20,6 +21,7 @@ import ./term_routes
 fn add_routes(edit router: http.Router<Text>) {
   accounts.add_routes(edit router)
   calendar_routes.add_routes(edit router)
+  draft_routes.add_routes(edit router)
   staff_routes.add_routes(edit router)
   term_routes.add_routes(edit router)
   router.health("/healthz", () => true)

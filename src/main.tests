@@ -1,5 +1,6 @@
 // These tests run the real server on a simulated network, disk and clock. Each starts on Monday,
 // March 1, 2027, just after 03:00 at the school.
+import tasks
 import server/scenarios { Reply, TestClient, anonymous, as_user, day, kill, start, wait }
 
 fn with_server(scene: fn()) {
@@ -127,5 +128,74 @@ test "the principal can replace the password that the server was started with" w
     start([])
     expect anonymous().post("/login", "name=pat&password=pat+password", :form).status() == 401
     expect anonymous().post("/login", "name=pat&password=known+only+to+pat", :form).status() == 200
+  })
+}
+
+// A school with the spring term, its principal and one person in the office.
+data School { pat: TestClient, oli: TestClient, oli_id: Text, term: Text }
+
+fn open_school() -> School {
+  pat = log_in("pat")
+  (oli, oli_id) = hire(pat, "oli")
+  School { pat, oli, oli_id, term: pat.post("/terms", spring).text_at("id") }
+}
+
+fn change(kind: Str, date: Int, more: Str = "") -> Text {
+  `{"kind":"` + kind + `","date":"2027-03-` + date.zero_pad(2) + `"` + more + `}`
+}
+
+fn School.try_draft(self, changes: [Text]) -> Reply {
+  body = `{"term":"` + @term + `","title":"Snow","changes":[` + changes.join(",") + `]}`
+  @oli.post("/drafts", body)
+}
+
+// Returns the new draft's path.
+fn School.draft(self, changes: [Text]) -> Text { "/drafts/{@try_draft(changes).text_at("id")}" }
+
+fn edited(version: Int, title: Str, changes: [Text]) -> Text {
+  `{"version":` + "{version}" + `,"title":"` + title + `","changes":[` + changes.join(",") + `]}`
+}
+
+test "staff draft changes, which families can't see" with scenarios {
+  with_server(() => {
+    school = open_school()
+    changes: List<Text> = [
+      change("closure", 9),
+      change("late_start", 10, `,"start":"10:00"`),
+      change("assembly", 11, `,"name":"Rally","start":"13:30","end":"14:30"`),
+      change("regular", 12),
+    ]
+
+    draft = school.draft(changes)
+    expect school.pat.get(draft).json_at("changes") == "[{changes.join(",")}]"
+    expect school.oli.get("/drafts").text_at("drafts.0.title") == "Snow"
+    expect sign_up("ann").get(draft).status() == 403
+    expect anonymous().get("/days/2027-03-09").text_at("schedule") == "regular"
+    expect school.oli.delete(draft).status() == 204
+    expect school.oli.get(draft).status() == 404
+  })
+}
+
+test "a draft that couldn't be published is refused, with the date at fault" with scenarios {
+  with_server(() => {
+    school = open_school()
+    reply = school.try_draft([change("closure", 9), change("late_start", 10, `,"start":"11:15"`)])
+    expect refusal(reply) == "409 outside_the_day" and reply.text_at("field") == "2027-03-10"
+    expect School { ..school, term: "other" }.try_draft([]).status() == 400
+    expect refusal(school.oli.put(school.draft([]), edited(1, "Snow", [change("closure", 13)])))
+      == "409 not_a_school_day"
+  })
+}
+
+test "when two people edit a draft at once, one is told that it has changed" with scenarios {
+  with_server(() => {
+    school = open_school()
+    draft = school.draft([])
+    replies = simulate(only: [], () => tasks.map_index(2, i => {
+      [school.pat, school.oli][i].put(draft, edited(1, "Edit {i}", []))
+    }))
+
+    expect replies.map(reply => reply.status()).sorted() == [200, 409]
+    expect replies.any(reply => reply.body == school.oli.get(draft).body)
   })
 }

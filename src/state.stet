@@ -1,17 +1,30 @@
 // The stored data, and the rules that every change to it follows.
+import error
 import time { Date }
 import tzdata
 import server/saved_state { Tx }
 import server/store
 import ./access
 import ./day { Day, SchoolTime }
+import ./names { Name }
+import ./revise { Change }
 import ./term { Term }
+
+// `term` is a term's id, and `version` goes up with each edit.
+pub data Draft { term: Text, title: Name, changes: List<Change>, version: Int = 1 }
+
+pub fn Draft.check_version(self, seen: Int) {
+  if seen != @version {
+    fail error.conflict("the draft has been edited since", code: "stale")
+  }
+}
 
 pub type State {
   // An IANA name, which main copies from its setting so that the rules can tell the time.
   pub time_zone: Text = "UTC",
   pub terms: store.Table<Text, Term> = store.Table(),
   pub days: store.Table<Date, Day> = store.Table(),
+  pub drafts: store.Table<Text, Draft> = store.Table(),
 }
 
 pub State is store.Tables
@@ -33,11 +46,19 @@ pub State is saved_state.Stored {
 
   fn rules(before: State, after: State, edit tx: Tx) {
     // A new table won't compile until it's listed here.
-    State { time_zone: _, terms, days } = after
+    State { time_zone: _, terms, days, drafts } = after
 
     is_principal = tx.role >= access.principal_role
     by_principal = terms.all_changes(before.terms, (_, _, _) => is_principal)
       and days.all_changes(before.days, (_, _, _) => is_principal)
     tx.guard_rule("only the principal changes the published schedule", by_principal)
+
+    by_office = drafts.all_changes(before.drafts, (_, _, _) => tx.role >= access.office_role)
+    tx.guard_rule("only staff change drafts", by_office)
+    tx.guard_rule(
+      "at most 1,000 drafts",
+      drafts.size() <= 1_000,
+      message: "there are too many drafts",
+    )
   }
 }

@@ -19,3 +19,15 @@ test "only the principal changes the published schedule" {
   first = day.lay_out(spring())[0]
   expect is_allowed(role, state => state.days.put(first.date, first)) == is_principal
 }
+
+fn add_drafts(edit state: State, count: Int) {
+  for i in 0..count {
+    state.drafts.put("{i}", Draft { term: "t", title: "Snow", changes: [] })
+  }
+}
+
+test "only staff change drafts, and there are at most 1,000" {
+  expect not is_allowed(access.family_role, state => add_drafts(edit state, 1))
+  expect is_allowed(access.office_role, state => add_drafts(edit state, 1_000))
+  expect not is_allowed(access.office_role, state => add_drafts(edit state, 1_001))
+}
