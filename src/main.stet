@@ -13,6 +13,7 @@ import server/saved_state
 import ./access
 import ./accounts
 import ./calendar_routes
+import ./choice_routes
 import ./draft_routes
 import ./staff_routes
 import ./state { database }
@@ -21,6 +22,7 @@ import ./term_routes
 fn add_routes(edit router: http.Router<Text>) {
   accounts.add_routes(edit router)
   calendar_routes.add_routes(edit router)
+  choice_routes.add_routes(edit router)
   draft_routes.add_routes(edit router)
   staff_routes.add_routes(edit router)
   term_routes.add_routes(edit router)

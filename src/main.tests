@@ -199,3 +199,50 @@ test "when two people edit a draft at once, one is told that it has changed" wit
     expect replies.any(reply => reply.body == school.oli.get(draft).body)
   })
 }
+
+test "a comparison shows what skipping and pushing would cost each period" with scenarios {
+  with_server(() => {
+    school = open_school()
+    draft = school.draft([change("closure", 9), change("closure", 12)])
+    reply = school.oli.get("{draft}/comparison")
+    expect reply.json_at("published") == `{"gap":175,"minutes":{"1":1225,"2":1225,"3":1050}}`
+
+    expect reply.text_at("options.0.recovery") == "skip"
+    expect reply.json_at("options.0.teaching") == `{"gap":525,"minutes":{"1":875,"2":1225,"3":700}}`
+    expect reply.int_at("options.0.changed_days.size") == 2
+    expect reply.json_at("options.0.suggested_swaps")
+      == `[{"date":"2027-03-08","periods":["1","3"],"gap_before":525,"gap_after":175,"fairer":true}]`
+    expect reply.json_at("options.0.teaching_with_suggestions")
+      == `{"gap":175,"minutes":{"1":875,"2":1050,"3":875}}`
+
+    expect reply.text_at("options.1.recovery") == "push"
+    expect reply.json_at("options.1.teaching") == `{"gap":175,"minutes":{"1":1050,"2":875,"3":875}}`
+    expect reply.int_at("options.1.changed_days.size") == 9
+    expect reply.int_at("options.1.suggested_swaps.size") == 0
+  })
+}
+
+test "a preview judges swaps of the office's own" with scenarios {
+  with_server(() => {
+    school = open_school()
+    preview = "{school.draft([change("closure", 9)])}/preview"
+    body = `{"recovery":"skip","swaps":[{"date":"2027-03-10","periods":["2","1"]}]}`
+    reply = school.oli.post(preview, body)
+    expect reply.json_at("options.0.swaps")
+      == `[{"date":"2027-03-10","periods":["2","1"],"gap_before":350,"gap_after":525,"fairer":false}]`
+    expect reply.json_at("options.0.changed_days.1.swapped") == "true"
+    expect refusal(school.oli.post(preview, body.replace("03-10", "03-09"))) == "409 closed_day"
+  })
+}
+
+test "a comparison says why a draft can no longer be carried out" with scenarios {
+  with_server(() => {
+    school = open_school()
+    draft = school.draft([change("closure", 8)])
+    wait(7 * day + 5h)
+    reply = school.oli.get("{draft}/comparison")
+    expect reply.int_at("options.size") == 0 and reply.int_at("refused.size") == 2
+    expect reply.text_at("refused.1.error") == "past_day"
+    expect reply.text_at("refused.1.date") == "2027-03-08"
+  })
+}

@@ -22,6 +22,8 @@ pub fn Draft.check_version(self, seen: Int) {
 pub type State {
   // An IANA name, which main copies from its setting so that the rules can tell the time.
   pub time_zone: Text = "UTC",
+  // Goes up with each change to the published days, so that a comparison can be told to be stale.
+  pub revision: Int = 0,
   pub terms: store.Table<Text, Term> = store.Table(),
   pub days: store.Table<Date, Day> = store.Table(),
   pub drafts: store.Table<Text, Draft> = store.Table(),
@@ -46,12 +48,16 @@ pub State is saved_state.Stored {
 
   fn rules(before: State, after: State, edit tx: Tx) {
     // A new table won't compile until it's listed here.
-    State { time_zone: _, terms, days, drafts } = after
+    State { time_zone: _, revision, terms, days, drafts } = after
 
     is_principal = tx.role >= access.principal_role
     by_principal = terms.all_changes(before.terms, (_, _, _) => is_principal)
       and days.all_changes(before.days, (_, _, _) => is_principal)
     tx.guard_rule("only the principal changes the published schedule", by_principal)
+
+    is_counted = revision >= before.revision
+      and days.all_changes(before.days, (_, _, _) => revision > before.revision)
+    tx.guard_rule("each change to the days makes a new revision", is_counted)
 
     by_office = drafts.all_changes(before.drafts, (_, _, _) => tx.role >= access.office_role)
     tx.guard_rule("only staff change drafts", by_office)

@@ -12,12 +12,17 @@ fn is_allowed(role: Int, make_edit: fn(edit State)) -> Bool {
   tx.broken_rule is none
 }
 
+fn publish(edit state: State, published: Day) {
+  state.days.put(published.date, published)
+  state.revision += 1
+}
+
 test "only the principal changes the published schedule" {
   role = each(access.family_role, access.office_role, access.principal_role)
   is_principal = role == access.principal_role
   expect is_allowed(role, state => state.terms.put("t", spring())) == is_principal
   first = day.lay_out(spring())[0]
-  expect is_allowed(role, state => state.days.put(first.date, first)) == is_principal
+  expect is_allowed(role, state => publish(edit state, first)) == is_principal
 }
 
 fn add_drafts(edit state: State, count: Int) {
@@ -30,4 +35,10 @@ test "only staff change drafts, and there are at most 1,000" {
   expect not is_allowed(access.family_role, state => add_drafts(edit state, 1))
   expect is_allowed(access.office_role, state => add_drafts(edit state, 1_000))
   expect not is_allowed(access.office_role, state => add_drafts(edit state, 1_001))
+}
+
+test "each change to the days makes a new revision" {
+  first = day.lay_out(spring())[0]
+  expect not is_allowed(access.principal_role, state => state.days.put(first.date, first))
+  expect not is_allowed(access.principal_role, state => { state.revision -= 1 })
 }

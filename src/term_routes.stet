@@ -73,6 +73,7 @@ fn create(principal: Principal, request: Request, body: TermBody) -> Response {
 
     id = tx.new_id()
     state.terms.insert(id, term)
+    state.revision += 1
     for each in days { state.days.insert(each.date, each) }
     Created(TermSummary.of(id, term)).respond()
   })
