@@ -1,10 +1,10 @@
-// The routes for weighing the ways to carry out a draft.
+// The routes for weighing the ways to carry out a draft, and for publishing one.
 import error
 import json { Json }
 import time { Date }
-import server/http { Request }
+import server/http { Request, Response }
 import server/verbs { Verbs }
-import ./access { Office }
+import ./access { Office, Principal }
 import ./choice { Choice, Outcome }
 import ./day { Day, Recovery, SchoolTime }
 import ./fairness { Swap, Verdict }
@@ -17,6 +17,7 @@ import ./views { DayView }
 pub fn add_routes(edit router: http.Router<Text>) {
   router.read("GET /drafts/:id/comparison", compare)
   router.read("POST /drafts/:id/preview", preview)
+  router.write("POST /drafts/:id/publish", publish)
 }
 
 // A draft, with the published days that it would change.
@@ -130,5 +131,39 @@ fn preview(_: Office, request: Request, id: Str, body: ChoiceBody) -> Comparison
     }
 
     Comparison { ..Comparison.without_options(state, situation), options: [option] }
+  })
+}
+
+// `revision` and `draft_version` come from the comparison that the principal chose from.
+data Decision is Json { recovery: Recovery, swaps: Swaps = [], revision: Int, draft_version: Int }
+data Published is Json { revision: Int, teaching: Teaching, changed_dates: List<Date> }
+
+fn publish(principal: Principal, request: Request, id: Str, body: Decision) -> Response {
+  database.write(request, principal.caller, (state, tx) => {
+    situation = Situation.of(state, id, tx.now)
+    situation.draft.check_version(body.draft_version)
+    if body.revision != state.revision {
+      fail error.conflict("the schedule has changed since that comparison", code: "stale")
+    }
+
+    outcome = situation.outcome(Choice {
+      recovery: body.recovery,
+      swaps: body.swaps,
+    }) catch refusal {
+      fail refusal.to_error()
+    }
+
+    changed = choice.changed_days(situation.days, outcome.days)
+    if changed.is_empty() {
+      fail error.conflict("that would change no day", code: "no_change")
+    }
+
+    state.publish(situation.draft.title, body.recovery, changed, tx.now)
+    state.drafts.remove(id)
+    http.json_of(200, Published {
+      revision: state.revision,
+      teaching: Teaching.of(situation.term, outcome.days),
+      changed_dates: changed.map(each => each.date),
+    })
   })
 }

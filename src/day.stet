@@ -82,6 +82,18 @@ pub fn Day.has_begun(self, now: SchoolTime) -> Bool {
 
 pub fn Day.is_fixed(self, now: SchoolTime) -> Bool { @is_exam or @has_begun(now) }
 
+// Whether the store may save `after` in place of `before`, where none is no school. An exam day
+// may only lose its pin.
+pub fn may_replace(before: Day?, after: Day?, now: SchoolTime) -> Bool {
+  if before == after { return true }
+  if before is some(old_day) {
+    if old_day.has_begun(now) { return false }
+    if old_day.is_exam and after != Day { ..old_day, is_exam: false } { return false }
+  }
+
+  not (after is some(new_day) and new_day.has_begun(now))
+}
+
 // Returns the position of the day that has this date, if that day may still be changed.
 pub fn find_movable(days: [Day], date: Date, now: SchoolTime) -> Size {
   at = days.find_where(each => each.date == date)

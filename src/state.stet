@@ -5,7 +5,7 @@ import tzdata
 import server/saved_state { Tx }
 import server/store
 import ./access
-import ./day { Day, SchoolTime }
+import ./day { Day, Recovery, SchoolTime }
 import ./names { Name }
 import ./revise { Change }
 import ./term { Term }
@@ -19,6 +19,8 @@ pub fn Draft.check_version(self, seen: Int) {
   }
 }
 
+pub data Publication { title: Name, recovery: Recovery, at: Moment, dates: List<Date> }
+
 pub type State {
   // An IANA name, which main copies from its setting so that the rules can tell the time.
   pub time_zone: Text = "UTC",
@@ -27,6 +29,8 @@ pub type State {
   pub terms: store.Table<Text, Term> = store.Table(),
   pub days: store.Table<Date, Day> = store.Table(),
   pub drafts: store.Table<Text, Draft> = store.Table(),
+  // By the revision that each one made.
+  pub publications: store.Table<Int, Publication> = store.Table(),
 }
 
 pub State is store.Tables
@@ -43,17 +47,32 @@ pub fn State.days_of(self, term: Term) -> List<Day> {
   @days.all().from(term.first_day).through(term.last_day).values()
 }
 
+// Saves the days that a draft changes, as a new revision.
+pub fn State.publish(edit self, title: Name, recovery: Recovery, changed: [Day], now: Moment) {
+  @revision += 1
+  for each in changed { @days.put(each.date, each) }
+  dates = changed.map(each => each.date)
+  @publications.insert(@revision, Publication { title, recovery, at: now, dates })
+}
+
 pub State is saved_state.Stored {
   keeps_members = true
 
   fn rules(before: State, after: State, edit tx: Tx) {
     // A new table won't compile until it's listed here.
-    State { time_zone: _, revision, terms, days, drafts } = after
+    State { time_zone: _, revision, terms, days, drafts, publications } = after
 
     is_principal = tx.role >= access.principal_role
     by_principal = terms.all_changes(before.terms, (_, _, _) => is_principal)
       and days.all_changes(before.days, (_, _, _) => is_principal)
+      and publications.all_changes(before.publications, (_, _, _) => is_principal)
     tx.guard_rule("only the principal changes the published schedule", by_principal)
+
+    keeps_fixed_days = days.all_changes(before.days, (_, old_day, new_day) => {
+      day.may_replace(old_day, new_day, before.school_time(tx.now))
+    })
+
+    tx.guard_rule("past days and pinned exam days never move", keeps_fixed_days)
 
     is_counted = revision >= before.revision
       and days.all_changes(before.days, (_, _, _) => revision > before.revision)

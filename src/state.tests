@@ -1,7 +1,6 @@
 // These tests break each rule in `State.rules` on purpose. The routes never do, so nothing else
 // would notice if a rule were weakened or removed.
-import ./day
-import ./samples { march, spring }
+import ./samples { at, march, spring }
 
 // Whether the rules let Ann, in this role, make this edit.
 fn is_allowed(role: Int, make_edit: fn(edit State)) -> Bool {
@@ -12,7 +11,7 @@ fn is_allowed(role: Int, make_edit: fn(edit State)) -> Bool {
   tx.broken_rule is none
 }
 
-fn publish(edit state: State, published: Day) {
+fn put_day(edit state: State, published: Day) {
   state.days.put(published.date, published)
   state.revision += 1
 }
@@ -22,7 +21,9 @@ test "only the principal changes the published schedule" {
   is_principal = role == access.principal_role
   expect is_allowed(role, state => state.terms.put("t", spring())) == is_principal
   first = day.lay_out(spring())[0]
-  expect is_allowed(role, state => publish(edit state, first)) == is_principal
+  expect is_allowed(role, state => put_day(edit state, first)) == is_principal
+  expect is_allowed(role, state => state.publish("Nothing", :skip, [], Moment.epoch()))
+    == is_principal
 }
 
 fn add_drafts(edit state: State, count: Int) {
@@ -41,4 +42,34 @@ test "each change to the days makes a new revision" {
   first = day.lay_out(spring())[0]
   expect not is_allowed(access.principal_role, state => state.days.put(first.date, first))
   expect not is_allowed(access.principal_role, state => { state.revision -= 1 })
+}
+
+// Whether the principal may replace a day at this time on March 8.
+fn may_save(old_day: Day?, new_day: Day?, minute: Int) -> Bool {
+  var before = State {}
+  if old_day is some(saved) { put_day(edit before, saved) }
+  now = march(8).start_of_day() + 1m * minute
+  var after = copy before, tx = saved_state.fake_tx("pat", now, access.principal_role)
+  after.days.remove(march(8))
+  after.revision += 1
+  if new_day is some(saved) { put_day(edit after, saved) }
+  saved_state.run_rules(before, after, edit tx)
+  tx.broken_rule is none
+}
+
+test "a day can't be changed, removed or added once it has begun" {
+  open = day.lay_out(spring())[0]
+  closed = Day { ..open, status: :closed(:skip) }
+  minute = each(at(7, 59), at(8, 0))
+  in_time = minute < at(8, 0)
+  expect may_save(open, closed, minute) == in_time and may_save(closed, open, minute) == in_time
+  expect may_save(open, none, minute) == in_time and may_save(none, open, minute) == in_time
+}
+
+test "an exam day can lose its pin, and nothing else" {
+  open = day.lay_out(spring())[0]
+  exam = Day { ..open, is_exam: true }
+  expect may_save(exam, open, 0) and not may_save(exam, none, 0)
+  expect not may_save(exam, Day { ..exam, status: :closed(:skip) }, 0)
+  expect not may_save(exam, Day { ..open, status: :closed(:skip) }, 0)
 }

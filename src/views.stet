@@ -6,6 +6,8 @@ import ./day { Day }
 import ./names { Name }
 import ./timetable { Block, Event, Minute }
 
+pub type PageSize = Int where 1 <= it <= 200
+
 // A time of day, written as "08:05".
 pub data ClockTime { minute: Minute }
 
