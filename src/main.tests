@@ -84,7 +84,8 @@ test "anyone can read today's bells, by the school's own clock" with scenarios {
 
     wait(7 * day + 20h)  // It's 23:00 on the 8th at the school, and already the 9th in UTC.
     expect anonymous().get("/today").body
-      == `{"date":"2027-03-08","schedule":"regular","rotation_day":"A","swapped":false,"blocks":[`
+      == `{"date":"2027-03-08","schedule":"regular","rotation_day":"A","swapped":false,`
+        + `"exam":false,"blocks":[`
         + `{"start":"08:00","end":"10:55","kind":"class","name":"1"},`
         + `{"start":"10:55","end":"11:00","kind":"passing"},`
         + `{"start":"11:00","end":"11:30","kind":"lunch","name":"Lunch"},`
@@ -350,5 +351,57 @@ test "whatever fails, a push is published whole and once" with scenarios {
     expect school.letters() == if is_saved { "A-BCABCABC" } else { "ABCABCABCA" }
     expect pat.post("{draft}/publish", decision).status() == 200
     expect school.letters() == "A-BCABCABC"
+  })
+}
+
+test "a pinned exam day stays put, and can't be closed until it's unpinned" with scenarios {
+  with_server(() => {
+    school = open_school()
+    draft = school.draft([change("closure", 9)])
+    decision = school.decision(draft, "push")
+    expect school.oli.put("/exams/2027-03-11", "").status() == 403
+    expect school.pat.put("/exams/2027-03-11", "").status() == 204
+    expect refusal(school.pat.post("{draft}/publish", decision)) == "409 stale"
+
+    exam = anonymous().get("/days/2027-03-11")
+    expect exam.json_at("exam") == "true"
+    expect school.publish([change("closure", 9)], "push").status() == 200
+    expect school.letters() == "A-BACBCABC"
+      and anonymous().get("/days/2027-03-11").body == exam.body
+
+    expect refusal(school.try_draft([change("closure", 11)])) == "409 exam_day"
+    expect school.pat.delete("/exams/2027-03-11").status() == 204
+    expect school.publish([change("closure", 11)], "skip").status() == 200
+  })
+}
+
+test "only an open day that hasn't begun can be pinned or unpinned" with scenarios {
+  with_server(() => {
+    school = open_school()
+    expect school.publish([change("closure", 10)], "skip").status() == 200
+    expect refusal(school.pat.put("/exams/2027-03-10", "")) == "409 closed_day"
+    expect school.pat.put("/exams/2027-03-13", "").status() == 404
+    expect school.pat.put("/exams/2027-03-09", "").status() == 204
+
+    wait(8 * day + 5h)
+    expect refusal(school.pat.put("/exams/2027-03-08", "")) == "409 past_day"
+    expect refusal(school.pat.delete("/exams/2027-03-09")) == "409 past_day"
+  })
+}
+
+test "a term can be deleted until it begins, unless it has an exam" with scenarios {
+  with_server(() => {
+    school = open_school()
+    (pat, draft) = (school.pat, school.draft([]))
+    expect pat.put("/exams/2027-03-19", "").status() == 204
+    expect refusal(pat.delete("/terms/{school.term}")) == "409 exam_day"
+    expect pat.delete("/exams/2027-03-19").status() == 204
+    expect pat.delete("/terms/{school.term}").status() == 204
+    expect pat.get(draft).status() == 404
+    expect anonymous().get("/days/2027-03-08").text_at("schedule") == "no_school"
+
+    again = pat.post("/terms", spring).text_at("id")
+    wait(7 * day + 5h)
+    expect refusal(pat.delete("/terms/{again}")) == "409 past_day"
   })
 }

@@ -19,6 +19,12 @@ pub fn Draft.check_version(self, seen: Int) {
   }
 }
 
+pub data DraftIndexes { term: store.Index<Text> }
+
+pub DraftIndexes is store.Indexes<Text, Draft> {
+  fn add_keys(edit self, _id: Text, draft: Draft) { @term.add(draft.term) }
+}
+
 pub data Publication { title: Name, recovery: Recovery, at: Moment, dates: List<Date> }
 
 pub type State {
@@ -28,7 +34,7 @@ pub type State {
   pub revision: Int = 0,
   pub terms: store.Table<Text, Term> = store.Table(),
   pub days: store.Table<Date, Day> = store.Table(),
-  pub drafts: store.Table<Text, Draft> = store.Table(),
+  pub drafts: store.Table<Text, Draft, store.InMemory, DraftIndexes> = store.Table(),
   // By the revision that each one made.
   pub publications: store.Table<Int, Publication> = store.Table(),
 }

@@ -1,4 +1,4 @@
-// The routes for setting up terms.
+// The routes for setting up terms, and pinning their exam days.
 import error
 import json { Json }
 import time { Date }
@@ -7,6 +7,7 @@ import server/verbs { Verbs }
 import ./access { Principal }
 import ./day
 import ./names { Name }
+import ./refusal { Refusal }
 import ./state { database }
 import ./term { Periods, Rotation, Term }
 import ./timetable { Bells, ClassMinutes, PassingMinutes }
@@ -16,6 +17,9 @@ pub fn add_routes(edit router: http.Router<Text>) {
   router.write("POST /terms", create)
   router.read("GET /terms", list)
   router.read("GET /terms/:id", show)
+  router.write("DELETE /terms/:id", delete)
+  router.write("PUT /exams/:date", pin)
+  router.write("DELETE /exams/:date", unpin)
 }
 
 type Holidays = List<Date> where it.size <= 366, "must have at most 366 dates"
@@ -95,5 +99,48 @@ fn show(_: Anyone, request: Request, id: Str) -> TermCalendar {
     term = error.found(state.terms.get(id))
     days = state.days_of(term)
     TermCalendar { term: TermSummary.of(id, term), days: days.map(each => DayView.of(each)) }
+  })
+}
+
+// A term that was set up wrongly can be deleted, with its drafts, until it begins.
+fn delete(principal: Principal, request: Request, id: Str) -> Response {
+  database.write(request, principal.caller, (state, tx) => {
+    days = state.days_of(error.found(state.terms.get(id)))
+    now = state.school_time(tx.now)
+    for each in days {
+      _ = day.find_movable(days, each.date, now) catch refusal { fail refusal.to_error() }
+      state.days.remove(each.date)
+    }
+
+    for draft in state.drafts.all_with_key(it => it.term, id).keys() { state.drafts.remove(draft) }
+    state.terms.remove(id)
+    state.revision += 1
+    http.empty(204)
+  })
+}
+
+fn pin(principal: Principal, request: Request, date: Date) -> Response {
+  set_pin(principal, request, date, true)
+}
+
+fn unpin(principal: Principal, request: Request, date: Date) -> Response {
+  set_pin(principal, request, date, false)
+}
+
+fn set_pin(principal: Principal, request: Request, date: Date, is_exam: Bool) -> Response {
+  database.write(request, principal.caller, (state, tx) => {
+    var saved = error.found(state.days.get(date))
+    if saved.is_exam != is_exam {
+      if saved.has_begun(state.school_time(tx.now)) {
+        fail Refusal { date, reason: :past_day }.to_error()
+      }
+
+      if not saved.is_open() { fail Refusal { date, reason: :closed_day }.to_error() }
+      saved.is_exam = is_exam
+      state.days.put(date, saved)
+      state.revision += 1  // A pin changes what a push would do.
+    }
+
+    http.empty(204)
   })
 }

@@ -62,6 +62,7 @@ pub data DayView is Json {
   schedule: Schedule,
   rotation_day: Text? = none,
   swapped: Bool = false,
+  exam: Bool = false,
   blocks: List<BlockView> = [],
 }
 
@@ -72,6 +73,7 @@ pub fn DayView.of(day: Day) -> DayView {
     schedule: open_schedule(hours.late_start is not none, not hours.assemblies.is_empty()),
     rotation_day: day.lineup.rotation_day,
     swapped: day.lineup.is_swapped,
+    exam: day.is_exam,
     blocks: day.blocks().map(block => BlockView.of(block)),
   }
 }
