@@ -8,6 +8,7 @@ import server/auth
 import server/config
 import server/http
 import server/members
+import server/private_rows
 import server/rules
 import server/saved_state
 import ./access
@@ -17,7 +18,11 @@ import ./choice_routes
 import ./draft_routes
 import ./staff_routes
 import ./state { database }
+import ./student_routes
 import ./term_routes
+
+// With the claims in access.stet, this shows that a saved student is only read for their family.
+claim never uses private_rows.read_as except [access.family_asking, access.family_changing]
 
 fn add_routes(edit router: http.Router<Text>) {
   accounts.add_routes(edit router)
@@ -25,6 +30,7 @@ fn add_routes(edit router: http.Router<Text>) {
   choice_routes.add_routes(edit router)
   draft_routes.add_routes(edit router)
   staff_routes.add_routes(edit router)
+  student_routes.add_routes(edit router)
   term_routes.add_routes(edit router)
   router.health("/healthz", () => true)
 }

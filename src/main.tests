@@ -1,7 +1,12 @@
 // These tests run the real server on a simulated network, disk and clock. Each starts on Monday,
 // March 1, 2027, just after 03:00 at the school.
 import tasks
-import server/scenarios { Reply, TestClient, anonymous, as_user, day, kill, start, wait }
+import server/access_test { Customer }
+import server/request_search
+import server/scenarios {
+  becomes_true, stored_rows, Reply, TestClient, anonymous, as_user, day, kill, start, wait,
+}
+import server/two_worlds
 
 fn with_server(scene: fn()) {
   variables: List<Str> = [
@@ -133,12 +138,12 @@ test "the principal can replace the password that the server was started with" w
 }
 
 // A school with the spring term, its principal and one person in the office.
-data School { pat: TestClient, oli: TestClient, oli_id: Text, term: Text }
+data School { pat: TestClient, oli: TestClient, term: Text }
 
 fn open_school() -> School {
   pat = log_in("pat")
-  (oli, oli_id) = hire(pat, "oli")
-  School { pat, oli, oli_id, term: pat.post("/terms", spring).text_at("id") }
+  (oli, _) = hire(pat, "oli")
+  School { pat, oli, term: pat.post("/terms", spring).text_at("id") }
 }
 
 fn change(kind: Str, date: Int, more: Str = "") -> Text {
@@ -157,16 +162,19 @@ fn edited(version: Int, title: Str, changes: [Text]) -> Text {
   `{"version":` + "{version}" + `,"title":"` + title + `","changes":[` + changes.join(",") + `]}`
 }
 
+fn one_of_each_change() -> List<Text> {
+  [
+    change("closure", 9),
+    change("late_start", 10, `,"start":"10:00"`),
+    change("assembly", 11, `,"name":"Rally","start":"13:30","end":"14:30"`),
+    change("regular", 12),
+  ]
+}
+
 test "staff draft changes, which families can't see" with scenarios {
   with_server(() => {
     school = open_school()
-    changes: List<Text> = [
-      change("closure", 9),
-      change("late_start", 10, `,"start":"10:00"`),
-      change("assembly", 11, `,"name":"Rally","start":"13:30","end":"14:30"`),
-      change("regular", 12),
-    ]
-
+    changes = one_of_each_change()
     draft = school.draft(changes)
     expect school.pat.get(draft).json_at("changes") == "[{changes.join(",")}]"
     expect school.oli.get("/drafts").text_at("drafts.0.title") == "Snow"
@@ -403,5 +411,83 @@ test "a term can be deleted until it begins, unless it has an exam" with scenari
     again = pat.post("/terms", spring).text_at("id")
     wait(7 * day + 5h)
     expect refusal(pat.delete("/terms/{again}")) == "409 past_day"
+  })
+}
+
+const sam = `{"name":"Sam","courses":{"3":"Chemistry"}}`
+
+test "a family keeps its own students, who are deleted when it leaves" with scenarios {
+  with_server(() => {
+    school = open_school()
+    (ann, bo) = (sign_up("ann"), sign_up("bo"))
+    expect refusal(ann.post("/students", sam.replace("3", "9"))) == "400 unknown_period"
+    student = "/students/{ann.post("/students", sam).text_at("id")}"
+    expect bo.put(student, sam).status() == 404 and school.pat.delete(student).status() == 404
+    expect ann.put(student, sam.replace("Chemistry", "Art")).status() == 200
+    expect ann.get("/students").text_at("students.0.courses.3") == "Art"
+    expect ann.delete(student).status() == 204 and ann.get("/students").int_at("students.size") == 0
+
+    for family in [ann, bo] { expect family.post("/students", sam).status() == 201 }
+    expect ann.delete("/me").status() == 204
+    expect becomes_true(1m, () => stored_rows("students").size == 1)
+    expect bo.get("/students").int_at("students.size") == 1
+  })
+}
+
+// The next three tests find every route by themselves. They share one school, in which each family
+// is a customer.
+fn with_school(scene: fn()) {
+  with_server(() => {
+    school = open_school()
+    expect school.publish([change("closure", 9)], "push").status() == 200
+    scene()
+  })
+}
+
+fn set_up_family(name: Str) -> Customer {
+  passwords = `{"old_password":"NAME password","new_password":"NAME password"}`
+  _ = sign_up(name).post("/password", passwords.replace("NAME", name))
+  (parent, spare) = (log_in(name), log_in(name))
+  student = `{"name":"NAME junior","courses":{"1":"Art","3":"Latin"}}`.replace("NAME", name)
+  _ = parent.put("/students/{parent.post("/students", student).text_at("id")}", student)
+
+  (pat, oli) = (log_in("pat"), log_in("oli"))
+  school = School { pat, oli, term: anonymous().get("/terms").text_at("terms.0.id") }
+  draft = school.draft(one_of_each_change())
+  _ = oli.put(draft, edited(1, "Snow", one_of_each_change()))
+  swap = `{"recovery":"skip","swaps":[{"date":"2027-03-16","periods":["3","2"]}]}`
+  _ = oli.post("{draft}/preview", swap)
+  Customer {
+    people: [parent],
+    staff: [pat, oli],
+    staff_only: ["/drafts/*", "/exams/*", "/staff/*", "POST DELETE /terms/*"],
+    refused: [(oli, "POST PUT DELETE /terms/* /exams/* /staff/* /drafts/:id/publish")],
+    leavers: [(spare, spare.new_request("POST", "/logout", ""))],
+  }
+}
+
+test "each route keeps families apart, and keeps to its roles" with scenarios {
+  set_time_limit(5m)
+
+  // The published schedule is public, so it rightly still works for someone who has logged out.
+  access_test.run(with_school, set_up_family, [
+    :shared("GET /today"),
+    :shared("GET /days/:date"),
+    :shared("GET /terms/:id"),
+  ])
+}
+
+test "no sequence of requests breaks a rule" (seed: request_search.Seed) with scenarios {
+  set_time_limit(5m)
+  request_search.run(with_school, seed, set_up_family)
+}
+
+test "nobody else can tell that Ann has a student" with scenarios {
+  set_time_limit(5m)
+  two_worlds.run(with_school, worlds => {
+    (ann, bo) = (set_up_family("ann").people[0], set_up_family("bo").people[0])
+    own = bo.post("/students", sam).text_at("id")
+    expect bo.put("/students/{own}", sam).status() == 200
+    _ = worlds.secretly(owner: ann, outsiders: [bo, anonymous()], () => ann.post("/students", sam))
   })
 }

@@ -2,12 +2,14 @@
 import error
 import time { Date }
 import tzdata
+import server/private_rows { Private }
 import server/saved_state { Tx }
 import server/store
 import ./access
 import ./day { Day, Recovery, SchoolTime }
 import ./names { Name }
 import ./revise { Change }
+import ./student { Student }
 import ./term { Term }
 
 // `term` is a term's id, and `version` goes up with each edit.
@@ -37,6 +39,8 @@ pub type State {
   pub drafts: store.Table<Text, Draft, store.InMemory, DraftIndexes> = store.Table(),
   // By the revision that each one made.
   pub publications: store.Table<Int, Publication> = store.Table(),
+  // By the family's id, and then the student's.
+  pub students: store.Table<(Text, Text), Private<Student>> = store.Table(),
 }
 
 pub State is store.Tables
@@ -61,12 +65,17 @@ pub fn State.publish(edit self, title: Name, recovery: Recovery, changed: [Day],
   @publications.insert(@revision, Publication { title, recovery, at: now, dates })
 }
 
+// Deletes what a removed member kept. The library calls it as that member.
+pub fn State.remove_member(edit self, edit tx: Tx, _member_id: Str) {
+  _ = @students.remove_range(:under(tx.user_id))
+}
+
 pub State is saved_state.Stored {
   keeps_members = true
 
   fn rules(before: State, after: State, edit tx: Tx) {
     // A new table won't compile until it's listed here.
-    State { time_zone: _, revision, terms, days, drafts, publications } = after
+    State { time_zone: _, revision, terms, days, drafts, publications, students } = after
 
     is_principal = tx.role >= access.principal_role
     by_principal = terms.all_changes(before.terms, (_, _, _) => is_principal)
@@ -90,6 +99,17 @@ pub State is saved_state.Stored {
       "at most 1,000 drafts",
       drafts.size() <= 1_000,
       message: "there are too many drafts",
+    )
+
+    by_family = students.all_changes(before.students, ((family, _), _, _) => family == tx.user_id)
+      and students.all_new_values(before.students, row => row.owner, id => id == tx.user_id)
+    tx.guard_rule("a family changes only its own students", by_family)
+
+    within_quota = students.count_under(tx.user_id) <= 20
+    tx.guard_rule(
+      "at most 20 students a family",
+      within_quota,
+      message: "you have too many students",
     )
   }
 }

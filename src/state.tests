@@ -73,3 +73,16 @@ test "an exam day can lose its pin, and nothing else" {
   expect not may_save(exam, Day { ..exam, status: :closed(:skip) }, 0)
   expect not may_save(exam, Day { ..open, status: :closed(:skip) }, 0)
 }
+
+fn add_students(edit state: State, family: Str, owner: Str, count: Int) {
+  student = Student { name: "Sam", courses: Map() }
+  for i in 0..count { state.students.put((family, "{i}"), Private(owner, student)) }
+}
+
+test "a family changes only its own students, and has at most 20" {
+  role = each(access.family_role, access.principal_role)
+  expect is_allowed(role, state => add_students(edit state, "ann", "ann", 20))
+  expect not is_allowed(role, state => add_students(edit state, "ann", "ann", 21))
+  expect not is_allowed(role, state => add_students(edit state, "bo", "ann", 1))
+  expect not is_allowed(role, state => add_students(edit state, "ann", "bo", 1))
+}
