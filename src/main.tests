@@ -434,12 +434,60 @@ test "a family keeps its own students, who are deleted when it leaves" with scen
   })
 }
 
+fn changed_dates(reply: Reply) -> Text {
+  List.filled_by(reply.int_at("days.size"), i => "{reply.text_at("days.{i}.date")[8..]}").join(" ")
+}
+
+test "a family sees just the days that changed for its student" with scenarios {
+  with_server(() => {
+    (school, ann) = (open_school(), sign_up("ann"))
+    changes = "/students/{ann.post("/students", sam).text_at("id")}/changes"
+    expect changed_dates(ann.get(changes)) == ""
+
+    // Sam only takes period 3, so the second swap is nothing to him.
+    swaps = `[{"date":"2027-03-11","periods":["1","3"]},{"date":"2027-03-16","periods":["2","1"]}]`
+    expect school.publish([change("closure", 9)], "skip", swaps).status() == 200
+    reply = ann.get(changes)
+    expect changed_dates(reply) == "09 11"
+    expect reply.json_at("days.0")
+      == `{"date":"2027-03-09","was":{"schedule":"regular","rotation_day":"B","first_bell":"08:00",`
+        + `"blocks":[{"start":"08:00","end":"10:55","kind":"class","name":"3","course":"Chemistry"}]},`
+        + `"now":{"schedule":"closed","blocks":[]}}`
+    expect sign_up("bo").get(changes).status() == 404 and school.pat.get(changes).status() == 404
+
+    first = ann.get("{changes}?limit=1")
+    expect changed_dates(first) == "09"
+    expect changed_dates(ann.get("{changes}?cursor={first.text_at("next")}")) == "11"
+
+    wait(9 * day)
+    expect changed_dates(ann.get(changes)) == "11"
+    expect changed_dates(ann.get("{changes}?from=2027-03-01")) == "09 11"
+  })
+}
+
+test "a family that saw a closure is told when it's called off" with scenarios {
+  with_server(() => {
+    (school, ann) = (open_school(), sign_up("ann"))
+    changes = "/students/{ann.post("/students", sam).text_at("id")}/changes"
+    seen = school.publish([change("closure", 9), change("closure", 10)], "skip").int_at("revision")
+    expect changed_dates(ann.get("{changes}?since={seen}")) == ""
+
+    latest = school.publish([change("regular", 9)], "skip").int_at("revision")
+    expect changed_dates(ann.get(changes)) == "10"
+    news = ann.get("{changes}?since={seen}")
+    expect changed_dates(news) == "09" and news.text_at("days.0.was.schedule") == "closed"
+    expect news.int_at("revision") == latest
+    expect refusal(ann.get("{changes}?since={latest + 1}")) == "400 unknown_revision"
+  })
+}
+
 // The next three tests find every route by themselves. They share one school, in which each family
 // is a customer.
 fn with_school(scene: fn()) {
   with_server(() => {
     school = open_school()
     expect school.publish([change("closure", 9)], "push").status() == 200
+    expect school.pat.put("/exams/2027-03-18", "").status() == 204
     scene()
   })
 }
@@ -448,7 +496,7 @@ fn set_up_family(name: Str) -> Customer {
   passwords = `{"old_password":"NAME password","new_password":"NAME password"}`
   _ = sign_up(name).post("/password", passwords.replace("NAME", name))
   (parent, spare) = (log_in(name), log_in(name))
-  student = `{"name":"NAME junior","courses":{"1":"Art","3":"Latin"}}`.replace("NAME", name)
+  student = `{"name":"NAME junior","courses":{"1":"Art","3":"NAME Latin"}}`.replace("NAME", name)
   _ = parent.put("/students/{parent.post("/students", student).text_at("id")}", student)
 
   (pat, oli) = (log_in("pat"), log_in("oli"))
@@ -456,7 +504,10 @@ fn set_up_family(name: Str) -> Customer {
   draft = school.draft(one_of_each_change())
   _ = oli.put(draft, edited(1, "Snow", one_of_each_change()))
   swap = `{"recovery":"skip","swaps":[{"date":"2027-03-16","periods":["3","2"]}]}`
-  _ = oli.post("{draft}/preview", swap)
+  for recovery in ["skip", "push"] {
+    _ = oli.post("{draft}/preview", swap.replace("skip", recovery))
+  }
+
   Customer {
     people: [parent],
     staff: [pat, oli],

@@ -36,6 +36,8 @@ pub type State {
   pub revision: Int = 0,
   pub terms: store.Table<Text, Term> = store.Table(),
   pub days: store.Table<Date, Day> = store.Table(),
+  // Each day as it was before a publication, by its date and the revision that replaced it.
+  pub replaced_days: store.Table<(Date, Int), Day> = store.Table(),
   pub drafts: store.Table<Text, Draft, store.InMemory, DraftIndexes> = store.Table(),
   // By the revision that each one made.
   pub publications: store.Table<Int, Publication> = store.Table(),
@@ -57,10 +59,20 @@ pub fn State.days_of(self, term: Term) -> List<Day> {
   @days.all().from(term.first_day).through(term.last_day).values()
 }
 
+// Returns the day as it was at that revision, or none if no publication has changed it since.
+pub fn State.day_as_of(self, date: Date, revision: Int) -> Day? {
+  @replaced_days.all().under(date).after((date, revision)).limit(1).values().first()
+}
+
 // Saves the days that a draft changes, as a new revision.
 pub fn State.publish(edit self, title: Name, recovery: Recovery, changed: [Day], now: Moment) {
   @revision += 1
-  for each in changed { @days.put(each.date, each) }
+  for each in changed {
+    replaced = @days.get(each.date) else panic("a draft only changes its term's days")
+    @replaced_days.insert((each.date, @revision), replaced)
+    @days.put(each.date, each)
+  }
+
   dates = changed.map(each => each.date)
   @publications.insert(@revision, Publication { title, recovery, at: now, dates })
 }
@@ -75,11 +87,13 @@ pub State is saved_state.Stored {
 
   fn rules(before: State, after: State, edit tx: Tx) {
     // A new table won't compile until it's listed here.
-    State { time_zone: _, revision, terms, days, drafts, publications, students } = after
+    State { time_zone: _, revision, terms, days, replaced_days, drafts, publications, students } =
+      after
 
     is_principal = tx.role >= access.principal_role
     by_principal = terms.all_changes(before.terms, (_, _, _) => is_principal)
       and days.all_changes(before.days, (_, _, _) => is_principal)
+      and replaced_days.all_changes(before.replaced_days, (_, _, _) => is_principal)
       and publications.all_changes(before.publications, (_, _, _) => is_principal)
     tx.guard_rule("only the principal changes the published schedule", by_principal)
 

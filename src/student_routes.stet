@@ -1,19 +1,23 @@
 // The routes for each family's own students.
 import error
 import json { Json }
+import time { Date }
 import server/http { Created, Reply, Request, Response, SignedIn }
 import server/private_rows { Private }
 import server/verbs { Verbs }
 import ./access
+import ./day { Day }
 import ./names { Name }
 import ./state { database, State }
 import ./student { Courses, Student }
+import ./views { BlockView, ClockTime, DayView, PageSize, Schedule }
 
 pub fn add_routes(edit router: http.Router<Text>) {
   router.write("POST /students", create)
   router.read("GET /students", list)
   router.write("PUT /students/:id", update)
   router.write("DELETE /students/:id", delete)
+  router.read("GET /students/:id/changes", list_changes)
 }
 
 data StudentBody is Json { name: Name, courses: Courses }
@@ -68,5 +72,54 @@ fn delete(caller: SignedIn<Text>, request: Request, id: Str) -> Response {
     _ = family.student(state, id)
     state.students.remove(family.key(id))
     http.empty(204)
+  })
+}
+
+// A day as one student has it.
+data OwnDay {
+  schedule: Schedule,
+  rotation_day: Text?,
+  first_bell: ClockTime?,
+  blocks: List<BlockView>,
+}
+
+fn OwnDay.of(student: Student, day: Day) -> OwnDay {
+  DayView { schedule, rotation_day, .. } = DayView.of(day)
+  blocks = student.blocks_in(day).map(block => {
+    var view = BlockView.of(block)
+    if block.activity is :class(period) { view.course = student.courses[period] }
+    view
+  })
+
+  OwnDay {
+    schedule,
+    rotation_day,
+    first_bell: day.first_bell().map(bell => ClockTime(bell)),
+    blocks,
+  }
+}
+
+// `since` is the revision that the family last saw, and 0 is each term as it was first set up.
+data Wanted is http.Query { since: Size = 0, from: Date?, cursor: Text = "", limit: PageSize = 50 }
+
+data ChangedDay { date: Date, was: OwnDay, now: OwnDay }
+data ChangeList is Json { revision: Int, days: List<ChangedDay>, next: Text? }
+
+fn list_changes(caller: SignedIn<Text>, request: Request, id: Str, wanted: Wanted) -> ChangeList {
+  now = Clock.now()
+  database.read(request, state => {
+    student = access.family_asking(caller).student(state, id)
+    if wanted.since > state.revision {
+      fail error.bad_request("there's no such revision yet", code: "unknown_revision")
+    }
+
+    days = state.days.all().from(wanted.from else state.school_time(now).date)
+    page = days.page(wanted.cursor, wanted.limit, (date, current) => {
+      earlier = try state.day_as_of(date, wanted.since)
+      if not student.notices(earlier, current) { return none }
+      ChangedDay { date, was: OwnDay.of(student, earlier), now: OwnDay.of(student, current) }
+    })
+
+    ChangeList { revision: state.revision, days: page.items, next: page.next }
   })
 }

@@ -110,6 +110,7 @@ fn delete(principal: Principal, request: Request, id: Str) -> Response {
     for each in days {
       _ = day.find_movable(days, each.date, now) catch refusal { fail refusal.to_error() }
       state.days.remove(each.date)
+      _ = state.replaced_days.remove_range(:under(each.date))
     }
 
     for draft in state.drafts.all_with_key(it => it.term, id).keys() { state.drafts.remove(draft) }

@@ -41,7 +41,13 @@ pub fn EventView.to_event(self) -> Event {
   Event { name: @name, start: @start.minute, end: @end.minute }
 }
 
-pub data BlockView is Json { start: ClockTime, end: ClockTime, kind: Text, name: Text? }
+pub data BlockView is Json {
+  start: ClockTime,
+  end: ClockTime,
+  kind: Text,
+  name: Text?,
+  course: Text? = none,  // Only a student's own day has it.
+}
 
 pub fn BlockView.of(block: Block) -> BlockView {
   (kind, name): (Text, Text?) = match block.activity {
