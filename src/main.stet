@@ -27,12 +27,16 @@ claim never uses private_rows.read_as except [access.family_asking, access.famil
 fn add_routes(edit router: http.Router<Text>) {
   accounts.add_routes(edit router)
   calendar_routes.add_routes(edit router)
-  choice_routes.add_routes(edit router)
-  draft_routes.add_routes(edit router)
   staff_routes.add_routes(edit router)
   student_routes.add_routes(edit router)
-  term_routes.add_routes(edit router)
   router.health("/healthz", () => true)
+
+  // The largest choice that the limits allow is about 400 KB, and takes a while to weigh.
+  router.with(http.Options { max_body: 524_288, cpu: 2s }, group => {
+    choice_routes.add_routes(edit group)
+    draft_routes.add_routes(edit group)
+    term_routes.add_routes(edit group)
+  })
 }
 
 fn sign_in(request: http.SignInRequest) -> auth.SignIn<Text> {
@@ -55,7 +59,7 @@ fn main() {
   port = settings.port("PORT") else 8080
   time_zone = time_zone_setting()
   http_config = http.Config {
-    max_body: 262_144,
+    max_body: 65_536,
     staff_role: access.office_role,
     logged_params: ["id"],  // The log shows each write's :id, so it mustn't be a secret.
   }
