@@ -7,28 +7,43 @@ import ./term { Term }
 
 pub data Choice { recovery: Recovery, swaps: List<Swap> = [] }
 
-// The term's days, and a verdict on each of the chosen swaps.
-pub data Outcome { days: List<Day>, verdicts: List<Verdict> }
-
+// Returns all of the term's days, as they'd be.
 pub fn outcome(
   term: Term,
   days: [Day],
   changes: [Change],
   choice: Choice,
   now: SchoolTime,
-) -> Outcome {
-  claim if succeeds { day.keeps_fixed_days(days, result.days, now) }
+) -> List<Day> {
+  claim if succeeds { day.keeps_fixed_days(days, result, now) }
 
-  var planned = revise.revise(term, days, changes, choice.recovery, now), verdicts = List<Verdict>()
+  var planned = revise.revise(term, days, changes, choice.recovery, now)
   for swap in choice.swaps {
     invariant day.keeps_fixed_days(days, planned, now)
 
-    (swapped, verdict) = fairness.judge(term, planned, swap, now)
-    planned = swapped
-    verdicts.push(verdict)
+    fairness.make_swap(term, edit planned, swap, now)
   }
 
-  Outcome { days: planned, verdicts }
+  planned
+}
+
+// Judges each of the chosen swaps, given those before it. This is apart from `outcome` because it
+// recounts the term each time, which publishing shouldn't make other writers wait for.
+pub fn verdicts(
+  term: Term,
+  days: [Day],
+  changes: [Change],
+  choice: Choice,
+  now: SchoolTime,
+) -> List<Verdict> {
+  var planned = revise.revise(term, days, changes, choice.recovery, now), judged = List<Verdict>()
+  for swap in choice.swaps {
+    (swapped, verdict) = fairness.judge(term, planned, swap, now)
+    planned = swapped
+    judged.push(verdict)
+  }
+
+  judged
 }
 
 // The days of `after` that differ from those of `before`, which has the same dates.

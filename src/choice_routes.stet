@@ -5,7 +5,7 @@ import time { Date }
 import server/http { Request, Response }
 import server/verbs { Verbs }
 import ./access { Office, Principal }
-import ./choice { Choice, Outcome }
+import ./choice { Choice }
 import ./day { Day, Recovery, SchoolTime }
 import ./fairness { Swap, Verdict }
 import ./refusal { Reason }
@@ -29,7 +29,7 @@ fn Situation.of(state: State, draft_id: Str, now: Moment) -> Situation {
   Situation { draft, term, days: state.days_of(term), now: state.school_time(now) }
 }
 
-fn Situation.outcome(self, chosen: Choice) -> Outcome {
+fn Situation.outcome(self, chosen: Choice) -> List<Day> {
   choice.outcome(@term, @days, @draft.changes, chosen, @now)
 }
 
@@ -69,7 +69,8 @@ data OptionView is Json {
 }
 
 fn Situation.weigh(self, chosen: Choice) -> OptionView {
-  Outcome { days, verdicts } = @outcome(chosen)
+  days = @outcome(chosen)
+  verdicts = choice.verdicts(@term, @days, @draft.changes, chosen, @now)
   (evened, suggestions) = suggest.suggest(@term, days, @now)
   OptionView {
     recovery: chosen.recovery,
@@ -146,14 +147,11 @@ fn publish(principal: Principal, request: Request, id: Str, body: Decision) -> R
       fail error.conflict("the schedule has changed since that comparison", code: "stale")
     }
 
-    outcome = situation.outcome(Choice {
-      recovery: body.recovery,
-      swaps: body.swaps,
-    }) catch refusal {
+    days = situation.outcome(Choice { recovery: body.recovery, swaps: body.swaps }) catch refusal {
       fail refusal.to_error()
     }
 
-    changed = choice.changed_days(situation.days, outcome.days)
+    changed = choice.changed_days(situation.days, days)
     if changed.is_empty() {
       fail error.conflict("that would change no day", code: "no_change")
     }
@@ -162,7 +160,7 @@ fn publish(principal: Principal, request: Request, id: Str, body: Decision) -> R
     state.drafts.remove(id)
     http.json_of(200, Published {
       revision: state.revision,
-      teaching: Teaching.of(situation.term, outcome.days),
+      teaching: Teaching.of(situation.term, days),
       changed_dates: changed.map(each => each.date),
     })
   })

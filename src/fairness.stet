@@ -46,12 +46,10 @@ pub fn gap(periods: Periods, days: [Day]) -> Int {
 // On this date, these periods meet in place of the planned ones, at the same bell times.
 pub data Swap { date: Date, periods: Periods }
 
-pub fn with_swap(term: Term, days: [Day], swap: Swap, now: SchoolTime) -> List<Day> {
-  claim if succeeds { day.keeps_fixed_days(days, result, now) }
-  claim if succeeds {
-    every i in 0..days.size {
-      if days[i].date != swap.date { result[i] == days[i] }
-    }
+pub fn make_swap(term: Term, edit days: List<Day>, swap: Swap, now: SchoolTime) {
+  claim day.keeps_fixed_days(old days, days, now)
+  claim every i in 0..days.size {
+    if days[i].date != swap.date { days[i] == (old days)[i] }
   }
 
   Swap { date, periods } = swap
@@ -61,8 +59,12 @@ pub fn with_swap(term: Term, days: [Day], swap: Swap, now: SchoolTime) -> List<D
     fail Refusal { date, reason: :bad_swap }
   }
 
+  days[at] = days[at].opened(term, hours, days[at].lineup.teaching(periods, term), now)
+}
+
+pub fn with_swap(term: Term, days: [Day], swap: Swap, now: SchoolTime) -> List<Day> {
   var swapped = copy days
-  swapped[at] = days[at].opened(term, hours, days[at].lineup.teaching(periods, term), now)
+  make_swap(term, edit swapped, swap, now)
   swapped
 }
 
