@@ -82,8 +82,12 @@ fn pushed_lineups(term: Term, days: [Day], hours: [Hours?], now: SchoolTime) -> 
 
   var lineups = days.map(each => each.lineup), previous: Lineup? = none
   for i, each in days {
-    if each.is_fixed(now) or hours[i] is none { continue }
-    lineups[i] = waiting.pop_front() else previous.map(last => last.next_in(term)) else each.lineup
+    if each.is_exam or hours[i] is none { continue }
+    if not each.has_begun(now) {
+      lineups[i] =
+        waiting.pop_front() else previous.map(last => last.next_in(term)) else each.lineup
+    }
+
     previous = lineups[i]
   }
 

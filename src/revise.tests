@@ -111,3 +111,25 @@ test "pushed closures, one after another, never break the rotation's order" (
   expect letters(days).replace("-", "") == "ABCABCABCA"[..10 - Set.of(closed).size]
   for i, each in days { expect each.is_open() != closed.has(i) }
 }
+
+// The principal may publish hours after comparing, and has to get the same days or a refusal.
+test "what a draft does doesn't depend on which earlier days have begun" (
+  closed: List<(DayIndex, Recovery)>,
+  reopened: DayIndex,
+  today: DayIndex,
+) {
+  var days = regular_days()
+  for (i, recovery) in closed {
+    days = revised(days, [Change { date: days[i].date, action: :closure }], recovery)
+  }
+
+  if today > reopened { return }
+  changes = [Change { date: days[reopened].date, action: :regular }]
+  expect revise(spring(), days, changes, :push, early_on(days[today].date.day))
+    == revised(days, changes, :push)
+}
+
+test "a last day that reopens carries on the rotation from the days that are past" {
+  days = revised(revised(regular_days(), [on(19, :closure)], :push), [on(9, :closure)], :push)
+  expect letters(revise(spring(), days, [on(19, :regular)], :push, early_on(19))) == "A-BCABCABC"
+}
