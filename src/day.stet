@@ -105,6 +105,9 @@ pub fn find_movable(days: [Day], date: Date, now: SchoolTime) -> Size {
 
 // Returns this day, open with these hours and this lineup.
 pub fn Day.opened(self, term: Term, hours: Hours, lineup: Lineup, now: SchoolTime) -> Day {
+  claim if succeeds { result.hours() == hours and result.lineup == lineup }
+  claim if succeeds and @hours() == hours and @lineup == lineup { result == self }
+
   if @hours() == hours and @lineup == lineup { return self }
 
   changed = open_day(term, @date, hours, lineup) catch reason {

@@ -21,8 +21,21 @@ pub fn revise(
 ) -> List<Day> {
   claim if succeeds { day.keeps_fixed_days(days, result, now) }
 
+  // A date that the changes don't name keeps its hours, and only a push touches it at all.
+  claim if succeeds {
+    every i in 0..days.size {
+      if not is_named(days[i], changes) {
+        result[i].hours() == days[i].hours() and if recovery is :skip { result[i] == days[i] }
+      }
+    }
+  }
+
   var hours = days.map(each => each.hours())
   for Change { date, action } in changes {
+    invariant hours.size == days.size and every i in 0..days.size {
+      if not is_named(days[i], changes) { hours[i] == days[i].hours() }
+    }
+
     at = day.find_movable(days, date, now)
     hours[at] = hours_after(term, hours[at], action) catch reason { fail Refusal { date, reason } }
   }
@@ -35,6 +48,12 @@ pub fn revise(
   var revised = copy days
   for i, each in days {
     invariant day.keeps_fixed_days(days, revised, now)
+    invariant every j in i..days.size { revised[j] == days[j] }
+    invariant every j in 0..days.size {
+      if not is_named(days[j], changes) {
+        revised[j].hours() == days[j].hours() and if recovery is :skip { revised[j] == days[j] }
+      }
+    }
 
     if each.is_fixed(now) { continue }
     if hours[i] is some(wanted) {
@@ -45,6 +64,10 @@ pub fn revise(
   }
 
   revised
+}
+
+spec fn is_named(named: Day, changes: [Change]) -> Bool {
+  any change in changes { change.date == named.date }
 }
 
 // Hours of none mean that the day is closed.
