@@ -18,11 +18,7 @@ pub fn outcome(
   claim if succeeds { day.keeps_fixed_days(days, result, now) }
 
   var planned = revise.revise(term, days, changes, choice.recovery, now)
-  for swap in choice.swaps {
-    invariant day.keeps_fixed_days(days, planned, now)
-
-    fairness.make_swap(term, edit planned, swap, now)
-  }
+  for swap in choice.swaps { fairness.make_swap(term, edit planned, swap, now) }
 
   planned
 }

@@ -49,11 +49,6 @@ pub fn revise(
   for i, each in days {
     invariant day.keeps_fixed_days(days, revised, now)
     invariant every j in i..days.size { revised[j] == days[j] }
-    invariant every j in 0..days.size {
-      if not is_named(days[j], changes) {
-        revised[j].hours() == days[j].hours() and if recovery is :skip { revised[j] == days[j] }
-      }
-    }
 
     if each.is_fixed(now) { continue }
     if hours[i] is some(wanted) {

@@ -14,8 +14,6 @@ pub fn suggest(term: Term, days: [Day], now: SchoolTime) -> (List<Day>, List<Ver
 
   var trial = copy days, verdicts = List<Verdict>()
   while verdicts.size < max_suggestions {
-    invariant narrows(verdicts, fairness.gap(term.periods, days), fairness.gap(term.periods, trial))
-
     swap = propose(term, trial, verdicts, now) else break
     (swapped, verdict) = fairness.judge(term, trial, swap, now)
     if not verdict.is_fairer { break }

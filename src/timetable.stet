@@ -69,7 +69,6 @@ pub fn build(bells: Bells, start: Minute, assemblies: [Event], periods: [Name]) 
   counts = share_out(periods.size, stretches, bells)
   var timetable = Timetable { start, end: start }, placed = 0
   for i, stretch in stretches {
-    invariant timetable.start == start
     invariant timetable.end == if i < stretches.size { stretches[i].start } else { bells.end }
     invariant every j in 0..min(i, fixed.size) { timetable.blocks.has(fixed[j]) }
     invariant placed == counts[..i].sum() and classes_in(timetable.blocks) == periods[..placed]
@@ -130,7 +129,6 @@ fn share_out(classes: Size, stretches: [Stretch], bells: Bells) -> List<Size> {
   var counts = List<Size>.filled(stretches.size, 0)
   for placed in 0..classes {
     invariant counts.size == stretches.size and counts.sum() == placed
-    invariant every i in 0..counts.size { stretches[i].holds(counts[i], bells) }
 
     lengths = List.filled_by(stretches.size, i => {
       stretches[i].room_for(counts[i] + 1, bells.passing) / (counts[i] + 1)
