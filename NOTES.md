@@ -15,6 +15,7 @@
 4. A swap is called fairer only if it narrows the gap between the most and the least taught periods.
 5. Only the principal changes the published schedule, and what's published is what the principal was shown.
 6. A family is shown every day that changed for their student, and nobody else sees their students.
+7. One principal always remains. The only one can't delete their account, and nobody changes their own role.
 
 ## Other rules that a user would notice
 - School days are a term's Mondays to Fridays, apart from its holidays. The rotation starts on the first of them, and doesn't count the others.

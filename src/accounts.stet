@@ -1,9 +1,11 @@
 // Signing up, logging in, changing a password and leaving.
+import error
 import json { Json }
 import server/account
 import server/http { Anyone, NoLimit, Request, Response, SignedIn }
 import server/members
 import server/verbs { Verbs }
+import ./access
 import ./state { database, State }
 
 pub fn add_routes(edit router: http.Router<Text>) {
@@ -46,8 +48,28 @@ fn change_password(caller: SignedIn<Text>, request: Request, body: NewPassword) 
   )
 }
 
-// Ten minutes after logging in, a member has to send their password to do this.
+// This long after logging in, a member has to send their password to leave.
+const password_grace = 10m
+
 fn leave(caller: SignedIn<Text>, request: Request) -> Response {
   password = account.password_if_sent(request)
-  members.delete_account(request, caller, password, database, password_grace: 600s)
+  if caller.role < access.principal_role {
+    return members.delete_account(request, caller, password, database, password_grace)
+  }
+
+  // The successor is looked for in the same change, or two principals could both leave at once.
+  members.confirm_caller(request, caller, password, database, password_grace)
+  database.write(request, caller, (_, tx) => {
+    has_successor = tx.members.list().items.any(member => {
+      member.role >= access.principal_role and member.id != tx.user_id
+    })
+
+    if not has_successor {
+      fail error.conflict("the only principal can't leave", code: "last_principal")
+    }
+
+    id = copy tx.user_id
+    members.remove_account(edit tx, id, members.as_self(), database)
+    http.empty(204)
+  })
 }

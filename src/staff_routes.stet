@@ -32,7 +32,8 @@ fn dismiss(principal: Principal, request: Request, id: Str) -> Response {
 }
 
 // A new principal has to be able to dismiss the old one, which the library's own rule for staff
-// wouldn't allow. Nobody may change their own role, so one principal always remains.
+// wouldn't allow. Nobody may change their own role, and `accounts.leave` refuses the only
+// principal, so one always remains.
 fn set_role(principal: Principal, request: Request, id: Str, role: Int) -> Response {
   database.write(request, principal.caller, (_, tx) => {
     if id == tx.user_id {
