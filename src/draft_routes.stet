@@ -22,7 +22,9 @@ data OnDate { date: Date }
 data LateStart { date: Date, start: ClockTime }
 data Assembly { date: Date, name: Name, start: ClockTime, end: ClockTime }
 
-type ChangeView = closure(OnDate) | late_start(LateStart) | assembly(Assembly) | regular(OnDate)
+// The access test follows the first kind with each of the others on the same date, so the first
+// can't be a closure.
+type ChangeView = regular(OnDate) | closure(OnDate) | late_start(LateStart) | assembly(Assembly)
 ChangeView is Json { tag = :member("kind") }
 
 type Changes = List<ChangeView> where it.size <= 400, "must have at most 400 changes"

@@ -553,8 +553,18 @@ fn set_up_family(name: Str) -> Customer {
 
   (pat, oli) = (log_in("pat"), log_in("oli"))
   school = School { pat, oli, term: anonymous().get("/terms").text_at("terms.0.id") }
-  draft = school.draft(one_of_each_change())
-  _ = oli.put(draft, edited(1, "Snow", one_of_each_change()))
+
+  // The access test makes up each kind of change from the first date, start and end that it finds
+  // here. So that date is an open day, and those times make an assembly that's clear of lunch.
+  changes = [
+    change("late_start", 10, `,"start":"10:00"`),
+    change("assembly", 11, `,"name":"Rally","start":"10:00","end":"10:30"`),
+    change("regular", 12),
+    change("closure", 15),
+  ]
+
+  draft = school.draft(changes)
+  _ = oli.put(draft, edited(1, "Snow", changes))
   swap = `{"recovery":"skip","swaps":[{"date":"2027-03-16","periods":["3","2"]}]}`
   for recovery in ["skip", "push"] {
     _ = oli.post("{draft}/preview", swap.replace("skip", recovery))
@@ -580,9 +590,19 @@ test "each route keeps families apart, and keeps to its roles" with scenarios {
   ])
 }
 
+// The search replays the set-up's requests, so the term is deleted again to leave its dates free.
+// The access test can't share this, as it would take the new revision for a leak between families.
+fn set_up_family_and_term(name: Str) -> Customer {
+  family = set_up_family(name)
+  pat = family.staff[0]
+  april = spring.replace("03-08", "04-05").replace("03-19", "04-07")
+  expect pat.delete("/terms/{pat.post("/terms", april).text_at("id")}").status() == 204
+  family
+}
+
 test "no sequence of requests breaks a rule" (seed: request_search.Seed) with scenarios {
   set_time_limit(5m)
-  request_search.run(with_school, seed, set_up_family)
+  request_search.run(with_school, seed, set_up_family_and_term)
 }
 
 test "nobody else can tell that Ann has a student" with scenarios {
