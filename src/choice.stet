@@ -16,6 +16,7 @@ pub fn outcome(
   now: SchoolTime,
 ) -> List<Day> {
   claim if succeeds { day.keeps_fixed_days(days, result, now) }
+  claim if succeeds { day.changed_days_have_own_bells(term, days, result) }
 
   var planned = revise.revise(term, days, changes, choice.recovery, now)
   for swap in choice.swaps { fairness.make_swap(term, edit planned, swap, now) }

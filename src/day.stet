@@ -42,7 +42,22 @@ pub type Status = open(hours: Hours, timetable: Timetable) | closed(Recovery)
 // A closed day keeps the lineup that it would have had, in case the closure is called off.
 pub data Day { date: Date, lineup: Lineup, status: Status, is_exam: Bool = false }
 
+// Whether the day's bells are those of its own late start, assemblies and periods, around the
+// term's lunches. A closed day has no bells to get wrong.
+pub fn Day.has_own_bells(self, term: Term) -> Bool {
+  :open(hours, times) = @status else return true
+  start = hours.late_start else term.bells.start
+  times.is_for(term.bells, start, hours.assemblies, @lineup.periods)
+}
+
+pub spec fn changed_days_have_own_bells(term: Term, before: [Day], after: [Day]) -> Bool {
+  after.size == before.size
+    and every i in 0..after.size { after[i] == before[i] or after[i].has_own_bells(term) }
+}
+
 fn open_day(term: Term, date: Date, hours: Hours, lineup: Lineup) -> Day {
+  claim if succeeds { result.has_own_bells(term) }
+
   start = hours.late_start else term.bells.start
   times = timetable.build(term.bells, start, hours.assemblies, lineup.periods)
   Day { date, lineup, status: :open(hours, times) }
@@ -51,6 +66,10 @@ fn open_day(term: Term, date: Date, hours: Hours, lineup: Lineup) -> Day {
 // Deals the rotation out over a new term's school days. It fails if any of the rotation's days
 // doesn't fit the bells, even one that the term is too short to reach.
 pub fn lay_out(term: Term) -> List<Day> {
+  claim if succeeds {
+    every each in result { each.has_own_bells(term) and term.covers(each.date) }
+  }
+
   for each in term.rotation {
     _ = open_day(term, term.first_day, Hours {}, Lineup.of(each))
   }
@@ -107,6 +126,7 @@ pub fn find_movable(days: [Day], date: Date, now: SchoolTime) -> Size {
 pub fn Day.opened(self, term: Term, hours: Hours, lineup: Lineup, now: SchoolTime) -> Day {
   claim if succeeds { result.hours() == hours and result.lineup == lineup }
   claim if succeeds and @hours() == hours and @lineup == lineup { result == self }
+  claim if succeeds { result == self or result.has_own_bells(term) }
 
   if @hours() == hours and @lineup == lineup { return self }
 

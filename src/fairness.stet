@@ -48,8 +48,20 @@ pub data Swap { date: Date, periods: Periods }
 
 pub fn make_swap(term: Term, edit days: List<Day>, swap: Swap, now: SchoolTime) {
   claim day.keeps_fixed_days(old days, days, now)
+  claim day.changed_days_have_own_bells(term, old days, days)
   claim every i in 0..days.size {
     if days[i].date != swap.date { days[i] == (old days)[i] }
+  }
+
+  // The swap's periods are taught, and the day keeps its hours and its place in the rotation.
+  claim if succeeds {
+    any i in 0..days.size {
+      days[i].date == swap.date
+        and days[i].is_open()
+        and days[i].lineup.periods == swap.periods
+        and days[i].lineup.rotation_day == (old days)[i].lineup.rotation_day
+        and days[i].hours() == (old days)[i].hours()
+    }
   }
 
   Swap { date, periods } = swap

@@ -20,6 +20,7 @@ pub fn revise(
   now: SchoolTime,
 ) -> List<Day> {
   claim if succeeds { day.keeps_fixed_days(days, result, now) }
+  claim if succeeds { day.changed_days_have_own_bells(term, days, result) }
 
   // A date that the changes don't name keeps its hours, and only a push touches it at all.
   claim if succeeds {
@@ -48,6 +49,7 @@ pub fn revise(
   var revised = copy days
   for i, each in days {
     invariant day.keeps_fixed_days(days, revised, now)
+    invariant day.changed_days_have_own_bells(term, days, revised)
     invariant every j in i..days.size { revised[j] == days[j] }
 
     if each.is_fixed(now) { continue }

@@ -39,19 +39,50 @@ pub type Timetable {
 
 pub Timetable is store.Row
 
+// Whether this is a timetable for that day, with those classes and events and no others. It shares
+// nothing with `build`, so that it would catch a slip there.
+pub fn Timetable.is_for(
+  self,
+  bells: Bells,
+  start: Minute,
+  assemblies: [Event],
+  periods: [Name],
+) -> Bool {
+  @start == start
+    and @end == bells.end
+    and classes_in(@blocks) == periods
+    and (bells.lunches.all(lunch => @blocks.any(block => block.is_lunch(lunch))))
+    and (assemblies.all(assembly => @blocks.any(block => block.is_assembly(assembly))))
+    and @blocks.all(block => block.belongs(bells, assemblies))
+}
+
 // The periods that these blocks teach, in order.
-spec fn classes_in(blocks: [Block]) -> [Name] {
+fn classes_in(blocks: [Block]) -> List<Name> {
   blocks.filter_map(block => if block.activity is :class(period) { period } else { none })
 }
 
-pub fn build(bells: Bells, start: Minute, assemblies: [Event], periods: [Name]) -> Timetable {
-  claim if succeeds { result.start == start and result.end == bells.end }
-  claim if succeeds {
-    every lunch in bells.lunches { result.blocks.has(lunch.as_lunch()) }
-      and every assembly in assemblies { result.blocks.has(assembly.as_assembly()) }
-  }
+fn Block.is_lunch(self, lunch: Event) -> Bool {
+  @activity is :lunch(name) and name == lunch.name and @start == lunch.start and @end == lunch.end
+}
 
-  claim if succeeds { classes_in(result.blocks) == periods }
+fn Block.is_assembly(self, event: Event) -> Bool {
+  @activity is :assembly(name)
+    and name == event.name
+    and @start == event.start
+    and @end == event.end
+}
+
+fn Block.belongs(self, bells: Bells, assemblies: [Event]) -> Bool {
+  match @activity {
+    :class(_) => @end - @start >= bells.shortest_class
+    :lunch(_) => bells.lunches.any(lunch => @is_lunch(lunch))
+    :assembly(_) => assemblies.any(assembly => @is_assembly(assembly))
+    :passing | :free => true
+  }
+}
+
+pub fn build(bells: Bells, start: Minute, assemblies: [Event], periods: [Name]) -> Timetable {
+  claim if succeeds { result.is_for(bells, start, assemblies, periods) }
 
   if start >= bells.end { fail Reason.day_too_short }
   var fixed = bells.lunches.map(lunch => lunch.as_lunch())
@@ -72,6 +103,7 @@ pub fn build(bells: Bells, start: Minute, assemblies: [Event], periods: [Name]) 
     invariant timetable.end == if i < stretches.size { stretches[i].start } else { bells.end }
     invariant every j in 0..min(i, fixed.size) { timetable.blocks.has(fixed[j]) }
     invariant placed == counts[..i].sum() and classes_in(timetable.blocks) == periods[..placed]
+    invariant every block in timetable.blocks { block.belongs(bells, assemblies) }
 
     timetable.add_classes(stretch, periods[placed..placed + counts[i]], bells)
     placed += counts[i]
@@ -148,6 +180,7 @@ fn Timetable.add_classes(edit self, stretch: Stretch, periods: [Name], bells: Be
   claim @start == old @start and @end == stretch.end
   claim every block in old @blocks { @blocks.has(block) }
   claim classes_in(@blocks) == classes_in(old @blocks) + periods
+  claim every block in @blocks { (old @blocks).has(block) or block.belongs(bells, []) }
 
   if periods.is_empty() { return @add_until(stretch.end, :free) }
 
@@ -158,6 +191,7 @@ fn Timetable.add_classes(edit self, stretch: Stretch, periods: [Name], bells: Be
       == stretch.end + if i == 0 { bells.passing - stretch.passing_before } else { 0 }
     invariant classes_in(@blocks) == classes_in(old @blocks) + periods[..i]
     invariant @start == old @start and every block in old @blocks { @blocks.has(block) }
+    invariant every block in @blocks { (old @blocks).has(block) or block.belongs(bells, []) }
 
     @add_until(@end + if i == 0 { stretch.passing_before } else { bells.passing }, :passing)
     length = room.ceil_div(periods.size - i)
