@@ -45,6 +45,13 @@ pub fn verdicts(
 
 // The days of `after` that differ from those of `before`, which has the same dates.
 pub fn changed_days(before: [Day], after: [Day]) -> List<Day> {
+  require before.size == after.size
+  claim every each in result {
+    any i in 0..after.size { each == after[i] and each != before[i] }
+  }
+
+  claim every i in 0..after.size { after[i] == before[i] or result.has(after[i]) }
+
   var changed = List<Day>()
   for i, each in after {
     if each != before[i] { changed.push(each) }

@@ -104,6 +104,15 @@ pub fn Day.is_fixed(self, now: SchoolTime) -> Bool { @is_exam or @has_begun(now)
 // Whether the store may save `after` in place of `before`, where none is no school. An exam day
 // may only lose its pin.
 pub fn may_replace(before: Day?, after: Day?, now: SchoolTime) -> Bool {
+  claim if result and before != after {
+    (before is not some(was) or not is_past(was, now))
+      and (after is not some(will_be) or not is_past(will_be, now))
+  }
+
+  claim if result and before is some(exam) and exam.is_exam {
+    after is some(kept) and kept == Day { ..exam, is_exam: kept.is_exam }
+  }
+
   if before == after { return true }
   if before is some(old_day) {
     if old_day.has_begun(now) { return false }
@@ -113,12 +122,16 @@ pub fn may_replace(before: Day?, after: Day?, now: SchoolTime) -> Bool {
   not (after is some(new_day) and new_day.has_begun(now))
 }
 
+pub fn Day.check_movable(self, now: SchoolTime) {
+  if @has_begun(now) { fail Refusal { date: @date, reason: :past_day } }
+  if @is_exam { fail Refusal { date: @date, reason: :exam_day } }
+}
+
 // Returns the position of the day that has this date, if that day may still be changed.
 pub fn find_movable(days: [Day], date: Date, now: SchoolTime) -> Size {
   at = days.find_where(each => each.date == date)
     else fail Refusal { date, reason: :not_a_school_day }
-  if days[at].has_begun(now) { fail Refusal { date, reason: :past_day } }
-  if days[at].is_exam { fail Refusal { date, reason: :exam_day } }
+  days[at].check_movable(now)
   at
 }
 

@@ -56,7 +56,15 @@ pub fn State.school_time(self, now: Moment) -> SchoolTime {
 }
 
 pub fn State.days_of(self, term: Term) -> List<Day> {
-  @days.all().from(term.first_day).through(term.last_day).values()
+  claim every each in result { @days.row(each.date) == each and term.covers(each.date) }
+
+  // A proof starts from any rows at all, so it has to be told what the rules keep true.
+  rows = @days.all().from(term.first_day).through(term.last_day).to_list()
+  if rows.any(((date, each)) => each.date != date or not term.covers(date)) {
+    panic("a term's days are saved under their own dates")
+  }
+
+  rows.map(((_, each)) => each)
 }
 
 // Returns the day as it was at that revision, or none if no publication has changed it since.
@@ -64,8 +72,43 @@ pub fn State.day_as_of(self, date: Date, revision: Int) -> Day? {
   @replaced_days.all().under(date).after((date, revision)).limit(1).values().first()
 }
 
+// Saves a new term with its days, as a new revision.
+pub fn State.add_term(edit self, id: Str, term: Term, days: [Day]) {
+  claim @terms.row(id) == term and @revision > old @revision
+  claim every date: Date {
+    @days.row(date) == (old @days).row(date)
+      or ((old @days).row(date) is none
+        and any each in days { each.date == date and @days.row(date) == each })
+  }
+
+  @revision += 1
+  @terms.insert(id, term)
+  for each in days { @days.insert(each.date, each) }
+}
+
+// Deletes these days, and what they were before.
+pub fn State.remove_days(edit self, days: [Day]) {
+  claim @revision > old @revision
+  claim every date: Date {
+    @days.row(date) == (old @days).row(date)
+      or (@days.row(date) is none and any each in days { each.date == date })
+  }
+
+  @revision += 1
+  for each in days {
+    @days.remove(each.date)
+    _ = @replaced_days.remove_range(:under(each.date))
+  }
+}
+
 // Saves the days that a draft changes, as a new revision.
 pub fn State.publish(edit self, title: Name, recovery: Recovery, changed: [Day], now: Moment) {
+  claim @revision > old @revision
+  claim every date: Date {
+    @days.row(date) == (old @days).row(date)
+      or any each in changed { each.date == date and @days.row(date) == each }
+  }
+
   @revision += 1
   for each in changed {
     replaced = @days.get(each.date) else panic("a draft only changes its term's days")
@@ -75,6 +118,27 @@ pub fn State.publish(edit self, title: Name, recovery: Recovery, changed: [Day],
 
   dates = changed.map(each => each.date)
   @publications.insert(@revision, Publication { title, recovery, at: now, dates })
+}
+
+// Whether a day may be saved under this date. A pin doesn't touch the bells.
+fn State.has_right_bells(self, date: Date, old_day: Day?, new_day: Day) -> Bool {
+  claim result
+    == ((old_day is some(pinned) and new_day == Day { ..pinned, is_exam: new_day.is_exam })
+      or any id: Text {
+        @terms.row(id) is some(own)
+          and new_day.date == date
+          and own.covers(date)
+          and new_day.has_own_bells(own)
+      })
+
+  if old_day is some(saved) and new_day == Day { ..saved, is_exam: new_day.is_exam } { return true }
+
+  for row in @terms.all() {
+    term = row.value()
+    if new_day.date == date and term.covers(date) and new_day.has_own_bells(term) { return true }
+  }
+
+  false
 }
 
 // Deletes what a removed member kept. The library calls it as that member.
@@ -101,11 +165,32 @@ pub State is saved_state.Stored {
       day.may_replace(old_day, new_day, before.school_time(tx.now))
     })
 
-    tx.guard_rule("past days and pinned exam days never move", keeps_fixed_days)
+    kept_fixed_days = tx.keeps_rule("past days and pinned exam days never move", keeps_fixed_days)
+    proved require kept_fixed_days
+
+    has_right_bells = days.all_changes(before.days, (date, old_day, new_day) => {
+      new_day is not some(saved) or after.has_right_bells(date, old_day, saved)
+    })
+
+    kept_right_bells =
+      tx.keeps_rule("a day's bells are those of its own hours and periods", has_right_bells)
+    proved require kept_right_bells
+
+    // Otherwise a day's bells could become wrong without the day being saved.
+    keeps_terms = terms.all_changes(before.terms, (_, old_term, new_term) => {
+      match (old_term, new_term) {
+        (none, some(added)) => terms.all().values().count(other => other.overlaps(added)) == 1
+        (some(removed), none) => after.days_of(removed).is_empty()
+        else => false
+      }
+    })
+
+    tx.guard_rule("a term is never edited, overlapped or deleted without its days", keeps_terms)
 
     is_counted = revision >= before.revision
       and days.all_changes(before.days, (_, _, _) => revision > before.revision)
-    tx.guard_rule("each change to the days makes a new revision", is_counted)
+    kept_count = tx.keeps_rule("each change to the days makes a new revision", is_counted)
+    proved require kept_count
 
     by_office = drafts.all_changes(before.drafts, (_, _, _) => tx.role >= access.office_role)
     tx.guard_rule("only staff change drafts", by_office)
@@ -117,7 +202,8 @@ pub State is saved_state.Stored {
 
     by_family = students.all_changes(before.students, ((family, _), _, _) => family == tx.user_id)
       and students.all_new_values(before.students, row => row.owner, id => id == tx.user_id)
-    tx.guard_rule("a family changes only its own students", by_family)
+    kept_by_family = tx.keeps_rule("a family changes only its own students", by_family)
+    proved require kept_by_family
 
     within_quota = students.count_under(tx.user_id) <= 20
     tx.guard_rule(

@@ -1,10 +1,18 @@
 // These tests break each rule in `State.rules` on purpose. The routes never do, so nothing else
 // would notice if a rule were weakened or removed.
-import ./samples { at, march, spring }
+import ./day { Hours }
+import ./samples { at, early_on, march, spring }
+import ./timetable { Event }
+
+fn with_term_but_no_days() -> State {
+  var state = State {}
+  state.terms.put("t", spring())
+  state
+}
 
 // Whether the rules let Ann, in this role, make this edit.
 fn is_allowed(role: Int, make_edit: fn(edit State)) -> Bool {
-  before = State {}
+  before = with_term_but_no_days()
   var after = copy before, tx = saved_state.fake_tx("ann", march(1).start_of_day(), role)
   make_edit(edit after)
   saved_state.run_rules(before, after, edit tx)
@@ -19,9 +27,11 @@ fn put_day(edit state: State, published: Day) {
 test "only the principal changes the published schedule" {
   role = each(access.family_role, access.office_role, access.principal_role)
   is_principal = role == access.principal_role
-  expect is_allowed(role, state => state.terms.put("t", spring())) == is_principal
+  next = Term { ..spring(), first_day: march(22), last_day: march(26) }
+  expect is_allowed(role, state => state.terms.put("u", next)) == is_principal
   first = day.lay_out(spring())[0]
   expect is_allowed(role, state => put_day(edit state, first)) == is_principal
+  expect is_allowed(role, state => state.replaced_days.put((first.date, 1), first)) == is_principal
   expect is_allowed(role, state => state.publish("Nothing", :skip, [], Moment.epoch()))
     == is_principal
 }
@@ -46,7 +56,7 @@ test "each change to the days makes a new revision" {
 
 // Whether the principal may replace a day at this time on March 8.
 fn may_save(old_day: Day?, new_day: Day?, minute: Int) -> Bool {
-  var before = State {}
+  var before = with_term_but_no_days()
   if old_day is some(saved) { put_day(edit before, saved) }
   now = march(8).start_of_day() + 1m * minute
   var after = copy before, tx = saved_state.fake_tx("pat", now, access.principal_role)
@@ -72,6 +82,84 @@ test "an exam day can lose its pin, and nothing else" {
   expect may_save(exam, open, 0) and not may_save(exam, none, 0)
   expect not may_save(exam, Day { ..exam, status: :closed(:skip) }, 0)
   expect not may_save(exam, Day { ..open, status: :closed(:skip) }, 0)
+}
+
+// The name of the first rule that the principal would break by this edit to the spring term.
+fn broken_by(make_edit: fn(edit State)) -> Text? {
+  var before = State {}
+  before.add_term("t", spring(), day.lay_out(spring()))
+  var after = copy before
+  var tx = saved_state.fake_tx("pat", march(1).start_of_day(), access.principal_role)
+  make_edit(edit after)
+  saved_state.run_rules(before, after, edit tx)
+  tx.broken_rule.map(rule => "{rule.text()}")
+}
+
+fn broken_by_publishing(changed: Day) -> Text? {
+  broken_by(state => state.publish("Snow", :skip, [changed], Moment.epoch()))
+}
+
+const own_bells = "a day's bells are those of its own hours and periods"
+
+test "a day can't be saved with bells for other hours" {
+  rally = Event { name: "Rally", start: at(9, 0), end: at(10, 0) }
+  choices = [
+    Hours {},
+    Hours { late_start: at(8, 30) },
+    Hours { assemblies: [rally] },
+    Hours { assemblies: [Event { ..rally, name: "Fair" }] },
+    Hours { assemblies: [Event { ..rally, start: at(9, 1) }] },
+    Hours { assemblies: [Event { ..rally, end: at(10, 1) }] },
+  ]
+
+  (built_for, stated) = (choices[each(0..6)], choices[each(0..6)])
+  first = day.lay_out(spring())[0]
+  built = first.opened(spring(), built_for, first.lineup, early_on(1))
+  :open(_, times) = built.status else panic("it's open")
+  expect broken_by_publishing(Day { ..first, status: :open(stated, times) })
+    == if stated == built_for { none } else { own_bells }
+}
+
+test "a day can't be saved with bells for other periods, or for another term" {
+  days = day.lay_out(spring())
+  expect broken_by_publishing(Day { ..days[0], lineup: days[1].lineup }) == own_bells
+  expect broken_by_publishing(Day { ..days[1], date: days[0].date }) is none
+
+  var moved_lunch = spring(), no_lunch = spring(), early_end = spring(), short_class = spring()
+  moved_lunch.bells.lunches = [Event { name: "Lunch", start: at(11, 0), end: at(11, 31) }]
+  no_lunch.bells.lunches = []
+  early_end.bells.end -= 1
+  for other in [moved_lunch, no_lunch, early_end] {
+    expect broken_by_publishing(day.lay_out(other)[0]) == own_bells
+  }
+
+  short_class.bells.shortest_class = 1
+  fair = Event { name: "Fair", start: at(11, 30), end: at(14, 30) }
+  hours = Hours { late_start: at(10, 0), assemblies: [fair] }
+  expect broken_by_publishing(days[0].opened(short_class, hours, days[0].lineup, early_on(1)))
+    == own_bells
+}
+
+test "a day can't be saved outside its term, or under another date" {
+  stray = Day { ..day.lay_out(spring())[0], date: march(22) }
+  key = march(each(13, 22))
+  expect broken_by(state => {
+    state.days.put(key, stray)
+    state.revision += 1
+  }) == own_bells
+}
+
+test "a term is never edited, overlapped or deleted without its days" {
+  rule = "a term is never edited, overlapped or deleted without its days"
+  next = Term { ..spring(), first_day: march(20), last_day: march(26) }
+  expect broken_by(state => state.terms.put("u", next)) is none
+  expect broken_by(state => state.terms.put("u", Term { ..next, first_day: march(19) })) == rule
+  expect broken_by(state => state.terms.put("t", Term { ..spring(), name: "Fall" })) == rule
+  expect broken_by(state => state.terms.remove("t")) == rule
+  expect broken_by(state => {
+    state.remove_days(state.days_of(spring()))
+    state.terms.remove("t")
+  }) is none
 }
 
 fn add_students(edit state: State, family: Str, owner: Str, count: Int) {

@@ -62,23 +62,24 @@ fn TermSummary.of(id: Str, term: Term) -> TermSummary {
 fn create(principal: Principal, request: Request, body: TermBody) -> Response {
   term = body.to_term()
   if term.flaw() is some(flaw) { fail error.bad_request("{flaw.message}", code: "{flaw}") }
-  days = day.lay_out(term) catch reason {
-    fail error.bad_request("{reason.message}", code: "{reason}")
-  }
 
   database.write(request, principal.caller, (state, tx) => {
+    // The proof of the store's rules only knows about days that are laid out inside the change.
+    days = day.lay_out(term) catch reason {
+      fail error.bad_request("{reason.message}", code: "{reason}")
+    }
+
     if state.terms.all().values().any(other => other.overlaps(term)) {
       fail error.conflict("another term has some of these dates", code: "terms_overlap")
     }
 
-    if days[0].has_begun(state.school_time(tx.now)) {
+    now = state.school_time(tx.now)
+    if days.any(each => each.has_begun(now)) {
       fail error.conflict("the term's first school day has already begun", code: "past_day")
     }
 
     id = tx.new_id()
-    state.terms.insert(id, term)
-    state.revision += 1
-    for each in days { state.days.insert(each.date, each) }
+    state.add_term(id, term, days)
     Created(TermSummary.of(id, term)).respond()
   })
 }
@@ -108,14 +109,12 @@ fn delete(principal: Principal, request: Request, id: Str) -> Response {
     days = state.days_of(error.found(state.terms.get(id)))
     now = state.school_time(tx.now)
     for each in days {
-      _ = day.find_movable(days, each.date, now) catch refusal { fail refusal.to_error() }
-      state.days.remove(each.date)
-      _ = state.replaced_days.remove_range(:under(each.date))
+      each.check_movable(now) catch refusal { fail refusal.to_error() }
     }
 
+    state.remove_days(days)
     for draft in state.drafts.all_with_key(it => it.term, id).keys() { state.drafts.remove(draft) }
     state.terms.remove(id)
-    state.revision += 1
     http.empty(204)
   })
 }
