@@ -17,9 +17,18 @@ pub fn outcome(
 ) -> List<Day> {
   claim if succeeds { day.keeps_fixed_days(days, result, now) }
   claim if succeeds { day.changed_days_have_own_bells(term, days, result) }
+  claim if succeeds {
+    revise.revise(term, days, changes, choice.recovery, now) returns drafted
+      and fairness.after_swaps(term, drafted, choice.swaps, now) == result
+  }
 
   var planned = revise.revise(term, days, changes, choice.recovery, now)
-  for swap in choice.swaps { fairness.make_swap(term, edit planned, swap, now) }
+  spec revised = planned
+  for i, swap in choice.swaps {
+    invariant fairness.after_swaps(term, revised, choice.swaps[..i], now) == planned
+
+    fairness.make_swap(term, edit planned, swap, now)
+  }
 
   planned
 }
@@ -33,8 +42,19 @@ pub fn verdicts(
   choice: Choice,
   now: SchoolTime,
 ) -> List<Verdict> {
+  claim if succeeds {
+    fairness.swaps_in(result) == choice.swaps
+      and revise.revise(term, days, changes, choice.recovery, now) returns drafted
+      and fairness.judged_in_order(term, drafted, result, now)
+  }
+
   var planned = revise.revise(term, days, changes, choice.recovery, now), judged = List<Verdict>()
-  for swap in choice.swaps {
+  spec revised = planned
+  for i, swap in choice.swaps {
+    invariant fairness.swaps_in(judged) == choice.swaps[..i]
+    invariant fairness.after_swaps(term, revised, choice.swaps[..i], now) == planned
+    invariant fairness.judged_in_order(term, revised, judged, now)
+
     (swapped, verdict) = fairness.judge(term, planned, swap, now)
     planned = swapped
     judged.push(verdict)

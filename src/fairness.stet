@@ -27,15 +27,19 @@ pub fn minutes_in_day(day: Day, period: Name) -> Int {
   })
 }
 
+// No two periods are further apart than this many minutes, and some two are just that far apart.
+pub spec fn has_gap(periods: [Name], days: [Day], minutes: Int) -> Bool {
+  (every a in periods {
+    every b in periods { taught(days, a) - taught(days, b) <= minutes }
+  })
+    and any a in periods {
+      any b in periods { taught(days, a) - taught(days, b) == minutes }
+    }
+}
+
 // How many more minutes the most taught period gets than the least.
 pub fn gap(periods: Periods, days: [Day]) -> Int {
-  claim every a in periods {
-    every b in periods { taught(days, a) - taught(days, b) <= result }
-  }
-
-  claim any a in periods {
-    any b in periods { taught(days, a) - taught(days, b) == result }
-  }
+  claim has_gap(periods, days, result)
 
   totals = periods.map(period => minutes_taught(days, period))
   most = totals.max() else panic("a term has a period")
@@ -80,6 +84,33 @@ pub fn with_swap(term: Term, days: [Day], swap: Swap, now: SchoolTime) -> List<D
   swapped
 }
 
+// The days after these swaps are made in order, or none if one of them is refused.
+pub spec fn after_swaps(term: Term, days: [Day], swaps: [Swap], now: SchoolTime) -> [Day]? {
+  last = swaps.last() else return days
+  before = try after_swaps(term, days, swaps[..swaps.size - 1], now)
+  if before.size <= Size.max_items() and with_swap(term, before, last, now) returns after {
+    after
+  } else {
+    none
+  }
+}
+
+pub proof fn swaps_follow_on(
+  term: Term,
+  days: [Day],
+  first: [Swap],
+  rest: [Swap],
+  now: SchoolTime,
+) {
+  claim if after_swaps(term, days, first, now) is some(midway) {
+    after_swaps(term, days, first + rest, now) == after_swaps(term, midway, rest, now)
+  }
+
+  if not rest.is_empty() {
+    swaps_follow_on(term, days, first, rest[..rest.size - 1], now)
+  }
+}
+
 // Only `judge` makes one, so nothing else can call a swap fairer.
 pub type Verdict {
   pub readonly swap: Swap,
@@ -114,4 +145,16 @@ pub fn judge(term: Term, days: [Day], swap: Swap, now: SchoolTime) -> (List<Day>
   swapped = with_swap(term, days, swap, now)
   (gap_before, gap_after) = (gap(term.periods, days), gap(term.periods, swapped))
   (swapped, Verdict { swap, gap_before, gap_after, is_fairer: gap_after < gap_before })
+}
+
+pub spec fn swaps_in(verdicts: [Verdict]) -> [Swap] { verdicts.map(verdict => verdict.swap) }
+
+// Each verdict has the gaps from just before and just after its swap, given the swaps before it.
+pub spec fn judged_in_order(term: Term, days: [Day], verdicts: [Verdict], now: SchoolTime) -> Bool {
+  every i in 0..verdicts.size {
+    after_swaps(term, days, swaps_in(verdicts)[..i], now) is some(before)
+      and after_swaps(term, days, swaps_in(verdicts)[..i + 1], now) is some(after)
+      and has_gap(term.periods, before, verdicts[i].gap_before)
+      and has_gap(term.periods, after, verdicts[i].gap_after)
+  }
 }

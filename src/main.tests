@@ -296,6 +296,24 @@ test "a preview judges swaps of the office's own" with scenarios {
   })
 }
 
+test "a preview judges each swap given those before it" with scenarios {
+  with_server(() => {
+    school = open_school()
+    draft = school.draft([change("closure", 9), change("closure", 12)])
+
+    // Either swap alone would be fairer, but after the first, the second goes too far.
+    swaps = `[{"date":"2027-03-08","periods":["1","3"]},{"date":"2027-03-11","periods":["1","3"]}]`
+    reply = school.oli.post("{draft}/preview", `{"recovery":"skip","swaps":` + swaps + `}`)
+    expect reply.json_at("options.0.swaps")
+      == `[{"date":"2027-03-08","periods":["1","3"],"gap_before":525,"gap_after":175,"fairer":true},`
+        + `{"date":"2027-03-11","periods":["1","3"],"gap_before":175,"gap_after":175,"fairer":false}]`
+
+    // The suggestions start from there too.
+    expect reply.int_at("options.0.teaching.gap") == 175
+    expect reply.int_at("options.0.suggested_swaps.size") == 0
+  })
+}
+
 test "a comparison says why a draft can no longer be carried out" with scenarios {
   with_server(() => {
     school = open_school()
@@ -363,6 +381,34 @@ test "the principal publishes exactly the days that were previewed" with scenari
     notice = anonymous().get("/publications")
     expect notice.text_at("publications.0.title") == "Snow"
     expect notice.json_at("publications.0.dates") == published.json_at("changed_dates")
+  })
+}
+
+test "publishing suggestions from the top gives the gap that was promised" with scenarios {
+  with_server(() => {
+    school = open_school()
+    draft = school.draft(
+      [9, 12, 17].map(date => change("closure", date))
+        + [change("late_start", 15, `,"start":"10:00"`)]
+    )
+    seen = school.oli.get("{draft}/comparison")
+    count = seen.int_at("options.0.suggested_swaps.size")
+    expect count == 2
+
+    taken = each(1, 2)
+    swaps = List.filled_by(taken, i => {
+      at = "options.0.suggested_swaps.{i}"
+      `{"date":` + seen.json_at("{at}.date") + `,"periods":` + seen.json_at("{at}.periods") + `}`
+    })
+
+    decision = school.decision(draft, "skip", "[{swaps.join(",")}]")
+    expect school.pat.post("{draft}/publish", decision).status() == 200
+    saved = school.oli.get("{school.draft([])}/comparison")
+    expect saved.int_at("published.gap")
+      == seen.int_at("options.0.suggested_swaps.{taken - 1}.gap_after")
+    if taken == count {
+      expect saved.json_at("published") == seen.json_at("options.0.teaching_with_suggestions")
+    }
   })
 }
 

@@ -1,7 +1,9 @@
 // Searches for swaps that even out teaching minutes. The search only proposes, and
 // `fairness.judge` decides.
+import ./choice { Choice }
 import ./day { Day, SchoolTime }
 import ./fairness { Swap, Verdict }
+import ./revise { Change }
 import ./term { Term }
 
 const max_suggestions = 20
@@ -12,8 +14,16 @@ pub fn suggest(term: Term, days: [Day], now: SchoolTime) -> (List<Day>, List<Ver
     narrows(result.1, fairness.gap(term.periods, days), fairness.gap(term.periods, result.0))
   }
 
+  claim if succeeds {
+    fairness.after_swaps(term, days, fairness.swaps_in(result.1), now) == result.0
+      and fairness.judged_in_order(term, days, result.1, now)
+  }
+
   var trial = copy days, verdicts = List<Verdict>()
   while verdicts.size < max_suggestions {
+    invariant fairness.after_swaps(term, days, fairness.swaps_in(verdicts), now) == trial
+    invariant fairness.judged_in_order(term, days, verdicts, now)
+
     swap = propose(term, trial, verdicts, now) else break
     (swapped, verdict) = fairness.judge(term, trial, swap, now)
     if not verdict.is_fairer { break }
@@ -22,6 +32,37 @@ pub fn suggest(term: Term, days: [Day], now: SchoolTime) -> (List<Day>, List<Ver
   }
 
   (trial, verdicts)
+}
+
+// If the principal adds some suggestions from the top to the choice that they were made for, the
+// days get the gap that the last of those promised. All of them give the days that were shown.
+pub proof fn keeps_its_promise(
+  term: Term,
+  days: [Day],
+  changes: [Change],
+  previewed: Choice,
+  published: Choice,
+  taken: Size,
+  now: SchoolTime,
+) {
+  claim if revise.revise(term, days, changes, previewed.recovery, now) returns _
+      and choice.outcome(term, days, changes, previewed, now) returns planned
+      and suggest(term, planned, now) returns (evened, verdicts)
+      and 1 <= taken <= verdicts.size
+      and published.recovery == previewed.recovery
+      and published.swaps == previewed.swaps + fairness.swaps_in(verdicts)[..taken]
+      and choice.outcome(term, days, changes, published, now) returns saved {
+    fairness.has_gap(term.periods, saved, verdicts[taken - 1].gap_after)
+      and if taken == verdicts.size { saved == evened }
+  }
+
+  if revise.revise(term, days, changes, previewed.recovery, now) returns revised
+      and choice.outcome(term, days, changes, previewed, now) returns planned
+      and suggest(term, planned, now) returns (_, verdicts)
+      and taken <= verdicts.size {
+    added = fairness.swaps_in(verdicts)[..taken]
+    fairness.swaps_follow_on(term, revised, previewed.swaps, added, now)
+  }
 }
 
 // The swaps take the gap from `first` to `last`, and every one of them narrows it.

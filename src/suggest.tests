@@ -1,5 +1,5 @@
 import ./names { Name }
-import ./revise { Action, Change }
+import ./revise { Action }
 import ./samples { at, early_on, march, spring }
 import ./term { RotationDay }
 
