@@ -31,8 +31,20 @@ pub fn revise(
     }
   }
 
+  // Each day gets just what the changes ask for.
+  claim if succeeds and has_different_dates(days) {
+    every i in 0..days.size { asked_of(days[i], changes).is_met_by(result[i].hours()) }
+  }
+
   var hours = days.map(each => each.hours())
-  for Change { date, action } in changes {
+  for done, Change { date, action } in changes {
+    invariant if has_different_dates(days) {
+      every i in 0..days.size {
+        asked_of(days[i], changes[..done]).is_met_by(hours[i])
+          and if days[i].is_fixed(now) { hours[i] == days[i].hours() }
+      }
+    }
+
     invariant hours.size == days.size and every i in 0..days.size {
       if not is_named(days[i], changes) { hours[i] == days[i].hours() }
     }
@@ -51,6 +63,9 @@ pub fn revise(
     invariant day.keeps_fixed_days(days, revised, now)
     invariant day.changed_days_have_own_bells(term, days, revised)
     invariant every j in i..days.size { revised[j] == days[j] }
+    invariant every j in 0..i {
+      revised[j].hours() == if days[j].is_fixed(now) { days[j].hours() } else { hours[j] }
+    }
 
     if each.is_fixed(now) { continue }
     if hours[i] is some(wanted) {
@@ -65,6 +80,37 @@ pub fn revise(
 
 spec fn is_named(named: Day, changes: [Change]) -> Bool {
   any change in changes { change.date == named.date }
+}
+
+pub spec fn has_different_dates(days: [Day]) -> Bool {
+  every i in 0..days.size {
+    every j in 0..i { days[j].date != days[i].date }
+  }
+}
+
+spec data Asked { is_open: Bool, late_start: Minute? = none, assemblies: List<Event> = [] }
+
+// What the changes ask of one day, on top of what it has.
+spec fn asked_of(published: Day, changes: [Change]) -> Asked {
+  last = changes.last() else {
+    :open(hours, _) = published.status else return Asked { is_open: false }
+    return Asked { is_open: true, late_start: hours.late_start, assemblies: hours.assemblies }
+  }
+
+  earlier = asked_of(published, changes[..changes.size - 1])
+  if last.date != published.date { return earlier }
+
+  match last.action {
+    :closure => Asked { is_open: false }
+    :regular => Asked { is_open: true }
+    :late_start(start) => Asked { ..earlier, is_open: true, late_start: start }
+    :assembly(event) => Asked { ..earlier, is_open: true, assemblies: earlier.assemblies + [event] }
+  }
+}
+
+spec fn Asked.is_met_by(self, hours: Hours?) -> Bool {
+  open = hours else return not @is_open
+  @is_open and open.late_start == @late_start and open.assemblies == @assemblies
 }
 
 // Hours of none mean that the day is closed.
