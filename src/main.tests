@@ -412,6 +412,20 @@ test "publishing suggestions from the top gives the gap that was promised" with 
   })
 }
 
+test "a swap that was published moves with its rotation day in a later push" with scenarios {
+  with_server(() => {
+    school = open_school()
+    swap = `[{"date":"2027-03-10","periods":["3","1"]}]`
+    expect school.publish([], "skip", swap).status() == 200
+    swapped = anonymous().get("/days/2027-03-10").body
+
+    expect school.publish([change("closure", each(9, 10))], "push").status() == 200
+    expect anonymous().get("/days/2027-03-11").body == swapped.replace("03-10", "03-11")
+    calendar = anonymous().get("/terms/{school.term}")
+    expect calendar.body.count(`"swapped":true`) == 1
+  })
+}
+
 test "a choice isn't published once its draft is edited or its day has begun" with scenarios {
   with_server(() => {
     school = open_school()

@@ -36,8 +36,21 @@ pub fn revise(
     every i in 0..days.size { asked_of(days[i], changes).is_met_by(result[i].hours()) }
   }
 
+  // Skipping moves no lineup, and pushing keeps them in order. Either way they keep their swaps.
+  claim if succeeds {
+    match recovery {
+      :skip => every i in 0..days.size { result[i].lineup == days[i].lineup }
+      :push =>
+        is_pushed(days, result.map(each => each.hours()), result.map(each => each.lineup), now)
+    }
+  }
+
   var hours = days.map(each => each.hours())
   for done, Change { date, action } in changes {
+    invariant hours.size == days.size and every i in 0..days.size {
+      if days[i].is_fixed(now) { hours[i] == days[i].hours() }
+    }
+
     invariant if has_different_dates(days) {
       every i in 0..days.size {
         asked_of(days[i], changes[..done]).is_met_by(hours[i])
@@ -63,6 +76,7 @@ pub fn revise(
     invariant day.keeps_fixed_days(days, revised, now)
     invariant day.changed_days_have_own_bells(term, days, revised)
     invariant every j in i..days.size { revised[j] == days[j] }
+    invariant every j in 0..i { revised[j].lineup == lineups[j] }
     invariant every j in 0..i {
       revised[j].hours() == if days[j].is_fixed(now) { days[j].hours() } else { hours[j] }
     }
@@ -75,6 +89,8 @@ pub fn revise(
     }
   }
 
+  prove revised.map(each => each.hours()) == hours
+  prove revised.map(each => each.lineup) == lineups
   revised
 }
 
@@ -135,8 +151,16 @@ fn hours_after(term: Term, hours: Hours?, action: Action) -> Hours? {
 // the fixed ones. Those that are left over are lost. If a closure was called off, there are too
 // few, and the rotation carries on.
 fn pushed_lineups(term: Term, days: [Day], hours: [Hours?], now: SchoolTime) -> List<Lineup> {
+  proved require hours.size == days.size
+  claim result.size == days.size and is_pushed(days, hours, result, now)
+  claim every i in 0..days.size {
+    if days[i].is_fixed(now) or hours[i] is none { result[i] == days[i].lineup }
+  }
+
   var waiting = Deque<Lineup>()
   for i, each in days {
+    invariant waiting.items() == still_to_teach(days, hours, i, now)
+
     has_turn = match each.status {
       :open(_, _) => true
       :closed(:skip) => hours[i] is not none
@@ -147,7 +171,20 @@ fn pushed_lineups(term: Term, days: [Day], hours: [Hours?], now: SchoolTime) -> 
   }
 
   var lineups = days.map(each => each.lineup), previous: Lineup? = none
+  spec all = still_to_teach(days, hours, days.size, now)
   for i, each in days {
+    invariant lineups.size == days.size
+    invariant waiting.items() == all[min(turns_before(days, hours, i, now), all.size)..]
+    invariant every j in 0..days.size {
+      if j >= i or days[j].is_fixed(now) or hours[j] is none { lineups[j] == days[j].lineup }
+    }
+
+    invariant every j in 0..i {
+      if takes_turn(days[j], hours[j], now) and turns_before(days, hours, j, now) < all.size {
+        lineups[j] == all[turns_before(days, hours, j, now)]
+      }
+    }
+
     if each.is_exam or hours[i] is none { continue }
     if not each.has_begun(now) {
       lineups[i] =
@@ -158,4 +195,37 @@ fn pushed_lineups(term: Term, days: [Day], hours: [Hours?], now: SchoolTime) -> 
   }
 
   lineups
+}
+
+// The open days that can move get the lineups that were still to be taught, in their order, for as
+// long as those last.
+spec fn is_pushed(days: [Day], hours: [Hours?], lineups: [Lineup], now: SchoolTime) -> Bool {
+  due = still_to_teach(days, hours, days.size, now)
+  hours.size == days.size and lineups.size == days.size and every i in 0..days.size {
+    if takes_turn(days[i], hours[i], now) and turns_before(days, hours, i, now) < due.size {
+      lineups[i] == due[turns_before(days, hours, i, now)]
+    }
+  }
+}
+
+// The lineups of the movable days before `end` that were open, or were skipped and now reopen.
+spec fn still_to_teach(days: [Day], hours: [Hours?], end: Int, now: SchoolTime) -> [Lineup] {
+  if not 0 < end <= min(days.size, hours.size) { return [] }
+
+  last = days[end - 1]
+  is_due = last.is_open() or (last.status == :closed(:skip) and hours[end - 1] is not none)
+  still_to_teach(days, hours, end - 1, now)
+    + if is_due and not last.is_fixed(now) { [last.lineup] } else { [] }
+}
+
+spec fn takes_turn(published: Day, hours: Hours?, now: SchoolTime) -> Bool {
+  hours is not none and not published.is_fixed(now)
+}
+
+spec fn turns_before(days: [Day], hours: [Hours?], end: Int, now: SchoolTime) -> Int {
+  claim result >= 0
+
+  if not 0 < end <= min(days.size, hours.size) { return 0 }
+  turns_before(days, hours, end - 1, now)
+    + if takes_turn(days[end - 1], hours[end - 1], now) { 1 } else { 0 }
 }
