@@ -101,6 +101,10 @@ pub fn Day.has_begun(self, now: SchoolTime) -> Bool {
 
 pub fn Day.is_fixed(self, now: SchoolTime) -> Bool { @is_exam or @has_begun(now) }
 
+pub fn Day.is_same_but_for_pin(self, other: Day) -> Bool {
+  self == Day { ..other, is_exam: @is_exam }
+}
+
 // Whether the store may save `after` in place of `before`, where none is no school. An exam day
 // may only lose its pin.
 pub fn may_replace(before: Day?, after: Day?, now: SchoolTime) -> Bool {

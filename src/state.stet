@@ -124,15 +124,14 @@ pub fn State.publish(edit self, title: Name, recovery: Recovery, changed: [Day],
 // Whether a day may be saved under this date. A pin doesn't touch the bells.
 fn State.has_right_bells(self, date: Date, old_day: Day?, new_day: Day) -> Bool {
   claim result
-    == ((old_day is some(pinned) and new_day == Day { ..pinned, is_exam: new_day.is_exam })
-      or any id: Text {
-        @terms.row(id) is some(own)
-          and new_day.date == date
-          and own.covers(date)
-          and new_day.has_own_bells(own)
-      })
+    == ((old_day is some(pinned) and new_day.is_same_but_for_pin(pinned)) or any id: Text {
+      @terms.row(id) is some(own)
+        and new_day.date == date
+        and own.covers(date)
+        and new_day.has_own_bells(own)
+    })
 
-  if old_day is some(saved) and new_day == Day { ..saved, is_exam: new_day.is_exam } { return true }
+  if old_day is some(saved) and new_day.is_same_but_for_pin(saved) { return true }
 
   for row in @terms.all() {
     term = row.value()
@@ -192,6 +191,21 @@ pub State is saved_state.Stored {
       and days.all_changes(before.days, (_, _, _) => revision > before.revision)
     kept_count = tx.keeps_rule("each change to the days makes a new revision", is_counted)
     proved require kept_count
+
+    // A family's changed days are found from these, so one that's missing would hide a change.
+    is_recorded = days.all_changes(before.days, (date, old_day, new_day) => {
+      (some(was), some(saved)) = (old_day, new_day) else return true
+      saved.is_same_but_for_pin(was) or replaced_days.get((date, revision)) == was
+    })
+
+    stays_recorded = replaced_days.all_changes(before.replaced_days, ((date, at), old_day, _) => {
+      if old_day is none { at == revision } else { not days.has(date) }
+    })
+
+    tx.guard_rule(
+      "a day's earlier versions are kept for as long as it is",
+      is_recorded and stays_recorded,
+    )
 
     by_office = drafts.all_changes(before.drafts, (_, _, _) => tx.role >= access.office_role)
     tx.guard_rule("only staff change drafts", by_office)

@@ -31,7 +31,7 @@ test "only the principal changes the published schedule" {
   expect is_allowed(role, state => state.terms.put("u", next)) == is_principal
   first = day.lay_out(spring())[0]
   expect is_allowed(role, state => put_day(edit state, first)) == is_principal
-  expect is_allowed(role, state => state.replaced_days.put((first.date, 1), first)) == is_principal
+  expect is_allowed(role, state => state.replaced_days.put((first.date, 0), first)) == is_principal
   expect is_allowed(role, state => state.publish("Nothing", :skip, [], Moment.epoch()))
     == is_principal
 }
@@ -63,6 +63,7 @@ fn may_save(old_day: Day?, new_day: Day?, minute: Int) -> Bool {
   after.days.remove(march(8))
   after.revision += 1
   if new_day is some(saved) { put_day(edit after, saved) }
+  if old_day is some(saved) { after.replaced_days.put((march(8), after.revision), saved) }
   saved_state.run_rules(before, after, edit tx)
   tx.broken_rule is none
 }
@@ -84,10 +85,16 @@ test "an exam day can lose its pin, and nothing else" {
   expect not may_save(exam, Day { ..open, status: :closed(:skip) }, 0)
 }
 
-// The name of the first rule that the principal would break by this edit to the spring term.
+fn closed_on(date: Int) -> Day {
+  Day { ..day.lay_out(spring())[0], date: march(date), status: :closed(:skip) }
+}
+
+// The name of the first rule that the principal would break by this edit to the spring term, in
+// which revision 2 closed March 9.
 fn broken_by(make_edit: fn(edit State)) -> Text? {
   var before = State {}
   before.add_term("t", spring(), day.lay_out(spring()))
+  before.publish("Snow", :skip, [closed_on(9)], Moment.epoch())
   var after = copy before
   var tx = saved_state.fake_tx("pat", march(1).start_of_day(), access.principal_role)
   make_edit(edit after)
@@ -160,6 +167,22 @@ test "a term is never edited, overlapped or deleted without its days" {
     state.remove_days(state.days_of(spring()))
     state.terms.remove("t")
   }) is none
+}
+
+test "a day's earlier versions are kept for as long as it is" {
+  rule = "a day's earlier versions are kept for as long as it is"
+  first = day.lay_out(spring())[0]
+  expect broken_by_publishing(closed_on(8)) is none
+  expect broken_by(state => put_day(edit state, Day { ..first, is_exam: true })) is none
+  expect broken_by(state => put_day(edit state, closed_on(8))) == rule
+  expect broken_by(state => {
+    put_day(edit state, closed_on(8))
+    state.replaced_days.put((march(8), state.revision), closed_on(8))
+  }) == rule
+
+  expect broken_by(state => state.replaced_days.remove((march(9), 2))) == rule
+  expect broken_by(state => state.replaced_days.put((march(9), 2), closed_on(9))) == rule
+  expect broken_by(state => state.replaced_days.put((march(9), 1), closed_on(9))) == rule
 }
 
 fn add_students(edit state: State, family: Str, owner: Str, count: Int) {
