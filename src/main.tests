@@ -1,5 +1,6 @@
 // These tests run the real server on a simulated network, disk and clock. Each starts on Monday,
 // March 1, 2027, just after 03:00 at the school.
+import json { Json }
 import tasks
 import server/access_test { Customer }
 import server/request_search
@@ -591,6 +592,145 @@ test "a family that saw a closure is told when it's called off" with scenarios {
     expect news.int_at("revision") == latest
     expect refusal(ann.get("{changes}?since={latest + 1}")) == "400 unknown_revision"
   })
+}
+
+// The next test lives through a term, and judges the server by nothing but its public calendar.
+data ShownBlock { start: Text, end: Text, kind: Text, name: Text? }
+
+data ShownDay is Json {
+  date: Text,
+  schedule: Text,
+  rotation_day: Text?,
+  swapped: Bool,
+  exam: Bool,
+  blocks: List<ShownBlock>,
+}
+
+fn School.calendar(self) -> List<ShownDay> {
+  json.decode<List<ShownDay>>(anonymous().get("/terms/{@term}").json_at("days"))
+}
+
+// Chicago's clocks go forward in the middle of the term.
+fn ShownDay.has_begun(self) -> Bool {
+  is_summer = "{Clock.now()}" >= "2027-03-14T08:00"
+  local = "{Clock.now() - if is_summer { 5h } else { 6h }}"
+  local >= "{@date}T{@blocks.first()?.start else "24:00"}"
+}
+
+fn ShownDay.is_filled(self) -> Bool {
+  last = @blocks.last() else return @schedule == "closed"
+  last.end == "14:30"
+    and @blocks.has(ShownBlock { start: "11:00", end: "11:30", kind: "lunch", name: "Lunch" })
+    and @blocks[1..].map(block => block.start)
+      == @blocks[..@blocks.size - 1].map(block => block.end)
+}
+
+// The first bell, and the blocks that Sam has to be at.
+fn ShownDay.for_sam(self) -> (Text?, List<ShownBlock>) {
+  own = @blocks.filter(block => block.kind == "assembly" or block.name == "3")
+  (@blocks.first()?.start, own)
+}
+
+type DayIndex = Int where 0 <= it < 10
+type WaitHours = Int where 0 <= it <= 40
+
+table Mishap | kind: Str    | more: Str {
+  snow       | "closure"    | ""
+  fog        | "late_start" | `,"start":"10:00"`
+  rally      | "assembly"   | `,"name":"Rally","start":"13:00","end":"13:30"`
+  thaw       | "regular"    | ""
+}
+
+type Mishaps = List<(DayIndex, Mishap)> where it.size <= 3
+
+// The principal publishes `delay` hours after the preview.
+data Plan { mishaps: Mishaps, pushes: Bool, swapped: DayIndex?, delay: WaitHours }
+
+type Step = publish(Plan) | pin(DayIndex) | unpin(DayIndex) | pass(WaitHours) | crash
+type Steps = List<Step> where it.size <= 12
+
+// Returns the calendar that was previewed if that was published, and otherwise the one from before.
+fn School.try_plan(self, plan: Plan, before: [ShownDay]) -> List<ShownDay> {
+  drafted = @try_draft(plan.mishaps.map(((i, mishap)) => {
+    change(mishap.kind, before[i].date[8..].to_int() else panic("that's a date"), mishap.more)
+  }))
+
+  if drafted.status() == 409 { return before }
+
+  draft = "/drafts/{drafted.text_at("id")}"
+  recovery = if plan.pushes { "push" } else { "skip" }
+  swaps = if plan.swapped is some(i) {
+    `[{"date":"` + before[i].date + `","periods":["3","2"]}]`
+  } else {
+    "[]"
+  }
+
+  preview = @pat.post("{draft}/preview", `{"recovery":"` + recovery + `","swaps":` + swaps + `}`)
+  if preview.status() == 409 { return before }
+
+  changed = json.decode<List<ShownDay>>(preview.json_at("options.0.changed_days"))
+  decision = @decision(draft, recovery, swaps)
+  wait(1h * plan.delay)
+  published = @pat.post("{draft}/publish", decision)
+  if published.status() != 200 {
+    is_late = plan.delay > 0 and refusal(published) == "409 past_day"
+    expect is_late or (changed.is_empty() and refusal(published) == "409 no_change")
+    return before
+  }
+
+  before.map(old_day => changed.first_where(new_day => new_day.date == old_day.date) else old_day)
+}
+
+fn School.live_through(self, steps: [Step]) {
+  ann = sign_up("ann")
+  changes = "/students/{ann.post("/students", sam).text_at("id")}/changes?from=2027-03-01"
+  var calendar = @calendar(), by_revision = Map.of_pairs([(0, calendar)])
+  wait(6 * day)
+  for step in steps {
+    var expected = copy calendar
+    match step {
+      :publish(plan) => expected = @try_plan(plan, calendar)
+      :pin(i) | :unpin(i) => {
+        path = "/exams/{calendar[i].date}"
+        _ = if step is :pin(_) { @pat.put(path, "") } else { @pat.delete(path) }
+        if not (calendar[i].has_begun() or calendar[i].blocks.is_empty()) {
+          expected[i].exam = step is :pin(_)
+        }
+      }
+      :pass(hours) => wait(1h * hours)
+      :crash => {
+        kill()
+        start([])
+      }
+    }
+
+    expect @calendar() == expected
+    for i, shown in expected {
+      expect shown.is_filled()
+      is_fixed =
+        calendar[i].has_begun() or shown.has_begun() or (calendar[i].exam and step != :unpin(i))
+      if is_fixed { expect shown == calendar[i] }
+    }
+
+    calendar = expected
+    by_revision[ann.get(changes).int_at("revision")] = calendar
+  }
+
+  for revision, seen in by_revision {
+    var dates = List<Text>()
+    for i, shown in calendar {
+      if shown.for_sam() != seen[i].for_sam() { dates.push(shown.date[8..]) }
+    }
+
+    expect changed_dates(ann.get("{changes}&since={revision}")) == dates.join(" ")
+  }
+}
+
+test "all term, only what's previewed is published, fixed days stay, and a family misses nothing" (
+  steps: Steps,
+) with scenarios {
+  set_time_limit(120s)
+  with_server(() => open_school().live_through(steps))
 }
 
 // The next three tests find every route by themselves. They share one school, in which each family
