@@ -805,12 +805,13 @@ test "no sequence of requests breaks a rule" (seed: request_search.Seed) with sc
   request_search.run(with_school, seed, set_up_family_and_term)
 }
 
-test "nobody else can tell that Ann has a student" with scenarios {
+test "nobody else, even the principal, can tell that Ann has a student" with scenarios {
   set_time_limit(5m)
   two_worlds.run(with_school, worlds => {
     (ann, bo) = (set_up_family("ann").people[0], set_up_family("bo").people[0])
     own = bo.post("/students", sam).text_at("id")
     expect bo.put("/students/{own}", sam).status() == 200
-    _ = worlds.secretly(owner: ann, outsiders: [bo, anonymous()], () => ann.post("/students", sam))
+    outsiders = [bo, anonymous(), log_in("oli"), log_in("pat")]
+    _ = worlds.secretly(owner: ann, outsiders, () => ann.post("/students", sam))
   })
 }
