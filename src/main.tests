@@ -444,6 +444,18 @@ test "a choice isn't published once its draft is edited or its day has begun" wi
   })
 }
 
+test "a day can be closed until the very minute of its first bell" with scenarios {
+  with_server(() => {
+    school = open_school()
+    expect school.publish([change("late_start", 15, `,"start":"09:45"`)], "skip").status() == 200
+
+    wait(14 * day + 5h + 44m)  // It's 09:44 on the 15th, since the clocks have gone forward.
+    expect school.try_draft([change("closure", 15)]).status() == 201
+    wait(1m)
+    expect refusal(school.try_draft([change("closure", 15)])) == "409 past_day"
+  })
+}
+
 test "when two drafts are published at once, the later has to be compared again" with scenarios {
   with_server(() => {
     school = open_school()
