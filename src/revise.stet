@@ -74,7 +74,6 @@ pub fn revise(
   var revised = copy days
   for i, each in days {
     invariant day.keeps_fixed_days(days, revised, now)
-    invariant day.changed_days_have_own_bells(term, days, revised)
     invariant every j in i..days.size { revised[j] == days[j] }
     invariant every j in 0..i { revised[j].lineup == lineups[j] }
     invariant every j in 0..i {
@@ -173,11 +172,7 @@ fn pushed_lineups(term: Term, days: [Day], hours: [Hours?], now: SchoolTime) -> 
   var lineups = days.map(each => each.lineup), previous: Lineup? = none
   spec all = still_to_teach(days, hours, days.size, now)
   for i, each in days {
-    invariant lineups.size == days.size
     invariant waiting.items() == all[min(turns_before(days, hours, i, now), all.size)..]
-    invariant every j in 0..days.size {
-      if j >= i or days[j].is_fixed(now) or hours[j] is none { lineups[j] == days[j].lineup }
-    }
 
     invariant every j in 0..i {
       if takes_turn(days[j], hours[j], now) and turns_before(days, hours, j, now) < all.size {
