@@ -56,6 +56,7 @@ pub fn verdicts(
     invariant fairness.judged_in_order(term, revised, judged, now)
 
     (swapped, verdict) = fairness.judge(term, planned, swap, now)
+    proof fairness.judges_one_more(term, revised, judged, verdict, now)
     planned = swapped
     judged.push(verdict)
   }

@@ -158,3 +158,21 @@ pub spec fn judged_in_order(term: Term, days: [Day], verdicts: [Verdict], now: S
       and has_gap(term.periods, after, verdicts[i].gap_after)
   }
 }
+
+pub proof fn judges_one_more(
+  term: Term,
+  days: [Day],
+  earlier: [Verdict],
+  next: Verdict,
+  now: SchoolTime,
+) {
+  require judged_in_order(term, days, earlier, now)
+  claim if after_swaps(term, days, swaps_in(earlier), now) is some(before)
+      and after_swaps(term, days, swaps_in(earlier) + [next.swap], now) is some(after)
+      and has_gap(term.periods, before, next.gap_before)
+      and has_gap(term.periods, after, next.gap_after) {
+    judged_in_order(term, days, earlier + [next], now)
+  }
+
+  prove every i in 0..=earlier.size { swaps_in(earlier + [next])[..i] == swaps_in(earlier)[..i] }
+}
