@@ -48,18 +48,11 @@ pub fn revise(
   var hours = days.map(each => each.hours())
   for done, Change { date, action } in changes {
     invariant hours.size == days.size and every i in 0..days.size {
-      if days[i].is_fixed(now) { hours[i] == days[i].hours() }
+      if days[i].is_fixed(now) or not is_named(days[i], changes) { hours[i] == days[i].hours() }
     }
 
     invariant if has_different_dates(days) {
-      every i in 0..days.size {
-        asked_of(days[i], changes[..done]).is_met_by(hours[i])
-          and if days[i].is_fixed(now) { hours[i] == days[i].hours() }
-      }
-    }
-
-    invariant hours.size == days.size and every i in 0..days.size {
-      if not is_named(days[i], changes) { hours[i] == days[i].hours() }
+      every i in 0..days.size { asked_of(days[i], changes[..done]).is_met_by(hours[i]) }
     }
 
     at = day.find_movable(days, date, now)
@@ -173,7 +166,6 @@ fn pushed_lineups(term: Term, days: [Day], hours: [Hours?], now: SchoolTime) -> 
   spec all = still_to_teach(days, hours, days.size, now)
   for i, each in days {
     invariant waiting.items() == all[min(turns_before(days, hours, i, now), all.size)..]
-
     invariant every j in 0..i {
       if takes_turn(days[j], hours[j], now) and turns_before(days, hours, j, now) < all.size {
         lineups[j] == all[turns_before(days, hours, j, now)]
