@@ -7,9 +7,10 @@
 - **Does pushing lengthen the term?** No. The rotation days that are pushed past its last day are lost.
 - **Should every period get the same time?** It's assumed so, over the whole term. An advisory that's meant to meet less often would always count as the least taught.
 - **Are there lunch waves?** A day may have several lunches, but each is for the whole school, since nothing may overlap.
+- **May the only principal leave?** No, they get 409 `last_principal`. The operator first adds another, by starting with a new `PRINCIPAL_NAME`.
 
 ## Rules that must always hold
-1. Classes, breaks and lunches fill each school day exactly, with no hole and no overlap, and lunch is always at its fixed time.
+1. Classes, breaks and lunches fill each school day exactly, with no hole and no overlap, and lunch is always at its fixed time. A day's bells are those of its own late start, assemblies and periods.
 2. A day that has begun never changes.
 3. A pinned exam day never changes.
 4. A swap is called fairer only if it narrows the gap between the most and the least taught periods.
