@@ -606,6 +606,21 @@ test "a family that saw a closure is told when it's called off" with scenarios {
   })
 }
 
+test "a family is told of a closure that's published between two of its pages" with scenarios {
+  with_server(() => {
+    (school, ann) = (open_school(), sign_up("ann"))
+    changes = "/students/{ann.post("/students", sam).text_at("id")}/changes"
+    expect school.publish([change("closure", 9), change("closure", 12)], "skip").status() == 200
+    first = ann.get("{changes}?limit=1")
+    expect changed_dates(first) == "09"
+
+    expect school.publish([change("closure", 8)], "skip").status() == 200
+    last = ann.get("{changes}?limit=1&cursor={first.text_at("next")}")
+    expect changed_dates(last) == "12"
+    expect changed_dates(ann.get("{changes}?since={last.int_at("revision")}")) == "08"
+  })
+}
+
 // The next test lives through a term, and judges the server by nothing but its public calendar.
 data ShownBlock { start: Text, end: Text, kind: Text, name: Text? }
 
