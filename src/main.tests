@@ -760,6 +760,73 @@ test "all term, only what's previewed is published, fixed days stay, and a famil
   with_server(() => open_school().live_through(steps))
 }
 
+// In the next test, a family knows only what its student's changes tell it. It reads them a page at
+// a time, while the schedule goes on changing.
+data ToldDay { first_bell: Text?, blocks: List<ShownBlock> }
+data ToldChange { date: Text, was: ToldDay, now: ToldDay }
+data ToldPage is Json { revision: Int, days: List<ToldChange>, next: Text? }
+
+// Sam's open days, by their dates.
+type Diary = Map<Text, ToldDay>
+
+fn School.diary(self) -> Diary {
+  Map.of(@calendar().filter(shown => not shown.blocks.is_empty()), shown => {
+    (first_bell, blocks) = shown.for_sam()
+    (shown.date, ToldDay { first_bell, blocks })
+  })
+}
+
+data Follower { client: TestClient, path: Text, diary: Diary, since: Int, cursor: Text = "" }
+
+// Returns whether that was the last page.
+fn Follower.read_page(edit self) -> Bool {
+  reply = @client.get("{@path}?limit=1&since={@since}&cursor={@cursor}")
+  page = json.decode<ToldPage>(reply.body)
+  for ToldChange { date, was, now } in page.days {
+    expect was != now and was == (@diary.get(date) else ToldDay { first_bell: none, blocks: [] })
+    if now.first_bell is none { _ = @diary.swap_remove(date) } else { @diary[date] = now }
+  }
+
+  @cursor = page.next else ""
+  if page.next is none { @since = page.revision }
+  page.next is none
+}
+
+type Turn = publishes(DayIndex, Mishap, pushes: Bool) | reads_a_page
+type Turns = List<Turn> where it.size <= 12
+
+fn School.be_followed(self, turns: [Turn]) {
+  client = sign_up("ann")
+  path = "/students/{client.post("/students", sam).text_at("id")}/changes"
+  var ann = Follower { client, path, diary: @diary(), since: client.get(path).int_at("revision") }
+  var by_revision = Map.of_pairs([(ann.since, ann.diary)])
+  for turn in turns {
+    match turn {
+      :publishes(i, mishap, pushes) => {
+        _ = @try_plan(Plan { mishaps: [(i, mishap)], pushes, swapped: none, delay: 0 }, @calendar())
+      }
+      :reads_a_page => if ann.read_page() { expect ann.diary == by_revision[ann.since] }
+    }
+
+    by_revision[client.get(path).int_at("revision")] = @diary()
+  }
+
+  // She finishes the pages that she's begun, and then catches up.
+  for _ in 0..2 {
+    while not ann.read_page() {}
+    expect ann.diary == by_revision[ann.since]
+  }
+
+  expect ann.diary == @diary()
+}
+
+test "after its last page, a family knows the calendar of the revision that it's given" (
+  turns: Turns,
+) with scenarios {
+  set_time_limit(120s)
+  with_server(() => open_school().be_followed(turns))
+}
+
 // The next three tests find every route by themselves. They share one school, in which each family
 // is a customer.
 fn with_school(scene: fn()) {
