@@ -618,6 +618,9 @@ test "a family is told of a closure that's published between two of its pages" w
     last = ann.get("{changes}?limit=1&cursor={first.text_at("next")}")
     expect changed_dates(last) == "12"
     expect changed_dates(ann.get("{changes}?since={last.int_at("revision")}")) == "08"
+
+    expect refusal(ann.get("{changes}?cursor=nonsense")) == "400 bad_request"
+    expect refusal(ann.get("{changes}?cursor=9{first.text_at("next")}")) == "400 unknown_revision"
   })
 }
 

@@ -99,27 +99,47 @@ fn OwnDay.of(student: Student, day: Day) -> OwnDay {
   }
 }
 
+// Every page shows the revision that the first one did. Otherwise a change to an earlier page's
+// dates would be counted as seen.
+data Cursor { revision: Int, place: Text }
+
+Cursor is Shown {
+  fn text(self) -> Text { "{@revision}.{@place}" }
+}
+
+Cursor is FromText {
+  misfit = "must be the `next` of an earlier page"
+
+  fn read(text: Str) -> Cursor? {
+    (revision, place) = text.cut('.')
+    Cursor { revision: try revision.to_int(), place: try place }
+  }
+}
+
 // `since` is the revision that the family last saw, and 0 is each term as it was first set up.
-data Wanted is http.Query { since: Size = 0, from: Date?, cursor: Text = "", limit: PageSize = 50 }
+data Wanted is http.Query { since: Size = 0, from: Date?, cursor: Cursor?, limit: PageSize = 50 }
 
 data ChangedDay { date: Date, was: OwnDay, now: OwnDay }
-data ChangeList is Json { revision: Int, days: List<ChangedDay>, next: Text? }
+data ChangeList is Json { revision: Int, days: List<ChangedDay>, next: Cursor? }
 
 fn list_changes(caller: SignedIn<Text>, request: Request, id: Str, wanted: Wanted) -> ChangeList {
   now = Clock.now()
   database.read(request, state => {
     student = access.family_asking(caller).student(state, id)
-    if wanted.since > state.revision {
+    revision = wanted.cursor?.revision else state.revision
+    if not wanted.since <= revision <= state.revision {
       fail error.bad_request("there's no such revision yet", code: "unknown_revision")
     }
 
     days = state.days.all().from(wanted.from else state.school_time(now).date)
-    page = days.page(wanted.cursor, wanted.limit, (date, current) => {
+    page = days.page(wanted.cursor?.place else "", wanted.limit, (date, current) => {
       earlier = try state.day_as_of(date, wanted.since)
-      if not student.notices(earlier, current) { return none }
-      ChangedDay { date, was: OwnDay.of(student, earlier), now: OwnDay.of(student, current) }
+      later = state.day_as_of(date, revision) else current
+      if not student.notices(earlier, later) { return none }
+      ChangedDay { date, was: OwnDay.of(student, earlier), now: OwnDay.of(student, later) }
     })
 
-    ChangeList { revision: state.revision, days: page.items, next: page.next }
+    next = page.next.map(place => Cursor { revision, place })
+    ChangeList { revision, days: page.items, next }
   })
 }
