@@ -624,6 +624,26 @@ test "a family is told of a closure that's published between two of its pages" w
   })
 }
 
+test "a family that saw a closure is told when the term is set up again without it" with scenarios {
+  with_server(() => {
+    (school, ann) = (open_school(), sign_up("ann"))
+    changes = "/students/{ann.post("/students", sam).text_at("id")}/changes"
+    seen = school.publish([change("closure", 9)], "skip").int_at("revision")
+
+    // The term now ends a day sooner.
+    expect school.pat.delete("/terms/{school.term}").status() == 204
+    expect school.pat.post("/terms", spring.replace("03-19", "03-18")).status() == 201
+    news = ann.get("{changes}?since={seen}")
+    expect changed_dates(news) == "09 19"
+    expect news.text_at("days.0.was.schedule") == "closed"
+    expect news.text_at("days.0.now.schedule") == "regular"
+    expect news.json_at("days.1.now") == `{"schedule":"no_school","blocks":[]}`
+
+    // Someone who never saw the first term has nothing to be told.
+    expect changed_dates(ann.get(changes)) == ""
+  })
+}
+
 // The next test lives through a term, and judges the server by nothing but its public calendar.
 data ShownBlock { start: Text, end: Text, kind: Text, name: Text? }
 
