@@ -656,7 +656,11 @@ data ShownDay is Json {
   blocks: List<ShownBlock>,
 }
 
+fn School.has_term(self) -> Bool { anonymous().get("/terms/{@term}").status() != 404 }
+
 fn School.calendar(self) -> List<ShownDay> {
+  if not @has_term() { return [] }
+
   json.decode<List<ShownDay>>(anonymous().get("/terms/{@term}").json_at("days"))
 }
 
@@ -815,18 +819,36 @@ fn Follower.read_page(edit self) -> Bool {
   page.next is none
 }
 
-type Turn = publishes(DayIndex, Mishap, pushes: Bool) | reads_a_page
+// The ways that the principal sets the spring term up again.
+table Redo     | old_text: Str | new_text: Str {
+  as_it_was    | "Spring"      | "Spring"
+  shorter      | "03-08"       | "03-10"
+  longer       | "03-19"       | "03-23"
+  with_a_break | `"last_day"`  | `"holidays":["2027-03-11"],"last_day"`
+  later_start  | "08:00"       | "08:30"
+}
+
+// Without a redo, the school is left with no term.
+type Turn = publishes(DayIndex, Mishap, pushes: Bool) | deletes_the_term(Redo?) | reads_a_page
 type Turns = List<Turn> where it.size <= 12
 
-fn School.be_followed(self, turns: [Turn]) {
+fn School.be_followed(edit self, turns: [Turn]) {
   client = sign_up("ann")
   path = "/students/{client.post("/students", sam).text_at("id")}/changes"
   var ann = Follower { client, path, diary: @diary(), since: client.get(path).int_at("revision") }
-  var by_revision = Map.of_pairs([(ann.since, ann.diary)])
+  var by_revision = Map.of_pairs([(ann.since, ann.diary)]), as_set_up = @diary()
   for turn in turns {
     match turn {
-      :publishes(i, mishap, pushes) => {
+      :publishes(i, mishap, pushes) => if i < @calendar().size {
         _ = @try_plan(Plan { mishaps: [(i, mishap)], pushes, swapped: none, delay: 0 }, @calendar())
+      }
+      :deletes_the_term(redo) => {
+        if @has_term() { expect @pat.delete("/terms/{@term}").status() == 204 }
+        if redo is some(how) {
+          @term = @pat.post("/terms", spring.replace(how.old_text, how.new_text)).text_at("id")
+        }
+
+        as_set_up = @diary()
       }
       :reads_a_page => if ann.read_page() { expect ann.diary == by_revision[ann.since] }
     }
@@ -841,13 +863,21 @@ fn School.be_followed(self, turns: [Turn]) {
   }
 
   expect ann.diary == @diary()
+
+  // Without `since`, she only needs the term as it was last set up.
+  var afresh = Follower { ..ann, diary: as_set_up, since: 0 }
+  while not afresh.read_page() {}
+  expect afresh.diary == @diary()
 }
 
 test "after its last page, a family knows the calendar of the revision that it's given" (
   turns: Turns,
 ) with scenarios {
   set_time_limit(120s)
-  with_server(() => open_school().be_followed(turns))
+  with_server(() => {
+    var school = open_school()
+    school.be_followed(turns)
+  })
 }
 
 // The next three tests find every route by themselves. They share one school, in which each family

@@ -29,6 +29,14 @@ pub DraftIndexes is store.Indexes<Text, Draft> {
 
 pub data Publication { title: Name, recovery: Recovery, at: Moment, dates: List<Date> }
 
+// What a date had at one time. None is no school.
+pub data Version { day: Day? }
+
+pub Version is store.Row {
+  version = 2
+  fn upgrade(take old: Day) -> Version { Version { day: old } }
+}
+
 pub type State {
   // An IANA name, which main copies from its setting so that the rules can tell the time.
   pub time_zone: Text = "UTC",
@@ -36,8 +44,9 @@ pub type State {
   pub revision: Int = 0,
   pub terms: store.Table<Text, Term> = store.Table(),
   pub days: store.Table<Date, Day> = store.Table(),
-  // Each day as it was before a publication, by its date and the revision that replaced it.
-  pub replaced_days: store.Table<(Date, Int), Day> = store.Table(),
+  // Each date as it was before a change, by the date and the revision that changed it. Pins are
+  // left out, and so is setting up a term that takes no other's place.
+  pub replaced_days: store.Table<(Date, Int), Version> = store.Table(),
   pub drafts: store.Table<Text, Draft, store.InMemory, DraftIndexes> = store.Table(),
   // By the revision that each one made.
   pub publications: store.Table<Int, Publication> = store.Table(),
@@ -70,7 +79,20 @@ pub fn State.days_of(self, term: Term) -> List<Day> {
 
 // Returns the day as it was at that revision, or none if no publication has changed it since.
 pub fn State.day_as_of(self, date: Date, revision: Int) -> Day? {
-  @replaced_days.all().under(date).after((date, revision)).limit(1).values().first()
+  @replaced_days.all().under(date).after((date, revision)).limit(1).values().first()?.day
+}
+
+// Unless this date is as it was, the latest revision has what it was.
+spec fn State.has_recorded(self, before: State, date: Date) -> Bool {
+  @days.row(date) == before.days.row(date)
+    or @replaced_days.row((date, @revision)) == Version { day: before.days.row(date) }
+}
+
+spec fn State.only_adds_history_to(self, before: State) -> Bool {
+  every key: (Date, Int) {
+    @replaced_days.row(key) == before.replaced_days.row(key)
+      or (before.replaced_days.row(key) is none and key.1 == @revision)
+  }
 }
 
 // Saves a new term with its days, as a new revision.
@@ -110,10 +132,12 @@ pub fn State.publish(edit self, title: Name, recovery: Recovery, changed: [Day],
       or any each in changed { each.date == date and @days.row(date) == each }
   }
 
+  claim @only_adds_history_to(old self) and every date: Date { @has_recorded(old self, date) }
+
   @revision += 1
   for each in changed {
     replaced = @days.get(each.date) else panic("a draft only changes its term's days")
-    @replaced_days.insert((each.date, @revision), replaced)
+    @replaced_days.insert((each.date, @revision), Version { day: replaced })
     @days.put(each.date, each)
   }
 
@@ -194,18 +218,18 @@ pub State is saved_state.Stored {
 
     // A family's changed days are found from these, so one that's missing would hide a change.
     is_recorded = days.all_changes(before.days, (date, old_day, new_day) => {
-      (some(was), some(saved)) = (old_day, new_day) else return true
-      saved.is_same_but_for_pin(was) or replaced_days.get((date, revision)) == was
+      is_pin = old_day is some(was) and new_day is some(saved) and saved.is_same_but_for_pin(was)
+      is_first = old_day is none and before.replaced_days.count_under(date) == 0
+      is_pin or is_first or replaced_days.get((date, revision)) == Version { day: old_day }
     })
 
-    stays_recorded = replaced_days.all_changes(before.replaced_days, ((date, at), old_day, _) => {
-      if old_day is none { at == revision } else { not days.has(date) }
+    stays_recorded = replaced_days.all_changes(before.replaced_days, ((_, at), old_row, _) => {
+      old_row is none and at == revision
     })
 
-    tx.guard_rule(
-      "a day's earlier versions are kept for as long as it is",
-      is_recorded and stays_recorded,
-    )
+    kept_history =
+      tx.keeps_rule("a date's earlier versions are kept", is_recorded and stays_recorded)
+    proved require kept_history
 
     by_office = drafts.all_changes(before.drafts, (_, _, _) => tx.role >= access.office_role)
     tx.guard_rule("only staff change drafts", by_office)

@@ -31,7 +31,8 @@ test "only the principal changes the published schedule" {
   expect is_allowed(role, state => state.terms.put("u", next)) == is_principal
   first = day.lay_out(spring())[0]
   expect is_allowed(role, state => put_day(edit state, first)) == is_principal
-  expect is_allowed(role, state => state.replaced_days.put((first.date, 0), first)) == is_principal
+  expect is_allowed(role, state => state.replaced_days.put((first.date, 0), Version { day: first }))
+    == is_principal
   expect is_allowed(role, state => state.publish("Nothing", :skip, [], Moment.epoch()))
     == is_principal
 }
@@ -63,7 +64,10 @@ fn may_save(old_day: Day?, new_day: Day?, minute: Int) -> Bool {
   after.days.remove(march(8))
   after.revision += 1
   if new_day is some(saved) { put_day(edit after, saved) }
-  if old_day is some(saved) { after.replaced_days.put((march(8), after.revision), saved) }
+  if old_day is some(saved) {
+    after.replaced_days.put((march(8), after.revision), Version { day: saved })
+  }
+
   saved_state.run_rules(before, after, edit tx)
   tx.broken_rule is none
 }
@@ -95,6 +99,10 @@ fn broken_by(make_edit: fn(edit State)) -> Text? {
   var before = State {}
   before.add_term("t", spring(), day.lay_out(spring()))
   before.publish("Snow", :skip, [closed_on(9)], Moment.epoch())
+  broken_in(before, make_edit)
+}
+
+fn broken_in(before: State, make_edit: fn(edit State)) -> Text? {
   var after = copy before
   var tx = saved_state.fake_tx("pat", march(1).start_of_day(), access.principal_role)
   make_edit(edit after)
@@ -169,20 +177,41 @@ test "a term is never edited, overlapped or deleted without its days" {
   }) is none
 }
 
-test "a day's earlier versions are kept for as long as it is" {
-  rule = "a day's earlier versions are kept for as long as it is"
+test "a date's earlier versions are kept" {
+  rule = "a date's earlier versions are kept"
   first = day.lay_out(spring())[0]
   expect broken_by_publishing(closed_on(8)) is none
   expect broken_by(state => put_day(edit state, Day { ..first, is_exam: true })) is none
   expect broken_by(state => put_day(edit state, closed_on(8))) == rule
   expect broken_by(state => {
     put_day(edit state, closed_on(8))
-    state.replaced_days.put((march(8), state.revision), closed_on(8))
+    state.replaced_days.put((march(8), state.revision), Version { day: closed_on(8) })
   }) == rule
 
   expect broken_by(state => state.replaced_days.remove((march(9), 2))) == rule
-  expect broken_by(state => state.replaced_days.put((march(9), 2), closed_on(9))) == rule
-  expect broken_by(state => state.replaced_days.put((march(9), 1), closed_on(9))) == rule
+  expect broken_by(state => state.replaced_days.put((march(9), 2), Version { day: closed_on(9) }))
+    == rule
+  expect broken_by(state => state.replaced_days.put((march(9), 1), Version { day: closed_on(9) }))
+    == rule
+}
+
+test "a date's versions are kept when its day is deleted, and when it gets another" {
+  rule = "a date's earlier versions are kept"
+  expect broken_by(state => {
+    state.days.remove(march(10))
+    state.revision += 1
+  }) == rule
+
+  var before = State {}
+  before.add_term("t", spring(), day.lay_out(spring()))
+  before.remove_days(before.days_of(spring()))
+  is_recorded = each(false, true)
+  expect broken_in(before, state => {
+    put_day(edit state, closed_on(8))
+    if is_recorded {
+      state.replaced_days.put((march(8), state.revision), Version { day: none })
+    }
+  }) == if is_recorded { none } else { rule }
 }
 
 fn add_students(edit state: State, family: Str, owner: Str, count: Int) {
