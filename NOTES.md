@@ -20,7 +20,7 @@
 
 ## Other rules that a user would notice
 - School days are a term's Mondays to Fridays, apart from its holidays. The rotation starts on the first of them, and doesn't count the others.
-- Terms can't overlap, and a new one can't start on a day that has begun. A school that starts in mid-year begins its term tomorrow. A term can't be edited, and families aren't told when one is deleted.
+- Terms can't overlap, and a new one can't start on a day that has begun. A school that starts in mid-year begins its term tomorrow. A term can't be edited, only deleted and set up again, which drops its drafts and its published changes. Its publications stay in the list.
 - Every open day ends at the regular time, and teaches all of its rotation day's periods. A change is refused if a class would be shorter than the term allows, or if the day would start after a lunch does.
 - Classes between the same two lunches or assemblies are equally long, and odd minutes go to the earliest. Time that gets no class is a break. There's passing time between a class and whatever is next to it.
 - A draft's changes apply in order, on top of what's published. A closure drops the day's late start and assemblies, and a closed day needs `regular` before it can have new ones.
@@ -28,6 +28,7 @@
 - A skipped day that reopens gets its own rotation day back. Reopening a pushed day with `push` pulls the later days back, and the term's last day then follows on from the one before it, not counting exam days. With `skip`, it repeats the rotation day that it had.
 - A comparison suggests up to 20 swaps, on different days after today. Each is fairer given the ones before it, so take them from the top. The principal may publish any valid swap, fairer or not.
 - Any change to the schedule, even a pin, makes earlier comparisons stale. Publishing removes the draft, and is refused if it would change no day.
-- A day has changed for a student if it closed or reopened, or if its first bell, an assembly or one of their classes changed. Without `since`, it's compared with the term as first set up.
+- A day has changed for a student if it closed or reopened, or if its first bell, an assembly or one of their classes changed. Without `since`, it's compared with the current term as it was set up.
+- With `since`, a deleted term's open days are shown as changed to `no_school`. A new term's days aren't changes, unless one of them was a deleted term's school day. Then each is compared with what its date had.
 - A student's courses aren't tied to a term, so a family edits them when its classes change. Each has to be in a period that some term has.
 - The limits are: 200 bytes in a name; 366 dates, 20 periods, 30 rotation days, 10 lunches and 60 passing minutes in a term; 10 assemblies a day; 400 changes in a draft; 100 swaps in a choice; 1,000 drafts; and 20 students a family.

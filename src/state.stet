@@ -77,9 +77,27 @@ pub fn State.days_of(self, term: Term) -> List<Day> {
   rows.map(((_, each)) => each)
 }
 
-// Returns the day as it was at that revision, or none if no publication has changed it since.
+// Returns the day that this date had at that revision, if it had school. A term that took no
+// other's place counts as having always been there.
 pub fn State.day_as_of(self, date: Date, revision: Int) -> Day? {
-  @replaced_days.all().under(date).after((date, revision)).limit(1).values().first()?.day
+  replaced = @replaced_days.all().under(date).after((date, revision)).limit(1).values().first()
+    else return @days.get(date)
+  replaced.day
+}
+
+// The same, but as the date's term at that revision was set up, before anything was published.
+pub fn State.day_as_set_up(self, date: Date, revision: Int) -> Day? {
+  _ = try @day_as_of(date, revision)
+  for row in @replaced_days.all().under(date).through((date, revision)).reversed() {
+    if row.value().day is none { return @day_as_of(date, row.key().1) }
+  }
+
+  @day_as_of(date, 0)
+}
+
+// Whether no revision before this one changed the date.
+pub fn State.is_first_change(self, date: Date, revision: Int) -> Bool {
+  @replaced_days.all().under(date).before((date, revision)).limit(1).count() == 0
 }
 
 // Unless this date is as it was, the latest revision has what it was.
@@ -104,12 +122,25 @@ pub fn State.add_term(edit self, id: Str, term: Term, days: [Day]) {
         and any each in days { each.date == date and @days.row(date) == each })
   }
 
+  claim @only_adds_history_to(old self)
+  claim every date: Date {
+    @has_recorded(old self, date) or (old @replaced_days).count_in(:under(date)) == 0
+  }
+
+  // A new term isn't news, unless families may be counting on one that was deleted.
+  takes_a_place = days.any(each => @replaced_days.count_under(each.date) > 0)
   @revision += 1
   @terms.insert(id, term)
-  for each in days { @days.insert(each.date, each) }
+  for each in days {
+    if takes_a_place {
+      @replaced_days.insert((each.date, @revision), Version { day: none })
+    }
+
+    @days.insert(each.date, each)
+  }
 }
 
-// Deletes these days, and what they were before.
+// Deletes these days, as a new revision.
 pub fn State.remove_days(edit self, days: [Day]) {
   claim @revision > old @revision
   claim every date: Date {
@@ -117,10 +148,12 @@ pub fn State.remove_days(edit self, days: [Day]) {
       or (@days.row(date) is none and any each in days { each.date == date })
   }
 
+  claim @only_adds_history_to(old self) and every date: Date { @has_recorded(old self, date) }
+
   @revision += 1
   for each in days {
+    @replaced_days.insert((each.date, @revision), Version { day: @days.get(each.date) })
     @days.remove(each.date)
-    _ = @replaced_days.remove_range(:under(each.date))
   }
 }
 

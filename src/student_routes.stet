@@ -83,7 +83,10 @@ data OwnDay {
   blocks: List<BlockView>,
 }
 
-fn OwnDay.of(student: Student, day: Day) -> OwnDay {
+fn OwnDay.of(student: Student, version: Day?) -> OwnDay {
+  day = version
+    else return OwnDay { schedule: :no_school, rotation_day: none, first_bell: none, blocks: [] }
+
   DayView { schedule, rotation_day, .. } = DayView.of(day)
   blocks = student.blocks_in(day).map(block => {
     var view = BlockView.of(block)
@@ -131,10 +134,18 @@ fn list_changes(caller: SignedIn<Text>, request: Request, id: Str, wanted: Wante
       fail error.bad_request("there's no such revision yet", code: "unknown_revision")
     }
 
-    days = state.days.all().from(wanted.from else state.school_time(now).date)
-    page = days.page(wanted.cursor?.place else "", wanted.limit, (date, current) => {
-      earlier = try state.day_as_of(date, wanted.since)
-      later = state.day_as_of(date, revision) else current
+    // A date whose term was deleted is only in the history, which has a row for each change to it.
+    history = state.replaced_days.all().from(wanted.from else state.school_time(now).date)
+    page = history.page(wanted.cursor?.place else "", wanted.limit, ((date, changed_at), _) => {
+      if not state.is_first_change(date, changed_at) { return none }
+
+      earlier = if wanted.since == 0 {
+        state.day_as_set_up(date, revision)
+      } else {
+        state.day_as_of(date, wanted.since)
+      }
+
+      later = state.day_as_of(date, revision)
       if not student.notices(earlier, later) { return none }
       ChangedDay { date, was: OwnDay.of(student, earlier), now: OwnDay.of(student, later) }
     })
