@@ -109,7 +109,9 @@ spec fn State.has_recorded(self, before: State, date: Date) -> Bool {
 spec fn State.only_adds_history_to(self, before: State) -> Bool {
   every key: (Date, Int) {
     @replaced_days.row(key) == before.replaced_days.row(key)
-      or (before.replaced_days.row(key) is none and key.1 == @revision)
+      or (before.replaced_days.row(key) is none
+        and key.1 == @revision
+        and @replaced_days.row(key) == Version { day: before.days.row(key.0) })
   }
 }
 
@@ -256,9 +258,12 @@ pub State is saved_state.Stored {
       is_pin or is_first or replaced_days.get((date, revision)) == Version { day: old_day }
     })
 
-    stays_recorded = replaced_days.all_changes(before.replaced_days, ((_, at), old_row, _) => {
-      old_row is none and at == revision
-    })
+    stays_recorded = replaced_days.all_changes(
+      before.replaced_days,
+      ((date, at), old_row, new_row) => {
+        old_row is none and at == revision and new_row == Version { day: before.days.get(date) }
+      },
+    )
 
     kept_history =
       tx.keeps_rule("a date's earlier versions are kept", is_recorded and stays_recorded)

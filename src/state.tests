@@ -31,7 +31,7 @@ test "only the principal changes the published schedule" {
   expect is_allowed(role, state => state.terms.put("u", next)) == is_principal
   first = day.lay_out(spring())[0]
   expect is_allowed(role, state => put_day(edit state, first)) == is_principal
-  expect is_allowed(role, state => state.replaced_days.put((first.date, 0), Version { day: first }))
+  expect is_allowed(role, state => state.replaced_days.put((first.date, 0), Version { day: none }))
     == is_principal
   expect is_allowed(role, state => state.publish("Nothing", :skip, [], Moment.epoch()))
     == is_principal
@@ -193,6 +193,15 @@ test "a date's earlier versions are kept" {
     == rule
   expect broken_by(state => state.replaced_days.put((march(9), 1), Version { day: closed_on(9) }))
     == rule
+}
+
+test "a version is only ever what its date had" {
+  for (version, is_true) in [(day.lay_out(spring())[0], true), (closed_on(8), false)] {
+    expect broken_by(state => {
+      state.revision += 1
+      state.replaced_days.put((march(8), state.revision), Version { day: version })
+    }) == if is_true { none } else { "a date's earlier versions are kept" }
+  }
 }
 
 test "a date's versions are kept when its day is deleted, and when it gets another" {
