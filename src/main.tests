@@ -614,10 +614,11 @@ test "a family is told of a closure that's published between two of its pages" w
     first = ann.get("{changes}?limit=1")
     expect changed_dates(first) == "09"
 
-    expect school.publish([change("closure", 8)], "skip").status() == 200
-    last = ann.get("{changes}?limit=1&cursor={first.text_at("next")}")
+    meanwhile = [change("closure", 8), change("regular", 9), change("closure", 15)]
+    expect school.publish(meanwhile, "skip").status() == 200
+    last = ann.get("{changes}?cursor={first.text_at("next")}")
     expect changed_dates(last) == "12"
-    expect changed_dates(ann.get("{changes}?since={last.int_at("revision")}")) == "08"
+    expect changed_dates(ann.get("{changes}?since={last.int_at("revision")}")) == "08 09 15"
 
     expect refusal(ann.get("{changes}?cursor=nonsense")) == "400 bad_request"
     expect refusal(ann.get("{changes}?cursor=9{first.text_at("next")}")) == "400 unknown_revision"
@@ -641,6 +642,17 @@ test "a family that saw a closure is told when the term is set up again without 
 
     // Someone who never saw the first term has nothing to be told.
     expect changed_dates(ann.get(changes)) == ""
+  })
+}
+
+test "an ordinary new term isn't a change" with scenarios {
+  with_server(() => {
+    (school, ann) = (open_school(), sign_up("ann"))
+    changes = "/students/{ann.post("/students", sam).text_at("id")}/changes"
+    seen = school.publish([change("closure", 9)], "skip").int_at("revision")
+    april = spring.replace("03-08", "04-05").replace("03-19", "04-07")
+    expect school.pat.post("/terms", april).status() == 201
+    expect changed_dates(ann.get("{changes}?since={seen}")) == ""
   })
 }
 
