@@ -1,16 +1,8 @@
 # Notes
 
 ## Open questions for the owner
-- **When does today become a past day?** A snow day is called that morning, so a day can change until its first bell. A closure that nobody published in time can't be recorded afterward.
-- **What if it snows on an exam day?** The closure is refused until the principal takes the pin off. Nothing else ever takes one off.
-- **What is a swap?** Trading two whole dates gives no lost minutes back, so here a swap changes which periods meet in one day's class times.
-- **Does pushing lengthen the term?** No. The rotation days that are pushed past its last day are lost.
-- **Should every period get the same time?** It's assumed so, over the whole term. An advisory that's meant to meet less often would always count as the least taught.
-- **Are there lunch waves?** A day may have several lunches, but each is for the whole school, since nothing may overlap.
-- **May the only principal leave?** No, they get 409 `last_principal`. The operator first adds another, by starting with a new `PRINCIPAL_NAME`.
 - **Who may sign up?** Anyone may, 600 an hour from one address, and nothing removes an account but its owner. With 20 students each, one stranger can add about 50 MB an hour. Once memory is full, nobody can log in, not even the principal. A cap on accounts would let that stranger shut real families out instead, so the alternative is a code from the school.
 - **Should calling off a push restore the term's end?** What a push loses off the end isn't kept, so a swap there is gone, and the last day is worked out afresh. That differs if an exam or a skipped closure is just before it: ABCABCAB**C**A, with an exam on the bold day, comes back as ABCABCAB**C**C. The preview shows it. The alternative is to save the lost rotation days.
-- **May the school's clock go back?** Days are judged by the machine's clock in `SCHOOL_TIME_ZONE`, so a restart in a zone further west lets a day that had begun be changed. Refusing that would also stop the operator from correcting a wrong zone on a snowy morning.
 - **Should a student's courses belong to a term?** They don't, so if a new term renames its periods, a family that doesn't edit them still sees closures, late starts and assemblies, but no pushes or swaps. The alternative is to ask for the courses each term.
 
 ## Rules that must always hold
@@ -25,14 +17,21 @@
 ## Other rules that a user would notice
 - School days are a term's Mondays to Fridays, apart from its holidays. The rotation starts on the first of them, and doesn't count the others.
 - Terms can't overlap, and a new one can't start on a day that has begun. A school that starts in mid-year begins its term tomorrow. A term can't be edited, only deleted and set up again, which drops its drafts and its published changes. Its publications stay in the list.
+- A day can change until its first bell, since a snow day is called that morning. A closure that nobody published in time can't be recorded afterward.
+- Days are judged by the machine's clock in `SCHOOL_TIME_ZONE`. The operator may correct the zone by a restart, even if that lets a day that had begun be changed.
+- Closing an exam day is refused until the principal takes the pin off. Nothing else ever takes one off.
+- A day may have several lunches, but each is for the whole school, since nothing may overlap.
 - Every open day ends at the regular time, and teaches all of its rotation day's periods. A change is refused if a class would be shorter than the term allows, or if the day would start after a lunch does.
 - Classes between the same two lunches or assemblies are equally long, and odd minutes go to the earliest. Time that gets no class is a break. There's passing time between a class and whatever is next to it.
 - A draft's changes apply in order, on top of what's published. A closure drops the day's late start and assemblies, and a closed day needs `regular` before it can have new ones.
-- A push moves rotation days, with their swaps, and steps over exam days and closed days. Late starts and assemblies stay on their dates.
+- A push moves rotation days, with their swaps, and steps over exam days and closed days. Late starts and assemblies stay on their dates, and the term gets no longer.
 - A skipped day that reopens gets its own rotation day back. Reopening a pushed day with `push` pulls the later days back, and the term's last day then follows on from the one before it, not counting exam days. With `skip`, it repeats the rotation day that it had.
+- A swap changes which periods meet in one day's class times. It doesn't trade two dates.
+- Every period is meant to get the same time over the whole term, so an advisory that meets less often always counts as the least taught.
 - A comparison suggests up to 20 swaps, on different days after today. Each is fairer given the ones before it, so take them from the top. Those that are taken count toward a choice's 100 swaps. The principal may publish any valid swap, fairer or not.
 - Any change to the schedule, even a pin, makes earlier comparisons stale. Publishing removes the draft, and is refused if it would change no day.
 - A day has changed for a student if it closed or reopened, or if its first bell, an assembly or one of their classes changed. Without `since`, it's compared with the current term as it was set up.
 - With `since`, a deleted term's open days are shown as changed to `no_school`. A new term's days aren't changes, unless one of them was a deleted term's school day. Then each is compared with what its date had.
 - A family edits a student's courses when their classes change. Each has to be in a period that some term has.
+- The only principal gets 409 `last_principal` if they try to leave. The operator first adds another, by starting with a new `PRINCIPAL_NAME`.
 - The limits are: 200 bytes in a name; 366 dates, 20 periods, 30 rotation days, 10 lunches and 60 passing minutes in a term; 10 assemblies a day; 400 changes in a draft; 100 swaps in a choice; 1,000 drafts; and 20 students a family.
