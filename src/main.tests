@@ -68,6 +68,47 @@ test "an old session needs the password to delete the account" with scenarios {
   })
 }
 
+// A code of none is left out.
+data JoinBody is Json { name: Text, password: Text, code: Text? }
+
+fn try_to_join(name: Str, code: Text?) -> Reply {
+  anonymous().post("/join", json.encode(JoinBody { name, password: "{name} password", code }))
+}
+
+fn can_log_in(name: Str) -> Bool {
+  anonymous().post("/login", "name={name}&password={name}+password", :form).status() == 200
+}
+
+test "where the school has a code, signing up needs it" with scenarios {
+  with_server(() => {
+    start(["JOIN_CODE=go-wildcats"])
+    ann = as_user("ann").with_login(try_to_join("ann", "go-wildcats"))
+    expect ann.get("/students").status() == 200
+
+    refused = try_to_join("bob", "GO-WILDCATS")
+    expect refusal(refused) == "403 bad_code"
+      and refusal(try_to_join("bob", none)) == "403 bad_code"
+    expect not can_log_in("bob")
+
+    taken = try_to_join("ann", "GO-WILDCATS")
+    expect taken.status() == 403 and taken.body == refused.body
+    expect refusal(try_to_join("ann", "go-wildcats")) == "409 taken"
+  })
+}
+
+test "a restart with another code affects only new sign-ups" with scenarios {
+  with_server(() => {
+    start(["JOIN_CODE=go-wildcats"])
+    ann = as_user("ann").with_login(try_to_join("ann", "go-wildcats"))
+
+    start(["JOIN_CODE=spring-2030"])
+    expect can_log_in("ann") and ann.get("/students").status() == 200
+    expect refusal(try_to_join("bob", "go-wildcats")) == "403 bad_code"
+    _ = try_to_join("bob", "spring-2030")
+    expect can_log_in("bob")
+  })
+}
+
 test "a term that can't be taught, or has begun, is refused" with scenarios {
   with_server(() => {
     pat = log_in("pat")
