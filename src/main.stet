@@ -16,6 +16,7 @@ import ./accounts
 import ./calendar_routes
 import ./choice_routes
 import ./draft_routes
+import ./join_code { JoinCode }
 import ./staff_routes
 import ./state { database }
 import ./student_routes
@@ -23,6 +24,10 @@ import ./term_routes
 
 // With the claims in access.stet, this shows that a saved student is only read for their family.
 claim never uses private_rows.read_as except [access.family_asking, access.family_changing]
+
+// Nobody signs up unless the school's code has let their request in. package.stet rules out the
+// library's other ways to add an account.
+claim before members.sign_up_by_name(_, _) inside accounts.join { join_code.check returned _ }
 
 fn add_routes(edit router: http.Router<Text>) {
   accounts.add_routes(edit router)
@@ -58,6 +63,7 @@ fn main() {
   host = settings.host("HOST") else "127.0.0.1"
   port = settings.port("PORT") else 8080
   time_zone = time_zone_setting()
+  code = JoinCode.from_setting()
   http_config = http.Config {
     max_body: 65_536,
     staff_role: access.office_role,
@@ -66,7 +72,7 @@ fn main() {
 
   // Check the settings first, since opening the data may upgrade it, and that can't be undone.
   http_config.validate(host)
-  with saved_state.Store = database.open() {
+  with saved_state.Store = database.open(), settings.Given = settings.give(code) {
     if database.state().time_zone != time_zone {
       database.change(rules.no_caller(), (state, _) => { state.time_zone = time_zone })
     }

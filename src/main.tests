@@ -5,7 +5,8 @@ import tasks
 import server/access_test { Customer }
 import server/request_search
 import server/scenarios {
-  becomes_true, stored_rows, Reply, TestClient, anonymous, as_user, day, kill, start, wait,
+  becomes_true, run_command, stored_rows, Reply, TestClient, anonymous, as_user, day, kill, start,
+  wait,
 }
 import server/two_worlds
 
@@ -106,6 +107,23 @@ test "a restart with another code affects only new sign-ups" with scenarios {
     expect refusal(try_to_join("bob", "go-wildcats")) == "403 bad_code"
     _ = try_to_join("bob", "spring-2030")
     expect can_log_in("bob")
+  })
+}
+
+test "the service refuses to start with a code of the wrong length, and doesn't repeat it"
+    with scenarios {
+  with_server(() => {
+    kill()
+    for code in ["", "short", "x".repeat(7), "x".repeat(201), "é".repeat(101)] {
+      ended = run_command("JOIN_CODE='{code}'")
+      expect ended.exit_code == 2 and ended.stderr.contains("JOIN_CODE")
+      expect code.is_empty() or not ended.stderr.contains(code)
+    }
+
+    // Without the setting, sign-up is open.
+    start([])
+    _ = try_to_join("cy", none)
+    expect can_log_in("cy")
   })
 }
 
