@@ -1,7 +1,6 @@
 # Notes
 
 ## Open questions for the owner
-- **Who may sign up?** Anyone may, 600 an hour from one address, and nothing removes an account but its owner. With 20 students each, one stranger can add about 50 MB an hour. Once memory is full, nobody can log in, not even the principal. A cap on accounts would let that stranger shut real families out instead, so the alternative is a code from the school.
 - **Should calling off a push restore the term's end?** What a push loses off the end isn't kept, so a swap there is gone, and the last day is worked out afresh. That differs if an exam or a skipped closure is just before it: ABCABCAB**C**A, with an exam on the bold day, comes back as ABCABCAB**C**C. The preview shows it. The alternative is to save the lost rotation days.
 - **Should a student's courses belong to a term?** They don't, so if a new term renames its periods, a family that doesn't edit them still sees closures, late starts and assemblies, but no pushes or swaps. The alternative is to ask for the courses each term.
 
@@ -13,6 +12,7 @@
 5. Only the principal changes the published schedule, and what's published is what the principal was shown.
 6. A family is shown every day that changed for their student, and nobody else sees their students.
 7. One principal always remains. The only one can't delete their account, and nobody changes their own role.
+8. Where the school has a code, nobody signs up without it.
 
 ## Other rules that a user would notice
 - School days are a term's Mondays to Fridays, apart from its holidays. The rotation starts on the first of them, and doesn't count the others.
@@ -33,5 +33,7 @@
 - A day has changed for a student if it closed or reopened, or if its first bell, an assembly or one of their classes changed. Without `since`, it's compared with the current term as it was set up.
 - With `since`, a deleted term's open days are shown as changed to `no_school`. A new term's days aren't changes, unless one of them was a deleted term's school day. Then each is compared with what its date had.
 - A family edits a student's courses when their classes change. Each has to be in a period that some term has.
+- An address may send 30 wrong or missing codes at once, and then one a minute. Past that, its sign-ups get 429, even with the right code. The code is checked before the name and password, and never appears in a reply or in the log.
+- An empty `JOIN_CODE` has the wrong length, so it stops the start. Without the setting, a `code` is ignored.
 - The only principal gets 409 `last_principal` if they try to leave. The operator first adds another, by starting with a new `PRINCIPAL_NAME`.
 - The limits are: 200 bytes in a name; 366 dates, 20 periods, 30 rotation days, 10 lunches and 60 passing minutes in a term; 10 assemblies a day; 400 changes in a draft; 100 swaps in a choice; 1,000 drafts; and 20 students a family.

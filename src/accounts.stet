@@ -6,6 +6,7 @@ import server/http { Anyone, NoLimit, Request, Response, SignedIn }
 import server/members
 import server/verbs { Verbs }
 import ./access
+import ./join_code
 import ./state { database, State }
 
 pub fn add_routes(edit router: http.Router<Text>) {
@@ -22,8 +23,9 @@ pub fn add_routes(edit router: http.Router<Text>) {
   members.on_removed(edit router, database, State.remove_member)
 }
 
-// server/members limits the rate of these two itself.
+// server/members limits the rate of these two itself, and join_code that of wrong codes.
 fn join(_: Anyone<NoLimit>, request: Request) -> Response {
+  join_code.check(request)
   members.sign_up_by_name(request, database)
 }
 

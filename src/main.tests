@@ -5,8 +5,8 @@ import tasks
 import server/access_test { Customer }
 import server/request_search
 import server/scenarios {
-  becomes_true, run_command, stored_rows, Reply, TestClient, anonymous, as_user, day, kill, start,
-  wait,
+  becomes_true, checkpoint, run_command, stored_rows, Reply, TestClient, anonymous, as_user, day,
+  kill, start, wait,
 }
 import server/two_worlds
 
@@ -124,6 +124,43 @@ test "the service refuses to start with a code of the wrong length, and doesn't 
     start([])
     _ = try_to_join("cy", none)
     expect can_log_in("cy")
+  })
+}
+
+test "only the exact code lets anyone in, and it's in no reply or log line" with scenarios {
+  code = each("8 bytes!", " wildcats ", "é".repeat(100))
+  with_server(() => {
+    since = checkpoint()
+    start(["JOIN_CODE={code}"])
+    near_misses: List<Text> = ["", code.first_bytes(7), "{code} ", "{code}\0", code.repeat(2)]
+    others: List<Text> = ["null", "true", "12345678", "[{json.quote(code)}]"]
+    for sent in near_misses.map(text => json.quote(text)) + others {
+      reply =
+        anonymous().post("/join", `{"name":"bob","password":"bob password","code":` + sent + `}`)
+      expect refusal(reply) == "403 bad_code" and not reply.contains(code)
+    }
+
+    expect not can_log_in("bob")
+    form = "name=bob&password=bob+password&code={code.percent_encode()}"
+    (joined, again) = (anonymous().post("/join", form, :form), try_to_join("bob", code))
+    expect can_log_in("bob") and refusal(again) == "409 taken"
+    expect not joined.contains(code) and not again.contains(code)
+    expect since.places_reached(code).is_empty()
+  })
+}
+
+test "wrong guesses at the code are limited, even all at once, and right ones don't count"
+    with scenarios {
+  with_server(() => {
+    start(["JOIN_CODE=go-wildcats"])
+    for i in 0..3 { expect try_to_join("ann{i}", "go-wildcats").status() == 200 }
+    guesses = tasks.map_index(40, i => try_to_join("bob", "guess {i}").status())
+    expect guesses.sorted() == List.filled(30, 403) + List.filled(10, 429)
+    expect try_to_join("bob", "go-wildcats").status() == 429
+    expect can_log_in("ann0") and not can_log_in("bob")
+
+    wait(1m)
+    expect try_to_join("bob", "go-wildcats").status() == 200
   })
 }
 

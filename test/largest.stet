@@ -14,6 +14,7 @@ fn start() -> exec.Child {
     overrides: exec.any_environment(),
     settings: [
       exec.EnvVar { name: "SCHOOL_TIME_ZONE", value: "America/Chicago" },
+      exec.EnvVar { name: "JOIN_CODE", value: "go-wildcats" },
       exec.EnvVar { name: "PRINCIPAL_NAME", value: "pat" },
       exec.EnvVar { name: "PRINCIPAL_PASSWORD", value: "a long password" },
     ],
@@ -80,6 +81,8 @@ fn call(api: web.Client, label: Str, path: Url, body: Str = "") -> json.Tree {
 fn main() {
   url = settings.url("URL") else panic("URL isn't set")
   var api = web.Client { site: web.site(url) }, server = start()
+  ann = `{"name":"ann","password":"a long password","code":"go-wildcats"}`
+  _ = call(api, "join", "/join", ann)
   login = call(api, "login", "/login", `{"name":"pat","password":"a long password"}`)
   api.auth = web.bearer_from_secret(copy login.at("token").text(), url)
 
