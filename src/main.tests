@@ -286,13 +286,13 @@ test "the principal can replace the password that the server was started with" w
   })
 }
 
-// A school with the spring term, its principal and one person in the office.
+// A school with one term, its principal and one person in the office.
 data School { pat: TestClient, oli: TestClient, term: Text }
 
-fn open_school() -> School {
+fn open_school(term: Str = spring) -> School {
   pat = log_in("pat")
   (oli, _) = hire(pat, "oli")
-  School { pat, oli, term: pat.post("/terms", spring).text_at("id") }
+  School { pat, oli, term: pat.post("/terms", term).text_at("id") }
 }
 
 fn change(kind: Str, date: Int, more: Str = "") -> Text {
@@ -520,6 +520,66 @@ test "a swap that was published moves with its rotation day in a later push" wit
     expect anonymous().get("/days/2027-03-11").body == swapped.replace("03-10", "03-11")
     calendar = anonymous().get("/terms/{school.term}")
     expect calendar.body.count(`"swapped":true`) == 1
+  })
+}
+
+const winter = `{"name":"Winter","first_day":"2030-01-07","last_day":"2030-01-18",`
+  + `"periods":["1","2","3","4","5","6"],"rotation":[{"name":"A","periods":["1","2"]},`
+  + `{"name":"B","periods":["3","4"]},{"name":"C","periods":["5","6"]}],`
+  + `"start":"08:00","end":"15:00","passing_minutes":5,"shortest_class_minutes":30,`
+  + `"lunches":[{"name":"Lunch","start":"11:15","end":"11:45"}]}`
+
+// A draft's changes, when it has just this one. The date is a month and a day, such as 01-08.
+fn in_2030(kind: Str, date: Str) -> List<Text> {
+  [`{"kind":"` + kind + `","date":"2030-` + date + `"}`]
+}
+
+// Publishes the changes, and returns the term's letters.
+fn School.letters_after(self, changes: [Text], recovery: Str) -> Text {
+  expect @publish(changes, recovery).status() == 200
+  @letters()
+}
+
+test "calling off a push restores the term's end behind an exam, even after a restart"
+    with scenarios {
+  with_server(() => {
+    school = open_school(winter)
+    expect school.pat.put("/exams/2030-01-17", "").status() == 204
+    expect school.letters_after(in_2030("closure", "01-08"), "push") == "A-BCABCACB"
+
+    kill()
+    start([])
+    seen = school.oli.get("{school.draft(in_2030("regular", "01-08"))}/comparison")
+    changed = json.decode<List<ShownDay>>(seen.json_at("options.1.changed_days"))
+
+    // The first day and the exam stay as they are.
+    expect changed.filter_map(shown => shown.rotation_day).join("") == "BCABCABA"
+    expect school.letters_after(in_2030("regular", "01-08"), "push") == "ABCABCABCA"
+  })
+}
+
+test "calling off a push restores the term's end behind a skipped closure" with scenarios {
+  with_server(() => {
+    school = open_school(winter)
+    expect school.letters_after(in_2030("closure", "01-17"), "skip") == "ABCABCAB-A"
+    expect school.letters_after(in_2030("closure", "01-08"), "push") == "A-BCABCA-B"
+    expect school.letters_after(in_2030("regular", "01-08"), "push") == "ABCABCAB-A"
+  })
+}
+
+test "a swap that's pushed past the term's end comes back in its turn" with scenarios {
+  with_server(() => {
+    school = open_school(winter)
+    expect school.publish([], "skip", `[{"date":"2030-01-18","periods":["3","5"]}]`).status() == 200
+    swapped = school.calendar()
+    expect swapped[9].blocks.filter_map(block => block.name) == ["3", "Lunch", "5"]
+
+    expect school.letters_after(in_2030("closure", "01-08"), "push") == "A-BCABCABC"
+    expect school.letters_after(in_2030("closure", "01-09"), "push") == "A--BCABCAB"
+    expect school.letters_after(in_2030("regular", "01-08"), "push") == "AB-CABCABC"
+    expect not school.calendar().any(shown => shown.swapped)
+    expect school.letters_after(in_2030("regular", "01-09"), "push") == "ABCABCABCA"
+    expect school.calendar() == swapped
   })
 }
 
