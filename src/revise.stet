@@ -86,6 +86,28 @@ pub fn revise(
   revised
 }
 
+// If one push closes some days, and the next reopens just those, every day has its lineup back.
+pub proof fn calling_off_undoes_a_push(
+  term: Term,
+  before: [Day],
+  closures: [Change],
+  call_offs: [Change],
+  now: SchoolTime,
+) {
+  claim if revise(term, before, closures, :push, now) returns pushed
+      and revise(term, pushed, call_offs, :push, now) returns after
+      and is_called_off(before, pushed, after) {
+    every i in 0..before.size { after[i].lineup == before[i].lineup }
+  }
+}
+
+// No day was opened on the way, and the same days are open at the end as at the start.
+spec fn is_called_off(before: [Day], pushed: [Day], after: [Day]) -> Bool {
+  pushed.size == before.size and after.size == before.size and every i in 0..before.size {
+    after[i].is_open() == before[i].is_open() and if pushed[i].is_open() { before[i].is_open() }
+  }
+}
+
 spec fn is_named(named: Day, changes: [Change]) -> Bool {
   any change in changes { change.date == named.date }
 }

@@ -1,3 +1,4 @@
+import ./fairness { Swap }
 import ./samples { at, early_on, march, spring }
 import ./term { RotationDay }
 
@@ -110,6 +111,39 @@ test "pushed closures, one after another, never break the rotation's order" (
 
   expect letters(days).replace("-", "") == "ABCABCABCA"[..10 - Set.of(closed).size]
   for i, each in days { expect each.is_open() != closed.has(i) }
+}
+
+type Past = closed(Recovery) | reopened(Recovery) | swapped | pinned
+
+// The term after these things have happened to its days, apart from any that would be refused.
+fn after_history(history: [(DayIndex, Past)]) -> List<Day> {
+  var days = regular_days()
+  for (i, past) in history {
+    if days[i].is_exam { continue }
+    date = days[i].date
+    match past {
+      :closed(recovery) => days = revised(days, [Change { date, action: :closure }], recovery)
+      :reopened(recovery) => days = revised(days, [Change { date, action: :regular }], recovery)
+      :swapped => if days[i].is_open() {
+        fairness.make_swap(spring(), edit days, Swap { date, periods: ["3", "2"] }, early_on(1))
+      }
+      :pinned => days[i].is_exam = days[i].is_open()
+    }
+  }
+
+  days
+}
+
+test "whatever came before, a push that's called off on a later day leaves no trace" (
+  history: List<(DayIndex, Past)>,
+  stormy: List<DayIndex>,
+  today: DayIndex,
+) {
+  before = after_history(history)
+  closed = stormy.filter(i => i >= today and before[i].is_open() and not before[i].is_exam)
+  pushed = revised(before, closed.map(i => on(before[i].date.day, :closure)), :push)
+  call_offs = closed.map(i => on(before[i].date.day, :regular))
+  expect revise(spring(), pushed, call_offs, :push, early_on(before[today].date.day)) == before
 }
 
 // The principal may publish hours after comparing, and has to get the same days or a refusal.
