@@ -1,7 +1,6 @@
 # Notes
 
 ## Open questions for the owner
-- **Should calling off a push restore the term's end?** What a push loses off the end isn't kept, so a swap there is gone, and the last day is worked out afresh. That differs if an exam or a skipped closure is just before it: ABCABCAB**C**A, with an exam on the bold day, comes back as ABCABCAB**C**C. The preview shows it. The alternative is to save the lost rotation days.
 - **Should a student's courses belong to a term?** They don't, so if a new term renames its periods, a family that doesn't edit them still sees closures, late starts and assemblies, but no pushes or swaps. The alternative is to ask for the courses each term.
 
 ## Rules that must always hold
@@ -13,6 +12,7 @@
 6. A family is shown every day that changed for their student, and nobody else sees their students.
 7. One principal always remains. The only one can't delete their account, and nobody changes their own role.
 8. Where the school has a code, nobody signs up without it.
+9. Pushing a closure and then calling it off with a push, with nothing in between, gives every day the rotation day and the periods that it had.
 
 ## Other rules that a user would notice
 - School days are a term's Mondays to Fridays, apart from its holidays. The rotation starts on the first of them, and doesn't count the others.
@@ -25,7 +25,8 @@
 - Classes between the same two lunches or assemblies are equally long, and odd minutes go to the earliest. Time that gets no class is a break. There's passing time between a class and whatever is next to it.
 - A draft's changes apply in order, on top of what's published. A closure drops the day's late start and assemblies, and a closed day needs `regular` before it can have new ones.
 - A push moves rotation days, with their swaps, and steps over exam days and closed days. Late starts and assemblies stay on their dates, and the term gets no longer.
-- A skipped day that reopens gets its own rotation day back. Reopening a pushed day with `push` pulls the later days back, and the term's last day then follows on from the one before it, not counting exam days. With `skip`, it repeats the rotation day that it had.
+- The rotation days that a push moves past the term's end are kept, in their order and with their swaps, and count for no teaching minutes. A later push puts those that it moves out in front of them. Skipping neither adds to them nor takes from them, and deleting the term drops them.
+- A skipped day that reopens gets its own rotation day back. Reopening a pushed day with `skip` repeats the rotation day that it had. With `push`, it pulls the later days back, and the first of the kept days returns. Only if none is kept, as after a push that an earlier release published, does the term's last day follow on from the one before it, not counting exam days.
 - A swap changes which periods meet in one day's class times. It doesn't trade two dates.
 - Every period is meant to get the same time over the whole term, so an advisory that meets less often always counts as the least taught.
 - A comparison suggests up to 20 swaps, on different days after today. Each is fairer given the ones before it, so take them from the top. Those that are taken count toward a choice's 100 swaps. The principal may publish any valid swap, fairer or not.

@@ -2,32 +2,36 @@
 // previewing and publishing all ask this module, so that they can't disagree.
 import ./day { Day, Recovery, SchoolTime }
 import ./fairness { Swap, Verdict }
-import ./revise { Change }
+import ./revise { Calendar, Change }
 import ./term { Term }
 
 pub data Choice { recovery: Recovery, swaps: List<Swap> = [] }
 
-// Returns all of the term's days, as they'd be.
+// Returns the term's calendar, as it would be.
 pub fn outcome(
   term: Term,
-  days: [Day],
+  calendar: Calendar,
   changes: [Change],
   choice: Choice,
   now: SchoolTime,
-) -> List<Day> {
-  claim if succeeds { day.keeps_fixed_days(days, result, now) }
-  claim if succeeds { day.changed_days_have_own_bells(term, days, result) }
+) -> Calendar {
+  claim if succeeds { day.keeps_fixed_days(calendar.days, result.days, now) }
   claim if succeeds {
-    revise.revise(term, days, changes, choice.recovery, now) returns drafted
-      and fairness.after_swaps(term, drafted, choice.swaps, now) == result
+    day.changed_days_have_own_bells(term, calendar.days, result.days)
   }
 
-  var planned = revise.revise(term, days, changes, choice.recovery, now)
+  claim if succeeds {
+    revise.revise(term, calendar, changes, choice.recovery, now) returns drafted
+      and fairness.after_swaps(term, drafted.days, choice.swaps, now) == result.days
+      and result.pushed_out == drafted.pushed_out
+  }
+
+  var planned = revise.revise(term, calendar, changes, choice.recovery, now)
   spec revised = planned
   for i, swap in choice.swaps {
-    invariant fairness.after_swaps(term, revised, choice.swaps[..i], now) == planned
+    invariant fairness.after_swaps(term, revised.days, choice.swaps[..i], now) == planned.days
 
-    fairness.make_swap(term, edit planned, swap, now)
+    fairness.make_swap(term, edit planned.days, swap, now)
   }
 
   planned
@@ -37,18 +41,19 @@ pub fn outcome(
 // recounts the term each time, which publishing shouldn't make other writers wait for.
 pub fn verdicts(
   term: Term,
-  days: [Day],
+  calendar: Calendar,
   changes: [Change],
   choice: Choice,
   now: SchoolTime,
 ) -> List<Verdict> {
   claim if succeeds {
     fairness.swaps_in(result) == choice.swaps
-      and revise.revise(term, days, changes, choice.recovery, now) returns drafted
-      and fairness.judged_in_order(term, drafted, result, now)
+      and revise.revise(term, calendar, changes, choice.recovery, now) returns drafted
+      and fairness.judged_in_order(term, drafted.days, result, now)
   }
 
-  var planned = revise.revise(term, days, changes, choice.recovery, now), judged = List<Verdict>()
+  var planned = revise.revise(term, calendar, changes, choice.recovery, now).days
+  var judged = List<Verdict>()
   spec revised = planned
   for i, swap in choice.swaps {
     invariant fairness.swaps_in(judged) == choice.swaps[..i]

@@ -9,6 +9,7 @@ import ./choice { Choice }
 import ./day { Day, Recovery, SchoolTime }
 import ./fairness { Swap, Verdict }
 import ./refusal { Reason }
+import ./revise { Calendar }
 import ./state { database, Draft, State }
 import ./suggest
 import ./term { Periods, Term }
@@ -20,17 +21,22 @@ pub fn add_routes(edit router: http.Router<Text>) {
   router.write("POST /drafts/:id/publish", publish)
 }
 
-// A draft, with the published days that it would change.
-data Situation { draft: Draft, term: Term, days: List<Day>, now: SchoolTime }
+// A draft, with the published calendar that it would change.
+data Situation { draft: Draft, term: Term, calendar: Calendar, now: SchoolTime }
 
 fn Situation.of(state: State, draft_id: Str, now: Moment) -> Situation {
   draft = error.found(state.drafts.get(draft_id))
   term = state.terms.get(draft.term) else panic("a draft doesn't outlast its term")
-  Situation { draft, term, days: state.days_of(term), now: state.school_time(now) }
+  Situation {
+    draft,
+    term,
+    calendar: state.calendar_of(draft.term, term),
+    now: state.school_time(now),
+  }
 }
 
-fn Situation.outcome(self, chosen: Choice) -> List<Day> {
-  choice.outcome(@term, @days, @draft.changes, chosen, @now)
+fn Situation.outcome(self, chosen: Choice) -> Calendar {
+  choice.outcome(@term, @calendar, @draft.changes, chosen, @now)
 }
 
 data Teaching is Json { gap: Int, minutes: Map<Text, Int> }
@@ -69,8 +75,8 @@ data OptionView is Json {
 }
 
 fn Situation.weigh(self, chosen: Choice) -> OptionView {
-  days = @outcome(chosen)
-  verdicts = choice.verdicts(@term, @days, @draft.changes, chosen, @now)
+  days = @outcome(chosen).days
+  verdicts = choice.verdicts(@term, @calendar, @draft.changes, chosen, @now)
   (evened, suggestions) = suggest.suggest(@term, days, @now)
   OptionView {
     recovery: chosen.recovery,
@@ -78,7 +84,7 @@ fn Situation.weigh(self, chosen: Choice) -> OptionView {
     teaching: Teaching.of(@term, days),
     suggested_swaps: suggestions.map(verdict => VerdictView.of(verdict)),
     teaching_with_suggestions: Teaching.of(@term, evened),
-    changed_days: choice.changed_days(@days, days).map(each => DayView.of(each)),
+    changed_days: choice.changed_days(@calendar.days, days).map(each => DayView.of(each)),
   }
 }
 
@@ -96,7 +102,7 @@ fn Comparison.without_options(state: State, situation: Situation) -> Comparison 
   Comparison {
     revision: state.revision,
     draft_version: situation.draft.version,
-    published: Teaching.of(situation.term, situation.days),
+    published: Teaching.of(situation.term, situation.calendar.days),
   }
 }
 
@@ -147,16 +153,18 @@ fn publish(principal: Principal, request: Request, id: Str, body: Decision) -> R
       fail error.conflict("the schedule has changed since that comparison", code: "stale")
     }
 
-    days = situation.outcome(Choice { recovery: body.recovery, swaps: body.swaps }) catch refusal {
+    chosen = Choice { recovery: body.recovery, swaps: body.swaps }
+    Calendar { days, pushed_out } = situation.outcome(chosen) catch refusal {
       fail refusal.to_error()
     }
 
-    changed = choice.changed_days(situation.days, days)
+    changed = choice.changed_days(situation.calendar.days, days)
     if changed.is_empty() {
       fail error.conflict("that would change no day", code: "no_change")
     }
 
     state.publish(situation.draft.title, body.recovery, changed, tx.now)
+    state.pushed_out.put(situation.draft.term, pushed_out)
     state.drafts.remove(id)
     http.json_of(200, Published {
       revision: state.revision,

@@ -69,9 +69,11 @@ fn DraftView.of(id: Str, draft: Draft) -> DraftView {
 // A draft is only saved if it could be published now, in at least one way.
 fn check_publishable(state: State, draft: Draft, now: Moment) {
   term = error.check_field("term", state.terms.get(draft.term), "isn't the id of a term")
-  (days, school_time) = (state.days_of(term), state.school_time(now))
-  _ = revise.revise(term, days, draft.changes, :skip, school_time) catch refusal {
-    revise.revise(term, days, draft.changes, :push, school_time) catch _ { fail refusal.to_error() }
+  (calendar, school_time) = (state.calendar_of(draft.term, term), state.school_time(now))
+  _ = revise.revise(term, calendar, draft.changes, :skip, school_time) catch refusal {
+    revise.revise(term, calendar, draft.changes, :push, school_time) catch _ {
+      fail refusal.to_error()
+    }
   }
 }
 

@@ -583,6 +583,18 @@ test "a swap that's pushed past the term's end comes back in its turn" with scen
   })
 }
 
+test "what's pushed out counts for no minutes, and goes when its term is deleted" with scenarios {
+  with_server(() => {
+    school = open_school(winter)
+    published = school.publish(in_2030("closure", "01-08"), "push")
+    expect published.int_at("teaching.gap") == 0
+      and published.int_at("teaching.minutes.1") == 3 * 190
+    expect stored_rows("pushed_out").size == 1
+    expect school.pat.delete("/terms/{school.term}").status() == 204
+    expect stored_rows("pushed_out").is_empty()
+  })
+}
+
 test "a choice isn't published once its draft is edited or its day has begun" with scenarios {
   with_server(() => {
     school = open_school()

@@ -11,40 +11,64 @@ pub data Change { date: Date, action: Action }
 
 const max_assemblies = 10
 
-// Returns the term's days as they'd be after these changes, which apply in order.
+// A term's days, and the lineups that pushes have moved past its end, which are in the order that
+// they'd come back in.
+pub data Calendar { days: List<Day>, pushed_out: List<Lineup> = [] }
+
+// Returns the calendar as it would be after these changes, which apply in order.
 pub fn revise(
   term: Term,
-  days: [Day],
+  calendar: Calendar,
   changes: [Change],
   recovery: Recovery,
   now: SchoolTime,
-) -> List<Day> {
-  claim if succeeds { day.keeps_fixed_days(days, result, now) }
-  claim if succeeds { day.changed_days_have_own_bells(term, days, result) }
+) -> Calendar {
+  claim if succeeds { day.keeps_fixed_days(calendar.days, result.days, now) }
+  claim if succeeds {
+    day.changed_days_have_own_bells(term, calendar.days, result.days)
+  }
 
   // A date that the changes don't name keeps its hours, and only a push touches it at all.
   claim if succeeds {
-    every i in 0..days.size {
-      if not is_named(days[i], changes) {
-        result[i].hours() == days[i].hours() and if recovery is :skip { result[i] == days[i] }
+    every i, was in calendar.days {
+      if not is_named(was, changes) {
+        result.days[i].hours() == was.hours() and if recovery is :skip { result.days[i] == was }
       }
     }
   }
 
   // Each day gets just what the changes ask for.
-  claim if succeeds and has_different_dates(days) {
-    every i in 0..days.size { asked_of(days[i], changes).is_met_by(result[i].hours()) }
+  claim if succeeds and has_different_dates(calendar.days) {
+    every i, was in calendar.days { asked_of(was, changes).is_met_by(result.days[i].hours()) }
+  }
+
+  // No pin changes, and a closed day keeps its lineup and remembers how it was closed.
+  claim if succeeds {
+    every i, was in calendar.days {
+      result.days[i].is_exam == was.is_exam
+        and if not result.days[i].is_open() {
+          result.days[i].lineup == was.lineup
+            and result.days[i].status == if was.is_open() { :closed(recovery) } else { was.status }
+        }
+    }
   }
 
   // Skipping moves no lineup, and pushing keeps them in order. Either way they keep their swaps.
   claim if succeeds {
     match recovery {
-      :skip => every i in 0..days.size { result[i].lineup == days[i].lineup }
-      :push =>
-        is_pushed(days, result.map(each => each.hours()), result.map(each => each.lineup), now)
+      :skip => result.pushed_out == calendar.pushed_out
+        and every i, was in calendar.days { result.days[i].lineup == was.lineup }
+      :push => is_pushed(
+        calendar,
+        result.days.map(each => each.hours()),
+        result.days.map(each => each.lineup),
+        result.pushed_out,
+        now,
+      )
     }
   }
 
+  days = calendar.days
   var hours = days.map(each => each.hours())
   for done, Change { date, action } in changes {
     invariant hours.size == days.size and every i in 0..days.size {
@@ -59,9 +83,9 @@ pub fn revise(
     hours[at] = hours_after(term, hours[at], action) catch reason { fail Refusal { date, reason } }
   }
 
-  lineups = match recovery {
-    :skip => days.map(each => each.lineup)
-    :push => pushed_lineups(term, days, hours, now)
+  (lineups, pushed_out) = match recovery {
+    :skip => (days.map(each => each.lineup), calendar.pushed_out)
+    :push => pushed_lineups(term, calendar, hours, now)
   }
 
   var revised = copy days
@@ -83,29 +107,7 @@ pub fn revise(
 
   prove revised.map(each => each.hours()) == hours
   prove revised.map(each => each.lineup) == lineups
-  revised
-}
-
-// If one push closes some days, and the next reopens just those, every day has its lineup back.
-pub proof fn calling_off_undoes_a_push(
-  term: Term,
-  before: [Day],
-  closures: [Change],
-  call_offs: [Change],
-  now: SchoolTime,
-) {
-  claim if revise(term, before, closures, :push, now) returns pushed
-      and revise(term, pushed, call_offs, :push, now) returns after
-      and is_called_off(before, pushed, after) {
-    every i in 0..before.size { after[i].lineup == before[i].lineup }
-  }
-}
-
-// No day was opened on the way, and the same days are open at the end as at the start.
-spec fn is_called_off(before: [Day], pushed: [Day], after: [Day]) -> Bool {
-  pushed.size == before.size and after.size == before.size and every i in 0..before.size {
-    after[i].is_open() == before[i].is_open() and if pushed[i].is_open() { before[i].is_open() }
-  }
+  Calendar { days: revised, pushed_out }
 }
 
 spec fn is_named(named: Day, changes: [Change]) -> Bool {
@@ -162,18 +164,24 @@ fn hours_after(term: Term, hours: Hours?, action: Action) -> Hours? {
 }
 
 // Deals the lineups that are still to be taught out over the days that will be open, stepping over
-// the fixed ones. Those that are left over are lost. If a closure was called off, there are too
-// few, and the rotation carries on.
-fn pushed_lineups(term: Term, days: [Day], hours: [Hours?], now: SchoolTime) -> List<Lineup> {
-  proved require hours.size == days.size
-  claim result.size == days.size and is_pushed(days, hours, result, now)
-  claim every i in 0..days.size {
-    if days[i].is_fixed(now) or hours[i] is none { result[i] == days[i].lineup }
+// the fixed ones. Returns each day's, and those that are left over. There are too few only if an
+// earlier release pushed some out without keeping them, and then the rotation carries on.
+fn pushed_lineups(
+  term: Term,
+  calendar: Calendar,
+  hours: [Hours?],
+  now: SchoolTime,
+) -> (List<Lineup>, List<Lineup>) {
+  proved require hours.size == calendar.days.size
+  claim is_pushed(calendar, hours, result.0, result.1, now)
+  claim every i, was in calendar.days {
+    if was.is_fixed(now) or hours[i] is none { result.0[i] == was.lineup }
   }
 
-  var waiting = Deque<Lineup>()
+  days = calendar.days
+  var due = List<Lineup>()
   for i, each in days {
-    invariant waiting.items() == still_to_teach(days, hours, i, now)
+    invariant due == still_to_teach(days, hours, i, now)
 
     has_turn = match each.status {
       :open(_, _) => true
@@ -181,11 +189,12 @@ fn pushed_lineups(term: Term, days: [Day], hours: [Hours?], now: SchoolTime) -> 
       :closed(:push) => false  // Its lineup has already moved to a later day.
     }
 
-    if has_turn and not each.is_fixed(now) { waiting.push_back(each.lineup) }
+    if has_turn and not each.is_fixed(now) { due.push(each.lineup) }
   }
 
+  var waiting = Deque.of(due + calendar.pushed_out)
   var lineups = days.map(each => each.lineup), previous: Lineup? = none
-  spec all = still_to_teach(days, hours, days.size, now)
+  spec all = still_to_teach(days, hours, days.size, now) + calendar.pushed_out
   for i, each in days {
     invariant waiting.items() == all[min(turns_before(days, hours, i, now), all.size)..]
     invariant every j in 0..i {
@@ -203,18 +212,28 @@ fn pushed_lineups(term: Term, days: [Day], hours: [Hours?], now: SchoolTime) -> 
     previous = lineups[i]
   }
 
-  lineups
+  (lineups, waiting.into_list())
 }
 
-// The open days that can move get the lineups that were still to be taught, in their order, for as
-// long as those last.
-spec fn is_pushed(days: [Day], hours: [Hours?], lineups: [Lineup], now: SchoolTime) -> Bool {
-  due = still_to_teach(days, hours, days.size, now)
-  hours.size == days.size and lineups.size == days.size and every i in 0..days.size {
-    if takes_turn(days[i], hours[i], now) and turns_before(days, hours, i, now) < due.size {
-      lineups[i] == due[turns_before(days, hours, i, now)]
+// The open days that can move get the lineups that were still to be taught, and then those that had
+// been pushed out, in their order, for as long as they last. The rest are left over.
+spec fn is_pushed(
+  before: Calendar,
+  hours: [Hours?],
+  lineups: [Lineup],
+  left_over: [Lineup],
+  now: SchoolTime,
+) -> Bool {
+  days = before.days
+  due = still_to_teach(days, hours, days.size, now) + before.pushed_out
+  hours.size == days.size
+    and lineups.size == days.size
+    and left_over == due[min(turns_before(days, hours, days.size, now), due.size)..]
+    and every i in 0..days.size {
+      if takes_turn(days[i], hours[i], now) and turns_before(days, hours, i, now) < due.size {
+        lineups[i] == due[turns_before(days, hours, i, now)]
+      }
     }
-  }
 }
 
 // The lineups of the movable days before `end` that were open, or were skipped and now reopen.
@@ -237,4 +256,91 @@ spec fn turns_before(days: [Day], hours: [Hours?], end: Int, now: SchoolTime) ->
   if not 0 < end <= min(days.size, hours.size) { return 0 }
   turns_before(days, hours, end - 1, now)
     + if takes_turn(days[end - 1], hours[end - 1], now) { 1 } else { 0 }
+}
+
+// If one push closes some days, and the next reopens just those, every day has its lineup back.
+pub proof fn calling_off_undoes_a_push(
+  term: Term,
+  before: Calendar,
+  closures: [Change],
+  call_offs: [Change],
+  now: SchoolTime,
+) {
+  claim if revise(term, before, closures, :push, now) returns pushed
+      and revise(term, pushed, call_offs, :push, now) returns after
+      and is_called_off(before.days, pushed.days, after.days) {
+    after.pushed_out == before.pushed_out
+      and every i, was in before.days { after.days[i].lineup == was.lineup }
+  }
+
+  if revise(term, before, closures, :push, now) returns pushed
+      and revise(term, pushed, call_offs, :push, now) returns after
+      and is_called_off(before.days, pushed.days, after.days) {
+    closing = pushed.days.map(each => each.hours())
+    due = still_to_teach(before.days, closing, before.days.size, now) + before.pushed_out
+    retraces(
+      before.days,
+      pushed.days,
+      closing,
+      after.days.map(each => each.hours()),
+      due,
+      before.days.size,
+      now,
+    )
+  }
+}
+
+// Up to `end`, the second push finds the lineups where the first dealt them out from `due`, and
+// each day's turn is that of the lineup which it started with.
+proof fn retraces(
+  before: [Day],
+  pushed: [Day],
+  closing: [Hours?],
+  reopening: [Hours?],
+  due: [Lineup],
+  end: Int,
+  now: SchoolTime,
+) {
+  require 0 <= end <= before.size, before.size == pushed.size == closing.size == reopening.size
+  require every i in 0..end {
+    pushed[i].is_fixed(now) == before[i].is_fixed(now)
+      and (closing[i] is not none) == pushed[i].is_open()
+      and (reopening[i] is not none) == before[i].is_open()
+      and (if pushed[i].is_open() {
+        before[i].is_open()
+      } else {
+        pushed[i].status == :closed(:push) or not before[i].is_open()
+      })
+      and if takes_turn(before[i], closing[i], now)
+          and turns_before(before, closing, i, now) < due.size {
+            pushed[i].lineup == due[turns_before(before, closing, i, now)]
+          }
+  }
+
+  spec taught = still_to_teach(before, closing, end, now)
+
+  require taught.size <= due.size and taught == due[..taught.size]
+
+  claim turns_before(before, closing, end, now)
+    <= taught.size
+    == turns_before(pushed, reopening, end, now)
+  claim still_to_teach(pushed, reopening, end, now)
+    == due[..turns_before(before, closing, end, now)]
+  claim every i in 0..end {
+    if takes_turn(pushed[i], reopening[i], now) {
+      turns_before(pushed, reopening, i, now) < taught.size
+        and due[turns_before(pushed, reopening, i, now)] == before[i].lineup
+    }
+  }
+
+  if end > 0 {
+    retraces(before, pushed, closing, reopening, due, end - 1, now)
+  }
+}
+
+// No day was opened on the way, and the same days are open at the end as at the start.
+spec fn is_called_off(before: [Day], pushed: [Day], after: [Day]) -> Bool {
+  pushed.size == before.size and after.size == before.size and every i in 0..before.size {
+    after[i].is_open() == before[i].is_open() and if pushed[i].is_open() { before[i].is_open() }
+  }
 }

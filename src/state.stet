@@ -6,9 +6,9 @@ import server/private_rows { Private }
 import server/saved_state { Tx }
 import server/store
 import ./access
-import ./day { Day, Recovery, SchoolTime }
+import ./day { Day, Lineup, Recovery, SchoolTime }
 import ./names { Name }
-import ./revise { Change }
+import ./revise { Calendar, Change }
 import ./student { Student }
 import ./term { Term }
 
@@ -44,6 +44,8 @@ pub type State {
   pub revision: Int = 0,
   pub terms: store.Table<Text, Term> = store.Table(),
   pub days: store.Table<Date, Day> = store.Table(),
+  // The lineups that pushes have moved past each term's end, by its id.
+  pub pushed_out: store.Table<Text, List<Lineup>> = store.Table(),
   // Each date as it was before a change, by the date and the revision that changed it. Pins are
   // left out, and so is setting up a term that takes no other's place.
   pub replaced_days: store.Table<(Date, Int), Version> = store.Table(),
@@ -75,6 +77,10 @@ pub fn State.days_of(self, term: Term) -> List<Day> {
   }
 
   rows.map(((_, each)) => each)
+}
+
+pub fn State.calendar_of(self, id: Str, term: Term) -> Calendar {
+  Calendar { days: @days_of(term), pushed_out: @pushed_out.get(id) else [] }
 }
 
 // Returns the day that this date had at that revision, if it had school. A term that took no
@@ -210,12 +216,22 @@ pub State is saved_state.Stored {
 
   fn rules(before: State, after: State, edit tx: Tx) {
     // A new table won't compile until it's listed here.
-    State { time_zone: _, revision, terms, days, replaced_days, drafts, publications, students } =
-      after
+    State {
+      time_zone: _,
+      revision,
+      terms,
+      days,
+      pushed_out,
+      replaced_days,
+      drafts,
+      publications,
+      students,
+    } = after
 
     is_principal = tx.role >= access.principal_role
     by_principal = terms.all_changes(before.terms, (_, _, _) => is_principal)
       and days.all_changes(before.days, (_, _, _) => is_principal)
+      and pushed_out.all_changes(before.pushed_out, (_, _, _) => is_principal)
       and replaced_days.all_changes(before.replaced_days, (_, _, _) => is_principal)
       and publications.all_changes(before.publications, (_, _, _) => is_principal)
     tx.guard_rule("only the principal changes the published schedule", by_principal)
@@ -246,8 +262,12 @@ pub State is saved_state.Stored {
 
     tx.guard_rule("a term is never edited, overlapped or deleted without its days", keeps_terms)
 
+    has_terms = pushed_out.all().keys().all(id => terms.has(id))
+    tx.guard_rule("pushed-out days don't outlast their term", has_terms)
+
     is_counted = revision >= before.revision
       and days.all_changes(before.days, (_, _, _) => revision > before.revision)
+      and pushed_out.all_changes(before.pushed_out, (_, _, _) => revision > before.revision)
     kept_count = tx.keeps_rule("each change to the days makes a new revision", is_counted)
     proved require kept_count
 

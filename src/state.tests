@@ -24,6 +24,11 @@ fn put_day(edit state: State, published: Day) {
   state.revision += 1
 }
 
+fn push_out(edit state: State, term_id: Str) {
+  state.pushed_out.put(term_id, [Lineup.of(spring().rotation[0])])
+  state.revision += 1
+}
+
 test "only the principal changes the published schedule" {
   role = each(access.family_role, access.office_role, access.principal_role)
   is_principal = role == access.principal_role
@@ -33,6 +38,7 @@ test "only the principal changes the published schedule" {
   expect is_allowed(role, state => put_day(edit state, first)) == is_principal
   expect is_allowed(role, state => state.replaced_days.put((first.date, 0), Version { day: none }))
     == is_principal
+  expect is_allowed(role, state => push_out(edit state, "t")) == is_principal
   expect is_allowed(role, state => state.publish("Nothing", :skip, [], Moment.epoch()))
     == is_principal
 }
@@ -52,6 +58,7 @@ test "only staff change drafts, and there are at most 1,000" {
 test "each change to the days makes a new revision" {
   first = day.lay_out(spring())[0]
   expect not is_allowed(access.principal_role, state => state.days.put(first.date, first))
+  expect not is_allowed(access.principal_role, state => state.pushed_out.put("t", [first.lineup]))
   expect not is_allowed(access.principal_role, state => { state.revision -= 1 })
 }
 
@@ -175,6 +182,15 @@ test "a term is never edited, overlapped or deleted without its days" {
     state.remove_days(state.days_of(spring()))
     state.terms.remove("t")
   }) is none
+}
+
+test "pushed-out days don't outlast their term" {
+  rule = "pushed-out days don't outlast their term"
+  expect broken_by(state => push_out(edit state, "u")) == rule
+
+  var before = with_term_but_no_days()
+  push_out(edit before, "t")
+  expect broken_in(before, state => state.terms.remove("t")) == rule
 }
 
 test "a date's earlier versions are kept" {

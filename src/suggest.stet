@@ -3,7 +3,7 @@
 import ./choice { Choice }
 import ./day { Day, SchoolTime }
 import ./fairness { Swap, Verdict }
-import ./revise { Change }
+import ./revise { Calendar, Change }
 import ./term { Term }
 
 const max_suggestions = 20
@@ -38,30 +38,30 @@ pub fn suggest(term: Term, days: [Day], now: SchoolTime) -> (List<Day>, List<Ver
 // days get the gap that the last of those promised. All of them give the days that were shown.
 pub proof fn keeps_its_promise(
   term: Term,
-  days: [Day],
+  calendar: Calendar,
   changes: [Change],
   previewed: Choice,
   published: Choice,
   taken: Size,
   now: SchoolTime,
 ) {
-  claim if revise.revise(term, days, changes, previewed.recovery, now) returns _
-      and choice.outcome(term, days, changes, previewed, now) returns planned
-      and suggest(term, planned, now) returns (evened, verdicts)
+  claim if revise.revise(term, calendar, changes, previewed.recovery, now) returns _
+      and choice.outcome(term, calendar, changes, previewed, now) returns planned
+      and suggest(term, planned.days, now) returns (evened, verdicts)
       and 1 <= taken <= verdicts.size
       and published.recovery == previewed.recovery
       and published.swaps == previewed.swaps + fairness.swaps_in(verdicts)[..taken]
-      and choice.outcome(term, days, changes, published, now) returns saved {
-    fairness.has_gap(term.periods, saved, verdicts[taken - 1].gap_after)
-      and if taken == verdicts.size { saved == evened }
+      and choice.outcome(term, calendar, changes, published, now) returns saved {
+    fairness.has_gap(term.periods, saved.days, verdicts[taken - 1].gap_after)
+      and if taken == verdicts.size { saved.days == evened }
   }
 
-  if revise.revise(term, days, changes, previewed.recovery, now) returns revised
-      and choice.outcome(term, days, changes, previewed, now) returns planned
-      and suggest(term, planned, now) returns (_, verdicts)
+  if revise.revise(term, calendar, changes, previewed.recovery, now) returns revised
+      and choice.outcome(term, calendar, changes, previewed, now) returns planned
+      and suggest(term, planned.days, now) returns (_, verdicts)
       and taken <= verdicts.size {
     added = fairness.swaps_in(verdicts)[..taken]
-    fairness.swaps_follow_on(term, revised, previewed.swaps, added, now)
+    fairness.swaps_follow_on(term, revised.days, previewed.swaps, added, now)
   }
 }
 

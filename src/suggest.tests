@@ -8,7 +8,7 @@ fn describe(verdicts: [Verdict]) -> List<Text> {
 }
 
 fn after_skipping(term: Term, changes: [Change]) -> List<Day> {
-  revise.revise(term, day.lay_out(term), changes, :skip, early_on(1))
+  revise.revise(term, Calendar { days: day.lay_out(term) }, changes, :skip, early_on(1)).days
 }
 
 fn closed(date: Int) -> Change { Change { date: march(date), action: :closure } }
@@ -84,7 +84,8 @@ test "each suggestion narrows the gap, and they stop only when no other day's sw
       :exam => :regular
     }
 
-    days = revise.revise(term, days, [Change { date: days[i].date, action }], :skip, early_on(1))
+    changes = [Change { date: days[i].date, action }]
+    days = revise.revise(term, Calendar { days }, changes, :skip, early_on(1)).days
     days[i].is_exam = mishap is :exam
   }
 

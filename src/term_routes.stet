@@ -114,6 +114,7 @@ fn delete(principal: Principal, request: Request, id: Str) -> Response {
 
     state.remove_days(days)
     for draft in state.drafts.all_with_key(it => it.term, id).keys() { state.drafts.remove(draft) }
+    state.pushed_out.remove(id)
     state.terms.remove(id)
     http.empty(204)
   })
