@@ -824,6 +824,38 @@ test "an ordinary new term isn't a change" with scenarios {
   })
 }
 
+// Like Winter, but in February, and with its periods called P1 to P6.
+fn renamed_term() -> Text {
+  var term = winter.replace("01-07", "02-04").replace("01-18", "02-15")
+  for i in 1..=6 { term = term.replace("\"{i}\"", "\"P{i}\"") }
+  term
+}
+
+test "a student with no course in a term's periods is shown all of its classes" with scenarios {
+  with_server(() => {
+    var school = open_school(winter)
+    ann = sign_up("ann")
+    student = "/students/{ann.post("/students", sam).text_at("id")}"
+    kim = ann.post("/students", `{"name":"Kim","courses":{}}`).text_at("id")
+    school.term = school.pat.post("/terms", renamed_term()).text_at("id")
+    expect school.publish(in_2030("closure", "02-05"), "push").status() == 200
+
+    reply = ann.get("{student}/changes")
+    expect changed_dates(reply) == "05 06 07 08 11 12 13 14 15"
+    expect reply.json_at("days.1.was.blocks")
+      == `[{"start":"08:00","end":"11:10","kind":"class","name":"P5"},`
+        + `{"start":"11:50","end":"15:00","kind":"class","name":"P6"}]`
+    expect reply.json_at("days.1.now.blocks")
+      == `[{"start":"08:00","end":"11:10","kind":"class","name":"P3"},`
+        + `{"start":"11:50","end":"15:00","kind":"class","name":"P4"}]`
+    expect changed_dates(ann.get("/students/{kim}/changes")) == "05"
+
+    both = `{"name":"Sam","courses":{"3":"Chemistry","P3":"Chemistry"}}`
+    expect ann.put(student, both).status() == 200
+    expect changed_dates(ann.get("{student}/changes")) == "05 06 08 11 13 14"
+  })
+}
+
 // The next test lives through a term, and judges the server by nothing but its public calendar.
 data ShownBlock { start: Text, end: Text, kind: Text, name: Text? }
 
