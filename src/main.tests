@@ -891,9 +891,15 @@ fn ShownDay.is_filled(self) -> Bool {
       == @blocks[..@blocks.size - 1].map(block => block.end)
 }
 
-// The first bell, and the blocks that Sam has to be at.
-fn ShownDay.for_sam(self) -> (Text?, List<ShownBlock>) {
-  own = @blocks.filter(block => block.kind == "assembly" or block.name == "3")
+fn School.periods(self) -> List<Text> {
+  json.decode<List<Text>>(anonymous().get("/terms/{@term}").json_at("term.periods"))
+}
+
+// The first bell, and the blocks that Sam may have to be at, in a term with these periods. If none
+// is the one that he takes, any class could be his.
+fn ShownDay.for_sam(self, periods: [Text]) -> (Text?, List<ShownBlock>) {
+  kinds: List<Text> = if periods.has("3") { ["assembly"] } else { ["assembly", "class"] }
+  own = @blocks.filter(block => kinds.has(block.kind) or block.name == "3")
   (@blocks.first()?.start, own)
 }
 
@@ -982,10 +988,11 @@ fn School.live_through(self, steps: [Step]) {
     by_revision[ann.get(changes).int_at("revision")] = calendar
   }
 
+  periods = @periods()
   for revision, seen in by_revision {
     var dates = List<Text>()
     for i, shown in calendar {
-      if shown.for_sam() != seen[i].for_sam() { dates.push(shown.date[8..]) }
+      if shown.for_sam(periods) != seen[i].for_sam(periods) { dates.push(shown.date[8..]) }
     }
 
     expect changed_dates(ann.get("{changes}&since={revision}")) == dates.join(" ")
@@ -1009,8 +1016,11 @@ data ToldPage is Json { revision: Int, days: List<ToldChange>, next: Text? }
 type Diary = Map<Text, ToldDay>
 
 fn School.diary(self) -> Diary {
+  if not @has_term() { return Map() }
+
+  periods = @periods()
   Map.of(@calendar().filter(shown => not shown.blocks.is_empty()), shown => {
-    (first_bell, blocks) = shown.for_sam()
+    (first_bell, blocks) = shown.for_sam(periods)
     (shown.date, ToldDay { first_bell, blocks })
   })
 }
@@ -1032,12 +1042,14 @@ fn Follower.read_page(edit self) -> Bool {
 }
 
 // The ways that the principal sets the spring term up again.
-table Redo     | old_text: Str | new_text: Str {
-  as_it_was    | "Spring"      | "Spring"
-  shorter      | "03-08"       | "03-10"
-  longer       | "03-19"       | "03-23"
-  with_a_break | `"last_day"`  | `"holidays":["2027-03-11"],"last_day"`
-  later_start  | "08:00"       | "08:30"
+table Redo      | old_text: Str | new_text: Str {
+  as_it_was     | "Spring"      | "Spring"
+  shorter       | "03-08"       | "03-10"
+  longer        | "03-19"       | "03-23"
+  with_a_break  | `"last_day"`  | `"holidays":["2027-03-11"],"last_day"`
+  later_start   | "08:00"       | "08:30"
+  sams_renamed  | `"3"`         | `"P3"`
+  other_renamed | `"1"`         | `"P1"`
 }
 
 // Without a redo, the school is left with no term.
@@ -1089,6 +1101,15 @@ test "after its last page, a family knows the calendar of the revision that it's
   with_server(() => {
     var school = open_school()
     school.be_followed(turns)
+  })
+}
+
+test "a family follows a push in each kind of term, and then that term's deletion" with scenarios {
+  pushed: List<Turn> = [:deletes_the_term(each(Redo.all)), :publishes(1, :snow, true)]
+  deleted: List<Turn> = [:deletes_the_term(each(none, Redo.as_it_was))]
+  with_server(() => {
+    var school = open_school()
+    school.be_followed(pushed + List.filled(12, Turn.reads_a_page) + deleted)
   })
 }
 
