@@ -1,7 +1,7 @@
 # Notes
 
 ## Open questions for the owner
-- **Should a student's courses belong to a term?** They don't, so if a new term renames its periods, a family that doesn't edit them still sees closures, late starts and assemblies, but no pushes or swaps. The alternative is to ask for the courses each term.
+There are none.
 
 ## Rules that must always hold
 1. Classes, breaks and lunches fill each school day exactly, with no hole and no overlap, and lunch is always at its fixed time. A day's bells are those of its own late start, assemblies and periods.
@@ -33,7 +33,8 @@
 - Any change to the schedule, even a pin, makes earlier comparisons stale. Publishing removes the draft, and is refused if it would change no day.
 - A day has changed for a student if it closed or reopened, or if its first bell, an assembly or one of their classes changed. Without `since`, it's compared with the current term as it was set up.
 - With `since`, a deleted term's open days are shown as changed to `no_school`. A new term's days aren't changes, unless one of them was a deleted term's school day. Then each is compared with what its date had.
-- A family edits a student's courses when their classes change. Each has to be in a period that some term has.
+- A student's courses don't belong to a term, and a family edits them when their classes change. Each has to be in a period that some term has.
+- If a student has courses, but none is in any period of a day's term, every class of that day counts as theirs, and is listed with no `course`. A deleted term's days go by that term's own periods. An earlier release didn't keep those, so a day that it deleted goes by the term that took its place, if that has the day's periods, and otherwise by the courses alone.
 - An address may send 30 wrong or missing codes at once, and then one a minute. Past that, its sign-ups get 429, even with the right code. The code is checked before the name and password, and never appears in a reply or in the log.
 - An empty `JOIN_CODE` has the wrong length, so it stops the start. Without the setting, a `code` is ignored.
 - The only principal gets 409 `last_principal` if they try to leave. The operator first adds another, by starting with a new `PRINCIPAL_NAME`.

@@ -9,8 +9,8 @@ import ./access
 import ./day { Day, Lineup, Recovery, SchoolTime }
 import ./names { Name }
 import ./revise { Calendar, Change }
-import ./student { Student }
-import ./term { Term }
+import ./student { DayInTerm, Student }
+import ./term { Periods, Term }
 
 // `term` is a term's id, and `version` goes up with each edit.
 pub data Draft { term: Text, title: Name, changes: List<Change>, version: Int = 1 }
@@ -49,6 +49,8 @@ pub type State {
   // Each date as it was before a change, by the date and the revision that changed it. Pins are
   // left out, and so is setting up a term that takes no other's place.
   pub replaced_days: store.Table<(Date, Int), Version> = store.Table(),
+  // The periods of each deleted term, by the revision that deleted it.
+  pub deleted_periods: store.Table<Int, Periods> = store.Table(),
   pub drafts: store.Table<Text, Draft, store.InMemory, DraftIndexes> = store.Table(),
   // By the revision that each one made.
   pub publications: store.Table<Int, Publication> = store.Table(),
@@ -85,14 +87,33 @@ pub fn State.calendar_of(self, id: Str, term: Term) -> Calendar {
 
 // Returns the day that this date had at that revision, if it had school. A term that took no
 // other's place counts as having always been there.
-pub fn State.day_as_of(self, date: Date, revision: Int) -> Day? {
-  replaced = @replaced_days.all().under(date).after((date, revision)).limit(1).values().first()
-    else return @days.get(date)
-  replaced.day
+pub fn State.day_as_of(self, date: Date, revision: Int) -> DayInTerm? {
+  version = @replaced_days.all().under(date).after((date, revision)).limit(1).values().first()
+    else Version { day: @days.get(date) }
+  day = try version.day
+
+  // If an earlier release deleted the day's term, its periods are gone, and these are a later
+  // one's.
+  periods = @periods_as_of(date, revision)
+  fits = periods is some(found) and day.lineup.periods.all(period => found.has(period))
+  DayInTerm { day, periods: if fits { periods } else { none } }
+}
+
+// The periods of the first term to lose this date after that revision, or else of its current term.
+fn State.periods_as_of(self, date: Date, revision: Int) -> Periods? {
+  for row in @deleted_periods.all().after(revision) {
+    if @replaced_days.has((date, row.key())) { return row.value() }
+  }
+
+  for row in @terms.all() {
+    if row.value().covers(date) { return row.value().periods }
+  }
+
+  none
 }
 
 // The same, but as the date's term at that revision was set up, before anything was published.
-pub fn State.day_as_set_up(self, date: Date, revision: Int) -> Day? {
+pub fn State.day_as_set_up(self, date: Date, revision: Int) -> DayInTerm? {
   _ = try @day_as_of(date, revision)
   for row in @replaced_days.all().under(date).through((date, revision)).reversed() {
     if row.value().day is none { return @day_as_of(date, row.key().1) }
@@ -223,6 +244,7 @@ pub State is saved_state.Stored {
       days,
       pushed_out,
       replaced_days,
+      deleted_periods,
       drafts,
       publications,
       students,
@@ -233,6 +255,7 @@ pub State is saved_state.Stored {
       and days.all_changes(before.days, (_, _, _) => is_principal)
       and pushed_out.all_changes(before.pushed_out, (_, _, _) => is_principal)
       and replaced_days.all_changes(before.replaced_days, (_, _, _) => is_principal)
+      and deleted_periods.all_changes(before.deleted_periods, (_, _, _) => is_principal)
       and publications.all_changes(before.publications, (_, _, _) => is_principal)
     tx.guard_rule("only the principal changes the published schedule", by_principal)
 
@@ -288,6 +311,10 @@ pub State is saved_state.Stored {
     kept_history =
       tx.keeps_rule("a date's earlier versions are kept", is_recorded and stays_recorded)
     proved require kept_history
+
+    keeps_periods = deleted_periods.all_old_rows(before.deleted_periods, _ => false)
+      and terms.all_old_rows(before.terms, term => deleted_periods.get(revision) == term.periods)
+    tx.guard_rule("a deleted term's periods are kept", keeps_periods)
 
     by_office = drafts.all_changes(before.drafts, (_, _, _) => tx.role >= access.office_role)
     tx.guard_rule("only staff change drafts", by_office)

@@ -2,6 +2,7 @@
 // would notice if a rule were weakened or removed.
 import ./day { Hours }
 import ./samples { at, early_on, march, spring }
+import ./term { RotationDay }
 import ./timetable { Event }
 
 fn with_term_but_no_days() -> State {
@@ -39,6 +40,7 @@ test "only the principal changes the published schedule" {
   expect is_allowed(role, state => state.replaced_days.put((first.date, 0), Version { day: none }))
     == is_principal
   expect is_allowed(role, state => push_out(edit state, "t")) == is_principal
+  expect is_allowed(role, state => state.deleted_periods.put(0, next.periods)) == is_principal
   expect is_allowed(role, state => state.publish("Nothing", :skip, [], Moment.epoch()))
     == is_principal
 }
@@ -171,6 +173,12 @@ test "a day can't be saved outside its term, or under another date" {
   }) == own_bells
 }
 
+fn delete_spring(edit state: State, kept_periods: Periods?) {
+  state.remove_days(state.days_of(spring()))
+  state.terms.remove("t")
+  if kept_periods is some(periods) { state.deleted_periods.put(state.revision, periods) }
+}
+
 test "a term is never edited, overlapped or deleted without its days" {
   rule = "a term is never edited, overlapped or deleted without its days"
   next = Term { ..spring(), first_day: march(20), last_day: march(26) }
@@ -178,10 +186,34 @@ test "a term is never edited, overlapped or deleted without its days" {
   expect broken_by(state => state.terms.put("u", Term { ..next, first_day: march(19) })) == rule
   expect broken_by(state => state.terms.put("t", Term { ..spring(), name: "Fall" })) == rule
   expect broken_by(state => state.terms.remove("t")) == rule
-  expect broken_by(state => {
-    state.remove_days(state.days_of(spring()))
-    state.terms.remove("t")
-  }) is none
+  expect broken_by(state => delete_spring(edit state, spring().periods)) is none
+}
+
+test "a deleted term's periods are kept" {
+  rule = "a deleted term's periods are kept"
+  expect broken_by(state => delete_spring(edit state, each(none, Periods(["1"])))) == rule
+
+  var before = State {}
+  before.deleted_periods.put(1, spring().periods)
+  expect broken_in(before, state => state.deleted_periods.remove(1)) == rule
+}
+
+test "a term that an earlier release deleted borrows its successor's periods, if they fit" {
+  var state = State {}
+  state.add_term("t", spring(), day.lay_out(spring()))
+  delete_spring(edit state, none)
+  expect state.day_as_of(march(8), 1) is some(found) and found.periods is none
+
+  fits = each(false, true)
+  renamed = Term {
+    ..spring(),
+    periods: ["P1"],
+    rotation: [RotationDay { name: "A", periods: ["P1"] }],
+  }
+
+  next = if fits { spring() } else { renamed }
+  state.add_term("u", next, day.lay_out(next))
+  expect state.day_as_of(march(8), 1)?.periods == if fits { next.periods } else { none }
 }
 
 test "pushed-out days don't outlast their term" {

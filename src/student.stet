@@ -1,6 +1,7 @@
 // A student, as their family describes them, and what a change means to them.
 import ./day { Day }
 import ./names { Name }
+import ./term { Periods }
 import ./timetable { Block }
 
 // The course that they take in each period. A period that isn't here is free.
@@ -8,41 +9,52 @@ pub type Courses = Map<Name, Name> where it.size <= 20, "must have at most 20 pe
 
 pub data Student { name: Name, courses: Courses }
 
-// Whether the student has to be at this block. Lunches are left out, since no draft moves one.
-pub fn Student.attends(self, block: Block) -> Bool {
-  match block.activity {
-    :class(period) => @courses.has(period)
-    :assembly(_) => true
-    :passing | :free | :lunch(_) => false
-  }
+// A day, with all of its term's periods. They're none if an earlier release deleted the term.
+pub data DayInTerm { day: Day, periods: Periods? }
+
+// Whether their courses are all for terms whose periods have other names.
+fn Student.is_unplaced_in(self, periods: [Name]) -> Bool {
+  not @courses.is_empty() and not periods.any(period => @courses.has(period))
 }
 
-// A day of none is no school, here and below.
-pub fn Student.blocks_in(self, day: Day?) -> List<Block> {
-  (day?.blocks() else []).filter(block => @attends(block))
+// The blocks that the student has to be at, which for an unplaced one could be any class. Lunches
+// are left out, since no draft moves one. A version of none is no school, here and below.
+pub fn Student.blocks_in(self, version: DayInTerm?) -> List<Block> {
+  DayInTerm { day, periods } = version else return []
+  has_every_class = periods is some(known) and @is_unplaced_in(known)
+  day.blocks().filter(block => match block.activity {
+    :class(period) => has_every_class or @courses.has(period)
+    :assembly(_) => true
+    :passing | :free | :lunch(_) => false
+  })
 }
 
 // Whether the student would notice the difference between two versions of a day. The first bell
 // counts even if they have no class then, since it's when the doors open.
-pub fn Student.notices(self, before: Day?, after: Day?) -> Bool {
+pub fn Student.notices(self, before: DayInTerm?, after: DayInTerm?) -> Bool {
   claim if not result {
-    (before?.is_open() else false) == (after?.is_open() else false)
-      and before?.first_bell() == after?.first_bell()
+    (before?.day.is_open() else false) == (after?.day.is_open() else false)
+      and before?.day.first_bell() == after?.day.first_bell()
       and @keeps_appointments(before, after)
       and @keeps_appointments(after, before)
   }
 
   claim if before == after { not result }
 
-  before?.first_bell() != after?.first_bell() or @blocks_in(before) != @blocks_in(after)
+  before?.day.first_bell() != after?.day.first_bell() or @blocks_in(before) != @blocks_in(after)
 }
 
-// Each of the student's classes and assemblies on one day is on the other, at the same time.
-spec fn Student.keeps_appointments(self, one: Day?, other: Day?) -> Bool {
-  every block in (one?.blocks() else []) {
+// Each of the student's classes and assemblies on one day is on the other, at the same time. If
+// they have courses, but none in the day's term, that goes for every class.
+spec fn Student.keeps_appointments(self, one: DayInTerm?, other: DayInTerm?) -> Bool {
+  DayInTerm { day, periods } = one else return true
+  has_none_in_term = periods is some(known)
+    and @courses.size > 0
+    and every period in known { not @courses.has(period) }
+  every block in day.blocks() {
     if block.activity is :assembly(_)
-        or (block.activity is :class(period) and @courses.has(period)) {
-      other is some(kept) and kept.blocks().has(block)
+        or (block.activity is :class(period) and (@courses.has(period) or has_none_in_term)) {
+      other is some(kept) and kept.day.blocks().has(block)
     }
   }
 }

@@ -6,10 +6,9 @@ import server/http { Created, Reply, Request, Response, SignedIn }
 import server/private_rows { Private }
 import server/verbs { Verbs }
 import ./access
-import ./day { Day }
 import ./names { Name }
 import ./state { database, State }
-import ./student { Courses, Student }
+import ./student { Courses, DayInTerm, Student }
 import ./views { BlockView, ClockTime, DayView, PageSize, Schedule }
 
 pub fn add_routes(edit router: http.Router<Text>) {
@@ -83,14 +82,14 @@ data OwnDay {
   blocks: List<BlockView>,
 }
 
-fn OwnDay.of(student: Student, version: Day?) -> OwnDay {
-  day = version
+fn OwnDay.of(student: Student, version: DayInTerm?) -> OwnDay {
+  day = version?.day
     else return OwnDay { schedule: :no_school, rotation_day: none, first_bell: none, blocks: [] }
 
   DayView { schedule, rotation_day, .. } = DayView.of(day)
-  blocks = student.blocks_in(day).map(block => {
+  blocks = student.blocks_in(version).map(block => {
     var view = BlockView.of(block)
-    if block.activity is :class(period) { view.course = student.courses[period] }
+    if block.activity is :class(period) { view.course = student.courses.get(period) }
     view
   })
 

@@ -106,13 +106,15 @@ fn show(_: Anyone, request: Request, id: Str) -> TermCalendar {
 // A term that was set up wrongly can be deleted, with its drafts, until it begins.
 fn delete(principal: Principal, request: Request, id: Str) -> Response {
   database.write(request, principal.caller, (state, tx) => {
-    days = state.days_of(error.found(state.terms.get(id)))
+    term = error.found(state.terms.get(id))
+    days = state.days_of(term)
     now = state.school_time(tx.now)
     for each in days {
       each.check_movable(now) catch refusal { fail refusal.to_error() }
     }
 
     state.remove_days(days)
+    state.deleted_periods.insert(state.revision, term.periods)
     for draft in state.drafts.all_with_key(it => it.term, id).keys() { state.drafts.remove(draft) }
     state.pushed_out.remove(id)
     state.terms.remove(id)
