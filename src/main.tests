@@ -2,6 +2,7 @@
 // March 1, 2027, just after 03:00 at the school.
 import json { Json }
 import tasks
+import time
 import server/access_test { Customer }
 import server/request_search
 import server/scenarios {
@@ -724,6 +725,27 @@ test "a family keeps its own students, who are deleted when it leaves" with scen
     expect ann.delete("/me").status() == 204
     expect becomes_true(1m, () => stored_rows("students").size == 1)
     expect bo.get("/students").int_at("students.size") == 1
+  })
+}
+
+fn wait_until(moment: Str) {
+  wait((time.parse(moment) else panic("that's a time")) - Clock.now())
+}
+
+test "a day that has begun stays fixed when a family deletes a student" with scenarios {
+  with_server(() => {
+    wait_until("2030-01-06T12:00:00Z")
+    (school, ann) = (open_school(winter), sign_up("ann"))
+    student = "/students/{ann.post("/students", sam).text_at("id")}"
+
+    wait_until("2030-01-08T08:30:00-06:00")
+    expect refusal(school.try_draft(in_2030("closure", "01-08"))) == "409 past_day"
+    expect ann.delete(student).status() == 204
+    expect refusal(school.try_draft(in_2030("closure", "01-08"))) == "409 past_day"
+
+    // Only the operator can put the school's clock back.
+    start(["SCHOOL_TIME_ZONE=America/Los_Angeles"])
+    expect school.try_draft(in_2030("closure", "01-08")).status() == 201
   })
 }
 

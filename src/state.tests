@@ -45,6 +45,11 @@ test "only the principal changes the published schedule" {
     == is_principal
 }
 
+test "no request changes the school's time zone" {
+  role = each(access.family_role, access.office_role, access.principal_role)
+  expect not is_allowed(role, state => { state.time_zone = "Etc/GMT+12" })
+}
+
 fn add_drafts(edit state: State, count: Int) {
   for i in 0..count {
     state.drafts.put("{i}", Draft { term: "t", title: "Snow", changes: [] })
