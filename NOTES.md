@@ -13,6 +13,7 @@ There are none.
 7. One principal always remains. The only one can't delete their account, and nobody changes their own role.
 8. Where the school has a code, nobody signs up without it.
 9. Pushing a closure and then calling it off with a push, with nothing in between, gives every day the rotation day and the periods that it had.
+10. No request changes the school's time zone.
 
 ## Other rules that a user would notice
 - School days are a term's Mondays to Fridays, apart from its holidays. The rotation starts on the first of them, and doesn't count the others.

@@ -18,7 +18,7 @@ import ./choice_routes
 import ./draft_routes
 import ./join_code { JoinCode }
 import ./staff_routes
-import ./state { database }
+import ./state { database, State }
 import ./student_routes
 import ./term_routes
 
@@ -30,6 +30,9 @@ claim never uses private_rows.read_as except [access.family_asking, access.famil
 claim before members.sign_up_by_name(_, _) inside accounts.join { join_code.check returned _ }
 
 fn add_routes(edit router: http.Router<Text>) {
+  // The store's rules refuse any other way to change the zone.
+  claim never uses State.set_time_zone
+
   accounts.add_routes(edit router)
   calendar_routes.add_routes(edit router)
   staff_routes.add_routes(edit router)
@@ -74,7 +77,7 @@ fn main() {
   http_config.validate(host)
   with saved_state.Store = database.open(), settings.Given = settings.give(code) {
     if database.state().time_zone != time_zone {
-      database.change(rules.no_caller(), (state, _) => { state.time_zone = time_zone })
+      database.change(rules.no_caller(), (state, _) => state.set_time_zone(time_zone))
     }
 
     members.add_admin_from_env(

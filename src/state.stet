@@ -40,6 +40,8 @@ pub Version is store.Row {
 pub type State {
   // An IANA name, which main copies from its setting so that the rules can tell the time.
   pub time_zone: Text = "UTC",
+  // How often main has done that, which is how the rules tell its change from a request's.
+  zones_set: Int = 0,
   // Goes up with each change to the published days, so that a comparison can be told to be stale.
   pub revision: Int = 0,
   pub terms: store.Table<Text, Term> = store.Table(),
@@ -61,6 +63,12 @@ pub type State {
 pub State is store.Tables
 
 pub const database = saved_state.Database<State>.new()
+
+// A claim in main keeps this from every route.
+pub fn State.set_time_zone(edit self, name: Str) {
+  @time_zone = name
+  @zones_set += 1
+}
 
 pub fn State.school_time(self, now: Moment) -> SchoolTime {
   zone = tzdata.load(@time_zone) else panic("main only saves a zone that exists")
@@ -238,7 +246,8 @@ pub State is saved_state.Stored {
   fn rules(before: State, after: State, edit tx: Tx) {
     // A new table won't compile until it's listed here.
     State {
-      time_zone: _,
+      time_zone,
+      zones_set,
       revision,
       terms,
       days,
@@ -249,6 +258,11 @@ pub State is saved_state.Stored {
       publications,
       students,
     } = after
+
+    // Otherwise a request could turn the clock back, and a day that had begun could change.
+    keeps_zone = time_zone == before.time_zone or zones_set > before.zones_set
+    kept_zone = tx.keeps_rule("no request changes the school's time zone", keeps_zone)
+    proved require kept_zone
 
     is_principal = tx.role >= access.principal_role
     by_principal = terms.all_changes(before.terms, (_, _, _) => is_principal)
