@@ -113,11 +113,11 @@ fn State.periods_as_of(self, date: Date, revision: Int) -> Periods? {
     if @replaced_days.has((date, row.key())) { return row.value() }
   }
 
-  for row in @terms.all() {
-    if row.value().covers(date) { return row.value().periods }
-  }
-
-  none
+  // A term is large, so it's read in place.
+  id = try @terms.all()
+    .keys()
+    .first_where(each => @terms.read(each, term => term.covers(date)) == true)
+  @terms.read(id, term => copy term.periods)
 }
 
 // The same, but as the date's term at that revision was set up, before anything was published.
