@@ -72,6 +72,7 @@ data OptionView is Json {
   suggested_swaps: List<VerdictView>,
   teaching_with_suggestions: Teaching,
   changed_days: List<DayView>,
+  owed: List<Date>,
 }
 
 fn Situation.weigh(self, chosen: Choice) -> OptionView {
@@ -85,6 +86,7 @@ fn Situation.weigh(self, chosen: Choice) -> OptionView {
     suggested_swaps: suggestions.map(verdict => VerdictView.of(verdict)),
     teaching_with_suggestions: Teaching.of(@term, evened),
     changed_days: choice.changed_days(@calendar.days, days).map(each => DayView.of(each)),
+    owed: day.owed(days),
   }
 }
 

@@ -126,6 +126,11 @@ pub fn may_replace(before: Day?, after: Day?, now: SchoolTime) -> Bool {
   not (after is some(new_day) and new_day.has_begun(now))
 }
 
+// The dates of the closed days.
+pub fn owed(days: [Day]) -> List<Date> {
+  days.filter(each => not each.is_open()).map(each => each.date)
+}
+
 pub fn Day.check_movable(self, now: SchoolTime) {
   if @has_begun(now) { fail Refusal { date: @date, reason: :past_day } }
   if @is_exam { fail Refusal { date: @date, reason: :exam_day } }

@@ -596,6 +596,27 @@ test "what's pushed out counts for no minutes, and goes when its term is deleted
   })
 }
 
+// The term's owed dates, each as a month and a day.
+fn School.owed(self) -> Text { dates_at(anonymous().get("/terms/{@term}"), "owed") }
+
+fn dates_at(reply: Reply, path: Str) -> Text {
+  json.decode<List<Text>>(reply.json_at(path)).map(date => date[5..]).join(" ")
+}
+
+test "a term and each option list the closed dates that are owed, earliest first" with scenarios {
+  with_server(() => {
+    school = open_school(winter)
+    expect school.owed() == ""
+    expect school.letters_after(in_2030("closure", "01-15"), "skip") == "ABCABC-BCA"
+
+    draft = school.draft(in_2030("closure", "01-08"))
+    seen = school.oli.get("{draft}/comparison")
+    for i in 0..2 { expect dates_at(seen, "options.{i}.owed") == "01-08 01-15" }
+    preview = school.oli.post("{draft}/preview", `{"recovery":"push"}`)
+    expect dates_at(preview, "options.0.owed") == "01-08 01-15" and school.owed() == "01-15"
+  })
+}
+
 test "a choice isn't published once its draft is edited or its day has begun" with scenarios {
   with_server(() => {
     school = open_school()

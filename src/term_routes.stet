@@ -93,13 +93,17 @@ fn list(_: Anyone, request: Request) -> TermList {
   })
 }
 
-data TermCalendar is Json { term: TermSummary, days: List<DayView> }
+data TermCalendar is Json { term: TermSummary, days: List<DayView>, owed: List<Date> }
 
 fn show(_: Anyone, request: Request, id: Str) -> TermCalendar {
   database.read(request, state => {
     term = error.found(state.terms.get(id))
     days = state.days_of(term)
-    TermCalendar { term: TermSummary.of(id, term), days: days.map(each => DayView.of(each)) }
+    TermCalendar {
+      term: TermSummary.of(id, term),
+      days: days.map(each => DayView.of(each)),
+      owed: day.owed(days),
+    }
   })
 }
 
