@@ -22,10 +22,7 @@ fn show_day(_: Anyone, request: Request, date: Date) -> DayView {
   database.read(request, state => view_date(state, date))
 }
 
-fn view_date(state: State, date: Date) -> DayView {
-  day = state.days.get(date) else return DayView { date, schedule: :no_school }
-  DayView.of(day)
-}
+fn view_date(state: State, date: Date) -> DayView { DayView.on(date, state.days.get(date)) }
 
 data Paging is http.Query { cursor: Text = "", limit: PageSize = 50 }
 

@@ -1,6 +1,7 @@
 // What a draft does to a term, once someone has chosen how to recover the time. Comparing,
 // previewing and publishing all ask this module, so that they can't disagree.
-import ./day { Day, Recovery, SchoolTime }
+import time { Date }
+import ./day { Day, Difference, Recovery, SchoolTime }
 import ./fairness { Swap, Verdict }
 import ./revise { Calendar, Change }
 import ./term { Term }
@@ -69,18 +70,25 @@ pub fn verdicts(
   judged
 }
 
-// The days of `after` that differ from those of `before`, which has the same dates.
-pub fn changed_days(before: [Day], after: [Day]) -> List<Day> {
-  require before.size == after.size
+// The dates whose days differ, earliest first. That includes those that gain or lose a day.
+pub fn changed_days(before: [Day], after: [Day]) -> List<Difference> {
   claim every each in result {
-    any i in 0..after.size { each == after[i] and each != before[i] }
+    each.before == day.on(before, each.date)
+      and each.after == day.on(after, each.date)
+      and each.before != each.after
   }
 
-  claim every i in 0..after.size { after[i] == before[i] or result.has(after[i]) }
+  claim every date: Date {
+    day.on(before, date) == day.on(after, date) or any each in result { each.date == date }
+  }
 
-  var changed = List<Day>()
-  for i, each in after {
-    if each != before[i] { changed.push(each) }
+  dates = Set.of(before.map(each => each.date) + after.map(each => each.date))
+  var changed = List<Difference>()
+  for date in dates.keys().sorted() {
+    (was, will_be) = (day.on(before, date), day.on(after, date))
+    if was != will_be {
+      changed.push(Difference { date, before: was, after: will_be })
+    }
   }
 
   changed

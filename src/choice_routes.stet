@@ -85,7 +85,8 @@ fn Situation.weigh(self, chosen: Choice) -> OptionView {
     teaching: Teaching.of(@term, days),
     suggested_swaps: suggestions.map(verdict => VerdictView.of(verdict)),
     teaching_with_suggestions: Teaching.of(@term, evened),
-    changed_days: choice.changed_days(@calendar.days, days).map(each => DayView.of(each)),
+    changed_days: choice.changed_days(@calendar.days, days)
+      .map(each => DayView.on(each.date, each.after)),
     owed: day.owed(days),
   }
 }

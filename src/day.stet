@@ -42,6 +42,12 @@ pub type Status = open(hours: Hours, timetable: Timetable) | closed(Recovery)
 // A closed day keeps the lineup that it would have had, in case the closure is called off.
 pub data Day { date: Date, lineup: Lineup, status: Status, is_exam: Bool = false }
 
+// Returns the day that has this date. None is no school.
+pub fn on(days: [Day], date: Date) -> read Day? { days.first_where(each => each.date == date) }
+
+// What a date has, and what it would have instead.
+pub data Difference { date: Date, before: Day?, after: Day? }
+
 // Whether the day's bells are those of its own late start, assemblies and periods, around the
 // term's lunches. A closed day has no bells to get wrong.
 pub fn Day.has_own_bells(self, term: Term) -> Bool {

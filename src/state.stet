@@ -6,7 +6,7 @@ import server/private_rows { Private }
 import server/saved_state { Tx }
 import server/store
 import ./access
-import ./day { Day, Lineup, Recovery, SchoolTime }
+import ./day { Day, Difference, Lineup, Recovery, SchoolTime }
 import ./names { Name }
 import ./revise { Calendar, Change }
 import ./student { DayInTerm, Student }
@@ -195,20 +195,27 @@ pub fn State.remove_days(edit self, days: [Day]) {
 }
 
 // Saves the days that a draft changes, as a new revision.
-pub fn State.publish(edit self, title: Name, recovery: Recovery, changed: [Day], now: Moment) {
+pub fn State.publish(
+  edit self,
+  title: Name,
+  recovery: Recovery,
+  changed: [Difference],
+  now: Moment,
+) {
   claim @revision > old @revision
   claim every date: Date {
-    @days.row(date) == (old @days).row(date)
-      or any each in changed { each.date == date and @days.row(date) == each }
+    @days.row(date) == (old @days).row(date) or any each in changed {
+      each.date == date and (old @days).row(date) == each.before and @days.row(date) == each.after
+    }
   }
 
   claim @only_adds_history_to(old self) and every date: Date { @has_recorded(old self, date) }
 
   @revision += 1
-  for each in changed {
-    replaced = @days.get(each.date) else panic("a draft only changes its term's days")
-    @replaced_days.insert((each.date, @revision), Version { day: replaced })
-    @days.put(each.date, each)
+  for Difference { date, before, after } in changed {
+    if @days.get(date) != before { panic("a draft only changes its term's days") }
+    @replaced_days.insert((date, @revision), Version { day: before })
+    if after is some(saved) { @days.put(date, saved) } else { @days.remove(date) }
   }
 
   dates = changed.map(each => each.date)

@@ -107,12 +107,17 @@ fn closed_on(date: Int) -> Day {
   Day { ..day.lay_out(spring())[0], date: march(date), status: :closed(:skip) }
 }
 
+fn publish_on(edit state: State, date: Date, after: Day?) {
+  changed = Difference { date, before: state.days.get(date), after }
+  state.publish("Snow", :skip, [changed], Moment.epoch())
+}
+
 // The name of the first rule that the principal would break by this edit to the spring term, in
 // which revision 2 closed March 9.
 fn broken_by(make_edit: fn(edit State)) -> Text? {
   var before = State {}
   before.add_term("t", spring(), day.lay_out(spring()))
-  before.publish("Snow", :skip, [closed_on(9)], Moment.epoch())
+  publish_on(edit before, march(9), closed_on(9))
   broken_in(before, make_edit)
 }
 
@@ -125,7 +130,7 @@ fn broken_in(before: State, make_edit: fn(edit State)) -> Text? {
 }
 
 fn broken_by_publishing(changed: Day) -> Text? {
-  broken_by(state => state.publish("Snow", :skip, [changed], Moment.epoch()))
+  broken_by(state => publish_on(edit state, changed.date, changed))
 }
 
 const own_bells = "a day's bells are those of its own hours and periods"

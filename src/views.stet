@@ -84,6 +84,10 @@ pub fn DayView.of(day: Day) -> DayView {
   }
 }
 
+pub fn DayView.on(date: Date, day: Day?) -> DayView {
+  DayView.of(day else return DayView { date, schedule: :no_school })
+}
+
 table open_schedule(starts_late: Bool, has_assembly: Bool) -> Schedule {
   false | false => :regular
   true  | false => :late_start
