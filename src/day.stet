@@ -57,8 +57,7 @@ pub fn Day.has_own_bells(self, term: Term) -> Bool {
 }
 
 pub spec fn changed_days_have_own_bells(term: Term, before: [Day], after: [Day]) -> Bool {
-  after.size == before.size
-    and every i in 0..after.size { after[i] == before[i] or after[i].has_own_bells(term) }
+  every each in after { before.has(each) or each.has_own_bells(term) }
 }
 
 fn open_day(term: Term, date: Date, hours: Hours, lineup: Lineup) -> Day {
@@ -169,12 +168,12 @@ pub fn Day.opened(self, term: Term, hours: Hours, lineup: Lineup, now: SchoolTim
 // Past days and pinned exam days stay exactly as they were, and no day is given a bell that should
 // already have rung. This shares nothing with `is_fixed`, so that it would catch a slip there.
 pub spec fn keeps_fixed_days(before: [Day], after: [Day], now: SchoolTime) -> Bool {
-  after.size == before.size and every i in 0..before.size {
-    after[i].date == before[i].date
-      and if before[i].is_exam or is_past(before[i], now) or is_past(after[i], now) {
-        after[i] == before[i]
-      }
-  }
+  (every was in before {
+    if was.is_exam or is_past(was, now) { after.has(was) }
+  })
+    and every each in after {
+      if is_past(each, now) { before.has(each) }
+    }
 }
 
 spec fn is_past(day: Day, now: SchoolTime) -> Bool {

@@ -53,8 +53,8 @@ pub data Swap { date: Date, periods: Periods }
 pub fn make_swap(term: Term, edit days: List<Day>, swap: Swap, now: SchoolTime) {
   claim day.keeps_fixed_days(old days, days, now)
   claim day.changed_days_have_own_bells(term, old days, days)
-  claim every i in 0..days.size {
-    if days[i].date != swap.date { days[i] == (old days)[i] }
+  claim days.size == (old days).size and every i in 0..days.size {
+    days[i].date == (old days)[i].date and if days[i].date != swap.date { days[i] == (old days)[i] }
   }
 
   // The swap's periods are taught, and the day keeps its hours and its place in the rotation.

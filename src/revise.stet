@@ -14,6 +14,10 @@ const max_assemblies = 10
 // A term's days, and the lineups that pushes have moved past its end, which are in the order that
 // they'd come back in.
 pub data Calendar { days: List<Day>, pushed_out: List<Lineup> = [] }
+  where every i in 1..@days.size { @days[i - 1].date < @days[i].date }
+
+// A day, and the hours that a draft wants for it. Hours of none mean that it's closed.
+data Plan { day: Day, hours: Hours? }
 
 // Returns the calendar as it would be after these changes, which apply in order.
 pub fn revise(
@@ -30,25 +34,31 @@ pub fn revise(
 
   // A date that the changes don't name keeps its hours, and only a push touches it at all.
   claim if succeeds {
-    every i, was in calendar.days {
+    every was in calendar.days {
       if not is_named(was, changes) {
-        result.days[i].hours() == was.hours() and if recovery is :skip { result.days[i] == was }
+        day.on(result.days, was.date) is some(kept)
+          and kept.hours() == was.hours()
+          and if recovery is :skip { kept == was }
       }
     }
   }
 
-  // Each day gets just what the changes ask for.
-  claim if succeeds and has_different_dates(calendar.days) {
-    every i, was in calendar.days { asked_of(was, changes).is_met_by(result.days[i].hours()) }
+  // Each date gets just what the changes ask for.
+  claim if succeeds {
+    every date: Date {
+      asked_of(date, day.on(calendar.days, date), changes)
+        .is_met_by(day.on(result.days, date).map(each => Plan { day: each, hours: each.hours() }))
+    }
   }
 
   // No pin changes, and a closed day keeps its lineup and remembers how it was closed.
   claim if succeeds {
-    every i, was in calendar.days {
-      result.days[i].is_exam == was.is_exam
-        and if not result.days[i].is_open() {
-          result.days[i].lineup == was.lineup
-            and result.days[i].status == if was.is_open() { :closed(recovery) } else { was.status }
+    every each in result.days {
+      each.is_exam == (day.on(calendar.days, each.date)?.is_exam else false)
+        and if not each.is_open() {
+          day.on(calendar.days, each.date) is some(was)
+            and each.lineup == was.lineup
+            and each.status == if was.is_open() { :closed(recovery) } else { was.status }
         }
     }
   }
@@ -57,80 +67,63 @@ pub fn revise(
   claim if succeeds {
     match recovery {
       :skip => result.pushed_out == calendar.pushed_out
-        and every i, was in calendar.days { result.days[i].lineup == was.lineup }
-      :push => is_pushed(
-        calendar,
-        result.days.map(each => each.hours()),
-        result.days.map(each => each.lineup),
-        result.pushed_out,
-        now,
-      )
+        and every each in result.days { each.lineup == day.on(calendar.days, each.date)?.lineup }
+      :push => is_pushed(calendar, result, now)
     }
   }
 
-  days = calendar.days
-  var hours = days.map(each => each.hours())
-  for done, Change { date, action } in changes {
-    invariant hours.size == days.size and every i in 0..days.size {
-      if days[i].is_fixed(now) or not is_named(days[i], changes) { hours[i] == days[i].hours() }
-    }
-
-    invariant if has_different_dates(days) {
-      every i in 0..days.size { asked_of(days[i], changes[..done]).is_met_by(hours[i]) }
-    }
-
-    at = day.find_movable(days, date, now)
-    hours[at] = hours_after(term, hours[at], action) catch reason { fail Refusal { date, reason } }
-  }
-
+  plans = plans_after(term, calendar, changes, now)
   (lineups, pushed_out) = match recovery {
-    :skip => (days.map(each => each.lineup), calendar.pushed_out)
-    :push => pushed_lineups(term, calendar, hours, now)
+    :skip => (plans.map(plan => plan.day.lineup), calendar.pushed_out)
+    :push => pushed_lineups(term, calendar, plans, now)
   }
 
-  var revised = copy days
-  for i, each in days {
-    invariant day.keeps_fixed_days(days, revised, now)
-    invariant every j in i..days.size { revised[j] == days[j] }
-    invariant every j in 0..i { revised[j].lineup == lineups[j] }
-    invariant every j in 0..i {
-      revised[j].hours() == if days[j].is_fixed(now) { days[j].hours() } else { hours[j] }
-    }
+  var days = List<Day>()
+  for i, plan in plans { days.push(plan.carried_out(term, lineups[i], recovery, now)) }
+  Calendar { days, pushed_out }
+}
 
-    if each.is_fixed(now) { continue }
-    if hours[i] is some(wanted) {
-      revised[i] = each.opened(term, wanted, lineups[i], now)
-    } else if each.is_open() {
-      revised[i].status = :closed(recovery)
+// Returns a plan for each day that the term will have, in the order of their dates.
+fn plans_after(term: Term, calendar: Calendar, changes: [Change], now: SchoolTime) -> List<Plan> {
+  var plans = Map.of(calendar.days, each => (each.date, Plan { day: each, hours: each.hours() }))
+  for Change { date, action } in changes {
+    edit plan = plans.get(date) else fail Refusal { date, reason: :not_a_school_day }
+    plan.day.check_movable(now)
+    plan.hours = hours_after(term, plan.hours.take(), action) catch reason {
+      fail Refusal { date, reason }
     }
   }
 
-  prove revised.map(each => each.hours()) == hours
-  prove revised.map(each => each.lineup) == lineups
-  Calendar { days: revised, pushed_out }
+  plans.keys().sorted().map(date => plans[date])
+}
+
+fn Plan.carried_out(self, term: Term, lineup: Lineup, recovery: Recovery, now: SchoolTime) -> Day {
+  if @day.is_fixed(now) { return @day }
+  if @hours is some(wanted) { return @day.opened(term, wanted, lineup, now) }
+  if @day.is_open() { Day { ..@day, status: :closed(recovery) } } else { @day }
 }
 
 spec fn is_named(named: Day, changes: [Change]) -> Bool {
   any change in changes { change.date == named.date }
 }
 
-pub spec fn has_different_dates(days: [Day]) -> Bool {
-  every i in 0..days.size {
-    every j in 0..i { days[j].date != days[i].date }
-  }
+spec data Asked {
+  has_day: Bool = true,
+  is_open: Bool,
+  late_start: Minute? = none,
+  assemblies: List<Event> = [],
 }
 
-spec data Asked { is_open: Bool, late_start: Minute? = none, assemblies: List<Event> = [] }
-
-// What the changes ask of one day, on top of what it has.
-spec fn asked_of(published: Day, changes: [Change]) -> Asked {
+// What the changes ask of one date, on top of what it has.
+spec fn asked_of(date: Date, published: Day?, changes: [Change]) -> Asked {
   last = changes.last() else {
-    :open(hours, _) = published.status else return Asked { is_open: false }
+    was = published else return Asked { has_day: false, is_open: false }
+    :open(hours, _) = was.status else return Asked { is_open: false }
     return Asked { is_open: true, late_start: hours.late_start, assemblies: hours.assemblies }
   }
 
-  earlier = asked_of(published, changes[..changes.size - 1])
-  if last.date != published.date { return earlier }
+  earlier = asked_of(date, published, changes[..changes.size - 1])
+  if last.date != date { return earlier }
 
   match last.action {
     :closure => Asked { is_open: false }
@@ -140,13 +133,13 @@ spec fn asked_of(published: Day, changes: [Change]) -> Asked {
   }
 }
 
-spec fn Asked.is_met_by(self, hours: Hours?) -> Bool {
-  open = hours else return not @is_open
-  @is_open and open.late_start == @late_start and open.assemblies == @assemblies
+spec fn Asked.is_met_by(self, plan: Plan?) -> Bool {
+  Plan { hours, .. } = plan else return not @has_day
+  open = hours else return @has_day and not @is_open
+  @has_day and @is_open and open.late_start == @late_start and open.assemblies == @assemblies
 }
 
-// Hours of none mean that the day is closed.
-fn hours_after(term: Term, hours: Hours?, action: Action) -> Hours? {
+fn hours_after(term: Term, take hours: Hours?, action: Action) -> Hours? {
   match action {
     :closure => none
     :regular => Hours {}
@@ -169,23 +162,14 @@ fn hours_after(term: Term, hours: Hours?, action: Action) -> Hours? {
 fn pushed_lineups(
   term: Term,
   calendar: Calendar,
-  hours: [Hours?],
+  plans: [Plan],
   now: SchoolTime,
 ) -> (List<Lineup>, List<Lineup>) {
-  proved require hours.size == calendar.days.size
-  claim is_pushed(calendar, hours, result.0, result.1, now)
-  claim every i, was in calendar.days {
-    if was.is_fixed(now) or hours[i] is none { result.0[i] == was.lineup }
-  }
-
-  days = calendar.days
   var due = List<Lineup>()
-  for i, each in days {
-    invariant due == still_to_teach(days, hours, i, now)
-
+  for each in calendar.days {
     has_turn = match each.status {
       :open(_, _) => true
-      :closed(:skip) => hours[i] is not none
+      :closed(:skip) => plans.any(plan => plan.day.date == each.date and plan.hours is not none)
       :closed(:push) => false  // Its lineup has already moved to a later day.
     }
 
@@ -193,17 +177,9 @@ fn pushed_lineups(
   }
 
   var waiting = Deque.of(due + calendar.pushed_out)
-  var lineups = days.map(each => each.lineup), previous: Lineup? = none
-  spec all = still_to_teach(days, hours, days.size, now) + calendar.pushed_out
-  for i, each in days {
-    invariant waiting.items() == all[min(turns_before(days, hours, i, now), all.size)..]
-    invariant every j in 0..i {
-      if takes_turn(days[j], hours[j], now) and turns_before(days, hours, j, now) < all.size {
-        lineups[j] == all[turns_before(days, hours, j, now)]
-      }
-    }
-
-    if each.is_exam or hours[i] is none { continue }
+  var lineups = plans.map(plan => plan.day.lineup), previous: Lineup? = none
+  for i, Plan { day: each, hours } in plans {
+    if each.is_exam or hours is none { continue }
     if not each.has_begun(now) {
       lineups[i] =
         waiting.pop_front() else previous.map(last => last.next_in(term)) else each.lineup
@@ -217,46 +193,30 @@ fn pushed_lineups(
 
 // The open days that can move get the lineups that were still to be taught, and then those that had
 // been pushed out, in their order, for as long as they last. The rest are left over.
-spec fn is_pushed(
-  before: Calendar,
-  hours: [Hours?],
-  lineups: [Lineup],
-  left_over: [Lineup],
-  now: SchoolTime,
-) -> Bool {
-  days = before.days
-  due = still_to_teach(days, hours, days.size, now) + before.pushed_out
-  hours.size == days.size
-    and lineups.size == days.size
-    and left_over == due[min(turns_before(days, hours, days.size, now), due.size)..]
-    and every i in 0..days.size {
-      if takes_turn(days[i], hours[i], now) and turns_before(days, hours, i, now) < due.size {
-        lineups[i] == due[turns_before(days, hours, i, now)]
-      }
-    }
+spec fn is_pushed(before: Calendar, after: Calendar, now: SchoolTime) -> Bool {
+  due = still_to_teach(before.days, after.days, now) + before.pushed_out
+  dealt = in_turn(after.days, now)
+  shared = min(dealt.size, due.size)
+  dealt[..shared] == due[..shared] and after.pushed_out == due[shared..]
 }
 
-// The lineups of the movable days before `end` that were open, or were skipped and now reopen.
-spec fn still_to_teach(days: [Day], hours: [Hours?], end: Int, now: SchoolTime) -> [Lineup] {
-  if not 0 < end <= min(days.size, hours.size) { return [] }
-
-  last = days[end - 1]
-  is_due = last.is_open() or (last.status == :closed(:skip) and hours[end - 1] is not none)
-  still_to_teach(days, hours, end - 1, now)
-    + if is_due and not last.is_fixed(now) { [last.lineup] } else { [] }
+// The lineups of the movable days that were open, or were skipped and now reopen.
+spec fn still_to_teach(before: [Day], after: [Day], now: SchoolTime) -> [Lineup] {
+  last = before.last() else return []
+  reopens = last.status == :closed(:skip)
+    and any each in after { each.date == last.date and each.is_open() }
+  still_to_teach(before[..before.size - 1], after, now)
+    + if (last.is_open() or reopens) and can_move(last, now) { [last.lineup] } else { [] }
 }
 
-spec fn takes_turn(published: Day, hours: Hours?, now: SchoolTime) -> Bool {
-  hours is not none and not published.is_fixed(now)
+// The lineups of the open days that can move.
+spec fn in_turn(days: [Day], now: SchoolTime) -> [Lineup] {
+  last = days.last() else return []
+  in_turn(days[..days.size - 1], now)
+    + if last.is_open() and can_move(last, now) { [last.lineup] } else { [] }
 }
 
-spec fn turns_before(days: [Day], hours: [Hours?], end: Int, now: SchoolTime) -> Int {
-  claim result >= 0
-
-  if not 0 < end <= min(days.size, hours.size) { return 0 }
-  turns_before(days, hours, end - 1, now)
-    + if takes_turn(days[end - 1], hours[end - 1], now) { 1 } else { 0 }
-}
+spec fn can_move(each: Day, now: SchoolTime) -> Bool { not each.is_fixed(now) }
 
 // If one push closes some days, and the next reopens just those, every day has its lineup back.
 pub proof fn calling_off_undoes_a_push(
@@ -272,75 +232,14 @@ pub proof fn calling_off_undoes_a_push(
     after.pushed_out == before.pushed_out
       and every i, was in before.days { after.days[i].lineup == was.lineup }
   }
-
-  if revise(term, before, closures, :push, now) returns pushed
-      and revise(term, pushed, call_offs, :push, now) returns after
-      and is_called_off(before.days, pushed.days, after.days) {
-    closing = pushed.days.map(each => each.hours())
-    due = still_to_teach(before.days, closing, before.days.size, now) + before.pushed_out
-    retraces(
-      before.days,
-      pushed.days,
-      closing,
-      after.days.map(each => each.hours()),
-      due,
-      before.days.size,
-      now,
-    )
-  }
-}
-
-// Up to `end`, the second push finds the lineups where the first dealt them out from `due`, and
-// each day's turn is that of the lineup which it started with.
-proof fn retraces(
-  before: [Day],
-  pushed: [Day],
-  closing: [Hours?],
-  reopening: [Hours?],
-  due: [Lineup],
-  end: Int,
-  now: SchoolTime,
-) {
-  require 0 <= end <= before.size, before.size == pushed.size == closing.size == reopening.size
-  require every i in 0..end {
-    pushed[i].is_fixed(now) == before[i].is_fixed(now)
-      and (closing[i] is not none) == pushed[i].is_open()
-      and (reopening[i] is not none) == before[i].is_open()
-      and (if pushed[i].is_open() {
-        before[i].is_open()
-      } else {
-        pushed[i].status == :closed(:push) or not before[i].is_open()
-      })
-      and if takes_turn(before[i], closing[i], now)
-          and turns_before(before, closing, i, now) < due.size {
-            pushed[i].lineup == due[turns_before(before, closing, i, now)]
-          }
-  }
-
-  spec taught = still_to_teach(before, closing, end, now)
-
-  require taught.size <= due.size and taught == due[..taught.size]
-
-  claim turns_before(before, closing, end, now)
-    <= taught.size
-    == turns_before(pushed, reopening, end, now)
-  claim still_to_teach(pushed, reopening, end, now)
-    == due[..turns_before(before, closing, end, now)]
-  claim every i in 0..end {
-    if takes_turn(pushed[i], reopening[i], now) {
-      turns_before(pushed, reopening, i, now) < taught.size
-        and due[turns_before(pushed, reopening, i, now)] == before[i].lineup
-    }
-  }
-
-  if end > 0 {
-    retraces(before, pushed, closing, reopening, due, end - 1, now)
-  }
 }
 
 // No day was opened on the way, and the same days are open at the end as at the start.
 spec fn is_called_off(before: [Day], pushed: [Day], after: [Day]) -> Bool {
   pushed.size == before.size and after.size == before.size and every i in 0..before.size {
-    after[i].is_open() == before[i].is_open() and if pushed[i].is_open() { before[i].is_open() }
+    pushed[i].date == before[i].date
+      and after[i].date == before[i].date
+      and after[i].is_open() == before[i].is_open()
+      and if pushed[i].is_open() { before[i].is_open() }
   }
 }

@@ -78,7 +78,7 @@ pub fn State.school_time(self, now: Moment) -> SchoolTime {
 
 pub fn State.days_of(self, term: Term) -> List<Day> {
   claim every each in result { @days.row(each.date) == each and term.covers(each.date) }
-  claim revise.has_different_dates(result)
+  claim every i in 1..result.size { result[i - 1].date < result[i].date }
 
   // A proof starts from any rows at all, so it has to be told what the rules keep true.
   rows = @days.all().from(term.first_day).through(term.last_day).to_list()
