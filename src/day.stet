@@ -39,8 +39,18 @@ pub type Recovery = skip | push
 // differently can't move a past day.
 pub type Status = open(hours: Hours, timetable: Timetable) | closed(Recovery)
 
-// A closed day keeps the lineup that it would have had, in case the closure is called off.
-pub data Day { date: Date, lineup: Lineup, status: Status, is_exam: Bool = false }
+// The closed day that a make-up day is for, and how it was closed.
+pub data LostDay { date: Date, recovery: Recovery }
+
+// A closed day keeps the lineup that it would have had, in case the closure is called off. A
+// make-up day is never saved closed, since calling it off removes it.
+pub data Day {
+  date: Date,
+  lineup: Lineup,
+  status: Status,
+  is_exam: Bool = false,
+  makes_up: LostDay? = none,
+}
 
 // Returns the day that has this date. None is no school.
 pub fn on(days: [Day], date: Date) -> read Day? { days.first_where(each => each.date == date) }
@@ -106,6 +116,9 @@ pub fn Day.has_begun(self, now: SchoolTime) -> Bool {
 
 pub fn Day.is_fixed(self, now: SchoolTime) -> Bool { @is_exam or @has_begun(now) }
 
+// Whether a push leaves this day out of the rotation, even while it's open and still to come.
+pub fn Day.is_stepped_over(self) -> Bool { @is_exam or @makes_up?.recovery == :skip }
+
 pub fn Day.is_same_but_for_pin(self, other: Day) -> Bool {
   self == Day { ..other, is_exam: @is_exam }
 }
@@ -131,9 +144,10 @@ pub fn may_replace(before: Day?, after: Day?, now: SchoolTime) -> Bool {
   not (after is some(new_day) and new_day.has_begun(now))
 }
 
-// The dates of the closed days.
+// The dates of the closed days that aren't made up.
 pub fn owed(days: [Day]) -> List<Date> {
-  days.filter(each => not each.is_open()).map(each => each.date)
+  made_up = Set.of(days.filter_map(each => each.makes_up?.date))
+  days.filter_map(each => if each.is_open() or made_up.has(each.date) { none } else { each.date })
 }
 
 pub fn Day.check_movable(self, now: SchoolTime) {
@@ -162,7 +176,7 @@ pub fn Day.opened(self, term: Term, hours: Hours, lineup: Lineup, now: SchoolTim
   }
 
   if changed.has_begun(now) { fail Refusal { date: @date, reason: :past_day } }
-  changed
+  Day { ..changed, makes_up: @makes_up }
 }
 
 // Past days and pinned exam days stay exactly as they were, and no day is given a bell that should

@@ -1,4 +1,4 @@
-// Drafts of closures, late starts and assemblies, which the whole office shares.
+// Drafts of closures, late starts, assemblies and make-up days, which the whole office shares.
 import error
 import json { Json }
 import time { Date }
@@ -21,10 +21,18 @@ pub fn add_routes(edit router: http.Router<Text>) {
 data OnDate { date: Date }
 data LateStart { date: Date, start: ClockTime }
 data Assembly { date: Date, name: Name, start: ClockTime, end: ClockTime }
+data MakeUp { date: Date, lost: Date }
+MakeUp is Json { lost as "for" }
 
 // The access test follows the first kind with each of the others on the same date, so the first
 // can't be a closure.
-type ChangeView = regular(OnDate) | closure(OnDate) | late_start(LateStart) | assembly(Assembly)
+type ChangeView =
+  | regular(OnDate)
+  | closure(OnDate)
+  | late_start(LateStart)
+  | assembly(Assembly)
+  | make_up(MakeUp)
+
 ChangeView is Json { tag = :member("kind") }
 
 type Changes = List<ChangeView> where it.size <= 400, "must have at most 400 changes"
@@ -39,6 +47,7 @@ fn ChangeView.of(change: Change) -> ChangeView {
       EventView { name, start, end } = EventView.of(event)
       :assembly(Assembly { date, name, start, end })
     }
+    :make_up(lost) => :make_up(MakeUp { date, lost })
   }
 }
 
@@ -50,6 +59,7 @@ fn ChangeView.to_change(self) -> Change {
     :assembly(Assembly { date, name, start, end }) => {
       Change { date, action: :assembly(EventView { name, start, end }.to_event()) }
     }
+    :make_up(MakeUp { date, lost }) => Change { date, action: :make_up(lost) }
   }
 }
 
@@ -71,8 +81,9 @@ fn check_publishable(state: State, draft: Draft, now: Moment) {
   term = error.check_field("term", state.terms.get(draft.term), "isn't the id of a term")
   (calendar, school_time) = (state.calendar_of(draft.term, term), state.school_time(now))
   _ = revise.revise(term, calendar, draft.changes, :skip, school_time) catch refusal {
-    revise.revise(term, calendar, draft.changes, :push, school_time) catch _ {
-      fail refusal.to_error()
+    revise.revise(term, calendar, draft.changes, :push, school_time) catch pushed {
+      // It's no use being told to push if that's refused too.
+      fail (if refusal.reason is :needs_push { pushed } else { refusal }).to_error()
     }
   }
 }

@@ -443,12 +443,11 @@ fn School.publish(self, changes: [Text], recovery: Str, swaps: Str = "[]") -> Re
   @pat.post("{draft}/publish", @decision(draft, recovery, swaps))
 }
 
-// Writes each day's rotation day, or a dash if it's closed.
+// Writes each day's rotation day, or a dash if it's closed. A make-up day is in brackets.
 fn School.letters(self) -> Text {
-  reply = anonymous().get("/terms/{@term}")
-  letters = List.filled_by(reply.int_at("days.size"), i => {
-    is_closed = reply.text_at("days.{i}.schedule") == "closed"
-    if is_closed { "-" } else { reply.text_at("days.{i}.rotation_day") }
+  letters = @calendar().map(shown => {
+    letter = if shown.schedule == "closed" { "-" } else { shown.rotation_day else "?" }
+    if shown.makes_up is none { letter } else { "[{letter}]" }
   })
 
   letters.join("")
@@ -899,6 +898,141 @@ test "a student with no course in a term's periods is shown all of its classes" 
   })
 }
 
+fn make_up(date: Str, lost: Str) -> List<Text> {
+  [`{"kind":"make_up","date":"2030-` + date + `","for":"2030-` + lost + `"}`]
+}
+
+fn saturday_for_the_8th() -> List<Text> { in_2030("closure", "01-08") + make_up("01-12", "01-08") }
+
+fn shown_on(date: Str) -> ShownDay {
+  json.decode<ShownDay>(anonymous().get("/days/2030-{date}").body)
+}
+
+fn ShownDay.classes(self) -> List<Text> {
+  @blocks.filter(block => block.kind == "class").filter_map(block => block.name)
+}
+
+// A refusal, with the month and the day that are at fault.
+fn refusal_on(reply: Reply) -> Text { "{refusal(reply)} {reply.text_at("field")[5..]}" }
+
+test "one draft closes a day and makes it up on a Saturday" with scenarios {
+  with_server(() => {
+    school = open_school(winter)
+    draft = school.draft(saturday_for_the_8th())
+    expect school.oli.get(draft).json_at("changes") == "[{saturday_for_the_8th().join(",")}]"
+    seen = school.oli.get("{draft}/comparison")
+    for i in 0..2 {
+      expect seen.json_at("options.{i}.teaching.minutes")
+        == `{"1":760,"2":760,"3":570,"4":570,"5":570,"6":570}`
+      expect dates_at(seen, "options.{i}.owed") == ""
+    }
+
+    (recovery, letters) = each(("skip", "A-CAB[B]CABCA"), ("push", "A-BCA[B]CABCA"))
+    expect school.letters_after(saturday_for_the_8th(), recovery) == letters and school.owed() == ""
+    saturday = shown_on("01-12")
+    expect saturday.schedule == "regular" and saturday.classes() == ["3", "4"]
+    expect saturday.makes_up == "2030-01-08" and shown_on("01-08").schedule == "closed"
+    expect json.decode<ShownDay>(seen.json_at("options.0.changed_days.1")) == saturday
+  })
+}
+
+test "making up a pushed day on a holiday pulls the later days back, around an exam"
+    with scenarios {
+  with_server(() => {
+    wait_until("2030-01-06T12:00:00Z")
+    school = open_school(winter.replace(`"last_day"`, `"holidays":["2030-01-14"],"last_day"`))
+    expect school.pat.put("/exams/2030-01-16", "").status() == 204
+    expect school.letters_after(in_2030("closure", "01-08"), "push") == "A-BCABACB"
+
+    wait_until("2030-01-10T12:00:00-06:00")
+    expect refusal_on(school.publish(make_up("01-14", "01-08"), "skip")) == "409 needs_push 01-14"
+    published = school.publish(make_up("01-14", "01-08"), "push")
+    expect dates_at(published, "changed_dates") == "01-14 01-15 01-17 01-18"
+    expect school.letters() == "A-BCA[B]CABC"
+  })
+}
+
+test "a skipped day's make-up day has its swap, and a push steps over it" with scenarios {
+  with_server(() => {
+    school = open_school(winter)
+    expect school.publish([], "skip", `[{"date":"2030-01-08","periods":["3","5"]}]`).status() == 200
+    expect school.publish(saturday_for_the_8th(), "skip").status() == 200
+    saturday = shown_on("01-12")
+    expect saturday.rotation_day == "B" and saturday.swapped and saturday.classes() == ["3", "5"]
+
+    expect school.letters_after(in_2030("closure", "01-10"), "push") == "A-C-A[B]BCABC"
+    expect shown_on("01-12") == saturday and school.owed() == "01-10"
+  })
+}
+
+test "a closure removes a make-up day, and the lost day is owed again" with scenarios {
+  with_server(() => {
+    school = open_school(winter)
+    expect school.letters_after(saturday_for_the_8th(), "push") == "A-BCA[B]CABCA"
+    expect refusal_on(school.try_draft(in_2030("regular", "01-08"))) == "409 made_up 01-08"
+
+    call_off = in_2030("closure", "01-12")
+    seen = school.oli.get("{school.draft(call_off)}/comparison")
+    expect seen.text_at("refused.0.error") == "needs_push"
+    expect school.letters_after(call_off, "push") == "A-BCABCABC" and school.owed() == "01-08"
+    expect shown_on("01-12").schedule == "no_school"
+    expect seen.json_at("options.0.changed_days.0") == anonymous().get("/days/2030-01-12").body
+    expect anonymous().get("/publications").text_at("publications.0.dates.0") == "2030-01-12"
+    expect refusal(school.try_draft(in_2030("regular", "01-12"))) == "409 not_a_school_day"
+  })
+}
+
+test "one draft calls off a make-up day, and then reopens the lost day" with scenarios {
+  with_server(() => {
+    school = open_school(winter)
+    expect school.publish(saturday_for_the_8th(), each("skip", "push")).status() == 200
+    changes = in_2030("closure", "01-12") + in_2030("regular", "01-08")
+    expect refusal(school.try_draft(changes.reversed())) == "409 made_up"
+    expect school.letters_after(changes, "push") == "ABCABCABCA"
+  })
+}
+
+test "a make-up day needs a closed day of its own, and a free date that's still to come"
+    with scenarios {
+  with_server(() => {
+    wait_until("2030-01-06T12:00:00Z")
+    school = open_school(winter)
+    recovery = each("skip", "push")
+    expect school.publish(in_2030("closure", "01-08"), recovery).status() == 200
+    for date in ["01-06", "01-08", "01-09", "02-16"] {
+      expect refusal_on(school.try_draft(make_up(date, "01-08"))) == "409 bad_make_up_date {date}"
+    }
+
+    expect refusal_on(school.try_draft(make_up("01-12", "01-09"))) == "409 nothing_to_make_up 01-12"
+    twice = make_up("01-12", "01-08") + make_up("01-13", "01-08")
+    expect refusal_on(school.try_draft(twice)) == "409 nothing_to_make_up 01-13"
+
+    wait_until("2030-01-12T07:59:00-06:00")
+    expect school.try_draft(make_up("01-12", "01-08")).status() == 201
+    wait(1m)
+    expect refusal_on(school.try_draft(make_up("01-12", "01-08"))) == "409 past_day 01-12"
+  })
+}
+
+test "a make-up day can have a late start and a pin, and stays one when it's made regular"
+    with scenarios {
+  with_server(() => {
+    school = open_school(winter)
+    late = `{"kind":"late_start","date":"2030-01-12","start":"09:00"}`
+    published = school.publish(saturday_for_the_8th() + [late], "skip")
+    expect published.int_at("teaching.minutes.3") == 510
+    expect shown_on("01-12").blocks[0]
+      == ShownBlock { start: "09:00", end: "11:10", kind: "class", name: "3" }
+
+    expect school.pat.put("/exams/2030-01-12", "").status() == 204
+    expect refusal_on(school.try_draft(in_2030("closure", "01-12"))) == "409 exam_day 01-12"
+    expect school.pat.delete("/exams/2030-01-12").status() == 204
+    expect school.publish(in_2030("regular", "01-12"), "skip").status() == 200
+    saturday = shown_on("01-12")
+    expect saturday.blocks[0].start == "08:00" and saturday.makes_up == "2030-01-08"
+  })
+}
+
 // The next test lives through a term, and judges the server by nothing but its public calendar.
 data ShownBlock { start: Text, end: Text, kind: Text, name: Text? }
 
@@ -908,6 +1042,7 @@ data ShownDay is Json {
   rotation_day: Text?,
   swapped: Bool,
   exam: Bool,
+  makes_up: Text?,
   blocks: List<ShownBlock>,
 }
 

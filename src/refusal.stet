@@ -13,6 +13,10 @@ pub table Reason      | message: Literal {
   not_late            | "a late start has to be after the regular one"
   too_many_assemblies | "a day can have at most 10 assemblies"
   bad_swap            | "a swap needs a different one of the term's periods for each of the day's classes"
+  nothing_to_make_up  | "a make-up day has to be for one of the term's closed days that isn't made up yet"
+  bad_make_up_date    | "a make-up day needs a date with no school, after the lost day, at most 28 days after the term's last, and before the next term"
+  needs_push          | "the lost day was pushed, so only a push can add or call off its make-up day"
+  made_up             | "the day is made up, so its make-up day has to be called off first"
 }
 
 pub data Refusal { date: Date, reason: Reason }

@@ -1,12 +1,12 @@
-// Works out what closures, late starts and assemblies do to a term's days.
+// Works out what closures, late starts, assemblies and make-up days do to a term's days.
 import time { Date }
-import ./day { Day, Hours, Lineup, Recovery, SchoolTime }
+import ./day { Day, Hours, Lineup, LostDay, Recovery, SchoolTime }
 import ./refusal { Reason, Refusal }
 import ./term { Term }
 import ./timetable { Event, Minute }
 
-// `regular` calls off whatever was planned for the day.
-pub type Action = closure | late_start(Minute) | assembly(Event) | regular
+// `regular` calls off the day's closure, late start and assemblies.
+pub type Action = closure | late_start(Minute) | assembly(Event) | regular | make_up(lost: Date)
 pub data Change { date: Date, action: Action }
 
 const max_assemblies = 10
@@ -38,6 +38,7 @@ pub fn revise(
       if not is_named(was, changes) {
         day.on(result.days, was.date) is some(kept)
           and kept.hours() == was.hours()
+          and kept.makes_up == was.makes_up
           and if recovery is :skip { kept == was }
       }
     }
@@ -63,16 +64,26 @@ pub fn revise(
     }
   }
 
-  // Skipping moves no lineup, and pushing keeps them in order. Either way they keep their swaps.
+  // Pushing keeps the lineups in order, with their swaps.
   claim if succeeds {
     match recovery {
       :skip => result.pushed_out == calendar.pushed_out
-        and every each in result.days { each.lineup == day.on(calendar.days, each.date)?.lineup }
       :push => is_pushed(calendar, result, now)
     }
   }
 
-  plans = plans_after(term, calendar, changes, now)
+  // A day that doesn't move keeps its lineup, or if it's a new make-up day, has the lost day's.
+  claim if succeeds {
+    every each in result.days {
+      if recovery is :skip or not can_move(each, now) {
+        source =
+          asked_of(each.date, day.on(calendar.days, each.date), changes).added_for else each.date
+        each.lineup == day.on(calendar.days, source)?.lineup
+      }
+    }
+  }
+
+  plans = plans_after(term, calendar, changes, recovery, now)
   (lineups, pushed_out) = match recovery {
     :skip => (plans.map(plan => plan.day.lineup), calendar.pushed_out)
     :push => pushed_lineups(term, calendar, plans, now)
@@ -84,17 +95,68 @@ pub fn revise(
 }
 
 // Returns a plan for each day that the term will have, in the order of their dates.
-fn plans_after(term: Term, calendar: Calendar, changes: [Change], now: SchoolTime) -> List<Plan> {
+fn plans_after(
+  term: Term,
+  calendar: Calendar,
+  changes: [Change],
+  recovery: Recovery,
+  now: SchoolTime,
+) -> List<Plan> {
   var plans = Map.of(calendar.days, each => (each.date, Plan { day: each, hours: each.hours() }))
   for Change { date, action } in changes {
-    edit plan = plans.get(date) else fail Refusal { date, reason: :not_a_school_day }
+    if action is :make_up(lost) {
+      plans[date] = Plan { day: make_up_day(term, plans, date, lost, recovery), hours: none }
+    }
+
+    plan = plans.get(date) else fail Refusal { date, reason: :not_a_school_day }
     plan.day.check_movable(now)
-    plan.hours = hours_after(term, plan.hours.take(), action) catch reason {
-      fail Refusal { date, reason }
+    hours = hours_after(term, plan.hours, action) catch reason { fail Refusal { date, reason } }
+    if hours is not none and is_made_up(plans, date) { fail Refusal { date, reason: :made_up } }
+
+    adds_or_calls_off = action is :make_up(_) | :closure
+    if adds_or_calls_off and plan.day.makes_up?.recovery == :push and recovery is :skip {
+      fail Refusal { date, reason: :needs_push }
+    }
+
+    if hours is none and plan.day.makes_up is not none {
+      _ = plans.swap_remove(date)
+    } else {
+      plans[date].hours = hours
     }
   }
 
   plans.keys().sorted().map(date => plans[date])
+}
+
+fn is_made_up(plans: Map<Date, Plan>, date: Date) -> Bool {
+  plans.any((_, plan) => plan.day.makes_up?.date == date)
+}
+
+// A make-up day starts out as the lost day on a new date. It's still closed, so that it gets its
+// bells as a day that reopens does.
+fn make_up_day(
+  term: Term,
+  plans: Map<Date, Plan>,
+  date: Date,
+  lost_date: Date,
+  recovery: Recovery,
+) -> Day {
+  lost = plans.get(lost_date) else fail Refusal { date, reason: :nothing_to_make_up }
+  if lost.hours is not none or is_made_up(plans, lost_date) {
+    fail Refusal { date, reason: :nothing_to_make_up }
+  }
+
+  if date <= lost_date or plans.has(date) or date > term.last_day {
+    fail Refusal { date, reason: :bad_make_up_date }
+  }
+
+  closed_by = if lost.day.status is :closed(published) { published } else { recovery }
+  Day {
+    date,
+    lineup: lost.day.lineup,
+    status: :closed(closed_by),
+    makes_up: LostDay { date: lost_date, recovery: closed_by },
+  }
 }
 
 fn Plan.carried_out(self, term: Term, lineup: Lineup, recovery: Recovery, now: SchoolTime) -> Day {
@@ -112,37 +174,46 @@ spec data Asked {
   is_open: Bool,
   late_start: Minute? = none,
   assemblies: List<Event> = [],
+  makes_up: Date? = none,
+  added_for: Date? = none,  // The same, but only if these changes add the make-up day.
 }
 
 // What the changes ask of one date, on top of what it has.
 spec fn asked_of(date: Date, published: Day?, changes: [Change]) -> Asked {
   last = changes.last() else {
     was = published else return Asked { has_day: false, is_open: false }
-    :open(hours, _) = was.status else return Asked { is_open: false }
-    return Asked { is_open: true, late_start: hours.late_start, assemblies: hours.assemblies }
+    :open(hours, _) = was.status else return Asked { is_open: false, makes_up: was.makes_up?.date }
+    return Asked {
+      is_open: true,
+      late_start: hours.late_start,
+      assemblies: hours.assemblies,
+      makes_up: was.makes_up?.date,
+    }
   }
 
   earlier = asked_of(date, published, changes[..changes.size - 1])
   if last.date != date { return earlier }
 
   match last.action {
-    :closure => Asked { is_open: false }
-    :regular => Asked { is_open: true }
+    :closure => Asked { has_day: earlier.makes_up is none, is_open: false }
+    :regular => Asked { ..earlier, is_open: true, late_start: none, assemblies: [] }
+    :make_up(lost) => Asked { is_open: true, makes_up: lost, added_for: lost }
     :late_start(start) => Asked { ..earlier, is_open: true, late_start: start }
     :assembly(event) => Asked { ..earlier, is_open: true, assemblies: earlier.assemblies + [event] }
   }
 }
 
 spec fn Asked.is_met_by(self, plan: Plan?) -> Bool {
-  Plan { hours, .. } = plan else return not @has_day
-  open = hours else return @has_day and not @is_open
-  @has_day and @is_open and open.late_start == @late_start and open.assemblies == @assemblies
+  Plan { day: planned, hours } = plan else return not @has_day
+  if not @has_day or planned.makes_up?.date != @makes_up { return false }
+  open = hours else return not @is_open
+  @is_open and open.late_start == @late_start and open.assemblies == @assemblies
 }
 
 fn hours_after(term: Term, take hours: Hours?, action: Action) -> Hours? {
   match action {
     :closure => none
-    :regular => Hours {}
+    :regular | :make_up(_) => Hours {}
     :late_start(start) => {
       open = hours else fail Reason.closed_day
       if start <= term.bells.start { fail Reason.not_late }
@@ -157,8 +228,8 @@ fn hours_after(term: Term, take hours: Hours?, action: Action) -> Hours? {
 }
 
 // Deals the lineups that are still to be taught out over the days that will be open, stepping over
-// the fixed ones. Returns each day's, and those that are left over. There are too few only if an
-// earlier release pushed some out without keeping them, and then the rotation carries on.
+// those that can't move. Returns each day's, and those that are left over. There are too few only
+// if an earlier release pushed some out without keeping them, and then the rotation carries on.
 fn pushed_lineups(
   term: Term,
   calendar: Calendar,
@@ -173,13 +244,13 @@ fn pushed_lineups(
       :closed(:push) => false  // Its lineup has already moved to a later day.
     }
 
-    if has_turn and not each.is_fixed(now) { due.push(each.lineup) }
+    if has_turn and not each.is_stepped_over() and not each.has_begun(now) { due.push(each.lineup) }
   }
 
   var waiting = Deque.of(due + calendar.pushed_out)
   var lineups = plans.map(plan => plan.day.lineup), previous: Lineup? = none
   for i, Plan { day: each, hours } in plans {
-    if each.is_exam or hours is none { continue }
+    if each.is_stepped_over() or hours is none { continue }
     if not each.has_begun(now) {
       lineups[i] =
         waiting.pop_front() else previous.map(last => last.next_in(term)) else each.lineup
@@ -216,7 +287,9 @@ spec fn in_turn(days: [Day], now: SchoolTime) -> [Lineup] {
     + if last.is_open() and can_move(last, now) { [last.lineup] } else { [] }
 }
 
-spec fn can_move(each: Day, now: SchoolTime) -> Bool { not each.is_fixed(now) }
+spec fn can_move(each: Day, now: SchoolTime) -> Bool {
+  not each.is_fixed(now) and not (each.makes_up is some(lost) and lost.recovery is :skip)
+}
 
 // If one push closes some days, and the next reopens just those, every day has its lineup back.
 pub proof fn calling_off_undoes_a_push(
@@ -226,7 +299,8 @@ pub proof fn calling_off_undoes_a_push(
   call_offs: [Change],
   now: SchoolTime,
 ) {
-  claim if revise(term, before, closures, :push, now) returns pushed
+  claim if (every change in closures + call_offs { change.action is not :make_up(_) })
+      and revise(term, before, closures, :push, now) returns pushed
       and revise(term, pushed, call_offs, :push, now) returns after
       and is_called_off(before.days, pushed.days, after.days) {
     after.pushed_out == before.pushed_out

@@ -69,6 +69,7 @@ pub data DayView is Json {
   rotation_day: Text? = none,
   swapped: Bool = false,
   exam: Bool = false,
+  makes_up: Date? = none,
   blocks: List<BlockView> = [],
 }
 
@@ -80,6 +81,7 @@ pub fn DayView.of(day: Day) -> DayView {
     rotation_day: day.lineup.rotation_day,
     swapped: day.lineup.is_swapped,
     exam: day.is_exam,
+    makes_up: day.makes_up?.date,
     blocks: day.blocks().map(block => BlockView.of(block)),
   }
 }
