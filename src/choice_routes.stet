@@ -157,7 +157,7 @@ fn publish(principal: Principal, request: Request, id: Str, body: Decision) -> R
     }
 
     chosen = Choice { recovery: body.recovery, swaps: body.swaps }
-    Calendar { days, pushed_out } = situation.outcome(chosen) catch refusal {
+    Calendar { days, pushed_out, .. } = situation.outcome(chosen) catch refusal {
       fail refusal.to_error()
     }
 

@@ -82,7 +82,9 @@ fn open_day(term: Term, date: Date, hours: Hours, lineup: Lineup) -> Day {
 // doesn't fit the bells, even one that the term is too short to reach.
 pub fn lay_out(term: Term) -> List<Day> {
   claim if succeeds {
-    every each in result { each.has_own_bells(term) and term.covers(each.date) }
+    every each in result {
+      each.has_own_bells(term) and term.covers(each.date) and each.makes_up is none
+    }
   }
 
   for each in term.rotation {
@@ -94,6 +96,9 @@ pub fn lay_out(term: Term) -> List<Day> {
     open_day(term, dates[i], Hours {}, Lineup.of(term.rotation[i % term.rotation.size]))
   })
 }
+
+// A make-up day is in its lost day's term, even after that term's last day.
+pub fn Day.date_in_term(self) -> Date { @makes_up?.date else @date }
 
 pub fn Day.is_open(self) -> Bool { @status is :open(_, _) }
 

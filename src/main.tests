@@ -1033,6 +1033,74 @@ test "a make-up day can have a late start and a pin, and stays one when it's mad
   })
 }
 
+// Like Winter, but from this date in 2030 until March.
+fn term_from(first_day: Str) -> Text {
+  winter.replace("01-18", "03-01").replace("01-07", first_day)
+}
+
+test "pushed days come back after the term's end, and the term holds those dates" with scenarios {
+  with_server(() => {
+    school = open_school(winter)
+    snow = in_2030("closure", "01-08") + in_2030("closure", "01-09")
+    expect school.letters_after(snow, "push") == "A--BCABCAB" and school.owed() == "01-08 01-09"
+
+    changes = make_up("01-22", "01-08") + make_up("01-21", "01-09")
+    seen = school.oli.get("{school.draft(changes)}/comparison")
+    expect seen.text_at("refused.0.recovery") == "skip"
+      and seen.text_at("refused.0.error") == "needs_push"
+    expect dates_at(school.publish(changes, "push"), "changed_dates") == "01-21 01-22"
+
+    kill()
+    start([])
+    expect school.letters() == "A--BCABCAB[C][A]" and school.owed() == ""
+    expect anonymous().get("/terms/{school.term}").text_at("term.last_day") == "2030-01-18"
+    weekend = term_from("01-19").replace("03-01", "01-21")
+    for term in [term_from("01-22"), weekend] {
+      expect refusal(school.pat.post("/terms", term)) == "409 terms_overlap"
+    }
+
+    expect school.pat.post("/terms", term_from("01-23")).status() == 201
+    expect school.letters() == "A--BCABCAB[C][A]"
+  })
+}
+
+test "a make-up day is within 28 days of the term's end, and before the next term" with scenarios {
+  with_server(() => {
+    school = open_school(winter)
+    expect school.publish(in_2030("closure", "01-08"), "skip").status() == 200
+    draft = school.draft(make_up("02-15", "01-08"))
+    expect school.pat.post("/terms", term_from("02-04")).status() == 201
+    expect refusal_on(school.pat.post("{draft}/publish", school.decision(draft, "skip")))
+      == "409 bad_make_up_date 02-15"
+
+    // Neither the next term's first day nor its weekends are free.
+    for date in ["02-04", "02-09"] {
+      expect refusal(school.try_draft(make_up(date, "01-08"))) == "409 bad_make_up_date"
+    }
+
+    expect school.letters_after(make_up("02-03", "01-08"), "skip") == "A-CABCABCA[B]"
+  })
+}
+
+test "when a make-up day and a term want one date at once, only one gets it" with scenarios {
+  with_server(() => {
+    school = open_school(winter)
+    draft = school.draft(in_2030("closure", "01-08") + make_up("01-22", "01-08"))
+    decision = school.decision(draft, "skip")
+    replies = simulate(only: [], () => tasks.map_index(2, i => {
+      if i == 0 {
+        school.pat.post("{draft}/publish", decision)
+      } else {
+        school.pat.post("/terms", term_from("01-21"))
+      }
+    }))
+
+    is_made_up = replies[0].status() == 200
+    expect replies.map(reply => reply.status()) == if is_made_up { [200, 409] } else { [409, 201] }
+    expect (shown_on("01-22").makes_up is not none) == is_made_up
+  })
+}
+
 // The next test lives through a term, and judges the server by nothing but its public calendar.
 data ShownBlock { start: Text, end: Text, kind: Text, name: Text? }
 
@@ -1319,6 +1387,7 @@ fn set_up_family(name: Str) -> Customer {
     change("assembly", 11, `,"name":"Rally","start":"10:00","end":"10:30"`),
     change("regular", 12),
     change("closure", 15),
+    change("make_up", 20, `,"for":"2027-03-15"`),
   ]
 
   draft = school.draft(changes)

@@ -12,8 +12,8 @@ pub data Change { date: Date, action: Action }
 const max_assemblies = 10
 
 // A term's days, and the lineups that pushes have moved past its end, which are in the order that
-// they'd come back in.
-pub data Calendar { days: List<Day>, pushed_out: List<Lineup> = [] }
+// they'd come back in. `next_term` is the first day of the term that follows it.
+pub data Calendar { days: List<Day>, pushed_out: List<Lineup> = [], next_term: Date? = none }
   where every i in 1..@days.size { @days[i - 1].date < @days[i].date }
 
 // A day, and the hours that a draft wants for it. Hours of none mean that it's closed.
@@ -91,7 +91,7 @@ pub fn revise(
 
   var days = List<Day>()
   for i, plan in plans { days.push(plan.carried_out(term, lineups[i], recovery, now)) }
-  Calendar { days, pushed_out }
+  Calendar { days, pushed_out, next_term: calendar.next_term }
 }
 
 // Returns a plan for each day that the term will have, in the order of their dates.
@@ -105,7 +105,8 @@ fn plans_after(
   var plans = Map.of(calendar.days, each => (each.date, Plan { day: each, hours: each.hours() }))
   for Change { date, action } in changes {
     if action is :make_up(lost) {
-      plans[date] = Plan { day: make_up_day(term, plans, date, lost, recovery), hours: none }
+      added = make_up_day(term, calendar.next_term, plans, date, lost, recovery)
+      plans[date] = Plan { day: added, hours: none }
     }
 
     plan = plans.get(date) else fail Refusal { date, reason: :not_a_school_day }
@@ -136,6 +137,7 @@ fn is_made_up(plans: Map<Date, Plan>, date: Date) -> Bool {
 // bells as a day that reopens does.
 fn make_up_day(
   term: Term,
+  next_term: Date?,
   plans: Map<Date, Plan>,
   date: Date,
   lost_date: Date,
@@ -146,7 +148,7 @@ fn make_up_day(
     fail Refusal { date, reason: :nothing_to_make_up }
   }
 
-  if date <= lost_date or plans.has(date) or date > term.last_day {
+  if date <= lost_date or plans.has(date) or not term.can_run_to(date, next_term) {
     fail Refusal { date, reason: :bad_make_up_date }
   }
 

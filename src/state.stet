@@ -27,6 +27,14 @@ pub DraftIndexes is store.Indexes<Text, Draft> {
   fn add_keys(edit self, _id: Text, draft: Draft) { @term.add(draft.term) }
 }
 
+pub data DayIndexes { makes_up: store.Index<Date> }
+
+pub DayIndexes is store.Indexes<Date, Day> {
+  fn add_keys(edit self, _date: Date, saved: Day) {
+    if saved.makes_up is some(lost) { @makes_up.add(lost.date) }
+  }
+}
+
 pub data Publication { title: Name, recovery: Recovery, at: Moment, dates: List<Date> }
 
 // What a date had at one time. None is no school.
@@ -45,7 +53,7 @@ pub type State {
   // Goes up with each change to the published days, so that a comparison can be told to be stale.
   pub revision: Int = 0,
   pub terms: store.Table<Text, Term> = store.Table(),
-  pub days: store.Table<Date, Day> = store.Table(),
+  pub days: store.Table<Date, Day, store.InMemory, DayIndexes> = store.Table(),
   // The lineups that pushes have moved past each term's end, by its id.
   pub pushed_out: store.Table<Text, List<Lineup>> = store.Table(),
   // Each date as it was before a change, by the date and the revision that changed it. Pins are
@@ -76,13 +84,35 @@ pub fn State.school_time(self, now: Moment) -> SchoolTime {
   SchoolTime { date: local.date, minute: local.time.hour * 60 + local.time.minute }
 }
 
+// A term holds every date through its last make-up day.
+fn State.last_date_of(self, term: Term) -> Date {
+  make_ups = @days.all_by(it => it.makes_up).from(term.first_day).through(term.last_day).keys()
+  max(term.last_day, make_ups.max() else term.last_day)
+}
+
+// How many of the saved terms hold one of the dates that this one was set up with.
+pub fn State.count_overlapping(self, term: Term) -> Int {
+  @terms.all()
+    .values()
+    .count(other => Term { ..other, last_day: @last_date_of(other) }.overlaps(term))
+}
+
+// The first day of the first term to start after this date.
+fn State.next_term_after(self, date: Date) -> Date? {
+  first_days = @terms.all().keys().filter_map(id => @terms.read(id, term => term.first_day))
+  first_days.filter(first_day => first_day > date).min()
+}
+
 pub fn State.days_of(self, term: Term) -> List<Day> {
-  claim every each in result { @days.row(each.date) == each and term.covers(each.date) }
+  claim every each in result {
+    @days.row(each.date) == each and term.covers(each.date_in_term())
+  }
+
   claim every i in 1..result.size { result[i - 1].date < result[i].date }
 
   // A proof starts from any rows at all, so it has to be told what the rules keep true.
-  rows = @days.all().from(term.first_day).through(term.last_day).to_list()
-  if rows.any(((date, each)) => each.date != date or not term.covers(date)) {
+  rows = @days.all().from(term.first_day).through(@last_date_of(term)).to_list()
+  if rows.any(((date, each)) => each.date != date or not term.covers(each.date_in_term())) {
     panic("a term's days are saved under their own dates")
   }
 
@@ -90,7 +120,11 @@ pub fn State.days_of(self, term: Term) -> List<Day> {
 }
 
 pub fn State.calendar_of(self, id: Str, term: Term) -> Calendar {
-  Calendar { days: @days_of(term), pushed_out: @pushed_out.get(id) else [] }
+  Calendar {
+    days: @days_of(term),
+    pushed_out: @pushed_out.get(id) else [],
+    next_term: @next_term_after(term.last_day),
+  }
 }
 
 // Returns the day that this date had at that revision, if it had school. A term that took no
@@ -228,7 +262,7 @@ fn State.has_right_bells(self, date: Date, old_day: Day?, new_day: Day) -> Bool 
     == ((old_day is some(pinned) and new_day.is_same_but_for_pin(pinned)) or any id: Text {
       @terms.row(id) is some(own)
         and new_day.date == date
-        and own.covers(date)
+        and own.covers(new_day.date_in_term())
         and new_day.has_own_bells(own)
     })
 
@@ -236,7 +270,11 @@ fn State.has_right_bells(self, date: Date, old_day: Day?, new_day: Day) -> Bool 
 
   for row in @terms.all() {
     term = row.value()
-    if new_day.date == date and term.covers(date) and new_day.has_own_bells(term) { return true }
+    if new_day.date == date
+        and term.covers(new_day.date_in_term())
+        and new_day.has_own_bells(term) {
+      return true
+    }
   }
 
   false
@@ -298,7 +336,7 @@ pub State is saved_state.Stored {
     // Otherwise a day's bells could become wrong without the day being saved.
     keeps_terms = terms.all_changes(before.terms, (_, old_term, new_term) => {
       match (old_term, new_term) {
-        (none, some(added)) => terms.all().values().count(other => other.overlaps(added)) == 1
+        (none, some(added)) => after.count_overlapping(added) == 1
         (some(removed), none) => after.days_of(removed).is_empty()
         else => false
       }

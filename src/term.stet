@@ -48,6 +48,13 @@ pub fn Term.flaw(self) -> Flaw? {
 
 pub fn Term.covers(self, date: Date) -> Bool { @first_day <= date <= @last_day }
 
+// Whether this date is soon enough for one of the term's make-up days. `next_term` is the first day
+// of the term that follows it.
+pub fn Term.can_run_to(self, date: Date, next_term: Date?) -> Bool {
+  time.days_between(@last_day, date) <= 28
+    and (next_term is not some(first_day) or date < first_day)
+}
+
 pub fn Term.overlaps(self, other: Term) -> Bool {
   @first_day <= other.last_day and other.first_day <= @last_day
 }

@@ -69,7 +69,7 @@ fn create(principal: Principal, request: Request, body: TermBody) -> Response {
       fail error.bad_request("{reason.message}", code: "{reason}")
     }
 
-    if state.terms.all().values().any(other => other.overlaps(term)) {
+    if state.count_overlapping(term) > 0 {
       fail error.conflict("another term has some of these dates", code: "terms_overlap")
     }
 
