@@ -25,13 +25,13 @@ data MakeUp { date: Date, lost: Date }
 MakeUp is Json { lost as "for" }
 
 // The access test follows the first kind with each of the others on the same date, so the first
-// can't be a closure.
+// has to be the one that gives a date its day.
 type ChangeView =
+  | make_up(MakeUp)
   | regular(OnDate)
   | closure(OnDate)
   | late_start(LateStart)
   | assembly(Assembly)
-  | make_up(MakeUp)
 
 ChangeView is Json { tag = :member("kind") }
 

@@ -1365,6 +1365,7 @@ fn with_school(scene: fn()) {
   with_server(() => {
     school = open_school()
     expect school.publish([change("closure", 9)], "push").status() == 200
+    expect school.publish([change("closure", 19)], "skip").status() == 200
     expect school.pat.put("/exams/2027-03-18", "").status() == 204
     scene()
   })
@@ -1381,13 +1382,13 @@ fn set_up_family(name: Str) -> Customer {
   school = School { pat, oli, term: anonymous().get("/terms").text_at("terms.0.id") }
 
   // The access test makes up each kind of change from the first date, start and end that it finds
-  // here. So that date is an open day, and those times make an assembly that's clear of lunch.
+  // here. So that date is a make-up day, and those times make an assembly that's clear of lunch.
   changes = [
+    change("make_up", 20, `,"for":"2027-03-19"`),
     change("late_start", 10, `,"start":"10:00"`),
     change("assembly", 11, `,"name":"Rally","start":"10:00","end":"10:30"`),
     change("regular", 12),
     change("closure", 15),
-    change("make_up", 20, `,"for":"2027-03-15"`),
   ]
 
   draft = school.draft(changes)
