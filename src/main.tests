@@ -1101,8 +1101,89 @@ test "when a make-up day and a term want one date at once, only one gets it" wit
   })
 }
 
+// Signs up a family, and returns it with the path of its student's changes.
+fn family_of(student: Str) -> (TestClient, Text) {
+  ann = sign_up("ann")
+  (ann, "/students/{ann.post("/students", student).text_at("id")}/changes")
+}
+
+const kim_without_courses = `{"name":"Kim","courses":{}}`
+
+// Writes each changed day as in "12 no_school>regular".
+fn news(reply: Reply) -> List<Text> {
+  List.filled_by(reply.int_at("days.size"), i => {
+    (was, now) = (reply.text_at("days.{i}.was.schedule"), reply.text_at("days.{i}.now.schedule"))
+    "{reply.text_at("days.{i}.date")[8..]} {was}>{now}"
+  })
+}
+
+test "every student is shown a make-up day, and then that it's called off" with scenarios {
+  recovery = each("skip", "push")
+  with_server(() => {
+    school = open_school(winter)
+    (ann, changes) = family_of(kim_without_courses)
+    seen = school.publish(saturday_for_the_8th(), recovery).int_at("revision")
+    expect news(ann.get(changes)) == ["08 regular>closed", "12 no_school>regular"]
+
+    expect school.publish(in_2030("closure", "01-12"), recovery).status() == 200
+    expect news(ann.get("{changes}?since={seen}")) == ["12 regular>no_school"]
+    expect news(ann.get(changes)) == ["08 regular>closed"]
+
+    expect school.publish(make_up("01-12", "01-08"), recovery).status() == 200
+    expect news(ann.get("{changes}?since={seen}")) == []
+    expect news(ann.get(changes)) == ["08 regular>closed", "12 no_school>regular"]
+  })
+}
+
+test "deleting a term deletes its make-up days, and frees their dates" with scenarios {
+  with_server(() => {
+    school = open_school(winter)
+    (ann, changes) = family_of(kim_without_courses)
+    snow = in_2030("closure", "01-08") + make_up("01-21", "01-08")
+    seen = school.publish(snow, "skip").int_at("revision")
+    expect school.pat.delete("/terms/{school.term}").status() == 204
+    expect shown_on("01-21").schedule == "no_school"
+    expect news(ann.get("{changes}?since={seen}&from=2030-01-19")) == ["21 regular>no_school"]
+
+    expect school.pat.post("/terms", term_from("01-21").replace("03-01", "01-22")).status() == 201
+    expect news(ann.get("{changes}?since={seen}&from=2030-01-19")) == ["22 no_school>regular"]
+    expect news(ann.get(changes)) == []
+  })
+}
+
+test "a new term is news only on the date whose make-up day was called off" with scenarios {
+  with_server(() => {
+    school = open_school(winter)
+    (ann, changes) = family_of(kim_without_courses)
+    expect school.publish(in_2030("closure", "01-08") + make_up("01-22", "01-08"), "skip").status()
+      == 200
+    seen = school.publish(in_2030("closure", "01-22"), "skip").int_at("revision")
+    expect school.pat.post("/terms", term_from("01-21")).status() == 201
+    expect news(ann.get("{changes}?since={seen}")) == ["22 no_school>regular"]
+    expect news(ann.get(changes)) == ["08 regular>closed"]
+  })
+}
+
+test "a make-up day after the term's end goes by its own term's periods" with scenarios {
+  with_server(() => {
+    var school = open_school(winter)
+    (ann, changes) = family_of(sam)
+    school.term = school.pat.post("/terms", renamed_term()).text_at("id")
+    snow = in_2030("closure", "02-05") + make_up("02-18", "02-05")
+    seen = school.publish(snow, "skip").int_at("revision")
+    classes = ann.get("{changes}?from=2030-02-18").json_at("days.0.now.blocks")
+    expect json.decode<List<ShownBlock>>(classes).filter_map(block => block.name) == ["P3", "P4"]
+
+    // That's still so once the day and its term are gone, and another term has the date.
+    expect school.publish(in_2030("closure", "02-18"), "skip").status() == 200
+    expect school.pat.delete("/terms/{school.term}").status() == 204
+    expect school.pat.post("/terms", term_from("02-18")).status() == 201
+    expect ann.get("{changes}?since={seen}&from=2030-02-18").json_at("days.0.was.blocks") == classes
+  })
+}
+
 // The next test lives through a term, and judges the server by nothing but its public calendar.
-data ShownBlock { start: Text, end: Text, kind: Text, name: Text? }
+data ShownBlock is Json { start: Text, end: Text, kind: Text, name: Text? }
 
 data ShownDay is Json {
   date: Text,
@@ -1298,8 +1379,31 @@ table Redo      | old_text: Str | new_text: Str {
   other_renamed | `"1"`         | `"P1"`
 }
 
+// Dates in March that at least one of those terms leaves free.
+table SpareDate | day: Int {
+  the_break     | 11
+  saturday      | 13
+  next_monday   | 22
+}
+
+// Publishes the changes, unless they're refused.
+fn School.try_publish(self, changes: [Text], pushes: Bool) {
+  drafted = @try_draft(changes)
+  if drafted.status() == 409 { return }
+
+  draft = "/drafts/{drafted.text_at("id")}"
+  published = @pat.post("{draft}/publish", @decision(draft, if pushes { "push" } else { "skip" }))
+  expect published.status() == 200 or refusal(published) is "409 needs_push" | "409 no_change"
+}
+
 // Without a redo, the school is left with no term.
-type Turn = publishes(DayIndex, Mishap, pushes: Bool) | deletes_the_term(Redo?) | reads_a_page
+type Turn =
+  | publishes(DayIndex, Mishap, pushes: Bool)
+  | makes_up(DayIndex, SpareDate, pushes: Bool)
+  | calls_off(SpareDate)
+  | deletes_the_term(Redo?)
+  | reads_a_page
+
 type Turns = List<Turn> where it.size <= 12
 
 fn School.be_followed(edit self, turns: [Turn]) {
@@ -1312,6 +1416,11 @@ fn School.be_followed(edit self, turns: [Turn]) {
       :publishes(i, mishap, pushes) => if i < @calendar().size {
         _ = @try_plan(Plan { mishaps: [(i, mishap)], pushes, swapped: none, delay: 0 }, @calendar())
       }
+      :makes_up(i, spare, pushes) => if @calendar().get(i) is some(lost) {
+        closure = `{"kind":"closure","date":"` + lost.date + `"}`
+        @try_publish([closure, change("make_up", spare.day, `,"for":"` + lost.date + `"`)], pushes)
+      }
+      :calls_off(spare) => if @has_term() { @try_publish([change("closure", spare.day)], true) }
       :deletes_the_term(redo) => {
         if @has_term() { expect @pat.delete("/terms/{@term}").status() == 204 }
         if redo is some(how) {
@@ -1356,6 +1465,18 @@ test "a family follows a push in each kind of term, and then that term's deletio
   with_server(() => {
     var school = open_school()
     school.be_followed(pushed + List.filled(12, Turn.reads_a_page) + deleted)
+  })
+}
+
+test "a family follows a make-up day, whether it's called off or goes with its term"
+    with scenarios {
+  spare = each(SpareDate.all)
+  made_up: List<Turn> = [:deletes_the_term(Redo.with_a_break), :makes_up(1, spare, false)]
+  ended: List<Turn> = [each(Turn.calls_off(spare), Turn.deletes_the_term(Redo.longer))]
+  pages = List.filled(3, Turn.reads_a_page)
+  with_server(() => {
+    var school = open_school()
+    school.be_followed(made_up + pages + ended + pages + [:deletes_the_term(Redo.sams_renamed)])
   })
 }
 

@@ -136,7 +136,7 @@ pub fn State.day_as_of(self, date: Date, revision: Int) -> DayInTerm? {
 
   // If an earlier release deleted the day's term, its periods are gone, and these are a later
   // one's.
-  periods = @periods_as_of(date, revision)
+  periods = @periods_as_of(day.date_in_term(), revision)
   fits = periods is some(found) and day.lineup.periods.all(period => found.has(period))
   DayInTerm { day, periods: if fits { periods } else { none } }
 }
@@ -156,7 +156,9 @@ fn State.periods_as_of(self, date: Date, revision: Int) -> Periods? {
 
 // The same, but as the date's term at that revision was set up, before anything was published.
 pub fn State.day_as_set_up(self, date: Date, revision: Int) -> DayInTerm? {
-  _ = try @day_as_of(date, revision)
+  found = try @day_as_of(date, revision)
+  if found.day.makes_up is not none { return none }
+
   for row in @replaced_days.all().under(date).through((date, revision)).reversed() {
     if row.value().day is none { return @day_as_of(date, row.key().1) }
   }
@@ -184,6 +186,11 @@ spec fn State.only_adds_history_to(self, before: State) -> Bool {
   }
 }
 
+// Whether this free date was a deleted term's school day. Only publications change any other.
+fn State.had_a_deleted_term(self, date: Date) -> Bool {
+  @replaced_days.all().under(date).keys().any(((_, revision)) => not @publications.has(revision))
+}
+
 // Saves a new term with its days, as a new revision.
 pub fn State.add_term(edit self, id: Str, term: Term, days: [Day]) {
   claim @terms.row(id) == term and @revision > old @revision
@@ -198,12 +205,13 @@ pub fn State.add_term(edit self, id: Str, term: Term, days: [Day]) {
     @has_recorded(old self, date) or (old @replaced_days).count_in(:under(date)) == 0
   }
 
-  // A new term isn't news, unless families may be counting on one that was deleted.
-  takes_a_place = days.any(each => @replaced_days.count_under(each.date) > 0)
+  // A new term isn't news, unless families may be counting on one that was deleted. A date whose
+  // make-up day was called off is news by itself, since they were told that it has no school.
+  takes_a_place = days.any(each => @had_a_deleted_term(each.date))
   @revision += 1
   @terms.insert(id, term)
   for each in days {
-    if takes_a_place {
+    if takes_a_place or @replaced_days.count_under(each.date) > 0 {
       @replaced_days.insert((each.date, @revision), Version { day: none })
     }
 
