@@ -288,6 +288,17 @@ fn State.has_right_bells(self, date: Date, old_day: Day?, new_day: Day) -> Bool 
   false
 }
 
+// Whether this date has no make-up day, or is closed and has just one, which is open and later.
+fn State.is_rightly_made_up(self, date: Date) -> Bool {
+  make_ups = @days.all_with_key(it => it.makes_up, date).values()
+  make_ups.size <= 1 and make_ups.all(each => {
+    each.is_open()
+      and each.date > date
+      and @days.get(date)?.status is some(:closed(recovery))
+      and each.makes_up?.recovery == recovery
+  })
+}
+
 // Deletes what a removed member kept. The library calls it as that member.
 pub fn State.remove_member(edit self, edit tx: Tx, _member_id: Str) {
   _ = @students.remove_range(:under(tx.user_id))
@@ -351,6 +362,21 @@ pub State is saved_state.Stored {
     })
 
     tx.guard_rule("a term is never edited, overlapped or deleted without its days", keeps_terms)
+
+    // The rule above keeps a new term off the dates that another holds.
+    stays_in_term = days.all_changes(before.days, (date, _, new_day) => {
+      lost = new_day?.makes_up else return true
+      after.next_term_after(lost.date) is not some(first_day) or date < first_day
+    })
+
+    tx.guard_rule("a make-up day is before the next term", stays_in_term)
+
+    has_lost_days = days.all_changes(before.days, (date, _, new_day) => {
+      after.is_rightly_made_up(date)
+        and (new_day?.makes_up is not some(lost) or after.is_rightly_made_up(lost.date))
+    })
+
+    tx.guard_rule("each make-up day stands for a closed day of its own", has_lost_days)
 
     has_terms = pushed_out.all().keys().all(id => terms.has(id))
     tx.guard_rule("pushed-out days don't outlast their term", has_terms)

@@ -1,6 +1,6 @@
 // These tests break each rule in `State.rules` on purpose. The routes never do, so nothing else
 // would notice if a rule were weakened or removed.
-import ./day { Hours }
+import ./day { Hours, LostDay }
 import ./samples { at, early_on, march, spring }
 import ./term { RotationDay }
 import ./timetable { Event }
@@ -197,6 +197,66 @@ test "a term is never edited, overlapped or deleted without its days" {
   expect broken_by(state => state.terms.put("t", Term { ..spring(), name: "Fall" })) == rule
   expect broken_by(state => state.terms.remove("t")) == rule
   expect broken_by(state => delete_spring(edit state, spring().periods)) is none
+}
+
+fn make_up_on(date: Int, lost: Int, recovery: Recovery = :skip) -> Day {
+  Day {
+    ..day.lay_out(spring())[0],
+    date: march(date),
+    makes_up: LostDay { date: march(lost), recovery },
+  }
+}
+
+// The spring term, in which March 15 is skipped, and made up on March 24.
+fn with_a_make_up_day() -> State {
+  var state = State {}
+  state.add_term("t", spring(), day.lay_out(spring()))
+  publish_on(edit state, march(15), closed_on(15))
+  publish_on(edit state, march(24), make_up_on(24, 15))
+  state
+}
+
+test "each make-up day stands for a closed day of its own" {
+  rule = "each make-up day stands for a closed day of its own"
+  expect broken_by_publishing(make_up_on(13, 9)) is none
+  expect broken_by_publishing(make_up_on(13, 10)) == rule
+  expect broken_by_publishing(make_up_on(14, 13)) == rule
+  expect broken_by_publishing(make_up_on(8, 9)) == rule
+  expect broken_by_publishing(make_up_on(13, 9, :push)) == rule
+  expect broken_by_publishing(Day { ..make_up_on(13, 9), status: :closed(:skip) }) == rule
+
+  before = with_a_make_up_day()
+  expect broken_in(before, state => publish_on(edit state, march(24), none)) is none
+  expect broken_in(before, state => publish_on(edit state, march(20), make_up_on(20, 15))) == rule
+  reopened = each(none, day.lay_out(spring())[5])
+  expect broken_in(before, state => publish_on(edit state, march(15), reopened)) == rule
+}
+
+test "no date belongs to two terms, whichever comes first" {
+  first_day = each(22, 24, 25)
+  next = Term { ..spring(), first_day: march(first_day), last_day: march(26) }
+  expect broken_in(with_a_make_up_day(), state => state.terms.put("u", next))
+    == if first_day > 24 {
+      none
+    } else {
+      "a term is never edited, overlapped or deleted without its days"
+    }
+
+  var before = with_a_make_up_day()
+  publish_on(edit before, march(24), none)
+  before.terms.put("u", next)
+  expect broken_in(before, state => publish_on(edit state, march(24), make_up_on(24, 15)))
+    == if first_day > 24 { none } else { "a make-up day is before the next term" }
+}
+
+test "a term isn't deleted without its make-up days" {
+  before = with_a_make_up_day()
+  expect broken_in(before, state => delete_spring(edit state, spring().periods)) is none
+  expect broken_in(before, state => {
+    state.remove_days(day.lay_out(spring()))
+    state.terms.remove("t")
+    state.deleted_periods.put(state.revision, spring().periods)
+  }) == "a term is never edited, overlapped or deleted without its days"
 }
 
 test "a deleted term's periods are kept" {
