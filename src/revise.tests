@@ -216,3 +216,182 @@ test "a later push puts its days in front of those that are kept, and skipping l
   skipped = revised(calendar, [on(9, :regular), on(19, :closure)], :skip)
   expect letters(skipped) == "AB--BCABC-" and skipped.pushed_out == calendar.pushed_out
 }
+
+test "today's make-up day goes by the first bell that the whole draft gives it" {
+  calendar = revised(regular_days(), [on(9, :closure)], :skip)
+  nine = SchoolTime { date: march(13), minute: at(9, 0) }
+  added = on(13, :make_up(march(9)))
+  expect revise(spring(), calendar, [added], :skip, nine) fails Refusal { reason: :past_day, .. }
+  late = [added, on(13, :late_start(at(10, 0)))]
+  expect letters(revise(spring(), calendar, late, :skip, nine)) == "A-CABBCABCA"
+  expect revise(spring(), calendar, late, :skip, early_on(14)) fails Refusal {
+    reason: :past_day,
+    ..,
+  }
+}
+
+test "with nothing kept, a pushed day's make-up day follows on from the last day that took a turn" {
+  var calendar = without_pushed_out(revised(regular_days(), [on(9, :closure)], :push))
+  calendar = revised(calendar, [on(8, :closure), on(20, :make_up(march(8)))], :skip)
+  calendar = revised(calendar, [on(10, :closure), on(21, :make_up(march(10)))], :skip)
+  expect letters(revised(calendar, [on(22, :make_up(march(9)))], :push)) == "---CABCABCABA"
+}
+
+test "one draft gives a make-up date to another lost day" {
+  pushed = revised(regular_days(), [on(8, :closure)], :push)
+  calendar = revised(pushed, [on(10, :closure), on(13, :make_up(march(10)))], :skip)
+  expect letters(calendar) == "-A-CABBCABC"
+  for_pushed = revised(calendar, [on(13, :closure), on(13, :make_up(march(8)))], :push)
+  expect letters(for_pushed) == "-A-CABCABCA" and day.owed(for_pushed.days) == [march(10)]
+  expect revised(for_pushed, [on(13, :closure), on(13, :make_up(march(10)))], :push) == calendar
+}
+
+test "a day that's published as pushed stays pushed, even if a draft closes it again" {
+  pushed = revised(regular_days(), [on(9, :closure)], :push)
+  changes = [on(9, :regular), on(9, :closure), on(13, :make_up(march(9)))]
+  expect revised(pushed, changes, :skip) fails Refusal { date: march(13), reason: :needs_push }
+}
+
+// The next two tests live through the spring term, with these things happening to it. A number is
+// counted round the days that it could mean, so that most of them are accepted.
+type Pick = Int where 0 <= it < 60
+type Wish = close(Pick) | reopen(Pick) | make_up(Pick, lost: Pick) | call_off(Pick)
+type Happening = wish(Wish, Recovery) | pin(Pick) | a_day_passes
+type Happenings = List<Happening> where it.size <= 30
+
+fn pick(days: [Day], number: Pick) -> Int {
+  if days.is_empty() { 8 } else { days[number % days.size].date.day }
+}
+
+fn Wish.change_to(self, days: [Day]) -> Change {
+  closed = days.filter(each => not each.is_open())
+  match self {
+    :close(number) => on(pick(days, number), :closure)
+    :reopen(number) => on(pick(closed, number), :regular)
+    :make_up(number, lost) =>
+      on([13, 14, 19, 20, 22][number % 5], :make_up(march(pick(closed, lost))))
+    :call_off(number) => on(pick(days.filter(each => each.makes_up is not none), number), :closure)
+  }
+}
+
+// A plain model of the rules, which shifts letters along one change at a time.
+data Cell { letter: Text, closed_by: Recovery? = none, lost: Int? = none, is_exam: Bool = false }
+data Model { cells: Map<Int, Cell>, kept: List<Text> = [], today: Int = 7 }
+
+fn Model.turns_after(self, date: Int) -> List<Int> {
+  @cells.keys().sorted().filter(later => {
+    cell = @cells[later]
+    is_for_skipped = cell.lost is some(lost) and @cells[lost].closed_by == :skip
+    later > date and cell.closed_by is none and not cell.is_exam and not is_for_skipped
+  })
+}
+
+fn Model.move_on(edit self, date: Int) {
+  var carried = copy @cells[date].letter
+  for later in @turns_after(date) { swap(edit carried, edit @cells[later].letter) }
+  @kept.insert(0, carried)
+}
+
+fn Model.pull_back(edit self, date: Int) {
+  var carried = @kept.remove(0)
+  for later in @turns_after(date).reversed() { swap(edit carried, edit @cells[later].letter) }
+  @cells[date].letter = carried
+}
+
+// Makes the change, or returns why it's refused.
+fn Model.apply(edit self, change: Change, recovery: Recovery) -> Reason? {
+  date = change.date.day
+  if change.action is :make_up(lost_date) {
+    lost = lost_date.day
+    closed_by = @cells[lost].closed_by else return :nothing_to_make_up
+    if @cells.any((_, cell) => cell.lost == lost) { return :nothing_to_make_up }
+    if date <= lost or @cells.has(date) { return :bad_make_up_date }
+    if date < @today { return :past_day }
+    if closed_by is :push and recovery is :skip { return :needs_push }
+    @cells[date] = Cell { letter: @cells[lost].letter, lost }
+    if closed_by is :push { @pull_back(date) }
+    return none
+  }
+
+  cell = @cells[date]
+  if date < @today { return :past_day }
+  if cell.is_exam { return :exam_day }
+  if change.action is :regular {
+    if @cells.any((_, other) => other.lost == date) { return :made_up }
+    if cell.closed_by == :push and recovery is :push { @pull_back(date) }
+    @cells[date].closed_by = none
+  } else if cell.lost is some(lost) {
+    if @cells[lost].closed_by == :push {
+      if recovery is :skip { return :needs_push }
+      @move_on(date)
+    }
+
+    _ = @cells.swap_remove(date)
+  } else if cell.closed_by is none {
+    if recovery is :push { @move_on(date) }
+    @cells[date].closed_by = recovery
+  }
+
+  none
+}
+
+fn cells_of(calendar: Calendar) -> Map<Int, Cell> {
+  Map.of(calendar.days, each => {
+    closed_by = if each.status is :closed(recovery) { some(recovery) } else { none }
+    lost = each.makes_up?.date.day
+    (
+      each.date.day,
+      Cell { letter: each.lineup.rotation_day, closed_by, lost, is_exam: each.is_exam },
+    )
+  })
+}
+
+// Returns the calendar at the end, having checked each step against the model.
+fn live_through(happenings: [Happening]) -> Calendar {
+  var calendar = regular_days(), model = Model { cells: cells_of(calendar) }
+  for happening in happenings {
+    match happening {
+      :wish(wish, recovery) => {
+        change = wish.change_to(calendar.days)
+        var refused: Reason? = none
+        calendar = revise(spring(), calendar, [change], recovery, early_on(model.today)) catch e {
+          refused = e.reason
+          calendar
+        }
+
+        expect refused == model.apply(change, recovery)
+      }
+      :pin(number) => {
+        i = number % calendar.days.size
+        calendar.days[i].is_exam = calendar.days[i].is_open()
+        model.cells[calendar.days[i].date.day].is_exam = calendar.days[i].is_open()
+      }
+      :a_day_passes => model.today = min(model.today + 1, 22)
+    }
+
+    expect cells_of(calendar) == model.cells
+    expect calendar.pushed_out.map(lineup => "{lineup.rotation_day}") == model.kept
+    expect calendar.days.count(each => each.is_open()) + day.owed(calendar.days).size == 10
+  }
+
+  calendar
+}
+
+test "closures, reopenings and make-up days agree with a plain model" (happenings: Happenings) {
+  _ = live_through(happenings)
+}
+
+test "once every closed day is made up, each rotation day is taught as often as it was" (
+  happenings: Happenings,
+) {
+  // Reopening a pushed day with a skip repeats a rotation day, which is another change.
+  calendar = live_through(happenings.filter(each => each is not :wish(:reopen(_), :skip)))
+  owed = day.owed(calendar.days)
+  make_ups = List.filled_by(owed.size, i => {
+    Change { date: march(23).plus_days(i) else panic("that's a date"), action: :make_up(owed[i]) }
+  })
+
+  repaid = revise(spring(), calendar, make_ups, :push, early_on(22))
+  expect letters(repaid).replace("-", "").char_list().sorted() == "AAAABBBCCC".char_list()
+  expect day.owed(repaid.days).is_empty() and repaid.pushed_out.is_empty()
+}
