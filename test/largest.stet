@@ -48,7 +48,16 @@ data Term is json.Json {
   lunches: List<Lunch>,
 }
 
-data Change { kind: Text, date: Date, name: Text? = none, start: Text? = none, end: Text? = none }
+data Change {
+  kind: Text,
+  date: Date,
+  name: Text? = none,
+  start: Text? = none,
+  end: Text? = none,
+  lost: Date? = none,
+}
+
+Change is json.Json { lost as "for" }
 data Draft is json.Json { term: Text, title: Text, changes: List<Change> }
 data Swap { date: Date, periods: List<Text> }
 data Choice is json.Json { recovery: Text, swaps: List<Swap>, revision: Int?, draft_version: Int? }
@@ -63,6 +72,14 @@ fn changes_for(dates: [Date]) -> List<Change> {
   }
 
   changes
+}
+
+// Closes a day for each free date that can make one up, and then makes them all up.
+fn make_ups_for(dates: [Date], last_day: Date) -> List<Change> {
+  latest = last_day.plus_days(28) else panic("that's a date")
+  free = dates[3].through(latest).filter(date => not dates.has(date))
+  dates[1..=free.size].map(date => Change { kind: "closure", date })
+    + List.filled_by(free.size, i => Change { kind: "make_up", date: free[i], lost: dates[1 + i] })
 }
 
 // Sends a GET, or a POST if there's a body, and prints how long it took.
@@ -128,6 +145,16 @@ fn main() {
   if changes.at("days").item(0).at("now").at("schedule").text() != "closed" {
     panic("the family isn't shown the closure")
   }
+
+  make_ups = Draft { ..draft, changes: make_ups_for(dates, last_day) }
+  make_ups_id = copy call(api, "make-up draft", "/drafts", json.encode(make_ups)).at("id").text()
+  weighed = call(api, "make-up comparison", "/drafts/{make_ups_id}/comparison")
+  last_swaps = dates.last_items(100).map(date => Swap { date, periods: periods_from(0) })
+  repaying = Choice { ..decision, swaps: last_swaps, revision: weighed.at("revision").int() }
+  _ = call(api, "make-up publish", "/drafts/{make_ups_id}/publish", json.encode(repaying))
+  repaid = call(api, "make-up calendar", "/terms/{term_id}")
+  if repaid.at("owed").items().count() != 1 { panic("only the first closure should be owed") }
+  _ = call(api, "make-up changes", "/students/{student_id}/changes?limit=200")
 
   if exec.stop(server, :term, 10s) is not :exited(0) { panic("the server didn't stop cleanly") }
 }
