@@ -21,6 +21,9 @@ pub fn outcome(
     day.changed_days_have_own_bells(term, calendar.days, result.days)
   }
 
+  claim if succeeds and day.are_in(term, calendar.days) { day.are_in(term, result.days) }
+  claim if succeeds { revise.has_different_dates(result.days) }
+
   claim if succeeds {
     revise.revise(term, calendar, changes, choice.recovery, now) returns drafted
       and fairness.after_swaps(term, drafted.days, choice.swaps, now) == result.days
@@ -78,13 +81,27 @@ pub fn changed_days(before: [Day], after: [Day]) -> List<Difference> {
       and each.before != each.after
   }
 
+  claim if revise.has_different_dates(before) and revise.has_different_dates(after) {
+    every each in result {
+      (if each.before is some(was) { before.has(was) and not after.has(was) })
+        and if each.after is some(will_be) { after.has(will_be) and not before.has(will_be) }
+    }
+  }
+
   claim every date: Date {
     day.on(before, date) == day.on(after, date) or any each in result { each.date == date }
   }
 
-  dates = Set.of(before.map(each => each.date) + after.map(each => each.date))
+  dates = Set.of(before.map(each => each.date) + after.map(each => each.date)).keys().sorted()
+  prove every each in before { dates.has(each.date) }
+  prove every each in after { dates.has(each.date) }
+
   var changed = List<Difference>()
-  for date in dates.keys().sorted() {
+  for i, date in dates {
+    invariant every done in dates[..i] {
+      day.on(before, done) == day.on(after, done) or any each in changed { each.date == done }
+    }
+
     (was, will_be) = (day.on(before, date), day.on(after, date))
     if was != will_be {
       changed.push(Difference { date, before: was, after: will_be })

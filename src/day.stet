@@ -70,6 +70,10 @@ pub spec fn changed_days_have_own_bells(term: Term, before: [Day], after: [Day])
   every each in after { before.has(each) or each.has_own_bells(term) }
 }
 
+pub spec fn are_in(term: Term, days: [Day]) -> Bool {
+  every each in days { term.covers(each.date_in_term()) }
+}
+
 fn open_day(term: Term, date: Date, hours: Hours, lineup: Lineup) -> Day {
   claim if succeeds { result.has_own_bells(term) }
 
@@ -173,6 +177,7 @@ pub fn Day.opened(self, term: Term, hours: Hours, lineup: Lineup, now: SchoolTim
   claim if succeeds { result.hours() == hours and result.lineup == lineup }
   claim if succeeds and @hours() == hours and @lineup == lineup { result == self }
   claim if succeeds { result == self or result.has_own_bells(term) }
+  claim if succeeds { result.date == @date and result.makes_up == @makes_up }
 
   if @hours() == hours and @lineup == lineup { return self }
 

@@ -54,7 +54,9 @@ pub fn make_swap(term: Term, edit days: List<Day>, swap: Swap, now: SchoolTime) 
   claim day.keeps_fixed_days(old days, days, now)
   claim day.changed_days_have_own_bells(term, old days, days)
   claim days.size == (old days).size and every i in 0..days.size {
-    days[i].date == (old days)[i].date and if days[i].date != swap.date { days[i] == (old days)[i] }
+    days[i].date == (old days)[i].date
+      and days[i].makes_up == (old days)[i].makes_up
+      and if days[i].date != swap.date { days[i] == (old days)[i] }
   }
 
   // The swap's periods are taught, and the day keeps its hours and its place in the rotation.

@@ -1,4 +1,6 @@
 // Works out what closures, late starts, assemblies and make-up days do to a term's days.
+part proofs/revise
+
 import time { Date }
 import ./day { Day, Hours, Lineup, LostDay, Recovery, SchoolTime }
 import ./refusal { Reason, Refusal }
@@ -15,9 +17,12 @@ const max_assemblies = 10
 // they'd come back in. `next_term` is the first day of the term that follows it.
 pub data Calendar { days: List<Day>, pushed_out: List<Lineup> = [], next_term: Date? = none }
   where every i in 1..@days.size { @days[i - 1].date < @days[i].date }
+    and every each in @days { each.is_open() or each.makes_up is none }
 
 // A day, and the hours that a draft wants for it. Hours of none mean that it's closed.
 data Plan { day: Day, hours: Hours? }
+
+fn Plan.of(day: Day) -> Plan { Plan { day, hours: day.hours() } }
 
 // Returns the calendar as it would be after these changes, which apply in order.
 pub fn revise(
@@ -31,6 +36,9 @@ pub fn revise(
   claim if succeeds {
     day.changed_days_have_own_bells(term, calendar.days, result.days)
   }
+
+  claim if succeeds and day.are_in(term, calendar.days) { day.are_in(term, result.days) }
+  claim if succeeds { has_different_dates(result.days) }
 
   // A date that the changes don't name keeps its hours, and only a push touches it at all.
   claim if succeeds {
@@ -48,7 +56,7 @@ pub fn revise(
   claim if succeeds {
     every date: Date {
       asked_of(date, day.on(calendar.days, date), changes)
-        .is_met_by(day.on(result.days, date).map(each => Plan { day: each, hours: each.hours() }))
+        .is_met_by(day.on(result.days, date).map(each => Plan.of(each)))
     }
   }
 
@@ -75,61 +83,126 @@ pub fn revise(
   // A day that doesn't move keeps its lineup, or if it's a new make-up day, has the lost day's.
   claim if succeeds {
     every each in result.days {
-      if recovery is :skip or not can_move(each, now) {
-        source =
-          asked_of(each.date, day.on(calendar.days, each.date), changes).added_for else each.date
-        each.lineup == day.on(calendar.days, source)?.lineup
-      }
+      added_for = asked_of(each.date, day.on(calendar.days, each.date), changes).added_for
+      (added_for is not none or each.makes_up == day.on(calendar.days, each.date)?.makes_up)
+        and if recovery is :skip or not can_move(each, now) {
+          each.lineup == day.on(calendar.days, added_for else each.date)?.lineup
+        }
+    }
+  }
+
+  // Each make-up day stands for a closed day of its own, and is neither too late nor in the next
+  // term.
+  claim if succeeds and are_rightly_made_up(calendar.days) { are_rightly_made_up(result.days) }
+  claim if succeeds {
+    every each in result.days {
+      day.on(calendar.days, each.date) is not none or is_in_time(each.date, term, calendar)
     }
   }
 
   plans = plans_after(term, calendar, changes, recovery, now)
-  (lineups, pushed_out) = match recovery {
-    :skip => (plans.map(plan => plan.day.lineup), calendar.pushed_out)
-    :push => pushed_lineups(term, calendar, plans, now)
-  }
-
-  var days = List<Day>()
-  for i, plan in plans { days.push(plan.carried_out(term, lineups[i], recovery, now)) }
-  Calendar { days, pushed_out, next_term: calendar.next_term }
+  revised = carry_out(term, calendar, plans, recovery, now)
+  proof finds_each_day(calendar.days)
+  proof finds_each_day(revised.days)
+  proof keeps_lost_days(term, plans, revised.days, recovery, now)
+  revised
 }
 
-// Returns a plan for each day that the term will have, in the order of their dates.
+// Returns a plan for each date that will have a day.
 fn plans_after(
   term: Term,
   calendar: Calendar,
   changes: [Change],
   recovery: Recovery,
   now: SchoolTime,
-) -> List<Plan> {
-  var plans = Map.of(calendar.days, each => (each.date, Plan { day: each, hours: each.hours() }))
-  for Change { date, action } in changes {
-    if action is :make_up(lost) {
-      added = make_up_day(term, calendar.next_term, plans, date, lost, recovery)
-      plans[date] = Plan { day: added, hours: none }
-    }
-
-    plan = plans.get(date) else fail Refusal { date, reason: :not_a_school_day }
-    plan.day.check_movable(now)
-    hours = hours_after(term, plan.hours, action) catch reason { fail Refusal { date, reason } }
-    if hours is not none and is_made_up(plans, date) { fail Refusal { date, reason: :made_up } }
-
-    adds_or_calls_off = action is :make_up(_) | :closure
-    if adds_or_calls_off and plan.day.makes_up?.recovery == :push and recovery is :skip {
-      fail Refusal { date, reason: :needs_push }
-    }
-
-    if hours is none and plan.day.makes_up is not none {
-      _ = plans.swap_remove(date)
-    } else {
-      plans[date].hours = hours
+) -> Map<Date, Plan> {
+  claim if succeeds {
+    every date: Date {
+      is_planned(date, result.get(date), calendar.days, changes, now)
     }
   }
 
-  plans.keys().sorted().map(date => plans[date])
+  claim if succeeds and are_rightly_made_up(calendar.days) { have_lost_days(result, recovery) }
+  claim if succeeds {
+    every date: Date {
+      if result.has(date) and day.on(calendar.days, date) is none {
+        is_in_time(date, term, calendar)
+      }
+    }
+  }
+
+  var plans = plans_for(calendar)
+  proof starts_with_lost_days(calendar.days, plans, recovery)
+  for done, change in changes {
+    invariant every other: Date {
+      is_planned(other, plans.get(other), calendar.days, changes[..done], now)
+    }
+
+    invariant if are_rightly_made_up(calendar.days) { have_lost_days(plans, recovery) }
+    invariant every other: Date {
+      if plans.has(other) and day.on(calendar.days, other) is none {
+        is_in_time(other, term, calendar)
+      }
+    }
+
+    spec earlier = plans
+    match plan_after(term, calendar, plans, change, recovery, now) {
+      some(plan) => plans[change.date] = plan
+      none => _ = plans.swap_remove(change.date)
+    }
+
+    proof stays_planned(earlier, plans, calendar.days, changes[..done], change, now)
+    proof still_have_lost_days(earlier, plans, change.date, recovery)
+    prove changes[..done] + [change] == changes[..done + 1]
+  }
+
+  plans
+}
+
+// Returns the plan for this change's date, or none if it calls off a make-up day.
+fn plan_after(
+  term: Term,
+  calendar: Calendar,
+  plans: Map<Date, Plan>,
+  change: Change,
+  recovery: Recovery,
+  now: SchoolTime,
+) -> Plan? {
+  claim if succeeds { is_next_plan(plans, change, result, now) }
+  claim if succeeds { suits_lost_days(plans, change.date, result, recovery) }
+  claim if succeeds and not plans.has(change.date) { is_in_time(change.date, term, calendar) }
+
+  Change { date, action } = change
+  plan = if action is :make_up(lost) {
+    Plan.of(make_up_day(term, calendar.next_term, plans, date, lost, recovery))
+  } else {
+    plans.get(date) else fail Refusal { date, reason: :not_a_school_day }
+  }
+
+  plan.day.check_movable(now)
+  hours = hours_after(term, plan.hours, action) catch reason { fail Refusal { date, reason } }
+  if hours is not none and is_made_up(plans, date) { fail Refusal { date, reason: :made_up } }
+
+  adds_or_calls_off = action is :make_up(_) | :closure
+  if adds_or_calls_off and plan.day.makes_up?.recovery == :push and recovery is :skip {
+    fail Refusal { date, reason: :needs_push }
+  }
+
+  if hours is none and plan.day.makes_up is not none { none } else { Plan { day: plan.day, hours } }
+}
+
+fn plans_for(calendar: Calendar) -> Map<Date, Plan> {
+  claim every date: Date {
+    result.get(date) == day.on(calendar.days, date).map(each => Plan.of(each))
+  }
+
+  proof finds_each_day(calendar.days)
+  Map.of(calendar.days, each => (each.date, Plan.of(each)))
 }
 
 fn is_made_up(plans: Map<Date, Plan>, date: Date) -> Bool {
+  claim result or has_no_make_up(plans, date)
+
   plans.any((_, plan) => plan.day.makes_up?.date == date)
 }
 
@@ -161,10 +234,98 @@ fn make_up_day(
   }
 }
 
+// Gives each planned day its lineup and its bells.
+fn carry_out(
+  term: Term,
+  calendar: Calendar,
+  by_date: Map<Date, Plan>,
+  recovery: Recovery,
+  now: SchoolTime,
+) -> Calendar {
+  proved require every date: Date {
+    if by_date.get(date) is some(plan) { plan.is_for(date, now) }
+  }
+
+  claim if succeeds { are_carried_out(term, by_date, result.days, recovery, now) }
+  claim if succeeds {
+    match recovery {
+      :skip => result.pushed_out == calendar.pushed_out
+      :push => is_pushed(calendar, result, now)
+    }
+  }
+
+  plans = in_date_order(by_date)
+  prove every plan in plans {
+    plan.is_for(plan.day.date, now) and by_date.get(plan.day.date) == plan
+  }
+
+  (lineups, pushed_out) = match recovery {
+    :skip => (plans.map(plan => plan.day.lineup), calendar.pushed_out)
+    :push => pushed_lineups(term, calendar, plans, now)
+  }
+
+  var days = List<Day>()
+  for i, plan in plans {
+    invariant days.size == i
+    invariant every j in 0..i { plans[j].gives(days[j], term, recovery, now) }
+    invariant in_turn(days, now) == dealt_to(plans, lineups[..i], now)
+
+    days.push(plan.carried_out(term, lineups[i], recovery, now))
+  }
+
+  prove open_dates(days) == plans.map(plan => plan.open_date())
+  proof carries_out_each_date(term, by_date, plans, days, recovery, now)
+  Calendar { days, pushed_out, next_term: calendar.next_term }
+}
+
+fn in_date_order(by_date: Map<Date, Plan>) -> List<Plan> {
+  claim every plan in result {
+    any date: Date { by_date.get(date) == plan }
+  }
+
+  claim every date: Date {
+    if by_date.get(date) is some(plan) { result.has(plan) }
+  }
+
+  dates = by_date.keys().sorted()
+  prove every date: Date { by_date.has(date) == dates.has(date) }
+  dates.map(date => by_date[date])
+}
+
 fn Plan.carried_out(self, term: Term, lineup: Lineup, recovery: Recovery, now: SchoolTime) -> Day {
+  proved require @is_for(@day.date, now)
+  proved require (recovery is :push and @takes_turn(now)) or lineup == @day.lineup
+  claim if succeeds {
+    @gives(result, term, recovery, now) and result.lineup == lineup
+  }
+
   if @day.is_fixed(now) { return @day }
   if @hours is some(wanted) { return @day.opened(term, wanted, lineup, now) }
   if @day.is_open() { Day { ..@day, status: :closed(recovery) } } else { @day }
+}
+
+pub spec fn has_different_dates(days: [Day]) -> Bool {
+  every i in 0..days.size {
+    every j in 0..i { days[j].date != days[i].date }
+  }
+}
+
+// Each make-up day is for an earlier day that's closed as it says, and no other is for that day.
+spec fn are_rightly_made_up(days: [Day]) -> Bool {
+  every each in days {
+    if each.makes_up is some(lost) {
+      lost.date < each.date
+        and day.on(days, lost.date)?.status == :closed(lost.recovery)
+        and every other in days {
+          if other.makes_up?.date == lost.date { other.date == each.date }
+        }
+    }
+  }
+}
+
+spec fn is_in_time(date: Date, term: Term, calendar: Calendar) -> Bool {
+  time.days_between(term.last_day, date) <= 28
+    and if calendar.next_term is some(first_day) { date < first_day }
 }
 
 spec fn is_named(named: Day, changes: [Change]) -> Bool {
@@ -194,9 +355,11 @@ spec fn asked_of(date: Date, published: Day?, changes: [Change]) -> Asked {
   }
 
   earlier = asked_of(date, published, changes[..changes.size - 1])
-  if last.date != date { return earlier }
+  if last.date == date { asked_next(earlier, last.action) } else { earlier }
+}
 
-  match last.action {
+spec fn asked_next(earlier: Asked, action: Action) -> Asked {
+  match action {
     :closure => Asked { has_day: earlier.makes_up is none, is_open: false }
     :regular => Asked { ..earlier, is_open: true, late_start: none, assemblies: [] }
     :make_up(lost) => Asked { is_open: true, makes_up: lost, added_for: lost }
@@ -238,84 +401,85 @@ fn pushed_lineups(
   plans: [Plan],
   now: SchoolTime,
 ) -> (List<Lineup>, List<Lineup>) {
+  claim result.0.size == plans.size
+  claim every i, plan in plans { plan.takes_turn(now) or result.0[i] == plan.day.lineup }
+  claim is_dealt(
+    still_to_teach(calendar.days, plans.map(plan => plan.open_date()), now) + calendar.pushed_out,
+    dealt_to(plans, result.0, now),
+    result.1,
+  )
+
   var due = List<Lineup>()
-  for each in calendar.days {
-    has_turn = match each.status {
+  for i, each in calendar.days {
+    invariant due == still_to_teach(calendar.days[..i], plans.map(plan => plan.open_date()), now)
+
+    is_due = match each.status {
       :open(_, _) => true
       :closed(:skip) => plans.any(plan => plan.day.date == each.date and plan.hours is not none)
       :closed(:push) => false  // Its lineup has already moved to a later day.
     }
 
-    if has_turn and not each.is_stepped_over() and not each.has_begun(now) { due.push(each.lineup) }
+    if is_due and not each.is_stepped_over() and not each.has_begun(now) { due.push(each.lineup) }
   }
 
+  spec all = due + calendar.pushed_out
   var waiting = Deque.of(due + calendar.pushed_out)
-  var lineups = plans.map(plan => plan.day.lineup), previous: Lineup? = none
+  var lineups = List<Lineup>(), previous: Lineup? = none
   for i, Plan { day: each, hours } in plans {
-    if each.is_stepped_over() or hours is none { continue }
-    if not each.has_begun(now) {
-      lineups[i] =
-        waiting.pop_front() else previous.map(last => last.next_in(term)) else each.lineup
+    invariant lineups.size == i
+    invariant every j in 0..i {
+      plans[j].takes_turn(now) or lineups[j] == plans[j].day.lineup
     }
 
-    previous = lineups[i]
+    invariant is_dealt(all, dealt_to(plans, lineups, now), waiting.items())
+
+    is_in_rotation = hours is not none and not each.is_stepped_over()
+    lineup = if is_in_rotation and not each.has_begun(now) {
+      waiting.pop_front() else previous.map(last => last.next_in(term)) else each.lineup
+    } else {
+      each.lineup
+    }
+
+    if is_in_rotation { previous = lineup }
+    lineups.push(lineup)
   }
 
   (lineups, waiting.into_list())
 }
 
 // The open days that can move get the lineups that were still to be taught, and then those that had
-// been pushed out, in their order, for as long as they last. The rest are left over.
+// been pushed out.
 spec fn is_pushed(before: Calendar, after: Calendar, now: SchoolTime) -> Bool {
-  due = still_to_teach(before.days, after.days, now) + before.pushed_out
-  dealt = in_turn(after.days, now)
-  shared = min(dealt.size, due.size)
-  dealt[..shared] == due[..shared] and after.pushed_out == due[shared..]
+  due = still_to_teach(before.days, open_dates(after.days), now) + before.pushed_out
+  is_dealt(due, in_turn(after.days, now), after.pushed_out)
 }
 
-// The lineups of the movable days that were open, or were skipped and now reopen.
-spec fn still_to_teach(before: [Day], after: [Day], now: SchoolTime) -> [Lineup] {
-  last = before.last() else return []
-  reopens = last.status == :closed(:skip)
-    and any each in after { each.date == last.date and each.is_open() }
-  still_to_teach(before[..before.size - 1], after, now)
-    + if (last.is_open() or reopens) and can_move(last, now) { [last.lineup] } else { [] }
+// The lineups that are due are dealt in their order, for as long as they last. The rest are left.
+spec fn is_dealt(due: [Lineup], dealt: [Lineup], left_over: [Lineup]) -> Bool {
+  shared = min(dealt.size, due.size)
+  dealt[..shared] == due[..shared] and left_over == due[shared..]
+}
+
+spec fn open_dates(days: [Day]) -> [Date?] {
+  days.map(each => if each.is_open() { some(each.date) } else { none })
+}
+
+// The lineups of the movable days that were open, or were skipped and will be open.
+spec fn still_to_teach(days: [Day], will_be_open: [Date?], now: SchoolTime) -> [Lineup] {
+  last = days.last() else return []
+  is_due = last.is_open() or (last.status == :closed(:skip) and will_be_open.has(last.date))
+  still_to_teach(days[..days.size - 1], will_be_open, now)
+    + if is_due and can_move(last, now) { [last.lineup] } else { [] }
 }
 
 // The lineups of the open days that can move.
 spec fn in_turn(days: [Day], now: SchoolTime) -> [Lineup] {
   last = days.last() else return []
-  in_turn(days[..days.size - 1], now)
-    + if last.is_open() and can_move(last, now) { [last.lineup] } else { [] }
+  in_turn(days[..days.size - 1], now) + if has_turn(last, now) { [last.lineup] } else { [] }
 }
+
+spec fn has_turn(each: Day, now: SchoolTime) -> Bool { each.is_open() and can_move(each, now) }
 
 spec fn can_move(each: Day, now: SchoolTime) -> Bool {
   not each.is_fixed(now) and not (each.makes_up is some(lost) and lost.recovery is :skip)
-}
-
-// If one push closes some days, and the next reopens just those, every day has its lineup back.
-pub proof fn calling_off_undoes_a_push(
-  term: Term,
-  before: Calendar,
-  closures: [Change],
-  call_offs: [Change],
-  now: SchoolTime,
-) {
-  claim if (every change in closures + call_offs { change.action is not :make_up(_) })
-      and revise(term, before, closures, :push, now) returns pushed
-      and revise(term, pushed, call_offs, :push, now) returns after
-      and is_called_off(before.days, pushed.days, after.days) {
-    after.pushed_out == before.pushed_out
-      and every i, was in before.days { after.days[i].lineup == was.lineup }
-  }
-}
-
-// No day was opened on the way, and the same days are open at the end as at the start.
-spec fn is_called_off(before: [Day], pushed: [Day], after: [Day]) -> Bool {
-  pushed.size == before.size and after.size == before.size and every i in 0..before.size {
-    pushed[i].date == before[i].date
-      and after[i].date == before[i].date
-      and after[i].is_open() == before[i].is_open()
-      and if pushed[i].is_open() { before[i].is_open() }
-  }
 }

@@ -108,7 +108,7 @@ pub fn State.days_of(self, term: Term) -> List<Day> {
     @days.row(each.date) == each and term.covers(each.date_in_term())
   }
 
-  claim every i in 1..result.size { result[i - 1].date < result[i].date }
+  claim revise.has_different_dates(result)
 
   // A proof starts from any rows at all, so it has to be told what the rules keep true.
   rows = @days.all().from(term.first_day).through(@last_date_of(term)).to_list()

@@ -1,0 +1,395 @@
+// The steps that prove revise's claims, and that a push can be called off.
+part of revise
+
+// A date's plan is what the changes ask for. Its day is the published one, unless they add it.
+spec fn is_planned(
+  date: Date,
+  plan: Plan?,
+  published: [Day],
+  changes: [Change],
+  now: SchoolTime,
+) -> Bool {
+  asked = asked_of(date, day.on(published, date), changes)
+  asked.is_met_by(plan)
+    and (if day.on(published, date) is some(was)
+        and (was.is_fixed(now) or not is_named(was, changes)) {
+          asked.added_for is none and plan is some(kept) and kept.hours == was.hours()
+        })
+    and if plan is some(Plan { day: planned, hours }) {
+      planned.date == date
+        and (hours is not none or planned.makes_up is none)
+        and match asked.added_for {
+          none => day.on(published, date) == planned
+          some(lost) => day.on(published, lost) is some(closed)
+            and closed.makes_up is none
+            and planned.lineup == closed.lineup
+            and planned.makes_up?.date == lost
+            and not planned.is_open()
+            and not planned.is_fixed(now)
+        }
+    }
+}
+
+spec fn Plan.takes_turn(self, now: SchoolTime) -> Bool {
+  @hours is not none and can_move(@day, now)
+}
+
+spec fn Plan.open_date(self) -> Date? {
+  if @hours is none { none } else { some(@day.date) }
+}
+
+// Those of these lineups whose plans take a turn.
+spec fn dealt_to(plans: [Plan], lineups: [Lineup], now: SchoolTime) -> [Lineup] {
+  if not 0 < lineups.size <= plans.size { return [] }
+
+  last = lineups.size - 1
+  dealt_to(plans, lineups[..last], now)
+    + if plans[last].takes_turn(now) { [lineups[last]] } else { [] }
+}
+
+proof fn finds_each_day(days: [Day]) {
+  require every i in 1..days.size { days[i - 1].date < days[i].date }
+  claim has_different_dates(days)
+  claim every each in days { day.on(days, each.date) == each }
+
+  prove every i in 0..days.size {
+    every j in 0..i { days[j].date < days[i].date }
+  }
+}
+
+// What one change does to its date's plan.
+spec fn is_next_plan(plans: Map<Date, Plan>, change: Change, next: Plan?, now: SchoolTime) -> Bool {
+  if change.action is :make_up(lost) {
+    return plans.get(change.date) is none
+      and plans.get(lost) is some(closed)
+      and closed.hours is none
+      and next is some(added)
+      and added.hours == Hours {}
+      and added.day.date == change.date
+      and added.day.lineup == closed.day.lineup
+      and added.day.makes_up?.date == lost
+      and not added.day.is_open()
+      and not added.day.is_fixed(now)
+  }
+
+  earlier = plans.get(change.date) else return false
+  asked = Asked {
+    is_open: earlier.hours is not none,
+    late_start: earlier.hours?.late_start,
+    assemblies: earlier.hours?.assemblies else [],
+    makes_up: earlier.day.makes_up?.date,
+  }
+
+  not earlier.day.is_fixed(now)
+    and (earlier.hours is not none or change.action is :closure | :regular)
+    and asked_next(asked, change.action).is_met_by(next)
+    and if next is some(plan) { plan.day == earlier.day }
+}
+
+proof fn stays_planned(
+  before: Map<Date, Plan>,
+  after: Map<Date, Plan>,
+  published: [Day],
+  changes: [Change],
+  change: Change,
+  now: SchoolTime,
+) {
+  require every date: Date { is_planned(date, before.get(date), published, changes, now) }
+  require every date: Date { date == change.date or after.get(date) == before.get(date) }
+  require is_next_plan(before, change, after.get(change.date), now)
+  claim every date: Date {
+    is_planned(date, after.get(date), published, changes + [change], now)
+  }
+
+  prove (changes + [change])[..changes.size] == changes
+  prove is_planned(change.date, before.get(change.date), published, changes, now)
+  prove is_planned(change.date, after.get(change.date), published, changes + [change], now) by {
+    cases change.action
+  }
+
+  prove every date: Date {
+    if date != change.date {
+      asked_of(date, day.on(published, date), changes + [change])
+        == asked_of(date, day.on(published, date), changes)
+    }
+  }
+}
+
+// Whether this plan may stand under this date. A fixed day has to keep its hours.
+spec fn Plan.is_for(self, date: Date, now: SchoolTime) -> Bool {
+  @day.date == date and if @day.is_fixed(now) { @hours == @day.hours() }
+}
+
+// Whether `made` is this plan's day, with its hours. Only a push may give it another lineup.
+spec fn Plan.gives(self, made: Day, term: Term, recovery: Recovery, now: SchoolTime) -> Bool {
+  made.date == @day.date
+    and made.makes_up == @day.makes_up
+    and made.is_exam == @day.is_exam
+    and made.hours() == @hours
+    and ((recovery is :push and @takes_turn(now)) or made.lineup == @day.lineup)
+    and (made == @day
+      or (made.has_own_bells(term) and not made.is_fixed(now) and not @day.is_fixed(now)))
+    and (if @hours == @day.hours() and made.lineup == @day.lineup { made == @day })
+    and if @hours is none and @day.is_open() { made.status == :closed(recovery) }
+}
+
+spec fn are_carried_out(
+  term: Term,
+  plans: Map<Date, Plan>,
+  days: [Day],
+  recovery: Recovery,
+  now: SchoolTime,
+) -> Bool {
+  every date: Date {
+    match day.on(days, date) {
+      none => plans.get(date) is none
+      some(made) => plans.get(date) is some(plan) and plan.gives(made, term, recovery, now)
+    }
+  }
+}
+
+proof fn carries_out_each_date(
+  term: Term,
+  by_date: Map<Date, Plan>,
+  plans: [Plan],
+  days: [Day],
+  recovery: Recovery,
+  now: SchoolTime,
+) {
+  require every plan in plans { by_date.get(plan.day.date) == plan }
+  require every date: Date {
+    if by_date.get(date) is some(plan) { plans.has(plan) and plan.day.date == date }
+  }
+
+  require days.size == plans.size,
+    every i in 0..days.size { plans[i].gives(days[i], term, recovery, now) }
+  claim are_carried_out(term, by_date, days, recovery, now)
+
+  prove every i in 0..days.size { day.on(days, plans[i].day.date) is not none }
+  prove every i in 0..days.size { by_date.get(days[i].date) == plans[i] }
+}
+
+// What `are_rightly_made_up` says, but of days that this recovery may have yet to close.
+spec fn have_lost_days(plans: Map<Date, Plan>, recovery: Recovery) -> Bool {
+  every date: Date {
+    if plans.get(date) is some(plan) and plan.day.makes_up is some(lost) {
+      lost.date < date
+        and plans.get(lost.date) is some(closed)
+        and closed.hours is none
+        and (if closed.day.status is :closed(published) { published } else { recovery })
+          == lost.recovery
+        and every other: Date {
+          if plans.get(other) is some(rival) and rival.day.makes_up?.date == lost.date {
+            other == date
+          }
+        }
+    }
+  }
+}
+
+proof fn starts_with_lost_days(days: [Day], plans: Map<Date, Plan>, recovery: Recovery) {
+  require every date: Date {
+    plans.get(date) == day.on(days, date).map(each => Plan.of(each))
+  }
+
+  claim if are_rightly_made_up(days) { have_lost_days(plans, recovery) }
+
+  prove every date: Date {
+    if plans.get(date) is some(plan) { days.has(plan.day) and plan.day.date == date }
+  }
+}
+
+// A new make-up day is for a closed day that has no other, and a day that's made up stays closed.
+spec fn suits_lost_days(
+  plans: Map<Date, Plan>,
+  date: Date,
+  next: Plan?,
+  recovery: Recovery,
+) -> Bool {
+  if plans.get(date) is some(earlier) {
+    plan = next else return earlier.hours is not none or earlier.day.makes_up is not none
+    return plan.day == earlier.day and (plan.hours is none or has_no_make_up(plans, date))
+  }
+
+  next is some(plan)
+    and plan.day.makes_up is some(lost)
+    and lost.date < date
+    and plans.get(lost.date) is some(closed)
+    and closed.hours is none
+    and (if closed.day.status is :closed(published) { published } else { recovery })
+      == lost.recovery
+    and has_no_make_up(plans, lost.date)
+}
+
+spec fn has_no_make_up(plans: Map<Date, Plan>, date: Date) -> Bool {
+  every other: Date { plans.get(other)?.day.makes_up?.date != date }
+}
+
+proof fn still_have_lost_days(
+  before: Map<Date, Plan>,
+  after: Map<Date, Plan>,
+  date: Date,
+  recovery: Recovery,
+) {
+  require every other: Date { other == date or after.get(other) == before.get(other) }
+  require suits_lost_days(before, date, after.get(date), recovery)
+  require before.get(date) is not some(plan) or plan.hours is not none or plan.day.makes_up is none
+  claim if have_lost_days(before, recovery) { have_lost_days(after, recovery) }
+}
+
+proof fn keeps_lost_days(
+  term: Term,
+  plans: Map<Date, Plan>,
+  days: [Day],
+  recovery: Recovery,
+  now: SchoolTime,
+) {
+  require are_carried_out(term, plans, days, recovery, now)
+  require every each in days { day.on(days, each.date) == each }
+  claim if have_lost_days(plans, recovery) { are_rightly_made_up(days) }
+
+  prove every each in days {
+    plans.get(each.date) is some(plan) and plan.day.makes_up == each.makes_up
+  }
+
+  prove every date: Date {
+    if plans.get(date) is some(plan) and plan.hours is none {
+      day.on(days, date)?.status
+        == if plan.day.is_open() { :closed(recovery) } else { plan.day.status }
+    }
+  }
+}
+
+// If one push closes some days, and the next reopens just those, every day has its lineup back.
+pub proof fn calling_off_undoes_a_push(
+  term: Term,
+  before: Calendar,
+  closures: [Change],
+  call_offs: [Change],
+  now: SchoolTime,
+) {
+  claim if (every change in closures + call_offs { change.action is not :make_up(_) })
+      and revise(term, before, closures, :push, now) returns pushed
+      and revise(term, pushed, call_offs, :push, now) returns after
+      and is_called_off(before.days, pushed.days, after.days) {
+    after.pushed_out == before.pushed_out
+      and every i, was in before.days { after.days[i].lineup == was.lineup }
+  }
+
+  if (every change in closures + call_offs { change.action is not :make_up(_) })
+      and revise(term, before, closures, :push, now) returns pushed
+      and revise(term, pushed, call_offs, :push, now) returns after
+      and is_called_off(before.days, pushed.days, after.days) {
+    finds_each_day(before.days)
+    finds_each_day(pushed.days)
+    finds_each_day(after.days)
+    prove every i, was in before.days { is_in_place(was, pushed.days[i], now) } by {
+      stays_in_place(term, before, closures, was, pushed.days[i], now)
+    }
+
+    prove every i, was in pushed.days { is_in_place(was, after.days[i], now) } by {
+      stays_in_place(term, pushed, call_offs, was, after.days[i], now)
+    }
+
+    only_open_days_are_due(before.days, open_dates(pushed.days), now)
+    only_open_days_are_due(pushed.days, open_dates(after.days), now)
+    has_no_more_turns(pushed.days, before.days, now)
+    has_no_more_turns(before.days, after.days, now)
+    has_no_more_turns(after.days, before.days, now)
+    prove in_turn(pushed.days, now) + pushed.pushed_out
+      == in_turn(before.days, now) + before.pushed_out
+    prove in_turn(after.days, now) == in_turn(before.days, now)
+    same_turns_same_lineups(before.days, after.days, now)
+    prove every i, was in before.days {
+      has_turn(was, now) or (not has_turn(pushed.days[i], now) and not has_turn(after.days[i], now))
+    }
+
+    prove every i, was in before.days { has_turn(was, now) or pushed.days[i].lineup == was.lineup }
+    prove every i, was in before.days { has_turn(was, now) or after.days[i].lineup == was.lineup }
+  }
+}
+
+// No day was opened on the way, and the same days are open at the end as at the start.
+spec fn is_called_off(before: [Day], pushed: [Day], after: [Day]) -> Bool {
+  pushed.size == before.size and after.size == before.size and every i in 0..before.size {
+    pushed[i].date == before[i].date
+      and after[i].date == before[i].date
+      and after[i].is_open() == before[i].is_open()
+      and if pushed[i].is_open() { before[i].is_open() }
+  }
+}
+
+// A day only gets a new lineup by taking its turn, and one that closes is pushed.
+spec fn is_in_place(was: Day, each: Day, now: SchoolTime) -> Bool {
+  can_move(each, now) == can_move(was, now)
+    and (has_turn(each, now) or each.lineup == was.lineup)
+    and if was.is_open() and not each.is_open() { each.status == :closed(:push) }
+}
+
+proof fn stays_in_place(
+  term: Term,
+  before: Calendar,
+  changes: [Change],
+  was: Day,
+  each: Day,
+  now: SchoolTime,
+) {
+  require every change in changes { change.action is not :make_up(_) }
+  require before.days.has(was), each.date == was.date
+  claim if revise(term, before, changes, :push, now) returns after and after.days.has(each) {
+    is_in_place(was, each, now)
+  }
+
+  if revise(term, before, changes, :push, now) returns after and after.days.has(each) {
+    finds_each_day(before.days)
+    finds_each_day(after.days)
+    adds_nothing(each.date, day.on(before.days, each.date), changes)
+    prove day.on(before.days, each.date) == was
+    prove day.on(after.days, was.date) == each
+    prove asked_of(each.date, day.on(before.days, each.date), changes).added_for is none
+    prove each.makes_up == day.on(before.days, each.date)?.makes_up
+    prove each.makes_up == was.makes_up and each.is_exam == was.is_exam
+    prove can_move(each, now) or each.lineup == was.lineup
+    prove each.is_open() or each.lineup == was.lineup
+    prove if was.is_fixed(now) { after.days.has(was) }
+    prove if each.has_begun(now) { before.days.has(each) }
+  }
+}
+
+proof fn adds_nothing(date: Date, published: Day?, changes: [Change]) {
+  require every change in changes { change.action is not :make_up(_) }
+  claim asked_of(date, published, changes).added_for is none
+}
+
+proof fn only_open_days_are_due(days: [Day], will_be_open: [Date?], now: SchoolTime) {
+  require every each in days {
+    each.status != :closed(:skip) or not will_be_open.has(each.date)
+  }
+
+  claim still_to_teach(days, will_be_open, now) == in_turn(days, now)
+}
+
+proof fn has_no_more_turns(one: [Day], other: [Day], now: SchoolTime) {
+  require one.size == other.size
+  require every i in 0..one.size {
+    if has_turn(one[i], now) { has_turn(other[i], now) }
+  }
+
+  claim in_turn(one, now).size <= in_turn(other, now).size
+
+  if one.size > 0 {
+    has_no_more_turns(one[..one.size - 1], other[..one.size - 1], now)
+  }
+}
+
+proof fn same_turns_same_lineups(one: [Day], other: [Day], now: SchoolTime) {
+  require one.size == other.size, in_turn(one, now) == in_turn(other, now)
+  require every i in 0..one.size { has_turn(one[i], now) == has_turn(other[i], now) }
+  claim every i in 0..one.size {
+    if has_turn(one[i], now) { one[i].lineup == other[i].lineup }
+  }
+
+  if one.size > 0 {
+    same_turns_same_lineups(one[..one.size - 1], other[..one.size - 1], now)
+  }
+}
