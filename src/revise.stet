@@ -255,9 +255,6 @@ fn carry_out(
   }
 
   plans = in_date_order(by_date)
-  prove every plan in plans {
-    plan.is_for(plan.day.date, now) and by_date.get(plan.day.date) == plan
-  }
 
   (lineups, pushed_out) = match recovery {
     :skip => (plans.map(plan => plan.day.lineup), calendar.pushed_out)
@@ -288,7 +285,6 @@ fn in_date_order(by_date: Map<Date, Plan>) -> List<Plan> {
   }
 
   dates = by_date.keys().sorted()
-  prove every date: Date { by_date.has(date) == dates.has(date) }
   dates.map(date => by_date[date])
 }
 

@@ -101,7 +101,6 @@ proof fn stays_planned(
     is_planned(date, after.get(date), published, changes + [change], now)
   }
 
-  prove (changes + [change])[..changes.size] == changes
   prove is_planned(change.date, before.get(change.date), published, changes, now)
   prove is_planned(change.date, after.get(change.date), published, changes + [change], now) by {
     cases change.action
@@ -164,9 +163,6 @@ proof fn carries_out_each_date(
   require days.size == plans.size,
     every i in 0..days.size { plans[i].gives(days[i], term, recovery, now) }
   claim are_carried_out(term, by_date, days, recovery, now)
-
-  prove every i in 0..days.size { day.on(days, plans[i].day.date) is not none }
-  prove every i in 0..days.size { by_date.get(days[i].date) == plans[i] }
 }
 
 // What `are_rightly_made_up` says, but of days that this recovery may have yet to close.
@@ -193,10 +189,6 @@ proof fn starts_with_lost_days(days: [Day], plans: Map<Date, Plan>, recovery: Re
   }
 
   claim if are_rightly_made_up(days) { have_lost_days(plans, recovery) }
-
-  prove every date: Date {
-    if plans.get(date) is some(plan) { days.has(plan.day) and plan.day.date == date }
-  }
 }
 
 // A new make-up day is for a closed day that has no other, and a day that's made up stays closed.
@@ -247,17 +239,6 @@ proof fn keeps_lost_days(
   require are_carried_out(term, plans, days, recovery, now)
   require every each in days { day.on(days, each.date) == each }
   claim if have_lost_days(plans, recovery) { are_rightly_made_up(days) }
-
-  prove every each in days {
-    plans.get(each.date) is some(plan) and plan.day.makes_up == each.makes_up
-  }
-
-  prove every date: Date {
-    if plans.get(date) is some(plan) and plan.hours is none {
-      day.on(days, date)?.status
-        == if plan.day.is_open() { :closed(recovery) } else { plan.day.status }
-    }
-  }
 }
 
 // If one push closes some days, and the next reopens just those, every day has its lineup back.
@@ -298,11 +279,7 @@ pub proof fn calling_off_undoes_a_push(
     has_no_more_turns(after.days, before.days, now)
     prove in_turn(pushed.days, now) + pushed.pushed_out
       == in_turn(before.days, now) + before.pushed_out
-    prove in_turn(after.days, now) == in_turn(before.days, now)
     same_turns_same_lineups(before.days, after.days, now)
-    prove every i, was in before.days {
-      has_turn(was, now) or (not has_turn(pushed.days[i], now) and not has_turn(after.days[i], now))
-    }
 
     prove every i, was in before.days { has_turn(was, now) or pushed.days[i].lineup == was.lineup }
     prove every i, was in before.days { has_turn(was, now) or after.days[i].lineup == was.lineup }
