@@ -1,7 +1,7 @@
 # Notes
 
 ## Open questions for the owner
-There are none.
+- Are any pushes still in use from the release that didn't keep the days past a term's end? Making one of those up follows on from the last rotation day, as reopening it does. Behind an exam or a skipped day, that may not be the one that was lost, which would break rule 12. A swap can put the periods right.
 
 ## Rules that must always hold
 1. Classes, breaks and lunches fill each school day exactly, with no hole and no overlap, and lunch is always at its fixed time. A day's bells are those of its own late start, assemblies and periods.
@@ -40,7 +40,7 @@ There are none.
 - Every period is meant to get the same time over the whole term, so an advisory that meets less often always counts as the least taught.
 - A comparison suggests up to 20 swaps, on different days after today. Each is fairer given the ones before it, so take them from the top. Those that are taken count toward a choice's 100 swaps. The principal may publish any valid swap, fairer or not.
 - Any change to the schedule, even a pin, makes earlier comparisons stale. Publishing removes the draft, and is refused if it would change no day.
-- A day has changed for a student if it closed or reopened, if it was added or called off as a make-up day, or if its first bell, an assembly or one of their classes changed. Without `since`, it's compared with the current term as it was set up, when a make-up date had `no_school`. A student's `was` and `now` aren't whole days, so they have no `makes_up`.
+- A day has changed for a student if it closed or reopened, if it was added or called off as a make-up day, or if its first bell, an assembly or one of their classes changed. Without `since`, it's compared with the current term as it was set up, when a make-up date had `no_school`. A student's `was` and `now` aren't whole days, so they have no `makes_up`, and a change to that alone isn't shown.
 - With `since`, a deleted term's open days are shown as changed to `no_school`. A new term's days aren't changes, unless one of them was a deleted term's school day. Then each is compared with what its date had. Otherwise, that goes only for a date whose make-up day was called off.
 - A student's courses don't belong to a term, and a family edits them when their classes change. Each has to be in a period that some term has.
 - If a student has courses, but none is in any period of a day's term, every class of that day counts as theirs, and is listed with no `course`. A deleted term's days go by that term's own periods. An earlier release didn't keep those, so a day that it deleted goes by the term that took its place, if that has the day's periods, and otherwise by the courses alone.
