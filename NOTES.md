@@ -1,10 +1,11 @@
 # Notes
 
 ## Open questions for the owner
-- Are any pushes still in use from the release that didn't keep the days past a term's end? Making one of those up follows on from the last rotation day, as reopening it does. Behind an exam or a skipped day, that may not be the one that was lost, which would break rule 12. A swap can put the periods right.
+- May an early dismissal drop a lunch, or cut one short? The ticket allows any `end` before the regular one, but rule 1 keeps lunch at its fixed time. So a dismissal before the last lunch is over gets `outside_the_day`, as a late start after a lunch begins does.
+- May a day be dismissed early once it has begun, as when a storm comes sooner than forecast, or while it's a pinned exam day? The ticket says any open day, but rules 2 and 3 stand, so those get `past_day` and `exam_day`.
 
 ## Rules that must always hold
-1. Classes, breaks and lunches fill each school day exactly, with no hole and no overlap, and lunch is always at its fixed time. A day's bells are those of its own late start, assemblies and periods.
+1. Classes, breaks and lunches fill each school day exactly, with no hole and no overlap, and lunch is always at its fixed time. A day's bells are those of its own late start, early dismissal, assemblies and periods.
 2. A day that has begun never changes.
 3. A pinned exam day never changes.
 4. A swap is called fairer only if it narrows the gap between the most and the least taught periods.
@@ -15,8 +16,10 @@
 9. Pushing a closure and then calling it off with a push, with nothing in between, gives every day the rotation day and the periods that it had.
 10. No request changes the school's time zone.
 11. Each make-up day stands for one closed day, and no closed day is made up twice, so a term never has more open days than it was set up with.
-12. Closing days and making up each of them, with nothing else changed, leaves every rotation day taught as often as it was.
+12. Closing days and making up each of them, with nothing else changed, leaves every rotation day taught as often as it was. That needn't cover the pushes of the early release that kept no days past a term's end.
 13. No date belongs to two terms.
+14. A day that's published with an early dismissal ends at that time, and teaches all of its periods.
+15. An early dismissal changes no other day.
 
 ## Other rules that a user would notice
 - School days are a term's Mondays to Fridays, apart from its holidays, and its make-up days. The rotation starts on the first of them, and doesn't count the other dates.
@@ -25,22 +28,23 @@
 - Days are judged by the machine's clock in `SCHOOL_TIME_ZONE`. The operator may correct the zone by a restart, even if that lets a day that had begun be changed.
 - Closing an exam day is refused until the principal takes the pin off. Nothing else ever takes one off.
 - A day may have several lunches, but each is for the whole school, since nothing may overlap.
-- Every open day ends at the regular time, and teaches all of its rotation day's periods. A change is refused if a class would be shorter than the term allows, or if the day would start after a lunch does.
+- Every open day ends at its early dismissal, or else the regular time, and teaches all of its rotation day's periods. A change is refused if a class would be shorter than the term allows, or if the day would start after a lunch does, or end before one does.
+- An early dismissal needs an open day (`closed_day`), and an `end` before the regular one (`not_early`). A second one replaces the first. Whether the day fits goes by all that the draft gives it: no assembly may run past `end` (`outside_the_day`), the classes have to fit (`day_too_short`), and only then is a lunch that isn't over the reason (`outside_the_day`). The classes count in the gap at their new lengths, and the day isn't `owed`.
 - Classes between the same two lunches or assemblies are equally long, and odd minutes go to the earliest. Time that gets no class is a break. There's passing time between a class and whatever is next to it.
-- A draft's changes apply in order, on top of what's published. A closure drops the day's late start and assemblies, and a closed day needs `regular` before it can have new ones.
-- A push moves rotation days, with their swaps, and steps over exam days, closed days and the make-up days of skipped ones. Late starts and assemblies stay on their dates, and the push adds no day to the term.
+- A draft's changes apply in order, on top of what's published. A closure drops the day's late start, early dismissal and assemblies, and a closed day needs `regular` before it can have new ones.
+- A push moves rotation days, with their swaps, and steps over exam days, closed days and the make-up days of skipped ones. Late starts, early dismissals and assemblies stay on their dates, and the push adds no day to the term.
 - The rotation days that a push moves past the term's end are kept, in their order and with their swaps, and count for no teaching minutes. A later push puts those that it moves out in front of them. Skipping neither adds to them nor takes from them, and deleting the term drops them.
 - A skipped day that reopens gets its own rotation day back. Reopening a pushed day with `skip` repeats the rotation day that it had. With `push`, it pulls the later days back, and the first of the kept days returns. Only if none is kept, as after a push that an earlier release published, does the term's last day follow on from the one before it, not counting the days that a push steps over.
 - A make-up day is `for` one of its term's closed days, past or to come, that isn't made up yet (`nothing_to_make_up`). Its date is later than that day, isn't a school day, open or closed, is at most 28 days after the term's `last_day`, and is before the next term's first (`bad_make_up_date`). It can't have begun (`past_day`), which goes by the first bell that the whole draft gives it. Those are checked in that order, and the closed day stays as it is.
-- The make-up day of a skipped day teaches that day's rotation day, with its swap, and moves no other. That of a pushed day takes its turn in the rotation: the later days pull back, as when a day reopens, and adding it or calling it off under `skip` gets `needs_push`. A day that the same draft closes goes by the recovery being weighed, unless it's already published as closed.
-- A make-up day has the regular bells, and can have all that another school day can. `regular` only drops its late start and assemblies. A `closure` removes it, with any swap of its own, and the lost day is owed again. If that was pushed, the later rotation days move on. Only a new `make_up` brings the date back.
+- The make-up day of a skipped day teaches that day's rotation day, with its swap, and moves no other. That of a pushed day takes its turn in the rotation: the later days pull back, as when a day reopens, even if none is kept, and adding it or calling it off under `skip` gets `needs_push`. A day that the same draft closes goes by the recovery being weighed, unless it's already published as closed.
+- A make-up day has the regular bells, and can have all that another school day can. `regular` only drops its late start, early dismissal and assemblies. A `closure` removes it, with any swap of its own, and the lost day is owed again. If that was pushed, the later rotation days move on. Only a new `make_up` brings the date back.
 - Reopening a day while it's made up gets `made_up`, or `past_day` if it's past. One draft may call off the make-up day and then reopen it.
 - A draft that neither recovery can carry out is refused with the reason for `skip`, or with that for `push` if the first is `needs_push`.
 - A swap changes which periods meet in one day's class times. It doesn't trade two dates.
 - Every period is meant to get the same time over the whole term, so an advisory that meets less often always counts as the least taught.
 - A comparison suggests up to 20 swaps, on different days after today. Each is fairer given the ones before it, so take them from the top. Those that are taken count toward a choice's 100 swaps. The principal may publish any valid swap, fairer or not.
 - Any change to the schedule, even a pin, makes earlier comparisons stale. Publishing removes the draft, and is refused if it would change no day.
-- A day has changed for a student if it closed or reopened, if it was added or called off as a make-up day, or if its first bell, an assembly or one of their classes changed. Without `since`, it's compared with the current term as it was set up, when a make-up date had `no_school`. A student's `was` and `now` aren't whole days, so they have no `makes_up`, and a change to that alone isn't shown.
+- A day has changed for a student if it closed or reopened, if it was added or called off as a make-up day, or if its first bell, its last bell, an assembly or one of their classes changed. Without `since`, it's compared with the current term as it was set up, when a make-up date had `no_school`. A student's `was` and `now` aren't whole days, so they have no `makes_up`, and a change to that alone isn't shown.
 - With `since`, a deleted term's open days are shown as changed to `no_school`. A new term's days aren't changes, unless one of them was a deleted term's school day. Then each is compared with what its date had. Otherwise, that goes only for a date whose make-up day was called off.
 - A student's courses don't belong to a term, and a family edits them when their classes change. Each has to be in a period that some term has.
 - If a student has courses, but none is in any period of a day's term, every class of that day counts as theirs, and is listed with no `course`. A deleted term's days go by that term's own periods. An earlier release didn't keep those, so a day that it deleted goes by the term that took its place, if that has the day's periods, and otherwise by the courses alone.
