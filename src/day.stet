@@ -118,6 +118,10 @@ pub fn Day.first_bell(self) -> Minute? {
   if @status is :open(_, times) { times.start } else { none }
 }
 
+pub fn Day.last_bell(self) -> Minute? {
+  if @status is :open(_, times) { times.end } else { none }
+}
+
 // A closed day has no first bell, so it's only past once its date is.
 pub fn Day.has_begun(self, now: SchoolTime) -> Bool {
   @date < now.date or (@date == now.date and @first_bell() is some(bell) and bell <= now.minute)

@@ -786,6 +786,7 @@ test "a family sees just the days that changed for its student" with scenarios {
     expect changed_dates(reply) == "09 11"
     expect reply.json_at("days.0")
       == `{"date":"2027-03-09","was":{"schedule":"regular","rotation_day":"B","first_bell":"08:00",`
+        + `"last_bell":"14:30",`
         + `"blocks":[{"start":"08:00","end":"10:55","kind":"class","name":"3","course":"Chemistry"}]},`
         + `"now":{"schedule":"closed","blocks":[]}}`
     expect sign_up("bo").get(changes).status() == 404 and school.pat.get(changes).status() == 404
@@ -1182,6 +1183,21 @@ test "a make-up day after the term's end goes by its own term's periods" with sc
   })
 }
 
+test "every student is told when a term is set up again with another last bell" with scenarios {
+  with_server(() => {
+    school = open_school(winter)
+    (ann, changes) = family_of(kim_without_courses)
+    seen = ann.get(changes).int_at("revision")
+    expect school.pat.delete("/terms/{school.term}").status() == 204
+    expect school.pat.post("/terms", winter.replace("15:00", "14:45")).status() == 201
+
+    reply = ann.get("{changes}?since={seen}")
+    expect changed_dates(reply) == "07 08 09 10 11 14 15 16 17 18"
+    expect reply.text_at("days.0.was.last_bell") == "15:00"
+    expect reply.text_at("days.0.now.last_bell") == "14:45"
+  })
+}
+
 // The next test lives through a term, and judges the server by nothing but its public calendar.
 data ShownBlock is Json { start: Text, end: Text, kind: Text, name: Text? }
 
@@ -1222,12 +1238,12 @@ fn School.periods(self) -> List<Text> {
   json.decode<List<Text>>(anonymous().get("/terms/{@term}").json_at("term.periods"))
 }
 
-// The first bell, and the blocks that Sam may have to be at, in a term with these periods. If none
-// is the one that he takes, any class could be his.
-fn ShownDay.for_sam(self, periods: [Text]) -> (Text?, List<ShownBlock>) {
+// The first and last bells, and the blocks that Sam may have to be at, in a term with these
+// periods. If none is the one that he takes, any class could be his.
+fn ShownDay.for_sam(self, periods: [Text]) -> ToldDay {
   kinds: List<Text> = if periods.has("3") { ["assembly"] } else { ["assembly", "class"] }
   own = @blocks.filter(block => kinds.has(block.kind) or block.name == "3")
-  (@blocks.first()?.start, own)
+  ToldDay { first_bell: @blocks.first()?.start, last_bell: @blocks.last()?.end, blocks: own }
 }
 
 type DayIndex = Int where 0 <= it < 10
@@ -1335,7 +1351,7 @@ test "all term, only what's previewed is published, fixed days stay, and a famil
 
 // In the next test, a family knows only what its student's changes tell it. It reads them a page at
 // a time, while the schedule goes on changing.
-data ToldDay { first_bell: Text?, blocks: List<ShownBlock> }
+data ToldDay { first_bell: Text? = none, last_bell: Text? = none, blocks: List<ShownBlock> }
 data ToldChange { date: Text, was: ToldDay, now: ToldDay }
 data ToldPage is Json { revision: Int, days: List<ToldChange>, next: Text? }
 
@@ -1347,8 +1363,7 @@ fn School.diary(self) -> Diary {
 
   periods = @periods()
   Map.of(@calendar().filter(shown => not shown.blocks.is_empty()), shown => {
-    (first_bell, blocks) = shown.for_sam(periods)
-    (shown.date, ToldDay { first_bell, blocks })
+    (shown.date, shown.for_sam(periods))
   })
 }
 
@@ -1359,7 +1374,7 @@ fn Follower.read_page(edit self) -> Bool {
   reply = @client.get("{@path}?limit=1&since={@since}&cursor={@cursor}")
   page = json.decode<ToldPage>(reply.body)
   for ToldChange { date, was, now } in page.days {
-    expect was != now and was == (@diary.get(date) else ToldDay { first_bell: none, blocks: [] })
+    expect was != now and was == (@diary.get(date) else ToldDay { blocks: [] })
     if now.first_bell is none { _ = @diary.swap_remove(date) } else { @diary[date] = now }
   }
 
@@ -1375,6 +1390,7 @@ table Redo      | old_text: Str | new_text: Str {
   longer        | "03-19"       | "03-23"
   with_a_break  | `"last_day"`  | `"holidays":["2027-03-11"],"last_day"`
   later_start   | "08:00"       | "08:30"
+  later_end     | "14:30"       | "14:45"
   sams_renamed  | `"3"`         | `"P3"`
   other_renamed | `"1"`         | `"P1"`
 }

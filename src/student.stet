@@ -29,19 +29,22 @@ pub fn Student.blocks_in(self, version: DayInTerm?) -> List<Block> {
   })
 }
 
-// Whether the student would notice the difference between two versions of a day. The first bell
-// counts even if they have no class then, since it's when the doors open.
+// Whether the student would notice the difference between two versions of a day. The first and
+// last bells count even if they have no class then, since that's when the doors open and close.
 pub fn Student.notices(self, before: DayInTerm?, after: DayInTerm?) -> Bool {
   claim if not result {
     (before?.day.is_open() else false) == (after?.day.is_open() else false)
       and before?.day.first_bell() == after?.day.first_bell()
+      and before?.day.last_bell() == after?.day.last_bell()
       and @keeps_appointments(before, after)
       and @keeps_appointments(after, before)
   }
 
   claim if before == after { not result }
 
-  before?.day.first_bell() != after?.day.first_bell() or @blocks_in(before) != @blocks_in(after)
+  before?.day.first_bell() != after?.day.first_bell()
+    or before?.day.last_bell() != after?.day.last_bell()
+    or @blocks_in(before) != @blocks_in(after)
 }
 
 // Each of the student's classes and assemblies on one day is on the other, at the same time. If

@@ -77,15 +77,14 @@ fn delete(caller: SignedIn<Text>, request: Request, id: Str) -> Response {
 // A day as one student has it.
 data OwnDay {
   schedule: Schedule,
-  rotation_day: Text?,
-  first_bell: ClockTime?,
-  blocks: List<BlockView>,
+  rotation_day: Text? = none,
+  first_bell: ClockTime? = none,
+  last_bell: ClockTime? = none,
+  blocks: List<BlockView> = [],
 }
 
 fn OwnDay.of(student: Student, version: DayInTerm?) -> OwnDay {
-  day = version?.day
-    else return OwnDay { schedule: :no_school, rotation_day: none, first_bell: none, blocks: [] }
-
+  day = version?.day else return OwnDay { schedule: :no_school }
   DayView { schedule, rotation_day, .. } = DayView.of(day)
   blocks = student.blocks_in(version).map(block => {
     var view = BlockView.of(block)
@@ -97,6 +96,7 @@ fn OwnDay.of(student: Student, version: DayInTerm?) -> OwnDay {
     schedule,
     rotation_day,
     first_bell: day.first_bell().map(bell => ClockTime(bell)),
+    last_bell: day.last_bell().map(bell => ClockTime(bell)),
     blocks,
   }
 }
