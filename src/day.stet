@@ -30,7 +30,11 @@ pub fn Lineup.teaching(self, periods: Periods, term: Term) -> Lineup {
 }
 
 // How an open day differs from a regular one.
-pub data Hours { late_start: Minute? = none, assemblies: List<Event> = [] }
+pub data Hours {
+  late_start: Minute? = none,
+  assemblies: List<Event> = [],
+  early_dismissal: Minute? = none,
+}
 
 // What becomes of a closed day's lineup.
 pub type Recovery = skip | push
@@ -58,12 +62,13 @@ pub fn on(days: [Day], date: Date) -> read Day? { days.first_where(each => each.
 // What a date has, and what it would have instead.
 pub data Difference { date: Date, before: Day?, after: Day? }
 
-// Whether the day's bells are those of its own late start, assemblies and periods, around the
-// term's lunches. A closed day has no bells to get wrong.
+// Whether the day's bells are those of its own late start, early dismissal, assemblies and periods,
+// around the term's lunches. A closed day has no bells to get wrong.
 pub fn Day.has_own_bells(self, term: Term) -> Bool {
   :open(hours, times) = @status else return true
   start = hours.late_start else term.bells.start
-  times.is_for(term.bells, start, hours.assemblies, @lineup.periods)
+  end = hours.early_dismissal else term.bells.end
+  times.is_for(term.bells, start, end, hours.assemblies, @lineup.periods)
 }
 
 pub spec fn changed_days_have_own_bells(term: Term, before: [Day], after: [Day]) -> Bool {
@@ -78,7 +83,8 @@ fn open_day(term: Term, date: Date, hours: Hours, lineup: Lineup) -> Day {
   claim if succeeds { result.has_own_bells(term) }
 
   start = hours.late_start else term.bells.start
-  times = timetable.build(term.bells, start, hours.assemblies, lineup.periods)
+  end = hours.early_dismissal else term.bells.end
+  times = timetable.build(term.bells, start, end, hours.assemblies, lineup.periods)
   Day { date, lineup, status: :open(hours, times) }
 }
 

@@ -140,13 +140,15 @@ test "a day can't be saved with bells for other hours" {
   choices = [
     Hours {},
     Hours { late_start: at(8, 30) },
+    Hours { early_dismissal: at(13, 30) },
+    Hours { early_dismissal: at(13, 31) },
     Hours { assemblies: [rally] },
     Hours { assemblies: [Event { ..rally, name: "Fair" }] },
     Hours { assemblies: [Event { ..rally, start: at(9, 1) }] },
     Hours { assemblies: [Event { ..rally, end: at(10, 1) }] },
   ]
 
-  (built_for, stated) = (choices[each(0..6)], choices[each(0..6)])
+  (built_for, stated) = (choices[each(0..8)], choices[each(0..8)])
   first = day.lay_out(spring())[0]
   built = first.opened(spring(), built_for, first.lineup, early_on(1))
   :open(_, times) = built.status else panic("it's open")

@@ -23,8 +23,9 @@ test "a swap is noticed by those whose class is dropped, added or moved" {
   expect who_notices(Hours {}, ["2", "1"]) == "1 2"
 }
 
-test "everyone notices a late start or an assembly" {
+test "everyone notices a late start, an early dismissal or an assembly" {
   expect who_notices(Hours { late_start: at(9, 0) }, ["1", "2"]) == "1 2 3"
+  expect who_notices(Hours { early_dismissal: at(14, 0) }, ["1", "2"]) == "1 2 3"
   rally = Event { name: "Rally", start: at(14, 0), end: at(14, 30) }
   expect who_notices(Hours { assemblies: [rally] }, ["1", "2"]) == "1 2 3"
 }

@@ -45,11 +45,12 @@ pub fn Timetable.is_for(
   self,
   bells: Bells,
   start: Minute,
+  end: Minute,
   assemblies: [Event],
   periods: [Name],
 ) -> Bool {
   @start == start
-    and @end == bells.end
+    and @end == end
     and classes_in(@blocks) == periods
     and (bells.lunches.all(lunch => @blocks.any(block => block.is_lunch(lunch))))
     and (assemblies.all(assembly => @blocks.any(block => block.is_assembly(assembly))))
@@ -81,26 +82,30 @@ fn Block.belongs(self, bells: Bells, assemblies: [Event]) -> Bool {
   }
 }
 
-pub fn build(bells: Bells, start: Minute, assemblies: [Event], periods: [Name]) -> Timetable {
-  claim if succeeds { result.is_for(bells, start, assemblies, periods) }
+pub fn build(
+  bells: Bells,
+  start: Minute,
+  end: Minute,
+  assemblies: [Event],
+  periods: [Name],
+) -> Timetable {
+  claim if succeeds { result.is_for(bells, start, end, assemblies, periods) }
 
-  if start >= bells.end { fail Reason.day_too_short }
+  if start >= end { fail Reason.day_too_short }
   var fixed = bells.lunches.map(lunch => lunch.as_lunch())
     + assemblies.map(assembly => assembly.as_assembly())
   fixed.sort_by(block => block.start)
-  if fixed.any(block => block.start < start or block.end > bells.end) {
-    fail Reason.outside_the_day
-  }
+  if fixed.any(block => block.start < start or block.end > end) { fail Reason.outside_the_day }
 
   for i in 1..fixed.size {
     if fixed[i].start < fixed[i - 1].end { fail Reason.events_overlap }
   }
 
-  stretches = List.filled_by(fixed.size + 1, i => stretch_before(fixed, i, start, bells))
+  stretches = List.filled_by(fixed.size + 1, i => stretch_before(fixed, i, start, end, bells))
   counts = share_out(periods.size, stretches, bells)
   var timetable = Timetable { start, end: start }, placed = 0
   for i, stretch in stretches {
-    invariant timetable.end == if i < stretches.size { stretches[i].start } else { bells.end }
+    invariant timetable.end == if i < stretches.size { stretches[i].start } else { end }
     invariant every j in 0..min(i, fixed.size) { timetable.blocks.has(fixed[j]) }
     invariant placed == counts[..i].sum() and classes_in(timetable.blocks) == periods[..placed]
     invariant every block in timetable.blocks { block.belongs(bells, assemblies) }
@@ -129,10 +134,16 @@ data Stretch {
 }
 
 // The stretch before `fixed[i]`, or the day's last if there's no such block.
-fn stretch_before(fixed: [Block], i: Size, day_start: Minute, bells: Bells) -> Stretch {
+fn stretch_before(
+  fixed: [Block],
+  i: Size,
+  day_start: Minute,
+  day_end: Minute,
+  bells: Bells,
+) -> Stretch {
   Stretch {
     start: if i > 0 { fixed[i - 1].end } else { day_start },
-    end: if i < fixed.size { fixed[i].start } else { bells.end },
+    end: if i < fixed.size { fixed[i].start } else { day_end },
     passing_before: if i > 0 { bells.passing } else { 0 },
     passing_after: if i < fixed.size { bells.passing } else { 0 },
   }
