@@ -1,4 +1,4 @@
-// Drafts of closures, late starts, assemblies and make-up days, which the whole office shares.
+// Drafts of changes to a term's days, which the whole office shares.
 import error
 import json { Json }
 import time { Date }
@@ -20,6 +20,7 @@ pub fn add_routes(edit router: http.Router<Text>) {
 
 data OnDate { date: Date }
 data LateStart { date: Date, start: ClockTime }
+data EarlyDismissal { date: Date, end: ClockTime }
 data Assembly { date: Date, name: Name, start: ClockTime, end: ClockTime }
 data MakeUp { date: Date, lost: Date }
 MakeUp is Json { lost as "for" }
@@ -31,6 +32,7 @@ type ChangeView =
   | regular(OnDate)
   | closure(OnDate)
   | late_start(LateStart)
+  | early_dismissal(EarlyDismissal)
   | assembly(Assembly)
 
 ChangeView is Json { tag = :member("kind") }
@@ -43,6 +45,7 @@ fn ChangeView.of(change: Change) -> ChangeView {
     :closure => :closure(OnDate { date })
     :regular => :regular(OnDate { date })
     :late_start(start) => :late_start(LateStart { date, start: ClockTime(start) })
+    :early_dismissal(end) => :early_dismissal(EarlyDismissal { date, end: ClockTime(end) })
     :assembly(event) => {
       EventView { name, start, end } = EventView.of(event)
       :assembly(Assembly { date, name, start, end })
@@ -56,6 +59,9 @@ fn ChangeView.to_change(self) -> Change {
     :closure(OnDate { date }) => Change { date, action: :closure }
     :regular(OnDate { date }) => Change { date, action: :regular }
     :late_start(LateStart { date, start }) => Change { date, action: :late_start(start.minute) }
+    :early_dismissal(EarlyDismissal { date, end }) => {
+      Change { date, action: :early_dismissal(end.minute) }
+    }
     :assembly(Assembly { date, name, start, end }) => {
       Change { date, action: :assembly(EventView { name, start, end }.to_event()) }
     }

@@ -318,6 +318,7 @@ fn one_of_each_change() -> List<Text> {
     change("late_start", 10, `,"start":"10:00"`),
     change("assembly", 11, `,"name":"Rally","start":"13:30","end":"14:30"`),
     change("regular", 12),
+    change("early_dismissal", 15, `,"end":"13:00"`),
   ]
 }
 
@@ -1198,6 +1199,141 @@ test "every student is told when a term is set up again with another last bell" 
   })
 }
 
+fn dismissal(date: Str, end: Str) -> List<Text> {
+  [`{"kind":"early_dismissal","date":"2030-` + date + `","end":"` + end + `"}`]
+}
+
+fn late_start(date: Str, start: Str) -> List<Text> {
+  [`{"kind":"late_start","date":"2030-` + date + `","start":"` + start + `"}`]
+}
+
+fn rally(date: Str, start: Str, end: Str) -> List<Text> {
+  times = `"start":"` + start + `","end":"` + end + `"`
+  [`{"kind":"assembly","date":"2030-` + date + `","name":"Rally",` + times + `}`]
+}
+
+// Writes each class, lunch and assembly as in "3 08:00-11:10".
+fn ShownDay.times(self) -> Text {
+  @blocks.filter_map(block => block.name.map(name => "{name} {block.start}-{block.end}")).join(", ")
+}
+
+test "an early dismissal shortens its day alone, and every student is shown it" with scenarios {
+  recovery = each("skip", "push")
+  with_server(() => {
+    school = open_school(winter)
+    (ann, sams) = family_of(sam)
+    kims = "/students/{ann.post("/students", kim_without_courses).text_at("id")}/changes"
+    seen = school.oli.get("{school.draft(dismissal("01-08", "13:30"))}/comparison")
+    published = school.publish(dismissal("01-08", "13:30"), recovery)
+    expect dates_at(published, "changed_dates") == "01-08"
+
+    kill()
+    start([])
+    stormy = shown_on("01-08")
+    expect stormy.schedule == "early_dismissal" and school.owed() == ""
+    expect stormy.times() == "3 08:00-11:10, Lunch 11:15-11:45, 4 11:50-13:30"
+    expect stormy.blocks.last()?.name == "4"
+    for option in ["options.0", "options.1"] {
+      expect json.decode<List<ShownDay>>(seen.json_at("{option}.changed_days")) == [stormy]
+      expect seen.int_at("{option}.teaching.minutes.4") == 480
+      expect seen.int_at("{option}.teaching.gap") == 280 and dates_at(seen, "{option}.owed") == ""
+    }
+
+    for changes in [sams, kims] {
+      reply = ann.get(changes)
+      expect news(reply) == ["08 regular>early_dismissal"]
+      expect reply.text_at("days.0.was.last_bell") == "15:00"
+      expect reply.text_at("days.0.now.last_bell") == "13:30"
+    }
+  })
+}
+
+test "a second early dismissal replaces the first" with scenarios {
+  with_server(() => {
+    changes = dismissal("01-08", "13:30") + dismissal("01-08", "14:00")
+    expect open_school(winter).publish(changes, "skip").int_at("teaching.gap") == 250
+    expect shown_on("01-08").times() == "3 08:00-11:10, Lunch 11:15-11:45, 4 11:50-14:00"
+  })
+}
+
+test "a day's schedule joins its late start, early dismissal and assembly" with scenarios {
+  (late, early) = (late_start("01-08", "09:00"), dismissal("01-08", "14:00"))
+  assembly = rally("01-08", "13:30", "14:00")
+  with_server(() => {
+    school = open_school(winter)
+    expect school.publish(late + early + assembly, "skip").status() == 200
+    expect shown_on("01-08").schedule == "late_start_and_early_dismissal_and_assembly"
+    expect shown_on("01-08").times()
+      == "3 09:00-11:10, Lunch 11:15-11:45, 4 11:50-13:25, Rally 13:30-14:00"
+
+    (changes, schedule) = each(
+      (early + late, "late_start_and_early_dismissal"),
+      (assembly + early, "early_dismissal_and_assembly"),
+      (assembly + late, "late_start_and_assembly"),
+    )
+
+    expect school.publish(in_2030("regular", "01-08") + changes, "skip").status() == 200
+    expect shown_on("01-08").schedule == schedule
+  })
+}
+
+test "an early dismissal stays on its date when the rotation is pushed" with scenarios {
+  with_server(() => {
+    school = open_school(winter)
+    expect school.publish(dismissal("01-08", "13:30"), "skip").status() == 200
+    expect school.publish(in_2030("closure", "01-07"), "push").json_at("teaching.minutes")
+      == `{"1":570,"2":480,"3":570,"4":570,"5":570,"6":570}`
+    expect shown_on("01-08").times() == "1 08:00-11:10, Lunch 11:15-11:45, 2 11:50-13:30"
+    expect school.letters() == "-ABCABCABC" and shown_on("01-09").schedule == "regular"
+  })
+}
+
+test "an early dismissal has to be early, on an open day, and leave room for everything"
+    with scenarios {
+  (early, late) = (dismissal("01-08", "13:30"), late_start("01-08", "10:45"))
+  assembly = rally("01-08", "13:00", "14:00")
+  cases: List<(List<Text>, Text)> = [
+    (dismissal("01-08", "15:00"), "not_early"),
+    (in_2030("closure", "01-08") + early, "closed_day"),
+    (early + assembly, "outside_the_day"),
+    (assembly + early, "outside_the_day"),
+    (late + dismissal("01-08", "12:54"), "day_too_short"),
+  ]
+
+  with_server(() => {
+    school = open_school(winter)
+    for (changes, reason) in cases {
+      expect refusal_on(school.try_draft(changes)) == "409 {reason} 01-08"
+    }
+
+    expect school.publish(late + dismissal("01-08", "12:55"), "skip").status() == 200
+    expect shown_on("01-08").times() == "Lunch 11:15-11:45, 3 11:50-12:20, 4 12:25-12:55"
+  })
+}
+
+test "a make-up day can be dismissed early" with scenarios {
+  with_server(() => {
+    school = open_school(winter)
+    published = school.publish(saturday_for_the_8th() + dismissal("01-12", "13:30"), "skip")
+    expect published.int_at("teaching.minutes.4") == 480 and school.owed() == ""
+    saturday = shown_on("01-12")
+    expect saturday.schedule == "early_dismissal" and saturday.rotation_day == "B"
+    expect saturday.makes_up == "2030-01-08"
+  })
+}
+
+test "a family that saw an early dismissal is told when it's called off" with scenarios {
+  with_server(() => {
+    school = open_school(winter)
+    (ann, changes) = family_of(kim_without_courses)
+    seen = school.publish(dismissal("01-08", "13:30"), "skip").int_at("revision")
+    expect school.publish(in_2030("regular", "01-08"), "skip").int_at("teaching.gap") == 190
+    expect shown_on("01-08").blocks.last()?.end == "15:00"
+    expect news(ann.get("{changes}?since={seen}")) == ["08 early_dismissal>regular"]
+    expect news(ann.get(changes)) == []
+  })
+}
+
 // The next test lives through a term, and judges the server by nothing but its public calendar.
 data ShownBlock is Json { start: Text, end: Text, kind: Text, name: Text? }
 
@@ -1498,9 +1634,11 @@ test "a family follows a make-up day, whether it's called off or goes with its t
 
 // The next three tests find every route by themselves. They share one school, in which each family
 // is a customer.
-fn with_school(scene: fn()) {
+fn with_school(scene: fn()) { with_school_in(spring, scene) }
+
+fn with_school_in(term: Str, scene: fn()) {
   with_server(() => {
-    school = open_school()
+    school = open_school(term)
     expect school.publish([change("closure", 9)], "push").status() == 200
     expect school.publish([change("closure", 19)], "skip").status() == 200
     expect school.pat.put("/exams/2027-03-18", "").status() == 204
@@ -1519,13 +1657,14 @@ fn set_up_family(name: Str) -> Customer {
   school = School { pat, oli, term: anonymous().get("/terms").text_at("terms.0.id") }
 
   // The access test makes up each kind of change from the first date, start and end that it finds
-  // here. So that date is a make-up day, and those times make an assembly that's clear of lunch.
+  // here. So that date is a make-up day, and those times suit each kind.
   changes = [
     change("make_up", 20, `,"for":"2027-03-19"`),
     change("late_start", 10, `,"start":"10:00"`),
     change("assembly", 11, `,"name":"Rally","start":"10:00","end":"10:30"`),
     change("regular", 12),
     change("closure", 15),
+    change("early_dismissal", 17, `,"end":"14:00"`),
   ]
 
   draft = school.draft(changes)
@@ -1544,11 +1683,17 @@ fn set_up_family(name: Str) -> Customer {
   }
 }
 
+// The access test gives a late start, an assembly and an early dismissal the same start and end,
+// and no lunch could be after the first, before the last and clear of the assembly.
+fn with_school_without_lunch(scene: fn()) {
+  with_school_in(spring.replace(`{"name":"Lunch","start":"11:00","end":"11:30"}`, ""), scene)
+}
+
 test "each route keeps families apart, and keeps to its roles" with scenarios {
   set_time_limit(5m)
 
   // The published schedule is public, so it rightly still works for someone who has logged out.
-  access_test.run(with_school, set_up_family, [
+  access_test.run(with_school_without_lunch, set_up_family, [
     :shared("GET /today"),
     :shared("GET /days/:date"),
     :shared("GET /terms/:id"),

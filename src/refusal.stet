@@ -11,6 +11,7 @@ pub table Reason      | message: Literal {
   exam_day            | "it's a pinned exam day"
   closed_day          | "the school is closed that day"
   not_late            | "a late start has to be after the regular one"
+  not_early           | "an early dismissal has to be before the regular end of day"
   too_many_assemblies | "a day can have at most 10 assemblies"
   bad_swap            | "a swap needs a different one of the term's periods for each of the day's classes"
   nothing_to_make_up  | "a make-up day has to be for one of the term's closed days that isn't made up yet"

@@ -1,4 +1,4 @@
-// Works out what closures, late starts, assemblies and make-up days do to a term's days.
+// Works out what a draft's changes do to a term's days.
 part proofs/revise
 
 import time { Date }
@@ -7,8 +7,15 @@ import ./refusal { Reason, Refusal }
 import ./term { Term }
 import ./timetable { Event, Minute }
 
-// `regular` calls off the day's closure, late start and assemblies.
-pub type Action = closure | late_start(Minute) | assembly(Event) | regular | make_up(lost: Date)
+// `regular` calls off the day's closure, late start, early dismissal and assemblies.
+pub type Action =
+  | closure
+  | late_start(Minute)
+  | assembly(Event)
+  | regular
+  | make_up(lost: Date)
+  | early_dismissal(Minute)
+
 pub data Change { date: Date, action: Action }
 
 const max_assemblies = 10
@@ -332,6 +339,7 @@ spec data Asked {
   has_day: Bool = true,
   is_open: Bool,
   late_start: Minute? = none,
+  early_dismissal: Minute? = none,
   assemblies: List<Event> = [],
   makes_up: Date? = none,
   added_for: Date? = none,  // The same, but only if these changes add the make-up day.
@@ -345,6 +353,7 @@ spec fn asked_of(date: Date, published: Day?, changes: [Change]) -> Asked {
     return Asked {
       is_open: true,
       late_start: hours.late_start,
+      early_dismissal: hours.early_dismissal,
       assemblies: hours.assemblies,
       makes_up: was.makes_up?.date,
     }
@@ -357,9 +366,16 @@ spec fn asked_of(date: Date, published: Day?, changes: [Change]) -> Asked {
 spec fn asked_next(earlier: Asked, action: Action) -> Asked {
   match action {
     :closure => Asked { has_day: earlier.makes_up is none, is_open: false }
-    :regular => Asked { ..earlier, is_open: true, late_start: none, assemblies: [] }
+    :regular => Asked {
+      ..earlier,
+      is_open: true,
+      late_start: none,
+      early_dismissal: none,
+      assemblies: [],
+    }
     :make_up(lost) => Asked { is_open: true, makes_up: lost, added_for: lost }
     :late_start(start) => Asked { ..earlier, is_open: true, late_start: start }
+    :early_dismissal(end) => Asked { ..earlier, is_open: true, early_dismissal: end }
     :assembly(event) => Asked { ..earlier, is_open: true, assemblies: earlier.assemblies + [event] }
   }
 }
@@ -368,7 +384,10 @@ spec fn Asked.is_met_by(self, plan: Plan?) -> Bool {
   Plan { day: planned, hours } = plan else return not @has_day
   if not @has_day or planned.makes_up?.date != @makes_up { return false }
   open = hours else return not @is_open
-  @is_open and open.late_start == @late_start and open.assemblies == @assemblies
+  @is_open
+    and open.late_start == @late_start
+    and open.early_dismissal == @early_dismissal
+    and open.assemblies == @assemblies
 }
 
 fn hours_after(term: Term, take hours: Hours?, action: Action) -> Hours? {
@@ -379,6 +398,11 @@ fn hours_after(term: Term, take hours: Hours?, action: Action) -> Hours? {
       open = hours else fail Reason.closed_day
       if start <= term.bells.start { fail Reason.not_late }
       Hours { ..open, late_start: start }
+    }
+    :early_dismissal(end) => {
+      open = hours else fail Reason.closed_day
+      if end >= term.bells.end { fail Reason.not_early }
+      Hours { ..open, early_dismissal: end }
     }
     :assembly(assembly) => {
       open = hours else fail Reason.closed_day

@@ -61,7 +61,17 @@ pub fn BlockView.of(block: Block) -> BlockView {
   BlockView { start: ClockTime(block.start), end: ClockTime(block.end), kind, name }
 }
 
-pub type Schedule = regular | late_start | assembly | late_start_and_assembly | closed | no_school
+pub type Schedule =
+  | regular
+  | late_start
+  | early_dismissal
+  | assembly
+  | late_start_and_early_dismissal
+  | late_start_and_assembly
+  | early_dismissal_and_assembly
+  | late_start_and_early_dismissal_and_assembly
+  | closed
+  | no_school
 
 pub data DayView is Json {
   date: Date,
@@ -77,7 +87,11 @@ pub fn DayView.of(day: Day) -> DayView {
   hours = day.hours() else return DayView { date: day.date, schedule: :closed }
   DayView {
     date: day.date,
-    schedule: open_schedule(hours.late_start is not none, not hours.assemblies.is_empty()),
+    schedule: open_schedule(
+      hours.late_start is not none,
+      hours.early_dismissal is not none,
+      not hours.assemblies.is_empty(),
+    ),
     rotation_day: day.lineup.rotation_day,
     swapped: day.lineup.is_swapped,
     exam: day.is_exam,
@@ -90,9 +104,13 @@ pub fn DayView.on(date: Date, day: Day?) -> DayView {
   DayView.of(day else return DayView { date, schedule: :no_school })
 }
 
-table open_schedule(starts_late: Bool, has_assembly: Bool) -> Schedule {
-  false | false => :regular
-  true  | false => :late_start
-  false | true  => :assembly
-  true  | true  => :late_start_and_assembly
+table open_schedule(starts_late: Bool, ends_early: Bool, has_assembly: Bool) -> Schedule {
+  false | false | false => :regular
+  true  | false | false => :late_start
+  false | true  | false => :early_dismissal
+  false | false | true  => :assembly
+  true  | true  | false => :late_start_and_early_dismissal
+  true  | false | true  => :late_start_and_assembly
+  false | true  | true  => :early_dismissal_and_assembly
+  true  | true  | true  => :late_start_and_early_dismissal_and_assembly
 }

@@ -76,6 +76,7 @@ spec fn is_next_plan(plans: Map<Date, Plan>, change: Change, next: Plan?, now: S
   asked = Asked {
     is_open: earlier.hours is not none,
     late_start: earlier.hours?.late_start,
+    early_dismissal: earlier.hours?.early_dismissal,
     assemblies: earlier.hours?.assemblies else [],
     makes_up: earlier.day.makes_up?.date,
   }
