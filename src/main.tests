@@ -1311,6 +1311,36 @@ test "an early dismissal has to be early, on an open day, and leave room for eve
   })
 }
 
+test "an early dismissal can't drop a lunch or cut it short" with scenarios {
+  with_server(() => {
+    school = open_school(winter)
+    for end in ["09:05", "11:15", "11:44"] {
+      expect refusal_on(school.try_draft(dismissal("01-08", end))) == "409 outside_the_day 01-08"
+    }
+
+    // These would be refused even if it could.
+    no_morning = late_start("01-08", "10:30") + dismissal("01-08", "11:44")
+    for changes in ["00:00", "08:00", "09:04"].map(end => dismissal("01-08", end)) + [no_morning] {
+      expect refusal_on(school.try_draft(changes)) == "409 day_too_short 01-08"
+    }
+
+    expect school.publish(dismissal("01-08", "11:45"), "skip").status() == 200
+    expect shown_on("01-08").times() == "3 08:00-09:33, 4 09:38-11:10, Lunch 11:15-11:45"
+  })
+}
+
+test "an exam day, or one that has begun, can't be dismissed early" with scenarios {
+  with_server(() => {
+    wait_until("2030-01-08T07:59:00-06:00")
+    school = open_school(winter.replace("01-07", "01-08"))
+    expect school.pat.put("/exams/2030-01-09", "").status() == 204
+    expect refusal_on(school.try_draft(dismissal("01-09", "13:30"))) == "409 exam_day 01-09"
+    expect school.try_draft(dismissal("01-08", "13:30")).status() == 201
+    wait(1m)
+    expect refusal_on(school.try_draft(dismissal("01-08", "13:30"))) == "409 past_day 01-08"
+  })
+}
+
 test "a make-up day can be dismissed early" with scenarios {
   with_server(() => {
     school = open_school(winter)

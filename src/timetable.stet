@@ -21,6 +21,15 @@ pub data Bells {
   lunches: List<Event>,
 }
 
+// These bells, with only as much of their lunches as is before this time.
+pub fn Bells.cut_off_at(self, end: Minute) -> Bells {
+  lunches = @lunches.filter_map(lunch => {
+    if lunch.start < end { Event { ..lunch, end: min(lunch.end, end) } } else { none }
+  })
+
+  Bells { ..self, end, lunches }
+}
+
 pub type Activity = class(Name) | passing | free | lunch(Name) | assembly(Name)
 pub data Block { start: Minute, end: Minute, activity: Activity } where start < end
 
