@@ -1394,7 +1394,9 @@ fn ShownDay.has_begun(self) -> Bool {
 
 fn ShownDay.is_filled(self) -> Bool {
   last = @blocks.last() else return @schedule == "closed"
-  last.end == "14:30"
+  end = if @schedule.contains("early_dismissal") { "13:30" } else { "14:30" }
+  last.end == end
+    and @classes().size == 2
     and @blocks.has(ShownBlock { start: "11:00", end: "11:30", kind: "lunch", name: "Lunch" })
     and @blocks[1..].map(block => block.start)
       == @blocks[..@blocks.size - 1].map(block => block.end)
@@ -1415,11 +1417,12 @@ fn ShownDay.for_sam(self, periods: [Text]) -> ToldDay {
 type DayIndex = Int where 0 <= it < 10
 type WaitHours = Int where 0 <= it <= 40
 
-table Mishap | kind: Str    | more: Str {
-  snow       | "closure"    | ""
-  fog        | "late_start" | `,"start":"10:00"`
-  rally      | "assembly"   | `,"name":"Rally","start":"13:00","end":"13:30"`
-  thaw       | "regular"    | ""
+table Mishap | kind: Str         | more: Str {
+  snow       | "closure"         | ""
+  fog        | "late_start"      | `,"start":"10:00"`
+  rally      | "assembly"        | `,"name":"Rally","start":"13:00","end":"13:30"`
+  storm      | "early_dismissal" | `,"end":"13:30"`
+  thaw       | "regular"         | ""
 }
 
 type Mishaps = List<(DayIndex, Mishap)> where it.size <= 3

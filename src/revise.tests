@@ -1,3 +1,4 @@
+import ./choice
 import ./fairness { Swap }
 import ./samples { at, early_on, march, spring }
 import ./term { RotationDay }
@@ -99,6 +100,17 @@ test "a push is refused if it brings a day more classes than fit" {
   laid_out = Calendar { days: day.lay_out(term) }
   expect letters(revise(term, laid_out, changes, :skip, early_on(1))) == "-BABABABAB"
   expect revise(term, laid_out, changes, :push, early_on(1)) fails Refusal {
+    date: march(9),
+    reason: :day_too_short,
+  }
+}
+
+test "a push is refused if it brings a dismissed day more classes than fit" {
+  long_day = RotationDay { name: "A", periods: ["1", "2", "3"] }
+  term = Term { ..spring(), rotation: [long_day, RotationDay { name: "B", periods: ["1"] }] }
+  changes = [on(9, :late_start(at(10, 0))), on(9, :early_dismissal(at(12, 0)))]
+  calendar = revise(term, Calendar { days: day.lay_out(term) }, changes, :skip, early_on(1))
+  expect revise(term, calendar, [on(8, :closure)], :push, early_on(1)) fails Refusal {
     date: march(9),
     reason: :day_too_short,
   }
@@ -255,7 +267,14 @@ test "a day that's published as pushed stays pushed, even if a draft closes it a
 // The next two tests live through the spring term, with these things happening to it. A number is
 // counted round the days that it could mean, so that most of them are accepted.
 type Pick = Int where 0 <= it < 60
-type Wish = close(Pick) | reopen(Pick) | make_up(Pick, lost: Pick) | call_off(Pick)
+
+type Wish =
+  | close(Pick)
+  | reopen(Pick)
+  | make_up(Pick, lost: Pick)
+  | call_off(Pick)
+  | dismiss(Pick, end: Pick)
+
 type Happening = wish(Wish, Recovery) | pin(Pick) | a_day_passes
 type Happenings = List<Happening> where it.size <= 30
 
@@ -271,11 +290,21 @@ fn Wish.change_to(self, days: [Day]) -> Change {
     :make_up(number, lost) =>
       on([13, 14, 19, 20, 22][number % 5], :make_up(march(pick(closed, lost))))
     :call_off(number) => on(pick(days.filter(each => each.makes_up is not none), number), :closure)
+    :dismiss(number, end) => on(pick(days, number), :early_dismissal(at(12, 0) + 3 * end))
   }
 }
 
+const regular_end = at(14, 30)
+
 // A plain model of the rules, which shifts letters along one change at a time.
-data Cell { letter: Text, closed_by: Recovery? = none, lost: Int? = none, is_exam: Bool = false }
+data Cell {
+  letter: Text,
+  closed_by: Recovery? = none,
+  lost: Int? = none,
+  is_exam: Bool = false,
+  end: Minute = regular_end,
+}
+
 data Model { cells: Map<Int, Cell>, kept: List<Text> = [], today: Int = 7 }
 
 fn Model.turns_after(self, date: Int) -> List<Int> {
@@ -316,10 +345,15 @@ fn Model.apply(edit self, change: Change, recovery: Recovery) -> Reason? {
   cell = @cells[date]
   if date < @today { return :past_day }
   if cell.is_exam { return :exam_day }
-  if change.action is :regular {
+  if change.action is :early_dismissal(end) {
+    if cell.closed_by is not none { return :closed_day }
+    if end >= regular_end { return :not_early }
+    @cells[date].end = end
+  } else if change.action is :regular {
     if @cells.any((_, other) => other.lost == date) { return :made_up }
     if cell.closed_by == :push and recovery is :push { @pull_back(date) }
     @cells[date].closed_by = none
+    @cells[date].end = regular_end
   } else if cell.lost is some(lost) {
     if @cells[lost].closed_by == :push {
       if recovery is :skip { return :needs_push }
@@ -330,6 +364,7 @@ fn Model.apply(edit self, change: Change, recovery: Recovery) -> Reason? {
   } else if cell.closed_by is none {
     if recovery is :push { @move_on(date) }
     @cells[date].closed_by = recovery
+    @cells[date].end = regular_end
   }
 
   none
@@ -339,9 +374,10 @@ fn cells_of(calendar: Calendar) -> Map<Int, Cell> {
   Map.of(calendar.days, each => {
     closed_by = if each.status is :closed(recovery) { some(recovery) } else { none }
     lost = each.makes_up?.date.day
+    end = each.blocks().last()?.end else regular_end
     (
       each.date.day,
-      Cell { letter: each.lineup.rotation_day, closed_by, lost, is_exam: each.is_exam },
+      Cell { letter: each.lineup.rotation_day, closed_by, lost, is_exam: each.is_exam, end },
     )
   })
 }
@@ -377,8 +413,36 @@ fn live_through(happenings: [Happening]) -> Calendar {
   calendar
 }
 
-test "closures, reopenings and make-up days agree with a plain model" (happenings: Happenings) {
+test "closures, reopenings, make-up days and dismissals agree with a plain model" (
+  happenings: Happenings,
+) {
   _ = live_through(happenings)
+}
+
+test "whatever came before, and whatever else a draft does, a dismissal changes no other day" (
+  happenings: Happenings,
+  wishes: List<Wish>,
+  stormy: Pick,
+  recovery: Recovery,
+) {
+  calendar = live_through(happenings)
+  var changes = List<Change>(), without = copy calendar
+  for change in wishes.map(wish => wish.change_to(calendar.days)) {
+    without = revised(calendar, changes + [change], recovery) catch _ { continue }
+    changes.push(change)
+  }
+
+  dismissed = without.days.filter(each => each.is_open() and not each.is_exam)
+  if dismissed.is_empty() { return }
+  date = pick(dismissed, stormy)
+  after = revised(calendar, changes + [on(date, :early_dismissal(at(11, 45)))], recovery)
+  expect choice.changed_days(without.days, after.days).all(each => each.date == march(date))
+  expect after.pushed_out == without.pushed_out
+
+  shortened = day.on(after.days, march(date)) else panic("it's still a school day")
+  expect shortened.lineup == day.on(without.days, march(date))?.lineup
+  expect shortened.blocks().last()?.end == at(11, 45)
+  for period in shortened.lineup.periods { expect fairness.minutes_in_day(shortened, period) >= 30 }
 }
 
 test "once every closed day is made up, each rotation day is taught as often as it was" (

@@ -46,7 +46,7 @@ test "a gap that no swap can narrow gets no suggestion" {
 
 type DayIndex = Int where 0 <= it < 10
 type Delay = Int where 1 <= it <= 180
-type Mishap = snow | late(Delay) | exam
+type Mishap = snow | late(Delay) | early(Delay) | exam
 
 // The gap, counted afresh from the blocks.
 fn plain_gap(term: Term, days: [Day]) -> Int {
@@ -81,6 +81,7 @@ test "each suggestion narrows the gap, and they stop only when no other day's sw
     action: Action = match mishap {
       :snow => :closure
       :late(delay) => :late_start(at(8, 0) + delay)
+      :early(minutes) => :early_dismissal(at(14, 30) - minutes)
       :exam => :regular
     }
 
