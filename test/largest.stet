@@ -82,6 +82,11 @@ fn make_ups_for(dates: [Date], last_day: Date) -> List<Change> {
     + List.filled_by(free.size, i => Change { kind: "make_up", date: free[i], lost: dates[1 + i] })
 }
 
+// Dismisses every day but the first, which is closed.
+fn dismissals_for(dates: [Date]) -> List<Change> {
+  dates[1..].map(date => Change { kind: "early_dismissal", date, end: "21:00" })
+}
+
 // Sends a GET, or a POST if there's a body, and prints how long it took.
 fn call(api: web.Client, label: Str, path: Url, body: Str = "") -> json.Tree {
   began = Clock.monotonic()
@@ -144,6 +149,20 @@ fn main() {
   changes = call(api, "changes", "/students/{student_id}/changes?limit=200")
   if changes.at("days").item(0).at("now").at("schedule").text() != "closed" {
     panic("the family isn't shown the closure")
+  }
+
+  storms = Draft { ..draft, changes: dismissals_for(dates) }
+  storms_id = copy call(api, "dismissal draft", "/drafts", json.encode(storms)).at("id").text()
+  compared = call(api, "dismissal comparison", "/drafts/{storms_id}/comparison")
+  dismissing = Choice { ..decision, revision: compared.at("revision").int() }
+  _ = call(api, "dismissal publish", "/drafts/{storms_id}/publish", json.encode(dismissing))
+  shortened = call(api, "dismissal changes", "/students/{student_id}/changes?limit=200")
+  last_bells = shortened.at("days").items().filter_map(shown => {
+    shown.at("now").at("last_bell").opt_text().map(bell => "{bell}")
+  })
+
+  if last_bells.is_empty() or last_bells.any(bell => bell != "21:00") {
+    panic("the family isn't shown the dismissals")
   }
 
   make_ups = Draft { ..draft, changes: make_ups_for(dates, last_day) }
