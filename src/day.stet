@@ -71,6 +71,17 @@ pub fn Day.has_own_bells(self, term: Term) -> Bool {
   times.is_for(term.bells, start, end, hours.assemblies, @lineup.periods)
 }
 
+// The store only saves a day that has its own bells, so this holds of every published one.
+pub proof fn ends_at_its_dismissal(day: Day, term: Term) {
+  claim if day.has_own_bells(term) and day.hours()?.early_dismissal is some(end) {
+    day.blocks().last()?.end == end
+      and day.last_bell() == end
+      and every period in day.lineup.periods {
+        any block in day.blocks() { block.activity == :class(period) }
+      }
+  }
+}
+
 pub spec fn changed_days_have_own_bells(term: Term, before: [Day], after: [Day]) -> Bool {
   every each in after { before.has(each) or each.has_own_bells(term) }
 }

@@ -47,14 +47,15 @@ pub fn revise(
   claim if succeeds and day.are_in(term, calendar.days) { day.are_in(term, result.days) }
   claim if succeeds { has_different_dates(result.days) }
 
-  // A date that the changes don't name keeps its hours, and only a push touches it at all.
+  // A date that the changes don't name keeps its hours, and only a push that gives it another
+  // lineup touches it at all.
   claim if succeeds {
     every was in calendar.days {
       if not is_named(was, changes) {
         day.on(result.days, was.date) is some(kept)
           and kept.hours() == was.hours()
           and kept.makes_up == was.makes_up
-          and if recovery is :skip { kept == was }
+          and if recovery is :skip or kept.lineup == was.lineup { kept == was }
       }
     }
   }

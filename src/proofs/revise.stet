@@ -1,4 +1,5 @@
-// The steps that prove revise's claims, and that a push can be called off.
+// The steps that prove revise's claims, that a push can be called off, and that an early dismissal
+// changes no other day.
 part of revise
 
 // A date's plan is what the changes ask for. Its day is the published one, unless they add it.
@@ -49,7 +50,7 @@ spec fn dealt_to(plans: [Plan], lineups: [Lineup], now: SchoolTime) -> [Lineup] 
 
 proof fn finds_each_day(days: [Day]) {
   require every i in 1..days.size { days[i - 1].date < days[i].date }
-  claim has_different_dates(days)
+  claim has_different_dates(days) and are_in_date_order(days)
   claim every each in days { day.on(days, each.date) == each }
 
   prove every i in 0..days.size {
@@ -369,5 +370,91 @@ proof fn same_turns_same_lineups(one: [Day], other: [Day], now: SchoolTime) {
 
   if one.size > 0 {
     same_turns_same_lineups(one[..one.size - 1], other[..one.size - 1], now)
+  }
+}
+
+// Dismissing some open days early changes no other day, and no lineup, whichever the recovery.
+pub proof fn dismissals_change_no_other_day(
+  term: Term,
+  before: Calendar,
+  changes: [Change],
+  recovery: Recovery,
+  now: SchoolTime,
+) {
+  claim if only_dismiss(changes, before.days)
+      and revise(term, before, changes, recovery, now) returns after {
+    after.pushed_out == before.pushed_out
+      and after.days.size == before.days.size
+      and every i, was in before.days {
+        after.days[i].lineup == was.lineup and (is_named(was, changes) or after.days[i] == was)
+      }
+  }
+
+  if only_dismiss(changes, before.days)
+      and revise(term, before, changes, recovery, now) returns after {
+    finds_each_day(before.days)
+    finds_each_day(after.days)
+    prove every date: Date {
+      day.on(after.days, date)?.is_open() == day.on(before.days, date)?.is_open()
+    } by {
+      opens_nothing(date, before.days, changes)
+    }
+
+    same_dates_same_places(before.days, after.days)
+    prove every i, was in before.days { after.days[i].is_open() == was.is_open() }
+    if recovery is :push {
+      prove every i, was in before.days { is_in_place(was, after.days[i], now) } by {
+        stays_in_place(term, before, changes, was, after.days[i], now)
+      }
+
+      only_open_days_are_due(before.days, open_dates(after.days), now)
+      has_no_more_turns(before.days, after.days, now)
+      has_no_more_turns(after.days, before.days, now)
+      same_turns_same_lineups(before.days, after.days, now)
+      prove after.pushed_out == before.pushed_out
+      prove every i, was in before.days { after.days[i].lineup == was.lineup }
+    } else {
+      prove every i, was in before.days { after.days[i].lineup == was.lineup } by {
+        adds_nothing(was.date, day.on(before.days, was.date), changes)
+      }
+    }
+  }
+}
+
+spec fn only_dismiss(changes: [Change], days: [Day]) -> Bool {
+  every change in changes {
+    change.action is :early_dismissal(_) and day.on(days, change.date)?.is_open() == true
+  }
+}
+
+proof fn opens_nothing(date: Date, days: [Day], changes: [Change]) {
+  require only_dismiss(changes, days)
+  claim asked_of(date, day.on(days, date), changes).has_day == (day.on(days, date) is not none)
+  claim asked_of(date, day.on(days, date), changes).is_open
+    == (day.on(days, date)?.is_open() else false)
+
+  if changes.size > 0 { opens_nothing(date, days, changes[..changes.size - 1]) }
+}
+
+spec fn are_in_date_order(days: [Day]) -> Bool {
+  every i in 0..days.size {
+    every j in 0..i { days[j].date < days[i].date }
+  }
+}
+
+spec fn has_dates_of(one: [Day], other: [Day]) -> Bool {
+  every each in other {
+    any own in one { own.date == each.date }
+  }
+}
+
+proof fn same_dates_same_places(one: [Day], other: [Day]) {
+  require are_in_date_order(one), are_in_date_order(other)
+  require has_dates_of(one, other), has_dates_of(other, one)
+  claim one.size == other.size and every i in 0..one.size { one[i].date == other[i].date }
+
+  if one.size > 0 and other.size > 0 {
+    prove one[one.size - 1].date == other[other.size - 1].date
+    same_dates_same_places(one[..one.size - 1], other[..other.size - 1])
   }
 }
