@@ -411,7 +411,6 @@ pub proof fn dismissals_change_no_other_day(
       has_no_more_turns(before.days, after.days, now)
       has_no_more_turns(after.days, before.days, now)
       same_turns_same_lineups(before.days, after.days, now)
-      prove after.pushed_out == before.pushed_out
       prove every i, was in before.days { after.days[i].lineup == was.lineup }
     } else {
       prove every i, was in before.days { after.days[i].lineup == was.lineup } by {
@@ -454,7 +453,6 @@ proof fn same_dates_same_places(one: [Day], other: [Day]) {
   claim one.size == other.size and every i in 0..one.size { one[i].date == other[i].date }
 
   if one.size > 0 and other.size > 0 {
-    prove one[one.size - 1].date == other[other.size - 1].date
     same_dates_same_places(one[..one.size - 1], other[..other.size - 1])
   }
 }
