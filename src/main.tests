@@ -1364,6 +1364,52 @@ test "a family that saw an early dismissal is told when it's called off" with sc
   })
 }
 
+// A student's body, with a course of this name in each of these periods.
+fn taking(periods: [Text], name: Str = "Sam", course: Str = "Chemistry") -> Text {
+  courses = periods.map(period => "{json.quote(period)}:{json.quote(course)}")
+  `{"name":` + json.quote(name) + `,"courses":{` + courses.join(",") + `}}`
+}
+
+test "a family that edits its courses is shown what had already changed for the new ones"
+    with scenarios {
+  with_server(() => {
+    school = open_school(winter)
+    (ann, changes) = family_of(sam)
+    expect school.publish([], "skip", `[{"date":"2030-01-07","periods":["2","1"]}]`).status() == 200
+    expect changed_dates(ann.get("{changes}?since=1")) == ""
+    expect ann.put(changes.trim_suffix("/changes"), taking(["1"])).status() == 200
+
+    kill()
+    start([])
+    reply = ann.get("{changes}?since=2")
+    expect changed_dates(reply) == "07" and reply.int_at("revision") == 2
+    expect reply.json_at("days.0.was.blocks")
+      == `[{"start":"08:00","end":"11:10","kind":"class","name":"1","course":"Chemistry"}]`
+    expect reply.json_at("days.0.now.blocks")
+      == `[{"start":"11:50","end":"15:00","kind":"class","name":"1","course":"Chemistry"}]`
+
+    expect school.publish(in_2030("closure", "01-09"), "skip").int_at("revision") == 3
+    expect changed_dates(ann.get("{changes}?since=2")) == "07 09"
+    expect changed_dates(ann.get("{changes}?since=3")) == ""
+  })
+}
+
+test "only a change of periods brings days up again, and only for that student" with scenarios {
+  with_server(() => {
+    school = open_school(winter)
+    (ann, changes) = family_of(sam)
+    student = changes.trim_suffix("/changes")
+    kim = ann.post("/students", taking(["3"], "Kim")).text_at("id")
+    expect school.publish(in_2030("closure", "01-08"), "skip").int_at("revision") == 2
+
+    expect ann.put(student, taking(["3"], "Samuel", "Art")).status() == 200
+    expect news(ann.get("{changes}?since=2")) == []
+    expect ann.put(student, taking(["3", "4"], "Samuel", "Art")).status() == 200
+    expect news(ann.get("{changes}?since=2")) == ["08 regular>closed"]
+    expect news(ann.get("/students/{kim}/changes?since=2")) == []
+  })
+}
+
 // The next test lives through a term, and judges the server by nothing but its public calendar.
 data ShownBlock is Json { start: Text, end: Text, kind: Text, name: Text? }
 
