@@ -1711,6 +1711,94 @@ test "a family follows a make-up day, whether it's called off or goes with its t
   })
 }
 
+// In the next test, Sam's family edits its courses while the schedule changes. It knows the term as
+// it was set up, and then only what it's told since its last revision.
+type Period = Int where 1 <= it <= 3
+
+type Move =
+  | publishes(DayIndex, Mishap, pushes: Bool)
+  | swaps(DayIndex)
+  | takes(List<Period>)
+  | renames
+  | reads_a_page
+
+type Moves = List<Move> where it.size <= 12
+
+// Each date of this calendar, for a student who takes these periods.
+fn diary_for(calendar: [ShownDay], taken: Set<Text>) -> Diary {
+  Map.of(calendar, shown => {
+    own = shown.blocks.filter(block => block.kind == "assembly" or taken.has(block.name else ""))
+    (first_bell, last_bell) = (shown.blocks.first()?.start, shown.blocks.last()?.end)
+    (shown.date, ToldDay { first_bell, last_bell, blocks: own })
+  })
+}
+
+// Takes down a page, on which a day may be repeated. Returns whether that was the last.
+fn Follower.copy_page(edit self) -> Bool {
+  reply = @client.get("{@path}?limit=1&since={@since}&cursor={@cursor}")
+  page = json.decode<ToldPage>(reply.body)
+  for told in page.days { @diary[told.date] = told.now }
+  @cursor = page.next else ""
+  if page.next is none { @since = page.revision }
+  page.next is none
+}
+
+fn School.be_followed_through_edits(self, moves: [Move]) {
+  (client, path) = family_of(sam)
+  (student, as_set_up) = (path.trim_suffix("/changes"), @calendar())
+  var taken = Set<Text>.of(["3"]), edited_at = 0, by_revision = Map.of_pairs([(1, as_set_up)])
+  var ann = Follower { client, path, diary: diary_for(as_set_up, taken), since: 1 }
+  for i, move in moves {
+    quiet = Plan { mishaps: [], pushes: false, swapped: none, delay: 0 }
+    match move {
+      :publishes(at, mishap, pushes) =>
+        _ = @try_plan(Plan { ..quiet, mishaps: [(at, mishap)], pushes }, as_set_up)
+      :swaps(at) => _ = @try_plan(Plan { ..quiet, swapped: at }, as_set_up)
+      :takes(periods) => {
+        wanted = Set<Text>.of(periods.map(period => "{period}"))
+        expect client.put(student, taking(wanted.keys())).status() == 200
+        if wanted != taken {
+          taken = wanted
+          edited_at = by_revision.size
+          ann.diary = diary_for(as_set_up, taken)
+        }
+      }
+      :renames =>
+        expect client.put(student, taking(taken.keys().reversed(), "{i}", "{i}")).status() == 200
+      :reads_a_page => _ = ann.copy_page()
+    }
+
+    by_revision[client.get(path).int_at("revision")] = @calendar()
+  }
+
+  // She finishes the pages that she's begun, and then catches up.
+  for _ in 0..2 {
+    while not ann.copy_page() {}
+  }
+
+  latest = diary_for(@calendar(), taken)
+  expect ann.diary == latest
+
+  // Nor is she shown more than that calls for, whichever revision she asks with.
+  for since, calendar in by_revision {
+    seen = diary_for(calendar, taken)
+    expected = diary_for(as_set_up, taken).filter_map((date, first) => {
+      now = latest[date]
+      was = if seen[date] == now and since <= edited_at { first } else { seen[date] }
+      if was == now { none } else { ToldChange { date, was, now } }
+    })
+
+    expect json.decode<ToldPage>(client.get("{path}?since={since}").body).days == expected
+  }
+}
+
+test "a family that asks with its last revision misses nothing, however it edits its courses" (
+  moves: Moves,
+) with scenarios {
+  set_time_limit(120s)
+  with_server(() => open_school().be_followed_through_edits(moves))
+}
+
 // The next three tests find every route by themselves. They share one school, in which each family
 // is a customer.
 fn with_school(scene: fn()) { with_school_in(spring, scene) }
