@@ -10,7 +10,7 @@
 3. A pinned exam day never changes.
 4. A swap is called fairer only if it narrows the gap between the most and the least taught periods.
 5. Only the principal changes the published schedule, and what's published is what the principal was shown.
-6. A family is shown every day that changed for their student, and nobody else sees their students.
+6. A family is shown every day that changed for their student, and nobody else sees their students. If it keeps asking with its last revision, it misses none, even if it edits its courses.
 7. One principal always remains. The only one can't delete their account, and nobody changes their own role.
 8. Where the school has a code, nobody signs up without it.
 9. Pushing a closure and then calling it off with a push, with nothing in between, gives every day the rotation day and the periods that it had.
@@ -46,7 +46,7 @@
 - Any change to the schedule, even a pin, makes earlier comparisons stale. Publishing removes the draft, and is refused if it would change no day.
 - A day has changed for a student if it closed or reopened, if it was added or called off as a make-up day, or if its first bell, its last bell, an assembly or one of their classes changed. Without `since`, it's compared with the current term as it was set up, when a make-up date had `no_school`. A student's `was` and `now` aren't whole days, so they have no `makes_up`, and a change to that alone isn't shown.
 - With `since`, a deleted term's open days are shown as changed to `no_school`. A new term's days aren't changes, unless one of them was a deleted term's school day. Then each is compared with what its date had. Otherwise, that goes only for a date whose make-up day was called off.
-- A student's courses don't belong to a term, and a family edits them when their classes change. Each has to be in a period that some term has.
+- A student's courses don't belong to a term, and a family edits them when their classes change. Each has to be in a period that some term has. Adding a student isn't an edit, and an earlier release didn't record its edits, so neither brings a day up for `since`.
 - If a student has courses, but none is in any period of a day's term, every class of that day counts as theirs, and is listed with no `course`. A deleted term's days go by that term's own periods. An earlier release didn't keep those, so a day that it deleted goes by the term that took its place, if that has the day's periods, and otherwise by the courses alone.
 - An address may send 30 wrong or missing codes at once, and then one a minute. Past that, its sign-ups get 429, even with the right code. The code is checked before the name and password, and never appears in a reply or in the log.
 - An empty `JOIN_CODE` has the wrong length, so it stops the start. Without the setting, a `code` is ignored.

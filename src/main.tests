@@ -1410,6 +1410,26 @@ test "only a change of periods brings days up again, and only for that student" 
   })
 }
 
+test "an edit brings a day up as its term was last set up, unless it has changed since"
+    with scenarios {
+  with_server(() => {
+    var school = open_school(winter)
+    (ann, changes) = family_of(sam)
+    expect school.publish(in_2030("closure", "01-07"), "skip").status() == 200
+    expect school.pat.delete("/terms/{school.term}").status() == 204
+    school.term = school.pat.post("/terms", winter.replace("15:00", "14:45")).text_at("id")
+    seen = school.publish(saturday_for_the_8th() + late_start("01-09", "09:00"), "skip")
+    expect school.publish(in_2030("closure", "01-09"), "skip").status() == 200
+    expect ann.put(changes.trim_suffix("/changes"), taking(["1"])).status() == 200
+
+    reply = ann.get("{changes}?since={seen.int_at("revision")}")
+    expect news(reply) == ["08 regular>closed", "09 late_start>closed", "12 no_school>regular"]
+    for i in [0, 2] {
+      expect reply.json_at("days.{i}") == ann.get(changes).json_at("days.{i}")
+    }
+  })
+}
+
 // The next test lives through a term, and judges the server by nothing but its public calendar.
 data ShownBlock is Json { start: Text, end: Text, kind: Text, name: Text? }
 

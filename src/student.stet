@@ -7,7 +7,27 @@ import ./timetable { Block }
 // The course that they take in each period. A period that isn't here is free.
 pub type Courses = Map<Name, Name> where it.size <= 20, "must have at most 20 periods"
 
-pub data Student { name: Name, courses: Courses }
+// `periods_edited_at` is the schedule's revision when their family last changed which periods they
+// take, or 0 if it never has. What it was shown up to then was for other classes.
+pub data Student { name: Name, courses: Courses, periods_edited_at: Int = 0 }
+
+// Returns the student as their family now describes them, at this revision of the schedule.
+pub fn Student.edited(self, name: Name, courses: Courses, revision: Int) -> Student {
+  claim result.name == name and result.courses == courses
+  claim result.periods_edited_at
+    == if every period: Name { courses.has(period) == @courses.has(period) } {
+      @periods_edited_at
+    } else {
+      revision
+    }
+
+  keeps_periods = Set.of(courses.keys()) == Set.of(@courses.keys())
+  Student {
+    name,
+    courses,
+    periods_edited_at: if keeps_periods { @periods_edited_at } else { revision },
+  }
+}
 
 // A day, with all of its term's periods. They're none if an earlier release deleted the term.
 pub data DayInTerm { day: Day, periods: Periods? }

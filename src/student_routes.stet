@@ -22,13 +22,11 @@ pub fn add_routes(edit router: http.Router<Text>) {
 data StudentBody is Json { name: Name, courses: Courses }
 
 // A mistyped period would hide its changes from the family, so each has to be in some term.
-fn StudentBody.to_student(self, state: State) -> Student {
+fn StudentBody.check_periods(self, state: State) {
   known = state.terms.all().values().flat_map(term => term.periods)
   if not @courses.all((period, _) => known.has(period)) {
     fail error.bad_request("a course is in a period that no term has", code: "unknown_period")
   }
-
-  Student { name: @name, courses: @courses }
 }
 
 data StudentView is Json { id: Text, name: Text, courses: Courses }
@@ -39,7 +37,8 @@ fn StudentView.of(id: Str, student: Student) -> StudentView {
 
 fn create(caller: SignedIn<Text>, request: Request, body: StudentBody) -> Response {
   database.write(request, caller, (state, tx) => {
-    (id, student) = (tx.new_id(), body.to_student(state))
+    body.check_periods(state)
+    (id, student) = (tx.new_id(), Student { name: body.name, courses: body.courses })
     state.students.insert(access.family_changing(tx).key(id), Private(tx.user_id, student))
     Created(StudentView.of(id, student)).respond()
   })
@@ -58,8 +57,9 @@ fn list(caller: SignedIn<Text>, request: Request) -> StudentList {
 fn update(caller: SignedIn<Text>, request: Request, id: Str, body: StudentBody) -> Response {
   database.write(request, caller, (state, tx) => {
     family = access.family_changing(tx)
-    _ = family.student(state, id)
-    student = body.to_student(state)
+    saved = family.student(state, id)
+    body.check_periods(state)
+    student = saved.edited(body.name, body.courses, state.revision)
     state.students.put(family.key(id), Private(tx.user_id, student))
     http.json_of(200, StudentView.of(id, student))
   })
@@ -138,13 +138,19 @@ fn list_changes(caller: SignedIn<Text>, request: Request, id: Str, wanted: Wante
     page = history.page(wanted.cursor?.place else "", wanted.limit, ((date, changed_at), _) => {
       if not state.is_first_change(date, changed_at) { return none }
 
-      earlier = if wanted.since == 0 {
+      var earlier = if wanted.since == 0 {
         state.day_as_set_up(date, revision)
       } else {
         state.day_as_of(date, wanted.since)
       }
 
+      // The family may have seen that revision for other periods, and so missed what came before
+      // it.
       later = state.day_as_of(date, revision)
+      if 0 < wanted.since <= student.periods_edited_at and not student.notices(earlier, later) {
+        earlier = state.day_as_set_up(date, revision)
+      }
+
       if not student.notices(earlier, later) { return none }
       ChangedDay { date, was: OwnDay.of(student, earlier), now: OwnDay.of(student, later) }
     })
