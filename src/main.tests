@@ -1430,6 +1430,82 @@ test "an edit brings a day up as its term was last set up, unless it has changed
   })
 }
 
+// Winter, with January 8 published as skipped.
+fn school_that_skipped_the_8th() -> School {
+  school = open_school(winter)
+  expect school.letters_after(in_2030("closure", "01-08"), "skip") == "A-CABCABCA"
+  school
+}
+
+test "a push takes in a skipped day that its draft closes again" with scenarios {
+  (recovery, letters) = each(("push", "A--BCABCAB"), ("skip", "A--ABCABCA"))
+  with_server(() => {
+    storm = in_2030("closure", "01-08") + in_2030("closure", "01-09")
+    expect school_that_skipped_the_8th().letters_after(storm, recovery) == letters
+  })
+}
+
+test "a skipped day that's pushed is a changed day, but isn't itself news" with scenarios {
+  closure = in_2030("closure", "01-08")
+  changes = each(closure, in_2030("regular", "01-08") + closure)
+  with_server(() => {
+    school = school_that_skipped_the_8th()
+    (ann, sams) = family_of(sam)
+    expect refusal(school.publish(changes, "skip")) == "409 no_change"
+
+    expect dates_at(school.publish(changes, "push"), "changed_dates")
+      == "01-08 01-09 01-10 01-11 01-14 01-15 01-16 01-17 01-18"
+    expect school.letters() == "A-BCABCABC" and school.owed() == "01-08"
+    expect changed_dates(ann.get("{sams}?since=2")) == "09 11 14 16 17"
+
+    for recovery in ["skip", "push"] {
+      expect refusal(school.publish(changes, recovery)) == "409 no_change"
+    }
+
+    expect school.letters_after(in_2030("regular", "01-08"), "push") == "ABCABCABCA"
+  })
+}
+
+test "a skipped day isn't pushed while it's made up, or once it's past" with scenarios {
+  closure = in_2030("closure", "01-08")
+  with_server(() => {
+    wait_until("2030-01-08T07:00:00-06:00")
+    school = open_school(winter.replace("01-07", "01-08"))
+    expect school.publish(saturday_for_the_8th(), "skip").status() == 200
+
+    wait_until("2030-01-08T23:59:00-06:00")
+    draft = school.draft(closure)
+    expect refusal_on(school.pat.post("{draft}/publish", school.decision(draft, "push")))
+      == "409 made_up 01-08"
+    wait(1m)
+    expect refusal_on(school.pat.post("{draft}/publish", school.decision(draft, "push")))
+      == "409 past_day 01-08"
+  })
+}
+
+test "one draft calls off a skipped day's make-up day, and then pushes that day" with scenarios {
+  (closure, call_off) = (in_2030("closure", "01-08"), in_2030("closure", "01-12"))
+  with_server(() => {
+    school = school_that_skipped_the_8th()
+    expect school.publish(make_up("01-12", "01-08"), "skip").status() == 200
+    for changes in [closure, closure + call_off] {
+      seen = school.oli.get("{school.draft(changes)}/comparison")
+      expect seen.int_at("refused.size") == 1 and seen.text_at("refused.0.recovery") == "push"
+      expect seen.text_at("refused.0.error") == "made_up"
+      expect seen.text_at("refused.0.date") == "2030-01-08"
+    }
+
+    expect school.letters_after(call_off + closure, "push") == "A-BCABCABC"
+  })
+}
+
+test "a make-up day goes by the push that its own draft gives a skipped day" with scenarios {
+  (recovery, letters) = each(("push", "A-BCA[B]CABCA"), ("skip", "A-CAB[B]CABCA"))
+  with_server(() => {
+    expect school_that_skipped_the_8th().letters_after(saturday_for_the_8th(), recovery) == letters
+  })
+}
+
 // The next test lives through a term, and judges the server by nothing but its public calendar.
 data ShownBlock is Json { start: Text, end: Text, kind: Text, name: Text? }
 
