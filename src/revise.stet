@@ -80,6 +80,13 @@ pub fn revise(
     }
   }
 
+  // A push leaves no closure of the draft's as a skip, whatever was published.
+  claim if succeeds and recovery is :push {
+    every change in changes {
+      if change.action is :closure { day.on(result.days, change.date)?.status != :closed(:skip) }
+    }
+  }
+
   // Pushing keeps the lineups in order, with their swaps.
   claim if succeeds {
     match recovery {

@@ -270,6 +270,7 @@ type Pick = Int where 0 <= it < 60
 
 type Wish =
   | close(Pick)
+  | close_again(Pick)
   | reopen(Pick)
   | make_up(Pick, lost: Pick)
   | call_off(Pick)
@@ -286,6 +287,7 @@ fn Wish.change_to(self, days: [Day]) -> Change {
   closed = days.filter(each => not each.is_open())
   match self {
     :close(number) => on(pick(days, number), :closure)
+    :close_again(number) => on(pick(closed, number), :closure)
     :reopen(number) => on(pick(closed, number), :regular)
     :make_up(number, lost) =>
       on([13, 14, 19, 20, 22][number % 5], :make_up(march(pick(closed, lost))))
@@ -361,7 +363,8 @@ fn Model.apply(edit self, change: Change, recovery: Recovery) -> Reason? {
     }
 
     _ = @cells.swap_remove(date)
-  } else if cell.closed_by is none {
+  } else if cell.closed_by is none or (cell.closed_by == :skip and recovery is :push) {
+    if @cells.any((_, other) => other.lost == date) { return :made_up }
     if recovery is :push { @move_on(date) }
     @cells[date].closed_by = recovery
     @cells[date].end = regular_end
@@ -458,4 +461,26 @@ test "once every closed day is made up, each rotation day is taught as often as 
   repaid = revise(spring(), calendar, make_ups, :push, early_on(22))
   expect letters(repaid).replace("-", "").char_list().sorted() == "AAAABBBCCC".char_list()
   expect day.owed(repaid.days).is_empty() and repaid.pushed_out.is_empty()
+}
+
+test "a push that closes skipped days again gives what it would if they'd never been skipped" (
+  history: List<(DayIndex, Past)>,
+  stormy: List<(DayIndex, Bool)>,
+  wishes: List<Wish>,
+) {
+  before = after_history(history)
+  closed = stormy.filter(((i, _)) => before.days[i].is_open() and not before.days[i].is_exam)
+  var changes = closed.map(((i, _)) => on(before.days[i].date.day, :closure))
+  skipped = closed.filter(((_, is_skipped)) => is_skipped)
+  hasty = revised(before, skipped.map(((i, _)) => on(before.days[i].date.day, :closure)), :skip)
+
+  // The rest of the draft may do anything that's accepted, such as make those days up.
+  var expected = revised(before, changes, :push)
+  expect revised(hasty, changes, :push) == expected
+  for wish in wishes {
+    change = wish.change_to(expected.days)
+    expected = revised(before, changes + [change], :push) catch _ { continue }
+    changes.push(change)
+    expect revised(hasty, changes, :push) == expected
+  }
 }
