@@ -20,6 +20,7 @@
 13. No date belongs to two terms.
 14. A day that's published with an early dismissal ends at that time, and teaches all of its periods.
 15. An early dismissal changes no other day.
+16. Publishing with `push` pushes every closure that the draft makes and leaves standing.
 
 ## Other rules that a user would notice
 - School days are a term's Mondays to Fridays, apart from its holidays, and its make-up days. The rotation starts on the first of them, and doesn't count the other dates.
@@ -34,9 +35,10 @@
 - A draft's changes apply in order, on top of what's published. A closure drops the day's late start, early dismissal and assemblies, and a closed day needs `regular` before it can have new ones.
 - A push moves rotation days, with their swaps, and steps over exam days, closed days and the make-up days of skipped ones. Late starts, early dismissals and assemblies stay on their dates, and the push adds no day to the term.
 - The rotation days that a push moves past the term's end are kept, in their order and with their swaps, and count for no teaching minutes. A later push puts those that it moves out in front of them. Skipping neither adds to them nor takes from them, and deleting the term drops them.
+- A push that closes a skipped day again treats it as it would an open day, so its rotation day takes its place in date order among the others that the draft moves. From that change on it's a pushed day, so closing it once more changes nothing, even if the draft has made it up meanwhile. `past_day` is checked before `made_up`.
 - A skipped day that reopens gets its own rotation day back. Reopening a pushed day with `skip` repeats the rotation day that it had. With `push`, it pulls the later days back, and the first of the kept days returns. Only if none is kept, as after a push that an earlier release published, does the term's last day follow on from the one before it, not counting the days that a push steps over.
 - A make-up day is `for` one of its term's closed days, past or to come, that isn't made up yet (`nothing_to_make_up`). Its date is later than that day, isn't a school day, open or closed, is at most 28 days after the term's `last_day`, and is before the next term's first (`bad_make_up_date`). It can't have begun (`past_day`), which goes by the first bell that the whole draft gives it. Those are checked in that order, and the closed day stays as it is.
-- The make-up day of a skipped day teaches that day's rotation day, with its swap, and moves no other. That of a pushed day takes its turn in the rotation: the later days pull back, as when a day reopens, even if none is kept, and adding it or calling it off under `skip` gets `needs_push`. A day that the same draft closes goes by the recovery being weighed, unless it's already published as closed.
+- The make-up day of a skipped day teaches that day's rotation day, with its swap, and moves no other. That of a pushed day takes its turn in the rotation: the later days pull back, as when a day reopens, even if none is kept, and adding it or calling it off under `skip` gets `needs_push`. A day that the same draft closes goes by the recovery being weighed, unless it's already published as pushed.
 - A make-up day has the regular bells, and can have all that another school day can. `regular` only drops its late start, early dismissal and assemblies. A `closure` removes it, with any swap of its own, and the lost day is owed again. If that was pushed, the later rotation days move on. Only a new `make_up` brings the date back.
 - Reopening a day while it's made up gets `made_up`, or `past_day` if it's past. One draft may call off the make-up day and then reopen it.
 - A draft that neither recovery can carry out is refused with the reason for `skip`, or with that for `push` if the first is `needs_push`.

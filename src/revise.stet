@@ -26,10 +26,16 @@ pub data Calendar { days: List<Day>, pushed_out: List<Lineup> = [], next_term: D
   where every i in 1..@days.size { @days[i - 1].date < @days[i].date }
     and every each in @days { each.is_open() or each.makes_up is none }
 
-// A day, and the hours that a draft wants for it. Hours of none mean that it's closed.
-data Plan { day: Day, hours: Hours? }
+// A day, and the hours that a draft wants for it. Hours of none mean that it's closed, and then
+// `closed_by` says how. That's a skip unless a push has closed it, in this draft or as published.
+data Plan { day: Day, hours: Hours?, closed_by: Recovery }
 
-fn Plan.of(day: Day) -> Plan { Plan { day, hours: day.hours() } }
+fn Plan.of(day: Day) -> Plan {
+  closed_by: Recovery = if day.status is :closed(:push) { :push } else { :skip }
+  Plan { day, hours: day.hours(), closed_by }
+}
+
+fn Plan.is_skipped(self) -> Bool { @hours is none and @closed_by is :skip }
 
 // Returns the calendar as it would be after these changes, which apply in order.
 pub fn revise(
@@ -68,14 +74,19 @@ pub fn revise(
     }
   }
 
-  // No pin changes, and a closed day keeps its lineup and remembers how it was closed.
+  // No pin changes, and a closed day keeps its lineup. It remembers how it was closed, unless a
+  // push closes it again.
   claim if succeeds {
     every each in result.days {
       each.is_exam == (day.on(calendar.days, each.date)?.is_exam else false)
         and if not each.is_open() {
           day.on(calendar.days, each.date) is some(was)
             and each.lineup == was.lineup
-            and each.status == if was.is_open() { :closed(recovery) } else { was.status }
+            and if was.is_open() or (recovery is :push and is_named(was, changes)) {
+              each.status == :closed(recovery)
+            } else {
+              each.status == was.status
+            }
         }
     }
   }
@@ -133,11 +144,11 @@ fn plans_after(
 ) -> Map<Date, Plan> {
   claim if succeeds {
     every date: Date {
-      is_planned(date, result.get(date), calendar.days, changes, now)
+      is_planned(date, result.get(date), calendar.days, changes, recovery, now)
     }
   }
 
-  claim if succeeds and are_rightly_made_up(calendar.days) { have_lost_days(result, recovery) }
+  claim if succeeds and are_rightly_made_up(calendar.days) { have_lost_days(result) }
   claim if succeeds {
     every date: Date {
       if result.has(date) and day.on(calendar.days, date) is none {
@@ -147,13 +158,13 @@ fn plans_after(
   }
 
   var plans = plans_for(calendar)
-  proof starts_with_lost_days(calendar.days, plans, recovery)
+  proof starts_with_lost_days(calendar.days, plans)
   for done, change in changes {
     invariant every other: Date {
-      is_planned(other, plans.get(other), calendar.days, changes[..done], now)
+      is_planned(other, plans.get(other), calendar.days, changes[..done], recovery, now)
     }
 
-    invariant if are_rightly_made_up(calendar.days) { have_lost_days(plans, recovery) }
+    invariant if are_rightly_made_up(calendar.days) { have_lost_days(plans) }
     invariant every other: Date {
       if plans.has(other) and day.on(calendar.days, other) is none {
         is_in_time(other, term, calendar)
@@ -166,8 +177,8 @@ fn plans_after(
       none => _ = plans.swap_remove(change.date)
     }
 
-    proof stays_planned(earlier, plans, calendar.days, changes[..done], change, now)
-    proof still_have_lost_days(earlier, plans, change.date, recovery)
+    proof stays_planned(earlier, plans, calendar.days, changes[..done], change, recovery, now)
+    proof still_have_lost_days(earlier, plans, change.date)
     prove changes[..done] + [change] == changes[..done + 1]
   }
 
@@ -183,27 +194,37 @@ fn plan_after(
   recovery: Recovery,
   now: SchoolTime,
 ) -> Plan? {
-  claim if succeeds { is_next_plan(plans, change, result, now) }
-  claim if succeeds { suits_lost_days(plans, change.date, result, recovery) }
+  claim if succeeds { is_next_plan(plans, change, result, recovery, now) }
+  claim if succeeds { suits_lost_days(plans, change.date, result) }
   claim if succeeds and not plans.has(change.date) { is_in_time(change.date, term, calendar) }
 
   Change { date, action } = change
   plan = if action is :make_up(lost) {
-    Plan.of(make_up_day(term, calendar.next_term, plans, date, lost, recovery))
+    Plan.of(make_up_day(term, calendar.next_term, plans, date, lost))
   } else {
     plans.get(date) else fail Refusal { date, reason: :not_a_school_day }
   }
 
   plan.day.check_movable(now)
   hours = hours_after(term, plan.hours, action) catch reason { fail Refusal { date, reason } }
-  if hours is not none and is_made_up(plans, date) { fail Refusal { date, reason: :made_up } }
+  closed_by: Recovery = if action is :closure and recovery is :push {
+    :push
+  } else {
+    plan.closed_by
+  }
+
+  // A day's make-up day relies on its staying closed, and in the same way.
+  if (hours is not none or closed_by != plan.closed_by) and is_made_up(plans, date) {
+    fail Refusal { date, reason: :made_up }
+  }
 
   adds_or_calls_off = action is :make_up(_) | :closure
   if adds_or_calls_off and plan.day.makes_up?.recovery == :push and recovery is :skip {
     fail Refusal { date, reason: :needs_push }
   }
 
-  if hours is none and plan.day.makes_up is not none { none } else { Plan { day: plan.day, hours } }
+  if hours is none and plan.day.makes_up is not none { return none }
+  Plan { day: plan.day, hours, closed_by }
 }
 
 fn plans_for(calendar: Calendar) -> Map<Date, Plan> {
@@ -229,7 +250,6 @@ fn make_up_day(
   plans: Map<Date, Plan>,
   date: Date,
   lost_date: Date,
-  recovery: Recovery,
 ) -> Day {
   lost = plans.get(lost_date) else fail Refusal { date, reason: :nothing_to_make_up }
   if lost.hours is not none or is_made_up(plans, lost_date) {
@@ -240,12 +260,11 @@ fn make_up_day(
     fail Refusal { date, reason: :bad_make_up_date }
   }
 
-  closed_by = if lost.day.status is :closed(published) { published } else { recovery }
   Day {
     date,
     lineup: lost.day.lineup,
-    status: :closed(closed_by),
-    makes_up: LostDay { date: lost_date, recovery: closed_by },
+    status: :closed(lost.closed_by),
+    makes_up: LostDay { date: lost_date, recovery: lost.closed_by },
   }
 }
 
@@ -279,13 +298,14 @@ fn carry_out(
   var days = List<Day>()
   for i, plan in plans {
     invariant days.size == i
-    invariant every j in 0..i { plans[j].gives(days[j], term, recovery, now) }
+    invariant every j in 0..i { plans[j].gives(days[j], term, now) }
+    invariant every j in 0..i { recovery is :push or days[j].lineup == plans[j].day.lineup }
     invariant in_turn(days, now) == dealt_to(plans, lineups[..i], now)
 
-    days.push(plan.carried_out(term, lineups[i], recovery, now))
+    days.push(plan.carried_out(term, lineups[i], now))
   }
 
-  prove open_dates(days) == plans.map(plan => plan.open_date())
+  prove unskipped_dates(days) == plans.map(plan => plan.unskipped_date())
   proof carries_out_each_date(term, by_date, plans, days, recovery, now)
   Calendar { days, pushed_out, next_term: calendar.next_term }
 }
@@ -303,16 +323,14 @@ fn in_date_order(by_date: Map<Date, Plan>) -> List<Plan> {
   dates.map(date => by_date[date])
 }
 
-fn Plan.carried_out(self, term: Term, lineup: Lineup, recovery: Recovery, now: SchoolTime) -> Day {
+fn Plan.carried_out(self, term: Term, lineup: Lineup, now: SchoolTime) -> Day {
   proved require @is_for(@day.date, now)
-  proved require (recovery is :push and @takes_turn(now)) or lineup == @day.lineup
-  claim if succeeds {
-    @gives(result, term, recovery, now) and result.lineup == lineup
-  }
+  proved require @takes_turn(now) or lineup == @day.lineup
+  claim if succeeds { @gives(result, term, now) and result.lineup == lineup }
 
   if @day.is_fixed(now) { return @day }
   if @hours is some(wanted) { return @day.opened(term, wanted, lineup, now) }
-  if @day.is_open() { Day { ..@day, status: :closed(recovery) } } else { @day }
+  Day { ..@day, status: :closed(@closed_by) }
 }
 
 pub spec fn has_different_dates(days: [Day]) -> Bool {
@@ -389,7 +407,7 @@ spec fn asked_next(earlier: Asked, action: Action) -> Asked {
 }
 
 spec fn Asked.is_met_by(self, plan: Plan?) -> Bool {
-  Plan { day: planned, hours } = plan else return not @has_day
+  Plan { day: planned, hours, .. } = plan else return not @has_day
   if not @has_day or planned.makes_up?.date != @makes_up { return false }
   open = hours else return not @is_open
   @is_open
@@ -432,18 +450,20 @@ fn pushed_lineups(
   claim result.0.size == plans.size
   claim every i, plan in plans { plan.takes_turn(now) or result.0[i] == plan.day.lineup }
   claim is_dealt(
-    still_to_teach(calendar.days, plans.map(plan => plan.open_date()), now) + calendar.pushed_out,
+    still_to_teach(calendar.days, plans.map(plan => plan.unskipped_date()), now)
+      + calendar.pushed_out,
     dealt_to(plans, result.0, now),
     result.1,
   )
 
   var due = List<Lineup>()
   for i, each in calendar.days {
-    invariant due == still_to_teach(calendar.days[..i], plans.map(plan => plan.open_date()), now)
+    invariant due
+      == still_to_teach(calendar.days[..i], plans.map(plan => plan.unskipped_date()), now)
 
     is_due = match each.status {
       :open(_, _) => true
-      :closed(:skip) => plans.any(plan => plan.day.date == each.date and plan.hours is not none)
+      :closed(:skip) => plans.any(plan => plan.day.date == each.date and not plan.is_skipped())
       :closed(:push) => false  // Its lineup has already moved to a later day.
     }
 
@@ -453,7 +473,7 @@ fn pushed_lineups(
   spec all = due + calendar.pushed_out
   var waiting = Deque.of(due + calendar.pushed_out)
   var lineups = List<Lineup>(), previous: Lineup? = none
-  for i, Plan { day: each, hours } in plans {
+  for i, Plan { day: each, hours, .. } in plans {
     invariant lineups.size == i
     invariant every j in 0..i {
       plans[j].takes_turn(now) or lineups[j] == plans[j].day.lineup
@@ -478,7 +498,7 @@ fn pushed_lineups(
 // The open days that can move get the lineups that were still to be taught, and then those that had
 // been pushed out.
 spec fn is_pushed(before: Calendar, after: Calendar, now: SchoolTime) -> Bool {
-  due = still_to_teach(before.days, open_dates(after.days), now) + before.pushed_out
+  due = still_to_teach(before.days, unskipped_dates(after.days), now) + before.pushed_out
   is_dealt(due, in_turn(after.days, now), after.pushed_out)
 }
 
@@ -488,16 +508,20 @@ spec fn is_dealt(due: [Lineup], dealt: [Lineup], left_over: [Lineup]) -> Bool {
   dealt[..shared] == due[..shared] and left_over == due[shared..]
 }
 
-spec fn open_dates(days: [Day]) -> [Date?] {
-  days.map(each => if each.is_open() { some(each.date) } else { none })
+spec fn unskipped_dates(days: [Day]) -> [Date?] {
+  days.map(each => if each.status is :closed(:skip) { none } else { some(each.date) })
 }
 
-// The lineups of the movable days that were open, or were skipped and will be open.
-spec fn still_to_teach(days: [Day], will_be_open: [Date?], now: SchoolTime) -> [Lineup] {
+spec fn still_to_teach(days: [Day], unskipped: [Date?], now: SchoolTime) -> [Lineup] {
   last = days.last() else return []
-  is_due = last.is_open() or (last.status == :closed(:skip) and will_be_open.has(last.date))
-  still_to_teach(days[..days.size - 1], will_be_open, now)
-    + if is_due and can_move(last, now) { [last.lineup] } else { [] }
+  still_to_teach(days[..days.size - 1], unskipped, now)
+    + if is_to_teach(last, unskipped, now) { [last.lineup] } else { [] }
+}
+
+// Whether a movable day was open, or was skipped and will be open or pushed.
+spec fn is_to_teach(was: Day, unskipped: [Date?], now: SchoolTime) -> Bool {
+  (was.is_open() or (was.status == :closed(:skip) and unskipped.has(was.date)))
+    and can_move(was, now)
 }
 
 // The lineups of the open days that can move.

@@ -264,6 +264,38 @@ test "a day that's published as pushed stays pushed, even if a draft closes it a
   expect revised(pushed, changes, :skip) fails Refusal { date: march(13), reason: :needs_push }
 }
 
+test "a skipped day that's pushed takes its swap along, past the days that a push steps over" {
+  var calendar = regular_days()
+  swap = Swap { date: march(9), periods: ["3", "2"] }
+  fairness.make_swap(spring(), edit calendar.days, swap, early_on(1))
+  calendar = revised(calendar, [on(9, :closure), on(11, :closure)], :skip)
+  calendar.days[2].is_exam = true
+
+  // A closed day isn't past until its date is.
+  evening = SchoolTime { date: march(9), minute: at(23, 59) }
+  pushed = revise(spring(), calendar, [on(9, :closure)], :push, evening)
+  expect letters(pushed) == "A-C-BBCABC" and pushed.days[4].lineup.periods == swap.periods
+  expect revise(spring(), calendar, [on(9, :closure)], :push, early_on(10)) fails Refusal {
+    reason: :past_day,
+    ..,
+  }
+}
+
+test "a skipped day that a draft closes and then reopens isn't pushed" {
+  skipped = revised(regular_days(), [on(9, :closure)], :skip)
+  expect revised(skipped, [on(9, :closure), on(9, :regular)], :push) == regular_days()
+}
+
+test "once a draft has pushed a skipped day and made it up, closing it again changes nothing" {
+  skipped = revised(regular_days(), [on(9, :closure)], :skip)
+  changes = [on(9, :closure), on(13, :make_up(march(9)))]
+  expect revised(skipped, changes + [on(9, :closure)], :push) == revised(skipped, changes, :push)
+  expect revised(skipped, changes.reversed(), :push) fails Refusal {
+    date: march(9),
+    reason: :made_up,
+  }
+}
+
 // The next two tests live through the spring term, with these things happening to it. A number is
 // counted round the days that it could mean, so that most of them are accepted.
 type Pick = Int where 0 <= it < 60

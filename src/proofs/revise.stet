@@ -8,16 +8,21 @@ spec fn is_planned(
   plan: Plan?,
   published: [Day],
   changes: [Change],
+  recovery: Recovery,
   now: SchoolTime,
 ) -> Bool {
   asked = asked_of(date, day.on(published, date), changes)
   asked.is_met_by(plan)
     and (if day.on(published, date) is some(was)
         and (was.is_fixed(now) or not is_named(was, changes)) {
-          asked.added_for is none and plan is some(kept) and kept.hours == was.hours()
+          asked.added_for is none and plan == Plan.of(was)
         })
-    and if plan is some(Plan { day: planned, hours }) {
+    and if plan is some(Plan { day: planned, hours, closed_by }) {
       planned.date == date
+        and (recovery is :push or closed_by == Plan.of(planned).closed_by)
+        and (if recovery is :push and hours is none and is_named(planned, changes) {
+          closed_by is :push
+        })
         and (hours is not none or planned.makes_up is none)
         and match asked.added_for {
           none => day.on(published, date) == planned
@@ -35,8 +40,8 @@ spec fn Plan.takes_turn(self, now: SchoolTime) -> Bool {
   @hours is not none and can_move(@day, now)
 }
 
-spec fn Plan.open_date(self) -> Date? {
-  if @hours is none { none } else { some(@day.date) }
+spec fn Plan.unskipped_date(self) -> Date? {
+  if @is_skipped() { none } else { some(@day.date) }
 }
 
 // Those of these lineups whose plans take a turn.
@@ -59,13 +64,19 @@ proof fn finds_each_day(days: [Day]) {
 }
 
 // What one change does to its date's plan.
-spec fn is_next_plan(plans: Map<Date, Plan>, change: Change, next: Plan?, now: SchoolTime) -> Bool {
+spec fn is_next_plan(
+  plans: Map<Date, Plan>,
+  change: Change,
+  next: Plan?,
+  recovery: Recovery,
+  now: SchoolTime,
+) -> Bool {
   if change.action is :make_up(lost) {
     return plans.get(change.date) is none
       and plans.get(lost) is some(closed)
       and closed.hours is none
       and next is some(added)
-      and added.hours == Hours {}
+      and added == Plan { ..Plan.of(added.day), hours: Hours {} }
       and added.day.date == change.date
       and added.day.lineup == closed.day.lineup
       and added.day.makes_up?.date == lost
@@ -85,7 +96,14 @@ spec fn is_next_plan(plans: Map<Date, Plan>, change: Change, next: Plan?, now: S
   not earlier.day.is_fixed(now)
     and (earlier.hours is not none or change.action is :closure | :regular)
     and asked_next(asked, change.action).is_met_by(next)
-    and if next is some(plan) { plan.day == earlier.day }
+    and if next is some(plan) {
+      plan.day == earlier.day
+        and if change.action is :closure and recovery is :push {
+          plan.closed_by is :push
+        } else {
+          plan.closed_by == earlier.closed_by
+        }
+    }
 }
 
 proof fn stays_planned(
@@ -94,17 +112,28 @@ proof fn stays_planned(
   published: [Day],
   changes: [Change],
   change: Change,
+  recovery: Recovery,
   now: SchoolTime,
 ) {
-  require every date: Date { is_planned(date, before.get(date), published, changes, now) }
-  require every date: Date { date == change.date or after.get(date) == before.get(date) }
-  require is_next_plan(before, change, after.get(change.date), now)
-  claim every date: Date {
-    is_planned(date, after.get(date), published, changes + [change], now)
+  require every date: Date {
+    is_planned(date, before.get(date), published, changes, recovery, now)
   }
 
-  prove is_planned(change.date, before.get(change.date), published, changes, now)
-  prove is_planned(change.date, after.get(change.date), published, changes + [change], now) by {
+  require every date: Date { date == change.date or after.get(date) == before.get(date) }
+  require is_next_plan(before, change, after.get(change.date), recovery, now)
+  claim every date: Date {
+    is_planned(date, after.get(date), published, changes + [change], recovery, now)
+  }
+
+  prove is_planned(change.date, before.get(change.date), published, changes, recovery, now)
+  prove is_planned(
+    change.date,
+    after.get(change.date),
+    published,
+    changes + [change],
+    recovery,
+    now,
+  ) by {
     cases change.action
   }
 
@@ -116,22 +145,23 @@ proof fn stays_planned(
   }
 }
 
-// Whether this plan may stand under this date. A fixed day has to keep its hours.
+// Whether this plan may stand under this date. A fixed day has to stay as it is.
 spec fn Plan.is_for(self, date: Date, now: SchoolTime) -> Bool {
-  @day.date == date and if @day.is_fixed(now) { @hours == @day.hours() }
+  @day.date == date and if @day.is_fixed(now) { self == Plan.of(@day) }
 }
 
-// Whether `made` is this plan's day, with its hours. Only a push may give it another lineup.
-spec fn Plan.gives(self, made: Day, term: Term, recovery: Recovery, now: SchoolTime) -> Bool {
+// Whether `made` is this plan's day, with its hours. It only gets another lineup by taking its
+// turn.
+spec fn Plan.gives(self, made: Day, term: Term, now: SchoolTime) -> Bool {
   made.date == @day.date
     and made.makes_up == @day.makes_up
     and made.is_exam == @day.is_exam
     and made.hours() == @hours
-    and ((recovery is :push and @takes_turn(now)) or made.lineup == @day.lineup)
+    and (@takes_turn(now) or made.lineup == @day.lineup)
     and (made == @day
       or (made.has_own_bells(term) and not made.is_fixed(now) and not @day.is_fixed(now)))
-    and (if @hours == @day.hours() and made.lineup == @day.lineup { made == @day })
-    and if @hours is none and @day.is_open() { made.status == :closed(recovery) }
+    and (if self == Plan.of(@day) and made.lineup == @day.lineup { made == @day })
+    and if @hours is none { made.status == :closed(@closed_by) }
 }
 
 spec fn are_carried_out(
@@ -144,7 +174,9 @@ spec fn are_carried_out(
   every date: Date {
     match day.on(days, date) {
       none => plans.get(date) is none
-      some(made) => plans.get(date) is some(plan) and plan.gives(made, term, recovery, now)
+      some(made) => plans.get(date) is some(plan)
+        and plan.gives(made, term, now)
+        and (recovery is :push or made.lineup == plan.day.lineup)
     }
   }
 }
@@ -163,19 +195,19 @@ proof fn carries_out_each_date(
   }
 
   require days.size == plans.size,
-    every i in 0..days.size { plans[i].gives(days[i], term, recovery, now) }
+    every i in 0..days.size { plans[i].gives(days[i], term, now) },
+    every i in 0..days.size { recovery is :push or days[i].lineup == plans[i].day.lineup }
   claim are_carried_out(term, by_date, days, recovery, now)
 }
 
-// What `are_rightly_made_up` says, but of days that this recovery may have yet to close.
-spec fn have_lost_days(plans: Map<Date, Plan>, recovery: Recovery) -> Bool {
+// What `are_rightly_made_up` says, but of days that may have yet to be closed.
+spec fn have_lost_days(plans: Map<Date, Plan>) -> Bool {
   every date: Date {
     if plans.get(date) is some(plan) and plan.day.makes_up is some(lost) {
       lost.date < date
         and plans.get(lost.date) is some(closed)
         and closed.hours is none
-        and (if closed.day.status is :closed(published) { published } else { recovery })
-          == lost.recovery
+        and closed.closed_by == lost.recovery
         and every other: Date {
           if plans.get(other) is some(rival) and rival.day.makes_up?.date == lost.date {
             other == date
@@ -185,24 +217,21 @@ spec fn have_lost_days(plans: Map<Date, Plan>, recovery: Recovery) -> Bool {
   }
 }
 
-proof fn starts_with_lost_days(days: [Day], plans: Map<Date, Plan>, recovery: Recovery) {
+proof fn starts_with_lost_days(days: [Day], plans: Map<Date, Plan>) {
   require every date: Date {
     plans.get(date) == day.on(days, date).map(each => Plan.of(each))
   }
 
-  claim if are_rightly_made_up(days) { have_lost_days(plans, recovery) }
+  claim if are_rightly_made_up(days) { have_lost_days(plans) }
 }
 
-// A new make-up day is for a closed day that has no other, and a day that's made up stays closed.
-spec fn suits_lost_days(
-  plans: Map<Date, Plan>,
-  date: Date,
-  next: Plan?,
-  recovery: Recovery,
-) -> Bool {
+// A new make-up day is for a closed day that has no other, and a day that's made up stays as it is.
+spec fn suits_lost_days(plans: Map<Date, Plan>, date: Date, next: Plan?) -> Bool {
   if plans.get(date) is some(earlier) {
     plan = next else return earlier.hours is not none or earlier.day.makes_up is not none
-    return plan.day == earlier.day and (plan.hours is none or has_no_make_up(plans, date))
+    return plan.day == earlier.day
+      and ((plan.hours is none and plan.closed_by == earlier.closed_by)
+        or has_no_make_up(plans, date))
   }
 
   next is some(plan)
@@ -210,8 +239,7 @@ spec fn suits_lost_days(
     and lost.date < date
     and plans.get(lost.date) is some(closed)
     and closed.hours is none
-    and (if closed.day.status is :closed(published) { published } else { recovery })
-      == lost.recovery
+    and closed.closed_by == lost.recovery
     and has_no_make_up(plans, lost.date)
 }
 
@@ -219,16 +247,11 @@ spec fn has_no_make_up(plans: Map<Date, Plan>, date: Date) -> Bool {
   every other: Date { plans.get(other)?.day.makes_up?.date != date }
 }
 
-proof fn still_have_lost_days(
-  before: Map<Date, Plan>,
-  after: Map<Date, Plan>,
-  date: Date,
-  recovery: Recovery,
-) {
+proof fn still_have_lost_days(before: Map<Date, Plan>, after: Map<Date, Plan>, date: Date) {
   require every other: Date { other == date or after.get(other) == before.get(other) }
-  require suits_lost_days(before, date, after.get(date), recovery)
+  require suits_lost_days(before, date, after.get(date))
   require before.get(date) is not some(plan) or plan.hours is not none or plan.day.makes_up is none
-  claim if have_lost_days(before, recovery) { have_lost_days(after, recovery) }
+  claim if have_lost_days(before) { have_lost_days(after) }
 }
 
 proof fn keeps_lost_days(
@@ -240,7 +263,7 @@ proof fn keeps_lost_days(
 ) {
   require are_carried_out(term, plans, days, recovery, now)
   require every each in days { day.on(days, each.date) == each }
-  claim if have_lost_days(plans, recovery) { are_rightly_made_up(days) }
+  claim if have_lost_days(plans) { are_rightly_made_up(days) }
 }
 
 // If one push closes some days, and the next reopens just those, every day has its lineup back.
@@ -274,35 +297,49 @@ pub proof fn calling_off_undoes_a_push(
       stays_in_place(term, pushed, call_offs, was, after.days[i], now)
     }
 
-    only_open_days_are_due(before.days, open_dates(pushed.days), now)
-    only_open_days_are_due(pushed.days, open_dates(after.days), now)
-    has_no_more_turns(pushed.days, before.days, now)
-    has_no_more_turns(before.days, after.days, now)
-    has_no_more_turns(after.days, before.days, now)
-    prove in_turn(pushed.days, now) + pushed.pushed_out
-      == in_turn(before.days, now) + before.pushed_out
-    same_turns_same_lineups(before.days, after.days, now)
+    unskipped = unskipped_dates(pushed.days)
+    finds_unskipped(pushed.days)
+    finds_unskipped(after.days)
+    prove every i, was in before.days {
+      is_to_teach(was, unskipped, now) == has_turn(after.days[i], now)
+    }
 
-    prove every i, was in before.days { has_turn(was, now) or pushed.days[i].lineup == was.lineup }
-    prove every i, was in before.days { has_turn(was, now) or after.days[i].lineup == was.lineup }
+    only_open_days_are_due(pushed.days, unskipped_dates(after.days), now)
+    has_no_more_turns(before.days, pushed.days, unskipped, now)
+    prove in_turn(pushed.days, now) + pushed.pushed_out
+      == still_to_teach(before.days, unskipped, now) + before.pushed_out
+    same_turns_same_lineups(before.days, after.days, unskipped, now)
+
+    prove every i, was in before.days {
+      has_turn(after.days[i], now) or pushed.days[i].lineup == was.lineup
+    }
+
+    prove every i, was in before.days {
+      has_turn(after.days[i], now) or after.days[i].lineup == was.lineup
+    }
   }
 }
 
-// No day was opened on the way, and the same days are open at the end as at the start.
+// No day was opened on the way. At the end, the days that the first push closed are open, even if
+// they had been skipped, and the rest are open, skipped or pushed as they were at the start.
 spec fn is_called_off(before: [Day], pushed: [Day], after: [Day]) -> Bool {
   pushed.size == before.size and after.size == before.size and every i in 0..before.size {
     pushed[i].date == before[i].date
       and after[i].date == before[i].date
-      and after[i].is_open() == before[i].is_open()
-      and if pushed[i].is_open() { before[i].is_open() }
+      and (if pushed[i].is_open() { before[i].is_open() })
+      and if before[i].is_open() or pushed[i].status != before[i].status {
+        after[i].is_open()
+      } else {
+        after[i].status == before[i].status
+      }
   }
 }
 
-// A day only gets a new lineup by taking its turn, and one that closes is pushed.
+// A day only gets a new lineup by taking its turn, and one that closes, or closes again, is pushed.
 spec fn is_in_place(was: Day, each: Day, now: SchoolTime) -> Bool {
   can_move(each, now) == can_move(was, now)
     and (has_turn(each, now) or each.lineup == was.lineup)
-    and if was.is_open() and not each.is_open() { each.status == :closed(:push) }
+    and if not each.is_open() and each.status != was.status { each.status == :closed(:push) }
 }
 
 proof fn stays_in_place(
@@ -340,36 +377,49 @@ proof fn adds_nothing(date: Date, published: Day?, changes: [Change]) {
   claim asked_of(date, published, changes).added_for is none
 }
 
-proof fn only_open_days_are_due(days: [Day], will_be_open: [Date?], now: SchoolTime) {
+proof fn only_open_days_are_due(days: [Day], unskipped: [Date?], now: SchoolTime) {
   require every each in days {
-    each.status != :closed(:skip) or not will_be_open.has(each.date)
+    each.status != :closed(:skip) or not unskipped.has(each.date)
   }
 
-  claim still_to_teach(days, will_be_open, now) == in_turn(days, now)
+  claim still_to_teach(days, unskipped, now) == in_turn(days, now)
 }
 
-proof fn has_no_more_turns(one: [Day], other: [Day], now: SchoolTime) {
-  require one.size == other.size
-  require every i in 0..one.size {
-    if has_turn(one[i], now) { has_turn(other[i], now) }
-  }
-
-  claim in_turn(one, now).size <= in_turn(other, now).size
-
-  if one.size > 0 {
-    has_no_more_turns(one[..one.size - 1], other[..one.size - 1], now)
+proof fn finds_unskipped(days: [Day]) {
+  require has_different_dates(days)
+  claim every each in days {
+    unskipped_dates(days).has(each.date) == (each.status != :closed(:skip))
   }
 }
 
-proof fn same_turns_same_lineups(one: [Day], other: [Day], now: SchoolTime) {
-  require one.size == other.size, in_turn(one, now) == in_turn(other, now)
-  require every i in 0..one.size { has_turn(one[i], now) == has_turn(other[i], now) }
-  claim every i in 0..one.size {
-    if has_turn(one[i], now) { one[i].lineup == other[i].lineup }
+proof fn has_no_more_turns(before: [Day], after: [Day], unskipped: [Date?], now: SchoolTime) {
+  require before.size == after.size
+  require every i in 0..before.size {
+    if has_turn(after[i], now) { is_to_teach(before[i], unskipped, now) }
   }
 
-  if one.size > 0 {
-    same_turns_same_lineups(one[..one.size - 1], other[..one.size - 1], now)
+  claim in_turn(after, now).size <= still_to_teach(before, unskipped, now).size
+
+  if before.size > 0 {
+    has_no_more_turns(before[..before.size - 1], after[..before.size - 1], unskipped, now)
+  }
+}
+
+proof fn same_turns_same_lineups(before: [Day], after: [Day], unskipped: [Date?], now: SchoolTime) {
+  require before.size == after.size
+  require every i in 0..before.size {
+    has_turn(after[i], now) == is_to_teach(before[i], unskipped, now)
+  }
+
+  claim in_turn(after, now).size == still_to_teach(before, unskipped, now).size
+  claim if in_turn(after, now) == still_to_teach(before, unskipped, now) {
+    every i in 0..before.size {
+      if has_turn(after[i], now) { after[i].lineup == before[i].lineup }
+    }
+  }
+
+  if before.size > 0 {
+    same_turns_same_lineups(before[..before.size - 1], after[..before.size - 1], unskipped, now)
   }
 }
 
@@ -407,10 +457,10 @@ pub proof fn dismissals_change_no_other_day(
         stays_in_place(term, before, changes, was, after.days[i], now)
       }
 
-      only_open_days_are_due(before.days, open_dates(after.days), now)
-      has_no_more_turns(before.days, after.days, now)
-      has_no_more_turns(after.days, before.days, now)
-      same_turns_same_lineups(before.days, after.days, now)
+      prove every i, was in before.days { was.is_open() or not is_named(was, changes) }
+      prove every i, was in before.days { was.is_open() or after.days[i].status == was.status }
+      finds_unskipped(after.days)
+      same_turns_same_lineups(before.days, after.days, unskipped_dates(after.days), now)
       prove every i, was in before.days { after.days[i].lineup == was.lineup }
     } else {
       prove every i, was in before.days { after.days[i].lineup == was.lineup } by {
