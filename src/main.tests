@@ -1506,6 +1506,54 @@ test "a make-up day goes by the push that its own draft gives a skipped day" wit
   })
 }
 
+// Sixteen days, on each of which six of eight periods have 60 minutes.
+const six_of_eight = `{"name":"Winter","first_day":"2030-01-07","last_day":"2030-01-28",`
+  + `"periods":["1","2","3","4","5","6","7","8"],"rotation":[`
+  + `{"name":"A","periods":["1","2","3","4","5","6"]},`
+  + `{"name":"B","periods":["7","8","1","2","3","4"]},`
+  + `{"name":"C","periods":["5","6","7","8","1","2"]},`
+  + `{"name":"D","periods":["3","4","5","6","7","8"]}],`
+  + `"start":"08:00","end":"15:00","passing_minutes":5,"shortest_class_minutes":30,`
+  + `"lunches":[{"name":"Lunch","start":"11:15","end":"11:45"}]}`
+
+data ShownSwap is Json { date: Text, periods: List<Text> }
+
+test "when it takes two swaps to narrow the gap, they're suggested as a pair" with scenarios {
+  with_server(() => {
+    school = open_school(six_of_eight)
+    draft =
+      school.draft(["01-07", "01-08", "01-11", "01-14"].flat_map(date => in_2030("closure", date)))
+    seen = school.oli.get("{draft}/comparison")
+    expect seen.json_at("options.0.suggested_swaps") == "[]"
+    expect seen.int_at("options.0.teaching.gap") == 120
+    expect seen.json_at("options.0.teaching_with_suggestions") == seen.json_at("options.0.teaching")
+    expect seen.int_at("options.1.teaching.gap") == 0
+    expect not seen.json_at("options.1").contains("suggested_pair")
+
+    pair = seen.json_at("options.0.suggested_pair")
+    expect seen.int_at("options.0.suggested_pair.size") == 2
+    expect seen.json_at("options.0.suggested_pair.0.fairer") == "false"
+    expect seen.int_at("options.0.suggested_pair.1.gap_after") == 0
+    expect school.oli.post("{draft}/preview", `{"recovery":"skip"}`).json_at("options.0")
+      == seen.json_at("options.0")
+
+    // A preview judges them just as they were suggested.
+    swaps = json.encode(json.decode<List<ShownSwap>>(pair))
+    taken = school.oli.post("{draft}/preview", `{"recovery":"skip","swaps":` + swaps + `}`)
+    expect taken.json_at("options.0.swaps") == pair and not taken.contains("suggested_pair")
+    published = school.pat.post("{draft}/publish", school.decision(draft, "skip", swaps))
+    for period in 1..=8 { expect published.int_at("teaching.minutes.{period}") == 540 }
+  })
+}
+
+test "a gap that can't be narrowed gets no pair" with scenarios {
+  with_server(() => {
+    school = open_school(winter)
+    seen = school.oli.get("{school.draft([])}/comparison")
+    expect seen.int_at("options.0.teaching.gap") == 190 and not seen.contains("suggested_pair")
+  })
+}
+
 // The next test lives through a term, and judges the server by nothing but its public calendar.
 data ShownBlock is Json { start: Text, end: Text, kind: Text, name: Text? }
 
