@@ -21,6 +21,7 @@
 14. A day that's published with an early dismissal ends at that time, and teaches all of its periods.
 15. An early dismissal changes no other day.
 16. Publishing with `push` pushes every closure that the draft makes and leaves standing.
+17. A suggested pair, taken whole after the suggestions, narrows the gap as promised.
 
 ## Other rules that a user would notice
 - School days are a term's Mondays to Fridays, apart from its holidays, and its make-up days. The rotation starts on the first of them, and doesn't count the other dates.
@@ -44,7 +45,7 @@
 - A draft that neither recovery can carry out is refused with the reason for `skip`, or with that for `push` if the first is `needs_push`.
 - A swap changes which periods meet in one day's class times. It doesn't trade two dates.
 - Every period is meant to get the same time over the whole term, so an advisory that meets less often always counts as the least taught.
-- A comparison suggests up to 20 swaps, on different days after today. Each is fairer given the ones before it, so take them from the top. Those that are taken count toward a choice's 100 swaps. The principal may publish any valid swap, fairer or not.
+- A comparison suggests up to 20 swaps, on different days after today. Each is fairer given the ones before it, so take them from the top. Those that are taken count toward a choice's 100 swaps, and so does a suggested pair. The principal may publish any valid swap, fairer or not.
 - Any change to the schedule, even a pin, makes earlier comparisons stale. Publishing removes the draft, and is refused if it would change no day.
 - A day has changed for a student if it closed or reopened, if it was added or called off as a make-up day, or if its first bell, its last bell, an assembly or one of their classes changed. Without `since`, it's compared with the current term as it was set up, when a make-up date had `no_school`. A student's `was` and `now` aren't whole days, so they have no `makes_up`, and a change to that alone isn't shown.
 - With `since`, a deleted term's open days are shown as changed to `no_school`. A new term's days aren't changes, unless one of them was a deleted term's school day. Then each is compared with what its date had. Otherwise, that goes only for a date whose make-up day was called off.

@@ -71,6 +71,7 @@ data OptionView is Json {
   teaching: Teaching,
   suggested_swaps: List<VerdictView>,
   teaching_with_suggestions: Teaching,
+  suggested_pair: List<VerdictView>?,
   changed_days: List<DayView>,
   owed: List<Date>,
 }
@@ -85,6 +86,8 @@ fn Situation.weigh(self, chosen: Choice) -> OptionView {
     teaching: Teaching.of(@term, days),
     suggested_swaps: suggestions.map(verdict => VerdictView.of(verdict)),
     teaching_with_suggestions: Teaching.of(@term, evened),
+    suggested_pair: suggest.suggest_pair(@term, evened, suggestions, @now)
+      .map(pair => pair.map(verdict => VerdictView.of(verdict))),
     changed_days: choice.changed_days(@calendar.days, days)
       .map(each => DayView.on(each.date, each.after)),
     owed: day.owed(days),

@@ -75,8 +75,7 @@ fn Situation.after_taking(self, taken: [VerdictView]) -> List<Day> {
   @outcome(Choice { recovery: :skip, swaps }).days
 }
 
-// Checks what's offered, and returns whether that has a pair.
-fn Situation.offers_a_pair(self, has_even_classes: Bool) -> Bool {
+fn Situation.check_offer(self, has_even_classes: Bool) {
   offer = json.decode<Offer>(json.encode(@weigh(Choice { recovery: :skip })))
   evened = @after_taking(offer.suggested_swaps)
   gap = fairness.gap(all_periods, evened)
@@ -94,7 +93,7 @@ fn Situation.offers_a_pair(self, has_even_classes: Bool) -> Bool {
       }
     }
 
-    return false
+    return
   }
 
   expect pair.size == 2 and free.count(each => pair.any(swap => swap.date == each.date)) == 2
@@ -103,13 +102,15 @@ fn Situation.offers_a_pair(self, has_even_classes: Bool) -> Bool {
   expect pair.map(swap => (swap.gap_before, swap.gap_after, swap.fairer))
     == [(gap, midway, false), (midway, last, true)]
   expect last < gap
-  true
 }
 
 test "a pair narrows the gap, and with even classes there's one whenever any would" (
   seed: u64,
   has_even_classes: Bool,
 ) {
+  // Only about one term in ten needs a pair.
   var rng = random.new(seed)
-  _ = drawn_situation(edit rng, has_even_classes).offers_a_pair(has_even_classes)
+  for _ in 0..5 {
+    drawn_situation(edit rng, has_even_classes).check_offer(has_even_classes)
+  }
 }

@@ -1,5 +1,6 @@
 // Searches for swaps that even out teaching minutes. The search only proposes, and
 // `fairness.judge` decides.
+import time { Date }
 import ./choice { Choice }
 import ./day { Day, SchoolTime }
 import ./fairness { Swap, Verdict }
@@ -65,6 +66,22 @@ pub proof fn keeps_its_promise(
   }
 }
 
+// Returns two more swaps that together narrow the gap, where `days` are those that the suggestions
+// leave. If the classes aren't all equally long, it may miss them.
+pub fn suggest_pair(
+  term: Term,
+  days: [Day],
+  suggestions: [Verdict],
+  now: SchoolTime,
+) -> List<Verdict>? {
+  if suggestions.size >= max_suggestions { return none }
+
+  (first_swap, second_swap) = try propose_pair(term, days, suggestions, now)
+  (midway, first) = fairness.judge(term, days, first_swap, now)
+  (_, second) = fairness.judge(term, midway, second_swap, now)
+  if second.gap_after < first.gap_before { [first, second] } else { none }
+}
+
 // The swaps take the gap from `first` to `last`, and every one of them narrows it.
 spec fn narrows(verdicts: [Verdict], first: Int, last: Int) -> Bool {
   if verdicts.is_empty() { return first == last }
@@ -75,15 +92,23 @@ spec fn narrows(verdicts: [Verdict], first: Int, last: Int) -> Bool {
     and every verdict in verdicts { verdict.gap_after < verdict.gap_before }
 }
 
+// Whether this day may have the next suggestion. Today is left out, so that families get some
+// notice.
+fn is_free(day: Day, earlier: [Verdict], now: SchoolTime) -> Bool {
+  day.date > now.date
+    and day.is_open()
+    and not day.is_exam
+    and not earlier.any(verdict => verdict.swap.date == day.date)
+}
+
 // Returns the swap that narrows the gap most for each class that it moves, on the earliest day if
-// there's a tie. Today is left out, so that families get some notice.
+// there's a tie.
 fn propose(term: Term, days: [Day], earlier: [Verdict], now: SchoolTime) -> Swap? {
   totals = term.periods.map(period => fairness.minutes_taught(days, period))
   gap = spread(totals)
   var best: Swap? = none, best_gain = 0, best_moved = 1
   for each in days {
-    if each.date <= now.date or each.is_exam or not each.is_open() { continue }
-    if earlier.any(verdict => verdict.swap.date == each.date) { continue }
+    if not is_free(each, earlier, now) { continue }
 
     // When several periods are equally far behind, no one trade narrows the gap. So trade for as
     // long as the minutes get more even, and weigh each lineup on the way.
@@ -92,7 +117,7 @@ fn propose(term: Term, days: [Day], earlier: [Verdict], now: SchoolTime) -> Swap
       trial.trade(giver, taker)
       (gain, moved) = (gap - spread(trial.totals), trial.classes_moved())
       if gain * best_moved > best_gain * moved {
-        best = Swap { date: each.date, periods: trial.lineup.map(period => term.periods[period]) }
+        best = trial.to_swap(term)
         best_gain = gain
         best_moved = moved
       }
@@ -100,6 +125,49 @@ fn propose(term: Term, days: [Day], earlier: [Verdict], now: SchoolTime) -> Swap
   }
 
   best
+}
+
+// Returns swaps for the two days that leave the narrowest gap, the earliest if there's a tie. Both
+// days are emptied, and then each in turn gives its longest classes to the least taught periods.
+// With classes of one length, no other way to fill the two leaves a narrower gap.
+fn propose_pair(term: Term, days: [Day], earlier: [Verdict], now: SchoolTime) -> (Swap, Swap)? {
+  totals = term.periods.map(period => fairness.minutes_taught(days, period))
+  trials = days.filter_map(each => {
+    if is_free(each, earlier, now) { Trial.of(term, each, totals) } else { none }
+  })
+
+  // There are too many pairs to trade on each, and the gap doesn't depend on which period is which.
+  lengths = trials.map(trial => trial.minutes.sorted().reversed())
+  var best: (Size, Size)? = none, best_gap = spread(totals)
+  for i, one in trials {
+    for j in i + 1..trials.size {
+      var left = List.filled_by(totals.size, period => {
+        totals[period] - one.minutes[period] - trials[j].minutes[period]
+      })
+
+      give_to_least_taught(edit left, lengths[i])
+      give_to_least_taught(edit left, lengths[j])
+      if spread(left) < best_gap {
+        best = (i, j)
+        best_gap = spread(left)
+      }
+    }
+  }
+
+  // Trading fills them in the same way, and leaves a period where it is if it can.
+  (i, j) = try best
+  var first = copy trials[i], second = copy trials[j]
+  for period, minutes in second.minutes { first.totals[period] -= minutes }
+  first.even_out()
+  for period, minutes in second.minutes { second.totals[period] = first.totals[period] + minutes }
+  second.even_out()
+  (first.to_swap(term), second.to_swap(term))
+}
+
+// This leaves the totals in no period's order.
+fn give_to_least_taught(edit totals: List<Int>, longest_first: [Int]) {
+  totals.sort()
+  for i, minutes in longest_first { totals[i] += minutes }
 }
 
 fn spread(totals: [Int]) -> Int {
@@ -110,6 +178,7 @@ fn spread(totals: [Int]) -> Int {
 
 // A day whose periods are being traded. Here a period is its position in the term's list.
 type Trial {
+  date: Date,
   planned: List<Size>,
   lineup: List<Size>,
   minutes: List<Int>,  // Each period's on this day, which is 0 if it doesn't meet.
@@ -122,7 +191,11 @@ fn Trial.of(term: Term, day: Day, totals: [Int]) -> Trial {
   })
 
   minutes = term.periods.map(period => fairness.minutes_in_day(day, period))
-  Trial { planned, lineup: planned, minutes, totals }
+  Trial { date: day.date, planned, lineup: planned, minutes, totals }
+}
+
+fn Trial.to_swap(self, term: Term) -> Swap {
+  Swap { date: @date, periods: @lineup.map(period => term.periods[period]) }
 }
 
 // Returns the two periods whose trading places would most lower the sum of the totals' squares.
@@ -151,6 +224,10 @@ fn Trial.trade(edit self, giver: Size, taker: Size) {
   for edit period in @lineup {
     if period == giver { period = taker } else if period == taker { period = giver }
   }
+}
+
+fn Trial.even_out(edit self) {
+  while @best_trade() is some((giver, taker)) { @trade(giver, taker) }
 }
 
 fn Trial.classes_moved(self) -> Int {

@@ -44,6 +44,24 @@ test "a gap that no swap can narrow gets no suggestion" {
   expect suggest(alternating(), days, early_on(8)).1.is_empty()
 }
 
+test "a pair follows up to 19 suggestions, and not 20" {
+  rotation: List<RotationDay> = alternating().rotation + [
+    RotationDay { name: "C", periods: ["5", "6"] },
+    RotationDay { name: "D", periods: ["7", "8"] },
+  ]
+
+  periods = rotation.flat_map(each => each.periods)
+  term = Term { ..spring(), last_day: march(29), periods, rotation }
+  days = after_skipping(term, [8, 9, 12, 15].map(date => closed(date)))
+  expect suggest(term, days, early_on(1)).1.is_empty()
+
+  // These only stand in for suggestions, which have used March 10.
+  (_, used) = fairness.judge(term, days, Swap { date: march(10), periods: ["5", "6"] }, early_on(1))
+  expect suggest_pair(term, days, List.filled(19, used), early_on(1)).map(pair => describe(pair))
+    == ["11: 1 2 -> 350", "16: 3 4 -> 0"]
+  expect suggest_pair(term, days, List.filled(20, used), early_on(1)) is none
+}
+
 type DayIndex = Int where 0 <= it < 10
 type Delay = Int where 1 <= it <= 180
 type Mishap = snow | late(Delay) | early(Delay) | exam

@@ -59,7 +59,7 @@ data Change {
 
 Change is json.Json { lost as "for" }
 data Draft is json.Json { term: Text, title: Text, changes: List<Change> }
-data Swap { date: Date, periods: List<Text> }
+data Swap is json.Json { date: Date, periods: List<Text> }
 data Choice is json.Json { recovery: Text, swaps: List<Swap>, revision: Int?, draft_version: Int? }
 data Student is json.Json { name: Text, courses: Map<Text, Text> }
 
@@ -174,6 +174,18 @@ fn main() {
   repaid = call(api, "make-up calendar", "/terms/{term_id}")
   if repaid.at("owed").items().count() != 1 { panic("only the first closure should be owed") }
   _ = call(api, "make-up changes", "/students/{student_id}/changes?limit=200")
+
+  // Every pair of days is tried once there are fewer than 20 suggestions, so take them until then.
+  no_changes = json.encode(Draft { ..draft, changes: [] })
+  loop {
+    id = copy call(api, "evening draft", "/drafts", no_changes).at("id").text()
+    seen = call(api, "evening comparison", "/drafts/{id}/comparison")
+    suggested = seen.at("options").item(0).at("suggested_swaps").decode<List<Swap>>()
+    if suggested.size < 20 { break }
+
+    evening = Choice { ..decision, swaps: suggested, revision: seen.at("revision").int() }
+    _ = call(api, "evening publish", "/drafts/{id}/publish", json.encode(evening))
+  }
 
   if exec.stop(server, :term, 10s) is not :exited(0) { panic("the server didn't stop cleanly") }
 }
