@@ -74,12 +74,56 @@ pub fn suggest_pair(
   suggestions: [Verdict],
   now: SchoolTime,
 ) -> List<Verdict>? {
+  claim if succeeds and result is some(pair) {
+    pair.size == 2
+      and fairness.judged_in_order(term, days, pair, now)
+      and pair[0].gap_before == fairness.gap(term.periods, days)
+      and pair[1].gap_after < pair[0].gap_before
+  }
+
   if suggestions.size >= max_suggestions { return none }
 
   (first_swap, second_swap) = try propose_pair(term, days, suggestions, now)
   (midway, first) = fairness.judge(term, days, first_swap, now)
   (_, second) = fairness.judge(term, midway, second_swap, now)
+  prove fairness.after_swaps(term, days, [first_swap], now) == midway
+  prove fairness.swaps_in([first]) == [first_swap]
+  prove fairness.has_gap(term.periods, midway, second.gap_before)
+  proof fairness.judges_one_more(term, days, [], first, now)
+  proof fairness.judges_one_more(term, days, [first], second, now)
   if second.gap_after < first.gap_before { [first, second] } else { none }
+}
+
+// If the principal adds all the suggestions and then the pair to the choice that they were made
+// for, the days get the gap that the pair promised, which is narrower than the suggestions leave.
+pub proof fn a_pair_keeps_its_promise(
+  term: Term,
+  calendar: Calendar,
+  changes: [Change],
+  previewed: Choice,
+  published: Choice,
+  now: SchoolTime,
+) {
+  claim if revise.revise(term, calendar, changes, previewed.recovery, now) returns _
+      and choice.outcome(term, calendar, changes, previewed, now) returns planned
+      and suggest(term, planned.days, now) returns (evened, verdicts)
+      and suggest_pair(term, evened, verdicts, now) returns some(pair)
+      and published.recovery == previewed.recovery
+      and published.swaps == previewed.swaps + fairness.swaps_in(verdicts) + fairness.swaps_in(pair)
+      and choice.outcome(term, calendar, changes, published, now) returns saved {
+    fairness.has_gap(term.periods, evened, pair[0].gap_before)
+      and fairness.has_gap(term.periods, saved.days, pair[1].gap_after)
+      and pair[1].gap_after < pair[0].gap_before
+  }
+
+  if revise.revise(term, calendar, changes, previewed.recovery, now) returns revised
+      and choice.outcome(term, calendar, changes, previewed, now) returns planned
+      and suggest(term, planned.days, now) returns (evened, verdicts)
+      and suggest_pair(term, evened, verdicts, now) returns some(pair) {
+    (suggested, paired) = (fairness.swaps_in(verdicts), fairness.swaps_in(pair))
+    fairness.swaps_follow_on(term, revised.days, previewed.swaps, suggested, now)
+    fairness.swaps_follow_on(term, revised.days, previewed.swaps + suggested, paired, now)
+  }
 }
 
 // The swaps take the gap from `first` to `last`, and every one of them narrows it.
