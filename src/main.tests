@@ -1084,6 +1084,20 @@ test "a make-up day is within 28 days of the term's end, and before the next ter
   })
 }
 
+test "a make-up day is before the first of the later terms" with scenarios {
+  later = [
+    term_from("01-21").replace("03-01", "02-01"),
+    term_from("03-04").replace("03-01", "03-15"),
+  ]
+  first = each(0, 1)
+  with_server(() => {
+    school = school_that_skipped_the_8th()
+    for i in [first, 1 - first] { expect school.pat.post("/terms", later[i]).status() == 201 }
+    expect refusal_on(school.try_draft(make_up("01-26", "01-08"))) == "409 bad_make_up_date 01-26"
+    expect school.letters_after(make_up("01-19", "01-08"), "skip") == "A-CABCABCA[B]"
+  })
+}
+
 test "when a make-up day and a term want one date at once, only one gets it" with scenarios {
   with_server(() => {
     school = open_school(winter)
