@@ -99,6 +99,13 @@ pub fn State.count_overlapping(self, term: Term) -> Int {
 
 // The first day of the first term to start after this date.
 fn State.next_term_after(self, date: Date) -> Date? {
+  // Of the later dates, just those before the result are before all of the later terms.
+  claim every later: Date {
+    (result is not some(first_day) or later < first_day) == every id: Text {
+      @terms.row(id) is not some(other) or other.first_day <= date or later < other.first_day
+    }
+  }
+
   first_days = @terms.all().keys().filter_map(id => @terms.read(id, term => term.first_day))
   first_days.filter(first_day => first_day > date).min()
 }

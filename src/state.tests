@@ -251,6 +251,48 @@ test "no date belongs to two terms, whichever comes first" {
     == if first_day > 24 { none } else { "a make-up day is before the next term" }
 }
 
+type LaterDate = Int where 20 <= it <= 29
+type Booking = two_day_term(id: u8, first_day: LaterDate) | make_up(LaterDate)
+
+test "however many terms there are, a booking is refused just if a date would belong to two" (
+  bookings: List<Booking>,
+) {
+  var state = State {}, in_later_terms = Set<Int>(), made_up_on: Int? = none
+  state.add_term("t", spring(), day.lay_out(spring()))
+  publish_on(edit state, march(15), closed_on(15))
+  for i, booking in bookings {
+    var after = copy state
+    match booking {
+      :two_day_term(id, first_day) => {
+        term = Term { ..spring(), first_day: march(first_day), last_day: march(first_day + 1) }
+        after.terms.put("{id} {i}", term)
+        is_free = first_day > (made_up_on else 19)
+          and not in_later_terms.has(first_day)
+          and not in_later_terms.has(first_day + 1)
+        expect (broken_in(state, edited => { edited = copy after }) is none) == is_free
+        if not is_free { continue }
+        in_later_terms.extend([first_day, first_day + 1])
+      }
+      :make_up(date) => {
+        // The make-up day moves to this date.
+        if made_up_on is some(earlier) { publish_on(edit after, march(earlier), none) }
+        is_free = in_later_terms.all(taken => taken > date)
+        expect (broken_in(
+          after,
+          edited => publish_on(edit edited, march(date), make_up_on(date, 15)),
+        ) is none) == is_free
+        expect spring().can_run_to(march(date), after.calendar_of("t", spring()).next_term)
+          == is_free
+        if not is_free { continue }
+        publish_on(edit after, march(date), make_up_on(date, 15))
+        made_up_on = date
+      }
+    }
+
+    state = after
+  }
+}
+
 test "a term isn't deleted without its make-up days" {
   before = with_a_make_up_day()
   expect broken_in(before, state => delete_spring(edit state, spring().periods)) is none
