@@ -1,9 +1,5 @@
 # Notes
 
-## Open questions for the owner
-- May an early dismissal drop a lunch, or cut one short? The ticket allows any `end` before the regular one, but rule 1 keeps lunch at its fixed time. So a dismissal before the last lunch is over gets `outside_the_day`, as a late start after a lunch begins does.
-- May a day be dismissed early once it has begun, as when a storm comes sooner than forecast, or while it's a pinned exam day? The ticket says any open day, but rules 2 and 3 stand, so those get `past_day` and `exam_day`.
-
 ## Rules that must always hold
 1. Classes, breaks and lunches fill each school day exactly, with no hole and no overlap, and lunch is always at its fixed time. A day's bells are those of its own late start, early dismissal, assemblies and periods.
 2. A day that has begun never changes.
@@ -31,7 +27,7 @@
 - Closing an exam day is refused until the principal takes the pin off. Nothing else ever takes one off.
 - A day may have several lunches, but each is for the whole school, since nothing may overlap.
 - Every open day ends at its early dismissal, or else the regular time, and teaches all of its rotation day's periods. A change is refused if a class would be shorter than the term allows, or if the day would start after a lunch does, or end before one does.
-- An early dismissal needs an open day (`closed_day`), and an `end` before the regular one (`not_early`). A second one replaces the first. Whether the day fits goes by all that the draft gives it: no assembly may run past `end` (`outside_the_day`), the classes have to fit (`day_too_short`), and only then is a lunch that isn't over the reason (`outside_the_day`). The classes count in the gap at their new lengths, and the day isn't `owed`.
+- An early dismissal needs an open day (`closed_day`), and an `end` before the regular one (`not_early`). It can't drop a lunch or cut one short, and a day that has begun (`past_day`) or is pinned (`exam_day`) can't have one. A second one replaces the first. Whether the day fits goes by all that the draft gives it: no assembly may run past `end` (`outside_the_day`), the classes have to fit (`day_too_short`), and only then is a lunch that isn't over the reason (`outside_the_day`). The classes count in the gap at their new lengths, and the day isn't `owed`.
 - Classes between the same two lunches or assemblies are equally long, and odd minutes go to the earliest. Time that gets no class is a break. There's passing time between a class and whatever is next to it.
 - A draft's changes apply in order, on top of what's published. A closure drops the day's late start, early dismissal and assemblies, and a closed day needs `regular` before it can have new ones.
 - A push moves rotation days, with their swaps, and steps over exam days, closed days and the make-up days of skipped ones. Late starts, early dismissals and assemblies stay on their dates, and the push adds no day to the term.
@@ -40,7 +36,7 @@
 - A skipped day that reopens gets its own rotation day back. Reopening a pushed day with `skip` repeats the rotation day that it had. With `push`, it pulls the later days back, and the first of the kept days returns. Only if none is kept, as after a push that an earlier release published, does the term's last day follow on from the one before it, not counting the days that a push steps over.
 - A make-up day is `for` one of its term's closed days, past or to come, that isn't made up yet (`nothing_to_make_up`). Its date is later than that day, isn't a school day, open or closed, is at most 28 days after the term's `last_day`, and is before the next term's first (`bad_make_up_date`). It can't have begun (`past_day`), which goes by the first bell that the whole draft gives it. Those are checked in that order, and the closed day stays as it is.
 - The make-up day of a skipped day teaches that day's rotation day, with its swap, and moves no other. That of a pushed day takes its turn in the rotation: the later days pull back, as when a day reopens, even if none is kept, and adding it or calling it off under `skip` gets `needs_push`. A day that the same draft closes goes by the recovery being weighed, unless it's already published as pushed.
-- A make-up day has the regular bells, and can have all that another school day can. `regular` only drops its late start, early dismissal and assemblies. A `closure` removes it, with any swap of its own, and the lost day is owed again. If that was pushed, the later rotation days move on. Only a new `make_up` brings the date back.
+- A make-up day has the regular bells, and can have all that another school day can. `regular` only drops its late start, early dismissal and assemblies. A `closure` removes it, and the lost day is owed again. If that was skipped, any swap of the make-up day's own goes with it. If it was pushed, the make-up day's rotation day moves on with its swap, and so do the later ones. Only a new `make_up` brings the date back.
 - Reopening a day while it's made up gets `made_up`, or `past_day` if it's past. One draft may call off the make-up day and then reopen it.
 - A draft that neither recovery can carry out is refused with the reason for `skip`, or with that for `push` if the first is `needs_push`.
 - A swap changes which periods meet in one day's class times. It doesn't trade two dates.

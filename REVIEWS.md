@@ -49,3 +49,5 @@ Each was seen, and SPEC.md, README.md or NOTES.md allows it. Those likeliest to 
 14. **Calling a closure off can leave the rotation out of order.** Pin January 17, push January 8, unpin, and reopen it with a push: ABCABCACBA, with nothing closed or pinned. Or skip January 10, push January 8, and reopen January 10: A-BACBCABC.
 15. **Nobody can reset a password, or remove someone else's account.** A family that forgets its password has to sign up under another name, and its old students stay stored. Whoever got in with a leaked code stays in.
 16. **Gap 3 can happen on every regular day.** With lunch from 13:00 to 13:30, both of Winter's classes are before it, and each day ends with a 90-minute break. The term is accepted with no warning.
+
+The owner has since settled 1, 2 and 6 as the program has them, and had 9, 10 and 12 fixed. The rest stay as they are.

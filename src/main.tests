@@ -984,6 +984,20 @@ test "a closure removes a make-up day, and the lost day is owed again" with scen
   })
 }
 
+test "a called-off make-up day's swap moves on if the lost day was pushed, and goes if it was skipped"
+    with scenarios {
+  recovery = each("skip", "push")
+  with_server(() => {
+    school = open_school(winter)
+    swap = `[{"date":"2030-01-12","periods":["1","3"]}]`
+    expect school.publish(saturday_for_the_8th(), recovery, swap).status() == 200
+    expect school.publish(in_2030("closure", "01-12"), "push").status() == 200
+    swapped = school.calendar().filter(shown => shown.swapped)
+    expect swapped.map(shown => "{shown.date} {shown.classes().join(" ")}").join(",")
+      == if recovery == "push" { "2030-01-14 1 3" } else { "" }
+  })
+}
+
 test "one draft calls off a make-up day, and then reopens the lost day" with scenarios {
   with_server(() => {
     school = open_school(winter)
