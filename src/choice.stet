@@ -62,6 +62,8 @@ pub fn verdicts(
   for i, swap in choice.swaps {
     invariant fairness.swaps_in(judged) == choice.swaps[..i]
     invariant fairness.after_swaps(term, revised, choice.swaps[..i], now) == planned
+
+    // Each verdict so far has the gaps from just before and just after its swap.
     invariant fairness.judged_in_order(term, revised, judged, now)
 
     (swapped, verdict) = fairness.judge(term, planned, swap, now)

@@ -87,9 +87,6 @@ pub fn suggest_pair(
   (midway, first) = fairness.judge(term, days, first_swap, now)
   (_, second) = fairness.judge(term, midway, second_swap, now)
   prove fairness.after_swaps(term, days, [first_swap], now) == midway
-  prove fairness.swaps_in([first]) == [first_swap]
-  prove fairness.has_gap(term.periods, midway, second.gap_before)
-  proof fairness.judges_one_more(term, days, [], first, now)
   proof fairness.judges_one_more(term, days, [first], second, now)
   if second.gap_after < first.gap_before { [first, second] } else { none }
 }

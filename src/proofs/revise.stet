@@ -287,7 +287,6 @@ pub proof fn calling_off_undoes_a_push(
       and revise(term, pushed, call_offs, :push, now) returns after
       and is_called_off(before.days, pushed.days, after.days) {
     finds_each_day(before.days)
-    finds_each_day(pushed.days)
     finds_each_day(after.days)
     prove every i, was in before.days { is_in_place(was, pushed.days[i], now) } by {
       stays_in_place(term, before, closures, was, pushed.days[i], now)
@@ -362,7 +361,6 @@ proof fn stays_in_place(
     adds_nothing(each.date, day.on(before.days, each.date), changes)
     prove day.on(before.days, each.date) == was
     prove day.on(after.days, was.date) == each
-    prove asked_of(each.date, day.on(before.days, each.date), changes).added_for is none
     prove each.makes_up == day.on(before.days, each.date)?.makes_up
     prove each.makes_up == was.makes_up and each.is_exam == was.is_exam
     prove can_move(each, now) or each.lineup == was.lineup
@@ -457,8 +455,6 @@ pub proof fn dismissals_change_no_other_day(
         stays_in_place(term, before, changes, was, after.days[i], now)
       }
 
-      prove every i, was in before.days { was.is_open() or not is_named(was, changes) }
-      prove every i, was in before.days { was.is_open() or after.days[i].status == was.status }
       finds_unskipped(after.days)
       same_turns_same_lineups(before.days, after.days, unskipped_dates(after.days), now)
       prove every i, was in before.days { after.days[i].lineup == was.lineup }
