@@ -144,8 +144,7 @@ fn list_changes(caller: SignedIn<Text>, request: Request, id: Str, wanted: Wante
         state.day_as_of(date, wanted.since)
       }
 
-      // The family may have seen that revision for other periods, and so missed what came before
-      // it.
+      // A family that saw that revision for other periods may have missed what came before it.
       later = state.day_as_of(date, revision)
       if 0 < wanted.since <= student.periods_edited_at and not student.notices(earlier, later) {
         earlier = state.day_as_set_up(date, revision)
