@@ -1789,14 +1789,30 @@ table SpareDate | day: Int {
   next_monday   | 22
 }
 
+// Whether this change closes a day that's skipped and made up. The calendar doesn't say how a day
+// was closed, but only a skipped day's make-up day can be called off with a skip.
+fn School.closes_a_made_up_skip(self, first: Str) -> Bool {
+  make_up_day = @calendar().first_where(shown => {
+    shown.makes_up is some(lost) and first == `{"kind":"closure","date":"` + lost + `"}`
+  }) else return false
+
+  call_off = @draft([`{"kind":"closure","date":"` + make_up_day.date + `"}`])
+  @oli.post("{call_off}/preview", `{"recovery":"skip"}`).status() == 200
+}
+
 // Publishes the changes, unless they're refused.
 fn School.try_publish(self, changes: [Text], pushes: Bool) {
   drafted = @try_draft(changes)
   if drafted.status() == 409 { return }
 
   draft = "/drafts/{drafted.text_at("id")}"
+  is_blocked = pushes and @closes_a_made_up_skip(changes[0])
   published = @pat.post("{draft}/publish", @decision(draft, if pushes { "push" } else { "skip" }))
-  expect published.status() == 200 or refusal(published) is "409 needs_push" | "409 no_change"
+  if is_blocked {
+    expect refusal(published) == "409 made_up"
+  } else {
+    expect published.status() == 200 or refusal(published) is "409 needs_push" | "409 no_change"
+  }
 }
 
 // Without a redo, the school is left with no term.
@@ -1880,6 +1896,14 @@ test "a family follows a make-up day, whether it's called off or goes with its t
   with_server(() => {
     var school = open_school()
     school.be_followed(made_up + pages + ended + pages + [:deletes_the_term(Redo.sams_renamed)])
+  })
+}
+
+test "a family follows a made-up day that a push closes again" with scenarios {
+  turns: List<Turn> = [:makes_up(3, :next_monday, each(false, true)), :calls_off(:the_break)]
+  with_server(() => {
+    var school = open_school()
+    school.be_followed(turns)
   })
 }
 
