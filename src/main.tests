@@ -2,7 +2,7 @@
 // March 1, 2027, just after 03:00 at the school.
 import json { Json }
 import tasks
-import time
+import time { Date }
 import server/access_test { Customer }
 import server/request_search
 import server/scenarios {
@@ -10,6 +10,7 @@ import server/scenarios {
   kill, start, wait,
 }
 import server/two_worlds
+import ./samples { march }
 
 fn with_server(scene: fn()) {
   variables: List<Str> = [
@@ -296,29 +297,56 @@ fn open_school(term: Str = spring) -> School {
   School { pat, oli, term: pat.post("/terms", term).text_at("id") }
 }
 
-fn change(kind: Str, date: Int, more: Str = "") -> Text {
-  `{"kind":"` + kind + `","date":"2027-03-` + date.zero_pad(2) + `"` + more + `}`
+// Spring is in March 2027, and Winter and the terms after it are in 2030.
+fn january(day_of_month: Int) -> Date { Date { year: 2030, month: 1, day: day_of_month } }
+
+fn february(day_of_month: Int) -> Date { Date { year: 2030, month: 2, day: day_of_month } }
+
+// One of a draft's changes, as it's sent. There's a function for each kind.
+data Change {
+  kind: Text,
+  date: Date,
+  name: Text? = none,
+  start: Text? = none,
+  end: Text? = none,
+  lost: Date? = none,
 }
 
-fn School.try_draft(self, changes: [Text]) -> Reply {
-  body = `{"term":"` + @term + `","title":"Snow","changes":[` + changes.join(",") + `]}`
+Change is Json { lost as "for" }
+
+fn closure(date: Date) -> Change { Change { kind: "closure", date } }
+
+fn regular(date: Date) -> Change { Change { kind: "regular", date } }
+
+fn late_start(date: Date, start: Str) -> Change { Change { kind: "late_start", date, start } }
+
+fn dismissal(date: Date, end: Str) -> Change { Change { kind: "early_dismissal", date, end } }
+
+fn rally(date: Date, start: Str, end: Str) -> Change {
+  Change { kind: "assembly", date, name: "Rally", start, end }
+}
+
+fn make_up(date: Date, lost: Date) -> Change { Change { kind: "make_up", date, lost } }
+
+fn School.try_draft(self, changes: [Change]) -> Reply {
+  body = `{"term":"` + @term + `","title":"Snow","changes":` + json.encode(changes) + `}`
   @oli.post("/drafts", body)
 }
 
 // Returns the new draft's path.
-fn School.draft(self, changes: [Text]) -> Text { "/drafts/{@try_draft(changes).text_at("id")}" }
+fn School.draft(self, changes: [Change]) -> Text { "/drafts/{@try_draft(changes).text_at("id")}" }
 
-fn edited(version: Int, title: Str, changes: [Text]) -> Text {
-  `{"version":` + "{version}" + `,"title":"` + title + `","changes":[` + changes.join(",") + `]}`
+fn edited(version: Int, title: Str, changes: [Change]) -> Text {
+  `{"version":` + "{version}" + `,"title":"` + title + `","changes":` + json.encode(changes) + `}`
 }
 
-fn one_of_each_change() -> List<Text> {
+fn one_of_each_change() -> List<Change> {
   [
-    change("closure", 9),
-    change("late_start", 10, `,"start":"10:00"`),
-    change("assembly", 11, `,"name":"Rally","start":"13:30","end":"14:30"`),
-    change("regular", 12),
-    change("early_dismissal", 15, `,"end":"13:00"`),
+    closure(march(9)),
+    late_start(march(10), "10:00"),
+    rally(march(11), "13:30", "14:30"),
+    regular(march(12)),
+    dismissal(march(15), "13:00"),
   ]
 }
 
@@ -327,7 +355,7 @@ test "staff draft changes, which families can't see" with scenarios {
     school = open_school()
     changes = one_of_each_change()
     draft = school.draft(changes)
-    expect school.pat.get(draft).json_at("changes") == "[{changes.join(",")}]"
+    expect school.pat.get(draft).json_at("changes") == json.encode(changes)
     expect school.oli.get("/drafts").text_at("drafts.0.title") == "Snow"
     expect sign_up("ann").get(draft).status() == 403
     expect anonymous().get("/days/2027-03-09").text_at("schedule") == "regular"
@@ -339,10 +367,10 @@ test "staff draft changes, which families can't see" with scenarios {
 test "a draft that couldn't be published is refused, with the date at fault" with scenarios {
   with_server(() => {
     school = open_school()
-    reply = school.try_draft([change("closure", 9), change("late_start", 10, `,"start":"11:15"`)])
+    reply = school.try_draft([closure(march(9)), late_start(march(10), "11:15")])
     expect refusal(reply) == "409 outside_the_day" and reply.text_at("field") == "2027-03-10"
     expect School { ..school, term: "other" }.try_draft([]).status() == 400
-    expect refusal(school.oli.put(school.draft([]), edited(1, "Snow", [change("closure", 13)])))
+    expect refusal(school.oli.put(school.draft([]), edited(1, "Snow", [closure(march(13))])))
       == "409 not_a_school_day"
   })
 }
@@ -363,7 +391,7 @@ test "when two people edit a draft at once, one is told that it has changed" wit
 test "a comparison shows what skipping and pushing would cost each period" with scenarios {
   with_server(() => {
     school = open_school()
-    draft = school.draft([change("closure", 9), change("closure", 12)])
+    draft = school.draft([closure(march(9)), closure(march(12))])
     reply = school.oli.get("{draft}/comparison")
     expect reply.json_at("published") == `{"gap":175,"minutes":{"1":1225,"2":1225,"3":1050}}`
 
@@ -385,7 +413,7 @@ test "a comparison shows what skipping and pushing would cost each period" with 
 test "a preview judges swaps of the office's own" with scenarios {
   with_server(() => {
     school = open_school()
-    preview = "{school.draft([change("closure", 9)])}/preview"
+    preview = "{school.draft([closure(march(9))])}/preview"
     body = `{"recovery":"skip","swaps":[{"date":"2027-03-10","periods":["2","1"]}]}`
     reply = school.oli.post(preview, body)
     expect reply.json_at("options.0.swaps")
@@ -398,7 +426,7 @@ test "a preview judges swaps of the office's own" with scenarios {
 test "a preview judges each swap given those before it" with scenarios {
   with_server(() => {
     school = open_school()
-    draft = school.draft([change("closure", 9), change("closure", 12)])
+    draft = school.draft([closure(march(9)), closure(march(12))])
 
     // Either swap alone would be fairer, but after the first, the second goes too far.
     swaps = `[{"date":"2027-03-08","periods":["1","3"]},{"date":"2027-03-11","periods":["1","3"]}]`
@@ -416,7 +444,7 @@ test "a preview judges each swap given those before it" with scenarios {
 test "a comparison says why a draft can no longer be carried out" with scenarios {
   with_server(() => {
     school = open_school()
-    draft = school.draft([change("closure", 8)])
+    draft = school.draft([closure(march(8))])
     wait(7 * day + 5h)
     reply = school.oli.get("{draft}/comparison")
     expect reply.int_at("options.size") == 0 and reply.int_at("refused.size") == 2
@@ -439,7 +467,7 @@ fn School.decision(self, draft: Str, recovery: Str, swaps: Str = "[]") -> Text {
     + `}`
 }
 
-fn School.publish(self, changes: [Text], recovery: Str, swaps: Str = "[]") -> Reply {
+fn School.publish(self, changes: [Change], recovery: Str, swaps: Str = "[]") -> Reply {
   draft = @draft(changes)
   @pat.post("{draft}/publish", @decision(draft, recovery, swaps))
 }
@@ -457,7 +485,7 @@ fn School.letters(self) -> Text {
 test "the principal publishes exactly the days that were previewed" with scenarios {
   with_server(() => {
     school = open_school()
-    draft = school.draft([change("closure", 9), change("late_start", 10, `,"start":"10:00"`)])
+    draft = school.draft([closure(march(9)), late_start(march(10), "10:00")])
     recovery = each("skip", "push")
     swaps = `[{"date":"2027-03-16","periods":["3","2"]}]`
     choice = `{"recovery":"` + recovery + `","swaps":` + swaps + `}`
@@ -485,10 +513,8 @@ test "the principal publishes exactly the days that were previewed" with scenari
 test "publishing suggestions from the top gives the gap that was promised" with scenarios {
   with_server(() => {
     school = open_school()
-    draft = school.draft(
-      [9, 12, 17].map(date => change("closure", date))
-        + [change("late_start", 15, `,"start":"10:00"`)]
-    )
+    draft =
+      school.draft([9, 12, 17].map(date => closure(march(date))) + [late_start(march(15), "10:00")])
     seen = school.oli.get("{draft}/comparison")
     count = seen.int_at("options.0.suggested_swaps.size")
     expect count == 2
@@ -517,7 +543,7 @@ test "a swap that was published moves with its rotation day in a later push" wit
     expect school.publish([], "skip", swap).status() == 200
     swapped = anonymous().get("/days/2027-03-10").body
 
-    expect school.publish([change("closure", each(9, 10))], "push").status() == 200
+    expect school.publish([closure(march(each(9, 10)))], "push").status() == 200
     expect anonymous().get("/days/2027-03-11").body == swapped.replace("03-10", "03-11")
     calendar = anonymous().get("/terms/{school.term}")
     expect calendar.body.count(`"swapped":true`) == 1
@@ -530,13 +556,8 @@ const winter = `{"name":"Winter","first_day":"2030-01-07","last_day":"2030-01-18
   + `"start":"08:00","end":"15:00","passing_minutes":5,"shortest_class_minutes":30,`
   + `"lunches":[{"name":"Lunch","start":"11:15","end":"11:45"}]}`
 
-// A draft's changes, when it has just this one. The date is a month and a day, such as 01-08.
-fn in_2030(kind: Str, date: Str) -> List<Text> {
-  [`{"kind":"` + kind + `","date":"2030-` + date + `"}`]
-}
-
 // Publishes the changes, and returns the term's letters.
-fn School.letters_after(self, changes: [Text], recovery: Str) -> Text {
+fn School.letters_after(self, changes: [Change], recovery: Str) -> Text {
   expect @publish(changes, recovery).status() == 200
   @letters()
 }
@@ -546,25 +567,25 @@ test "calling off a push restores the term's end behind an exam, even after a re
   with_server(() => {
     school = open_school(winter)
     expect school.pat.put("/exams/2030-01-17", "").status() == 204
-    expect school.letters_after(in_2030("closure", "01-08"), "push") == "A-BCABCACB"
+    expect school.letters_after([closure(january(8))], "push") == "A-BCABCACB"
 
     kill()
     start([])
-    seen = school.oli.get("{school.draft(in_2030("regular", "01-08"))}/comparison")
+    seen = school.oli.get("{school.draft([regular(january(8))])}/comparison")
     changed = json.decode<List<ShownDay>>(seen.json_at("options.1.changed_days"))
 
     // The first day and the exam stay as they are.
     expect changed.filter_map(shown => shown.rotation_day).join("") == "BCABCABA"
-    expect school.letters_after(in_2030("regular", "01-08"), "push") == "ABCABCABCA"
+    expect school.letters_after([regular(january(8))], "push") == "ABCABCABCA"
   })
 }
 
 test "calling off a push restores the term's end behind a skipped closure" with scenarios {
   with_server(() => {
     school = open_school(winter)
-    expect school.letters_after(in_2030("closure", "01-17"), "skip") == "ABCABCAB-A"
-    expect school.letters_after(in_2030("closure", "01-08"), "push") == "A-BCABCA-B"
-    expect school.letters_after(in_2030("regular", "01-08"), "push") == "ABCABCAB-A"
+    expect school.letters_after([closure(january(17))], "skip") == "ABCABCAB-A"
+    expect school.letters_after([closure(january(8))], "push") == "A-BCABCA-B"
+    expect school.letters_after([regular(january(8))], "push") == "ABCABCAB-A"
   })
 }
 
@@ -575,11 +596,11 @@ test "a swap that's pushed past the term's end comes back in its turn" with scen
     swapped = school.calendar()
     expect swapped[9].blocks.filter_map(block => block.name) == ["3", "Lunch", "5"]
 
-    expect school.letters_after(in_2030("closure", "01-08"), "push") == "A-BCABCABC"
-    expect school.letters_after(in_2030("closure", "01-09"), "push") == "A--BCABCAB"
-    expect school.letters_after(in_2030("regular", "01-08"), "push") == "AB-CABCABC"
+    expect school.letters_after([closure(january(8))], "push") == "A-BCABCABC"
+    expect school.letters_after([closure(january(9))], "push") == "A--BCABCAB"
+    expect school.letters_after([regular(january(8))], "push") == "AB-CABCABC"
     expect not school.calendar().any(shown => shown.swapped)
-    expect school.letters_after(in_2030("regular", "01-09"), "push") == "ABCABCABCA"
+    expect school.letters_after([regular(january(9))], "push") == "ABCABCABCA"
     expect school.calendar() == swapped
   })
 }
@@ -587,7 +608,7 @@ test "a swap that's pushed past the term's end comes back in its turn" with scen
 test "what's pushed out counts for no minutes, and goes when its term is deleted" with scenarios {
   with_server(() => {
     school = open_school(winter)
-    published = school.publish(in_2030("closure", "01-08"), "push")
+    published = school.publish([closure(january(8))], "push")
     expect published.int_at("teaching.gap") == 0
       and published.int_at("teaching.minutes.1") == 3 * 190
     expect stored_rows("pushed_out").size == 1
@@ -599,17 +620,19 @@ test "what's pushed out counts for no minutes, and goes when its term is deleted
 // The term's owed dates, each as a month and a day.
 fn School.owed(self) -> Text { dates_at(anonymous().get("/terms/{@term}"), "owed") }
 
+fn month_and_day(date: Date) -> Text { "{date.month.zero_pad(2)}-{date.day.zero_pad(2)}" }
+
 fn dates_at(reply: Reply, path: Str) -> Text {
-  json.decode<List<Text>>(reply.json_at(path)).map(date => date[5..]).join(" ")
+  json.decode<List<Date>>(reply.json_at(path)).map(date => month_and_day(date)).join(" ")
 }
 
 test "a term and each option list the closed dates that are owed, earliest first" with scenarios {
   with_server(() => {
     school = open_school(winter)
     expect school.owed() == ""
-    expect school.letters_after(in_2030("closure", "01-15"), "skip") == "ABCABC-BCA"
+    expect school.letters_after([closure(january(15))], "skip") == "ABCABC-BCA"
 
-    draft = school.draft(in_2030("closure", "01-08"))
+    draft = school.draft([closure(january(8))])
     seen = school.oli.get("{draft}/comparison")
     for i in 0..2 { expect dates_at(seen, "options.{i}.owed") == "01-08 01-15" }
     preview = school.oli.post("{draft}/preview", `{"recovery":"push"}`)
@@ -622,9 +645,9 @@ test "a choice isn't published once its draft is edited or its day has begun" wi
     school = open_school()
     expect refusal(school.publish([], "push")) == "409 no_change"
 
-    draft = school.draft([change("closure", 9)])
+    draft = school.draft([closure(march(9))])
     decision = school.decision(draft, "push")
-    expect school.oli.put(draft, edited(1, "Snow", [change("closure", 8)])).status() == 200
+    expect school.oli.put(draft, edited(1, "Snow", [closure(march(8))])).status() == 200
     expect refusal(school.pat.post("{draft}/publish", decision)) == "409 stale"
 
     fresh = school.decision(draft, "push")
@@ -637,19 +660,19 @@ test "a choice isn't published once its draft is edited or its day has begun" wi
 test "a day can be closed until the very minute of its first bell" with scenarios {
   with_server(() => {
     school = open_school()
-    expect school.publish([change("late_start", 15, `,"start":"09:45"`)], "skip").status() == 200
+    expect school.publish([late_start(march(15), "09:45")], "skip").status() == 200
 
     wait(14 * day + 5h + 44m)  // It's 09:44 on the 15th, since the clocks have gone forward.
-    expect school.try_draft([change("closure", 15)]).status() == 201
+    expect school.try_draft([closure(march(15))]).status() == 201
     wait(1m)
-    expect refusal(school.try_draft([change("closure", 15)])) == "409 past_day"
+    expect refusal(school.try_draft([closure(march(15))])) == "409 past_day"
   })
 }
 
 test "when two drafts are published at once, the later has to be compared again" with scenarios {
   with_server(() => {
     school = open_school()
-    drafts = [school.draft([change("closure", 9)]), school.draft([change("closure", 10)])]
+    drafts = [school.draft([closure(march(9))]), school.draft([closure(march(10))])]
     decision = school.decision(drafts[0], "push")
     replies = simulate(only: [], () => tasks.map_index(2, i => {
       school.pat.post("{drafts[i]}/publish", decision)
@@ -664,7 +687,7 @@ test "when two drafts are published at once, the later has to be compared again"
 test "whatever fails, a push is published whole and once" with scenarios {
   with_server(() => {
     school = open_school()
-    draft = school.draft([change("closure", 9)])
+    draft = school.draft([closure(march(9))])
     (pat, decision) =
       (school.pat.with_header("idempotency-key", "k"), school.decision(draft, "push"))
     reply = simulate(() => pat.post("{draft}/publish", decision))
@@ -680,7 +703,7 @@ test "whatever fails, a push is published whole and once" with scenarios {
 test "a pinned exam day stays put, and can't be closed until it's unpinned" with scenarios {
   with_server(() => {
     school = open_school()
-    draft = school.draft([change("closure", 9)])
+    draft = school.draft([closure(march(9))])
     decision = school.decision(draft, "push")
     expect school.oli.put("/exams/2027-03-11", "").status() == 403
     expect school.pat.put("/exams/2027-03-11", "").status() == 204
@@ -688,20 +711,20 @@ test "a pinned exam day stays put, and can't be closed until it's unpinned" with
 
     exam = anonymous().get("/days/2027-03-11")
     expect exam.json_at("exam") == "true"
-    expect school.publish([change("closure", 9)], "push").status() == 200
+    expect school.publish([closure(march(9))], "push").status() == 200
     expect school.letters() == "A-BACBCABC"
       and anonymous().get("/days/2027-03-11").body == exam.body
 
-    expect refusal(school.try_draft([change("closure", 11)])) == "409 exam_day"
+    expect refusal(school.try_draft([closure(march(11))])) == "409 exam_day"
     expect school.pat.delete("/exams/2027-03-11").status() == 204
-    expect school.publish([change("closure", 11)], "skip").status() == 200
+    expect school.publish([closure(march(11))], "skip").status() == 200
   })
 }
 
 test "only an open day that hasn't begun can be pinned or unpinned" with scenarios {
   with_server(() => {
     school = open_school()
-    expect school.publish([change("closure", 10)], "skip").status() == 200
+    expect school.publish([closure(march(10))], "skip").status() == 200
     expect refusal(school.pat.put("/exams/2027-03-10", "")) == "409 closed_day"
     expect school.pat.put("/exams/2027-03-13", "").status() == 404
     expect school.pat.put("/exams/2027-03-09", "").status() == 204
@@ -760,13 +783,13 @@ test "a day that has begun stays fixed when a family deletes a student" with sce
     student = "/students/{ann.post("/students", sam).text_at("id")}"
 
     wait_until("2030-01-08T08:30:00-06:00")
-    expect refusal(school.try_draft(in_2030("closure", "01-08"))) == "409 past_day"
+    expect refusal(school.try_draft([closure(january(8))])) == "409 past_day"
     expect ann.delete(student).status() == 204
-    expect refusal(school.try_draft(in_2030("closure", "01-08"))) == "409 past_day"
+    expect refusal(school.try_draft([closure(january(8))])) == "409 past_day"
 
     // Only the operator can put the school's clock back.
     start(["SCHOOL_TIME_ZONE=America/Los_Angeles"])
-    expect school.try_draft(in_2030("closure", "01-08")).status() == 201
+    expect school.try_draft([closure(january(8))]).status() == 201
   })
 }
 
@@ -782,7 +805,7 @@ test "a family sees just the days that changed for its student" with scenarios {
 
     // Sam only takes period 3, so the second swap is nothing to him.
     swaps = `[{"date":"2027-03-11","periods":["1","3"]},{"date":"2027-03-16","periods":["2","1"]}]`
-    expect school.publish([change("closure", 9)], "skip", swaps).status() == 200
+    expect school.publish([closure(march(9))], "skip", swaps).status() == 200
     reply = ann.get(changes)
     expect changed_dates(reply) == "09 11"
     expect reply.json_at("days.0")
@@ -806,10 +829,10 @@ test "a family that saw a closure is told when it's called off" with scenarios {
   with_server(() => {
     (school, ann) = (open_school(), sign_up("ann"))
     changes = "/students/{ann.post("/students", sam).text_at("id")}/changes"
-    seen = school.publish([change("closure", 9), change("closure", 10)], "skip").int_at("revision")
+    seen = school.publish([closure(march(9)), closure(march(10))], "skip").int_at("revision")
     expect changed_dates(ann.get("{changes}?since={seen}")) == ""
 
-    latest = school.publish([change("regular", 9)], "skip").int_at("revision")
+    latest = school.publish([regular(march(9))], "skip").int_at("revision")
     expect changed_dates(ann.get(changes)) == "10"
     news = ann.get("{changes}?since={seen}")
     expect changed_dates(news) == "09" and news.text_at("days.0.was.schedule") == "closed"
@@ -822,11 +845,11 @@ test "a family is told of a closure that's published between two of its pages" w
   with_server(() => {
     (school, ann) = (open_school(), sign_up("ann"))
     changes = "/students/{ann.post("/students", sam).text_at("id")}/changes"
-    expect school.publish([change("closure", 9), change("closure", 12)], "skip").status() == 200
+    expect school.publish([closure(march(9)), closure(march(12))], "skip").status() == 200
     first = ann.get("{changes}?limit=1")
     expect changed_dates(first) == "09"
 
-    meanwhile = [change("closure", 8), change("regular", 9), change("closure", 15)]
+    meanwhile = [closure(march(8)), regular(march(9)), closure(march(15))]
     expect school.publish(meanwhile, "skip").status() == 200
     last = ann.get("{changes}?cursor={first.text_at("next")}")
     expect changed_dates(last) == "12"
@@ -841,7 +864,7 @@ test "a family that saw a closure is told when the term is set up again without 
   with_server(() => {
     (school, ann) = (open_school(), sign_up("ann"))
     changes = "/students/{ann.post("/students", sam).text_at("id")}/changes"
-    seen = school.publish([change("closure", 9)], "skip").int_at("revision")
+    seen = school.publish([closure(march(9))], "skip").int_at("revision")
 
     // The term now ends a day sooner.
     expect school.pat.delete("/terms/{school.term}").status() == 204
@@ -861,7 +884,7 @@ test "an ordinary new term isn't a change" with scenarios {
   with_server(() => {
     (school, ann) = (open_school(), sign_up("ann"))
     changes = "/students/{ann.post("/students", sam).text_at("id")}/changes"
-    seen = school.publish([change("closure", 9)], "skip").int_at("revision")
+    seen = school.publish([closure(march(9))], "skip").int_at("revision")
     april = spring.replace("03-08", "04-05").replace("03-19", "04-07")
     expect school.pat.post("/terms", april).status() == 201
     expect changed_dates(ann.get("{changes}?since={seen}")) == ""
@@ -882,7 +905,7 @@ test "a student with no course in a term's periods is shown all of its classes" 
     student = "/students/{ann.post("/students", sam).text_at("id")}"
     kim = ann.post("/students", `{"name":"Kim","courses":{}}`).text_at("id")
     school.term = school.pat.post("/terms", renamed_term()).text_at("id")
-    expect school.publish(in_2030("closure", "02-05"), "push").status() == 200
+    expect school.publish([closure(february(5))], "push").status() == 200
 
     reply = ann.get("{student}/changes")
     expect changed_dates(reply) == "05 06 07 08 11 12 13 14 15"
@@ -900,15 +923,11 @@ test "a student with no course in a term's periods is shown all of its classes" 
   })
 }
 
-fn make_up(date: Str, lost: Str) -> List<Text> {
-  [`{"kind":"make_up","date":"2030-` + date + `","for":"2030-` + lost + `"}`]
+fn saturday_for_the_8th() -> List<Change> {
+  [closure(january(8)), make_up(january(12), january(8))]
 }
 
-fn saturday_for_the_8th() -> List<Text> { in_2030("closure", "01-08") + make_up("01-12", "01-08") }
-
-fn shown_on(date: Str) -> ShownDay {
-  json.decode<ShownDay>(anonymous().get("/days/2030-{date}").body)
-}
+fn shown_on(date: Date) -> ShownDay { json.decode<ShownDay>(anonymous().get("/days/{date}").body) }
 
 fn ShownDay.classes(self) -> List<Text> {
   @blocks.filter(block => block.kind == "class").filter_map(block => block.name)
@@ -921,7 +940,7 @@ test "one draft closes a day and makes it up on a Saturday" with scenarios {
   with_server(() => {
     school = open_school(winter)
     draft = school.draft(saturday_for_the_8th())
-    expect school.oli.get(draft).json_at("changes") == "[{saturday_for_the_8th().join(",")}]"
+    expect school.oli.get(draft).json_at("changes") == json.encode(saturday_for_the_8th())
     seen = school.oli.get("{draft}/comparison")
     for i in 0..2 {
       expect seen.json_at("options.{i}.teaching.minutes")
@@ -931,9 +950,9 @@ test "one draft closes a day and makes it up on a Saturday" with scenarios {
 
     (recovery, letters) = each(("skip", "A-CAB[B]CABCA"), ("push", "A-BCA[B]CABCA"))
     expect school.letters_after(saturday_for_the_8th(), recovery) == letters and school.owed() == ""
-    saturday = shown_on("01-12")
+    saturday = shown_on(january(12))
     expect saturday.schedule == "regular" and saturday.classes() == ["3", "4"]
-    expect saturday.makes_up == "2030-01-08" and shown_on("01-08").schedule == "closed"
+    expect saturday.makes_up == january(8) and shown_on(january(8)).schedule == "closed"
     expect json.decode<ShownDay>(seen.json_at("options.0.changed_days.1")) == saturday
   })
 }
@@ -944,11 +963,12 @@ test "making up a pushed day on a holiday pulls the later days back, around an e
     wait_until("2030-01-06T12:00:00Z")
     school = open_school(winter.replace(`"last_day"`, `"holidays":["2030-01-14"],"last_day"`))
     expect school.pat.put("/exams/2030-01-16", "").status() == 204
-    expect school.letters_after(in_2030("closure", "01-08"), "push") == "A-BCABACB"
+    expect school.letters_after([closure(january(8))], "push") == "A-BCABACB"
 
     wait_until("2030-01-10T12:00:00-06:00")
-    expect refusal_on(school.publish(make_up("01-14", "01-08"), "skip")) == "409 needs_push 01-14"
-    published = school.publish(make_up("01-14", "01-08"), "push")
+    expect refusal_on(school.publish([make_up(january(14), january(8))], "skip"))
+      == "409 needs_push 01-14"
+    published = school.publish([make_up(january(14), january(8))], "push")
     expect dates_at(published, "changed_dates") == "01-14 01-15 01-17 01-18"
     expect school.letters() == "A-BCA[B]CABC"
   })
@@ -959,11 +979,11 @@ test "a skipped day's make-up day has its swap, and a push steps over it" with s
     school = open_school(winter)
     expect school.publish([], "skip", `[{"date":"2030-01-08","periods":["3","5"]}]`).status() == 200
     expect school.publish(saturday_for_the_8th(), "skip").status() == 200
-    saturday = shown_on("01-12")
+    saturday = shown_on(january(12))
     expect saturday.rotation_day == "B" and saturday.swapped and saturday.classes() == ["3", "5"]
 
-    expect school.letters_after(in_2030("closure", "01-10"), "push") == "A-C-A[B]BCABC"
-    expect shown_on("01-12") == saturday and school.owed() == "01-10"
+    expect school.letters_after([closure(january(10))], "push") == "A-C-A[B]BCABC"
+    expect shown_on(january(12)) == saturday and school.owed() == "01-10"
   })
 }
 
@@ -971,16 +991,16 @@ test "a closure removes a make-up day, and the lost day is owed again" with scen
   with_server(() => {
     school = open_school(winter)
     expect school.letters_after(saturday_for_the_8th(), "push") == "A-BCA[B]CABCA"
-    expect refusal_on(school.try_draft(in_2030("regular", "01-08"))) == "409 made_up 01-08"
+    expect refusal_on(school.try_draft([regular(january(8))])) == "409 made_up 01-08"
 
-    call_off = in_2030("closure", "01-12")
+    call_off = [closure(january(12))]
     seen = school.oli.get("{school.draft(call_off)}/comparison")
     expect seen.text_at("refused.0.error") == "needs_push"
     expect school.letters_after(call_off, "push") == "A-BCABCABC" and school.owed() == "01-08"
-    expect shown_on("01-12").schedule == "no_school"
+    expect shown_on(january(12)).schedule == "no_school"
     expect seen.json_at("options.0.changed_days.0") == anonymous().get("/days/2030-01-12").body
     expect anonymous().get("/publications").text_at("publications.0.dates.0") == "2030-01-12"
-    expect refusal(school.try_draft(in_2030("regular", "01-12"))) == "409 not_a_school_day"
+    expect refusal(school.try_draft([regular(january(12))])) == "409 not_a_school_day"
   })
 }
 
@@ -991,7 +1011,7 @@ test "a called-off make-up day's swap moves on if the lost day was pushed, and g
     school = open_school(winter)
     swap = `[{"date":"2030-01-12","periods":["1","3"]}]`
     expect school.publish(saturday_for_the_8th(), recovery, swap).status() == 200
-    expect school.publish(in_2030("closure", "01-12"), "push").status() == 200
+    expect school.publish([closure(january(12))], "push").status() == 200
     swapped = school.calendar().filter(shown => shown.swapped)
     expect swapped.map(shown => "{shown.date} {shown.classes().join(" ")}").join(",")
       == if recovery == "push" { "2030-01-14 1 3" } else { "" }
@@ -1002,7 +1022,7 @@ test "one draft calls off a make-up day, and then reopens the lost day" with sce
   with_server(() => {
     school = open_school(winter)
     expect school.publish(saturday_for_the_8th(), each("skip", "push")).status() == 200
-    changes = in_2030("closure", "01-12") + in_2030("regular", "01-08")
+    changes = [closure(january(12)), regular(january(8))]
     expect refusal(school.try_draft(changes.reversed())) == "409 made_up"
     expect school.letters_after(changes, "push") == "ABCABCABCA"
   })
@@ -1014,19 +1034,21 @@ test "a make-up day needs a closed day of its own, and a free date that's still 
     wait_until("2030-01-06T12:00:00Z")
     school = open_school(winter)
     recovery = each("skip", "push")
-    expect school.publish(in_2030("closure", "01-08"), recovery).status() == 200
-    for date in ["01-06", "01-08", "01-09", "02-16"] {
-      expect refusal_on(school.try_draft(make_up(date, "01-08"))) == "409 bad_make_up_date {date}"
+    expect school.publish([closure(january(8))], recovery).status() == 200
+    for date in [january(6), january(8), january(9), february(16)] {
+      expect refusal_on(school.try_draft([make_up(date, january(8))]))
+        == "409 bad_make_up_date {month_and_day(date)}"
     }
 
-    expect refusal_on(school.try_draft(make_up("01-12", "01-09"))) == "409 nothing_to_make_up 01-12"
-    twice = make_up("01-12", "01-08") + make_up("01-13", "01-08")
+    expect refusal_on(school.try_draft([make_up(january(12), january(9))]))
+      == "409 nothing_to_make_up 01-12"
+    twice = [make_up(january(12), january(8)), make_up(january(13), january(8))]
     expect refusal_on(school.try_draft(twice)) == "409 nothing_to_make_up 01-13"
 
     wait_until("2030-01-12T07:59:00-06:00")
-    expect school.try_draft(make_up("01-12", "01-08")).status() == 201
+    expect school.try_draft([make_up(january(12), january(8))]).status() == 201
     wait(1m)
-    expect refusal_on(school.try_draft(make_up("01-12", "01-08"))) == "409 past_day 01-12"
+    expect refusal_on(school.try_draft([make_up(january(12), january(8))])) == "409 past_day 01-12"
   })
 }
 
@@ -1034,18 +1056,18 @@ test "a make-up day can have a late start and a pin, and stays one when it's mad
     with scenarios {
   with_server(() => {
     school = open_school(winter)
-    late = `{"kind":"late_start","date":"2030-01-12","start":"09:00"}`
+    late = late_start(january(12), "09:00")
     published = school.publish(saturday_for_the_8th() + [late], "skip")
     expect published.int_at("teaching.minutes.3") == 510
-    expect shown_on("01-12").blocks[0]
+    expect shown_on(january(12)).blocks[0]
       == ShownBlock { start: "09:00", end: "11:10", kind: "class", name: "3" }
 
     expect school.pat.put("/exams/2030-01-12", "").status() == 204
-    expect refusal_on(school.try_draft(in_2030("closure", "01-12"))) == "409 exam_day 01-12"
+    expect refusal_on(school.try_draft([closure(january(12))])) == "409 exam_day 01-12"
     expect school.pat.delete("/exams/2030-01-12").status() == 204
-    expect school.publish(in_2030("regular", "01-12"), "skip").status() == 200
-    saturday = shown_on("01-12")
-    expect saturday.blocks[0].start == "08:00" and saturday.makes_up == "2030-01-08"
+    expect school.publish([regular(january(12))], "skip").status() == 200
+    saturday = shown_on(january(12))
+    expect saturday.blocks[0].start == "08:00" and saturday.makes_up == january(8)
   })
 }
 
@@ -1057,10 +1079,10 @@ fn term_from(first_day: Str) -> Text {
 test "pushed days come back after the term's end, and the term holds those dates" with scenarios {
   with_server(() => {
     school = open_school(winter)
-    snow = in_2030("closure", "01-08") + in_2030("closure", "01-09")
+    snow = [closure(january(8)), closure(january(9))]
     expect school.letters_after(snow, "push") == "A--BCABCAB" and school.owed() == "01-08 01-09"
 
-    changes = make_up("01-22", "01-08") + make_up("01-21", "01-09")
+    changes = [make_up(january(22), january(8)), make_up(january(21), january(9))]
     seen = school.oli.get("{school.draft(changes)}/comparison")
     expect seen.text_at("refused.0.recovery") == "skip"
       and seen.text_at("refused.0.error") == "needs_push"
@@ -1083,18 +1105,18 @@ test "pushed days come back after the term's end, and the term holds those dates
 test "a make-up day is within 28 days of the term's end, and before the next term" with scenarios {
   with_server(() => {
     school = open_school(winter)
-    expect school.publish(in_2030("closure", "01-08"), "skip").status() == 200
-    draft = school.draft(make_up("02-15", "01-08"))
+    expect school.publish([closure(january(8))], "skip").status() == 200
+    draft = school.draft([make_up(february(15), january(8))])
     expect school.pat.post("/terms", term_from("02-04")).status() == 201
     expect refusal_on(school.pat.post("{draft}/publish", school.decision(draft, "skip")))
       == "409 bad_make_up_date 02-15"
 
     // Neither the next term's first day nor its weekends are free.
-    for date in ["02-04", "02-09"] {
-      expect refusal(school.try_draft(make_up(date, "01-08"))) == "409 bad_make_up_date"
+    for date in [february(4), february(9)] {
+      expect refusal(school.try_draft([make_up(date, january(8))])) == "409 bad_make_up_date"
     }
 
-    expect school.letters_after(make_up("02-03", "01-08"), "skip") == "A-CABCABCA[B]"
+    expect school.letters_after([make_up(february(3), january(8))], "skip") == "A-CABCABCA[B]"
   })
 }
 
@@ -1107,15 +1129,16 @@ test "a make-up day is before the first of the later terms" with scenarios {
   with_server(() => {
     school = school_that_skipped_the_8th()
     for i in [first, 1 - first] { expect school.pat.post("/terms", later[i]).status() == 201 }
-    expect refusal_on(school.try_draft(make_up("01-26", "01-08"))) == "409 bad_make_up_date 01-26"
-    expect school.letters_after(make_up("01-19", "01-08"), "skip") == "A-CABCABCA[B]"
+    expect refusal_on(school.try_draft([make_up(january(26), january(8))]))
+      == "409 bad_make_up_date 01-26"
+    expect school.letters_after([make_up(january(19), january(8))], "skip") == "A-CABCABCA[B]"
   })
 }
 
 test "when a make-up day and a term want one date at once, only one gets it" with scenarios {
   with_server(() => {
     school = open_school(winter)
-    draft = school.draft(in_2030("closure", "01-08") + make_up("01-22", "01-08"))
+    draft = school.draft([closure(january(8)), make_up(january(22), january(8))])
     decision = school.decision(draft, "skip")
     replies = simulate(only: [], () => tasks.map_index(2, i => {
       if i == 0 {
@@ -1127,7 +1150,7 @@ test "when a make-up day and a term want one date at once, only one gets it" wit
 
     is_made_up = replies[0].status() == 200
     expect replies.map(reply => reply.status()) == if is_made_up { [200, 409] } else { [409, 201] }
-    expect (shown_on("01-22").makes_up is not none) == is_made_up
+    expect (shown_on(january(22)).makes_up is not none) == is_made_up
   })
 }
 
@@ -1155,11 +1178,11 @@ test "every student is shown a make-up day, and then that it's called off" with 
     seen = school.publish(saturday_for_the_8th(), recovery).int_at("revision")
     expect news(ann.get(changes)) == ["08 regular>closed", "12 no_school>regular"]
 
-    expect school.publish(in_2030("closure", "01-12"), recovery).status() == 200
+    expect school.publish([closure(january(12))], recovery).status() == 200
     expect news(ann.get("{changes}?since={seen}")) == ["12 regular>no_school"]
     expect news(ann.get(changes)) == ["08 regular>closed"]
 
-    expect school.publish(make_up("01-12", "01-08"), recovery).status() == 200
+    expect school.publish([make_up(january(12), january(8))], recovery).status() == 200
     expect news(ann.get("{changes}?since={seen}")) == []
     expect news(ann.get(changes)) == ["08 regular>closed", "12 no_school>regular"]
   })
@@ -1169,10 +1192,10 @@ test "deleting a term deletes its make-up days, and frees their dates" with scen
   with_server(() => {
     school = open_school(winter)
     (ann, changes) = family_of(kim_without_courses)
-    snow = in_2030("closure", "01-08") + make_up("01-21", "01-08")
+    snow = [closure(january(8)), make_up(january(21), january(8))]
     seen = school.publish(snow, "skip").int_at("revision")
     expect school.pat.delete("/terms/{school.term}").status() == 204
-    expect shown_on("01-21").schedule == "no_school"
+    expect shown_on(january(21)).schedule == "no_school"
     expect news(ann.get("{changes}?since={seen}&from=2030-01-19")) == ["21 regular>no_school"]
 
     expect school.pat.post("/terms", term_from("01-21").replace("03-01", "01-22")).status() == 201
@@ -1185,9 +1208,9 @@ test "a new term is news only on the date whose make-up day was called off" with
   with_server(() => {
     school = open_school(winter)
     (ann, changes) = family_of(kim_without_courses)
-    expect school.publish(in_2030("closure", "01-08") + make_up("01-22", "01-08"), "skip").status()
+    expect school.publish([closure(january(8)), make_up(january(22), january(8))], "skip").status()
       == 200
-    seen = school.publish(in_2030("closure", "01-22"), "skip").int_at("revision")
+    seen = school.publish([closure(january(22))], "skip").int_at("revision")
     expect school.pat.post("/terms", term_from("01-21")).status() == 201
     expect news(ann.get("{changes}?since={seen}")) == ["22 no_school>regular"]
     expect news(ann.get(changes)) == ["08 regular>closed"]
@@ -1199,13 +1222,13 @@ test "a make-up day after the term's end goes by its own term's periods" with sc
     var school = open_school(winter)
     (ann, changes) = family_of(sam)
     school.term = school.pat.post("/terms", renamed_term()).text_at("id")
-    snow = in_2030("closure", "02-05") + make_up("02-18", "02-05")
+    snow = [closure(february(5)), make_up(february(18), february(5))]
     seen = school.publish(snow, "skip").int_at("revision")
     classes = ann.get("{changes}?from=2030-02-18").json_at("days.0.now.blocks")
     expect json.decode<List<ShownBlock>>(classes).filter_map(block => block.name) == ["P3", "P4"]
 
     // That's still so once the day and its term are gone, and another term has the date.
-    expect school.publish(in_2030("closure", "02-18"), "skip").status() == 200
+    expect school.publish([closure(february(18))], "skip").status() == 200
     expect school.pat.delete("/terms/{school.term}").status() == 204
     expect school.pat.post("/terms", term_from("02-18")).status() == 201
     expect ann.get("{changes}?since={seen}&from=2030-02-18").json_at("days.0.was.blocks") == classes
@@ -1227,19 +1250,6 @@ test "every student is told when a term is set up again with another last bell" 
   })
 }
 
-fn dismissal(date: Str, end: Str) -> List<Text> {
-  [`{"kind":"early_dismissal","date":"2030-` + date + `","end":"` + end + `"}`]
-}
-
-fn late_start(date: Str, start: Str) -> List<Text> {
-  [`{"kind":"late_start","date":"2030-` + date + `","start":"` + start + `"}`]
-}
-
-fn rally(date: Str, start: Str, end: Str) -> List<Text> {
-  times = `"start":"` + start + `","end":"` + end + `"`
-  [`{"kind":"assembly","date":"2030-` + date + `","name":"Rally",` + times + `}`]
-}
-
 // Writes each class, lunch and assembly as in "3 08:00-11:10".
 fn ShownDay.times(self) -> Text {
   @blocks.filter_map(block => block.name.map(name => "{name} {block.start}-{block.end}")).join(", ")
@@ -1251,13 +1261,13 @@ test "an early dismissal shortens its day alone, and every student is shown it" 
     school = open_school(winter)
     (ann, sams) = family_of(sam)
     kims = "/students/{ann.post("/students", kim_without_courses).text_at("id")}/changes"
-    seen = school.oli.get("{school.draft(dismissal("01-08", "13:30"))}/comparison")
-    published = school.publish(dismissal("01-08", "13:30"), recovery)
+    seen = school.oli.get("{school.draft([dismissal(january(8), "13:30")])}/comparison")
+    published = school.publish([dismissal(january(8), "13:30")], recovery)
     expect dates_at(published, "changed_dates") == "01-08"
 
     kill()
     start([])
-    stormy = shown_on("01-08")
+    stormy = shown_on(january(8))
     expect stormy.schedule == "early_dismissal" and school.owed() == ""
     expect stormy.times() == "3 08:00-11:10, Lunch 11:15-11:45, 4 11:50-13:30"
     expect stormy.blocks.last()?.name == "4"
@@ -1278,54 +1288,54 @@ test "an early dismissal shortens its day alone, and every student is shown it" 
 
 test "a second early dismissal replaces the first" with scenarios {
   with_server(() => {
-    changes = dismissal("01-08", "13:30") + dismissal("01-08", "14:00")
+    changes = [dismissal(january(8), "13:30"), dismissal(january(8), "14:00")]
     expect open_school(winter).publish(changes, "skip").int_at("teaching.gap") == 250
-    expect shown_on("01-08").times() == "3 08:00-11:10, Lunch 11:15-11:45, 4 11:50-14:00"
+    expect shown_on(january(8)).times() == "3 08:00-11:10, Lunch 11:15-11:45, 4 11:50-14:00"
   })
 }
 
 test "a day's schedule joins its late start, early dismissal and assembly" with scenarios {
-  (late, early) = (late_start("01-08", "09:00"), dismissal("01-08", "14:00"))
-  assembly = rally("01-08", "13:30", "14:00")
+  (late, early) = (late_start(january(8), "09:00"), dismissal(january(8), "14:00"))
+  assembly = rally(january(8), "13:30", "14:00")
   with_server(() => {
     school = open_school(winter)
-    expect school.publish(late + early + assembly, "skip").status() == 200
-    expect shown_on("01-08").schedule == "late_start_and_early_dismissal_and_assembly"
-    expect shown_on("01-08").times()
+    expect school.publish([late, early, assembly], "skip").status() == 200
+    expect shown_on(january(8)).schedule == "late_start_and_early_dismissal_and_assembly"
+    expect shown_on(january(8)).times()
       == "3 09:00-11:10, Lunch 11:15-11:45, 4 11:50-13:25, Rally 13:30-14:00"
 
-    (changes, schedule) = each(
-      (early + late, "late_start_and_early_dismissal"),
-      (assembly + early, "early_dismissal_and_assembly"),
-      (assembly + late, "late_start_and_assembly"),
+    (first, second, schedule) = each(
+      (early, late, "late_start_and_early_dismissal"),
+      (assembly, early, "early_dismissal_and_assembly"),
+      (assembly, late, "late_start_and_assembly"),
     )
 
-    expect school.publish(in_2030("regular", "01-08") + changes, "skip").status() == 200
-    expect shown_on("01-08").schedule == schedule
+    expect school.publish([regular(january(8)), first, second], "skip").status() == 200
+    expect shown_on(january(8)).schedule == schedule
   })
 }
 
 test "an early dismissal stays on its date when the rotation is pushed" with scenarios {
   with_server(() => {
     school = open_school(winter)
-    expect school.publish(dismissal("01-08", "13:30"), "skip").status() == 200
-    expect school.publish(in_2030("closure", "01-07"), "push").json_at("teaching.minutes")
+    expect school.publish([dismissal(january(8), "13:30")], "skip").status() == 200
+    expect school.publish([closure(january(7))], "push").json_at("teaching.minutes")
       == `{"1":570,"2":480,"3":570,"4":570,"5":570,"6":570}`
-    expect shown_on("01-08").times() == "1 08:00-11:10, Lunch 11:15-11:45, 2 11:50-13:30"
-    expect school.letters() == "-ABCABCABC" and shown_on("01-09").schedule == "regular"
+    expect shown_on(january(8)).times() == "1 08:00-11:10, Lunch 11:15-11:45, 2 11:50-13:30"
+    expect school.letters() == "-ABCABCABC" and shown_on(january(9)).schedule == "regular"
   })
 }
 
 test "an early dismissal has to be early, on an open day, and leave room for everything"
     with scenarios {
-  (early, late) = (dismissal("01-08", "13:30"), late_start("01-08", "10:45"))
-  assembly = rally("01-08", "13:00", "14:00")
-  cases: List<(List<Text>, Text)> = [
-    (dismissal("01-08", "15:00"), "not_early"),
-    (in_2030("closure", "01-08") + early, "closed_day"),
-    (early + assembly, "outside_the_day"),
-    (assembly + early, "outside_the_day"),
-    (late + dismissal("01-08", "12:54"), "day_too_short"),
+  (early, late) = (dismissal(january(8), "13:30"), late_start(january(8), "10:45"))
+  assembly = rally(january(8), "13:00", "14:00")
+  cases: List<(List<Change>, Text)> = [
+    ([dismissal(january(8), "15:00")], "not_early"),
+    ([closure(january(8)), early], "closed_day"),
+    ([early, assembly], "outside_the_day"),
+    ([assembly, early], "outside_the_day"),
+    ([late, dismissal(january(8), "12:54")], "day_too_short"),
   ]
 
   with_server(() => {
@@ -1334,8 +1344,8 @@ test "an early dismissal has to be early, on an open day, and leave room for eve
       expect refusal_on(school.try_draft(changes)) == "409 {reason} 01-08"
     }
 
-    expect school.publish(late + dismissal("01-08", "12:55"), "skip").status() == 200
-    expect shown_on("01-08").times() == "Lunch 11:15-11:45, 3 11:50-12:20, 4 12:25-12:55"
+    expect school.publish([late, dismissal(january(8), "12:55")], "skip").status() == 200
+    expect shown_on(january(8)).times() == "Lunch 11:15-11:45, 3 11:50-12:20, 4 12:25-12:55"
   })
 }
 
@@ -1343,17 +1353,20 @@ test "an early dismissal can't drop a lunch or cut it short" with scenarios {
   with_server(() => {
     school = open_school(winter)
     for end in ["09:05", "11:15", "11:44"] {
-      expect refusal_on(school.try_draft(dismissal("01-08", end))) == "409 outside_the_day 01-08"
+      expect refusal_on(school.try_draft([dismissal(january(8), end)]))
+        == "409 outside_the_day 01-08"
     }
 
     // These would be refused even if it could.
-    no_morning = late_start("01-08", "10:30") + dismissal("01-08", "11:44")
-    for changes in ["00:00", "08:00", "09:04"].map(end => dismissal("01-08", end)) + [no_morning] {
-      expect refusal_on(school.try_draft(changes)) == "409 day_too_short 01-08"
+    for end in ["00:00", "08:00", "09:04"] {
+      expect refusal_on(school.try_draft([dismissal(january(8), end)])) == "409 day_too_short 01-08"
     }
 
-    expect school.publish(dismissal("01-08", "11:45"), "skip").status() == 200
-    expect shown_on("01-08").times() == "3 08:00-09:33, 4 09:38-11:10, Lunch 11:15-11:45"
+    no_morning = [late_start(january(8), "10:30"), dismissal(january(8), "11:44")]
+    expect refusal_on(school.try_draft(no_morning)) == "409 day_too_short 01-08"
+
+    expect school.publish([dismissal(january(8), "11:45")], "skip").status() == 200
+    expect shown_on(january(8)).times() == "3 08:00-09:33, 4 09:38-11:10, Lunch 11:15-11:45"
   })
 }
 
@@ -1362,21 +1375,21 @@ test "an exam day, or one that has begun, can't be dismissed early" with scenari
     wait_until("2030-01-08T07:59:00-06:00")
     school = open_school(winter.replace("01-07", "01-08"))
     expect school.pat.put("/exams/2030-01-09", "").status() == 204
-    expect refusal_on(school.try_draft(dismissal("01-09", "13:30"))) == "409 exam_day 01-09"
-    expect school.try_draft(dismissal("01-08", "13:30")).status() == 201
+    expect refusal_on(school.try_draft([dismissal(january(9), "13:30")])) == "409 exam_day 01-09"
+    expect school.try_draft([dismissal(january(8), "13:30")]).status() == 201
     wait(1m)
-    expect refusal_on(school.try_draft(dismissal("01-08", "13:30"))) == "409 past_day 01-08"
+    expect refusal_on(school.try_draft([dismissal(january(8), "13:30")])) == "409 past_day 01-08"
   })
 }
 
 test "a make-up day can be dismissed early" with scenarios {
   with_server(() => {
     school = open_school(winter)
-    published = school.publish(saturday_for_the_8th() + dismissal("01-12", "13:30"), "skip")
+    published = school.publish(saturday_for_the_8th() + [dismissal(january(12), "13:30")], "skip")
     expect published.int_at("teaching.minutes.4") == 480 and school.owed() == ""
-    saturday = shown_on("01-12")
+    saturday = shown_on(january(12))
     expect saturday.schedule == "early_dismissal" and saturday.rotation_day == "B"
-    expect saturday.makes_up == "2030-01-08"
+    expect saturday.makes_up == january(8)
   })
 }
 
@@ -1384,9 +1397,9 @@ test "a family that saw an early dismissal is told when it's called off" with sc
   with_server(() => {
     school = open_school(winter)
     (ann, changes) = family_of(kim_without_courses)
-    seen = school.publish(dismissal("01-08", "13:30"), "skip").int_at("revision")
-    expect school.publish(in_2030("regular", "01-08"), "skip").int_at("teaching.gap") == 190
-    expect shown_on("01-08").blocks.last()?.end == "15:00"
+    seen = school.publish([dismissal(january(8), "13:30")], "skip").int_at("revision")
+    expect school.publish([regular(january(8))], "skip").int_at("teaching.gap") == 190
+    expect shown_on(january(8)).blocks.last()?.end == "15:00"
     expect news(ann.get("{changes}?since={seen}")) == ["08 early_dismissal>regular"]
     expect news(ann.get(changes)) == []
   })
@@ -1416,7 +1429,7 @@ test "a family that edits its courses is shown what had already changed for the 
     expect reply.json_at("days.0.now.blocks")
       == `[{"start":"11:50","end":"15:00","kind":"class","name":"1","course":"Chemistry"}]`
 
-    expect school.publish(in_2030("closure", "01-09"), "skip").int_at("revision") == 3
+    expect school.publish([closure(january(9))], "skip").int_at("revision") == 3
     expect changed_dates(ann.get("{changes}?since=2")) == "07 09"
     expect changed_dates(ann.get("{changes}?since=3")) == ""
   })
@@ -1428,7 +1441,7 @@ test "only a change of periods brings days up again, and only for that student" 
     (ann, changes) = family_of(sam)
     student = changes.trim_suffix("/changes")
     kim = ann.post("/students", taking(["3"], "Kim")).text_at("id")
-    expect school.publish(in_2030("closure", "01-08"), "skip").int_at("revision") == 2
+    expect school.publish([closure(january(8))], "skip").int_at("revision") == 2
 
     expect ann.put(student, taking(["3"], "Samuel", "Art")).status() == 200
     expect news(ann.get("{changes}?since=2")) == []
@@ -1443,11 +1456,11 @@ test "an edit brings a day up as its term was last set up, unless it has changed
   with_server(() => {
     var school = open_school(winter)
     (ann, changes) = family_of(sam)
-    expect school.publish(in_2030("closure", "01-07"), "skip").status() == 200
+    expect school.publish([closure(january(7))], "skip").status() == 200
     expect school.pat.delete("/terms/{school.term}").status() == 204
     school.term = school.pat.post("/terms", winter.replace("15:00", "14:45")).text_at("id")
-    seen = school.publish(saturday_for_the_8th() + late_start("01-09", "09:00"), "skip")
-    expect school.publish(in_2030("closure", "01-09"), "skip").status() == 200
+    seen = school.publish(saturday_for_the_8th() + [late_start(january(9), "09:00")], "skip")
+    expect school.publish([closure(january(9))], "skip").status() == 200
     expect ann.put(changes.trim_suffix("/changes"), taking(["1"])).status() == 200
 
     reply = ann.get("{changes}?since={seen.int_at("revision")}")
@@ -1461,21 +1474,21 @@ test "an edit brings a day up as its term was last set up, unless it has changed
 // Winter, with January 8 published as skipped.
 fn school_that_skipped_the_8th() -> School {
   school = open_school(winter)
-  expect school.letters_after(in_2030("closure", "01-08"), "skip") == "A-CABCABCA"
+  expect school.letters_after([closure(january(8))], "skip") == "A-CABCABCA"
   school
 }
 
 test "a push takes in a skipped day that its draft closes again" with scenarios {
   (recovery, letters) = each(("push", "A--BCABCAB"), ("skip", "A--ABCABCA"))
   with_server(() => {
-    storm = in_2030("closure", "01-08") + in_2030("closure", "01-09")
+    storm = [closure(january(8)), closure(january(9))]
     expect school_that_skipped_the_8th().letters_after(storm, recovery) == letters
   })
 }
 
 test "a skipped day that's pushed is a changed day, but isn't itself news" with scenarios {
-  closure = in_2030("closure", "01-08")
-  changes = each(closure, in_2030("regular", "01-08") + closure)
+  snow = closure(january(8))
+  changes: List<Change> = if each(false, true) { [regular(january(8)), snow] } else { [snow] }
   with_server(() => {
     school = school_that_skipped_the_8th()
     (ann, sams) = family_of(sam)
@@ -1490,19 +1503,18 @@ test "a skipped day that's pushed is a changed day, but isn't itself news" with 
       expect refusal(school.publish(changes, recovery)) == "409 no_change"
     }
 
-    expect school.letters_after(in_2030("regular", "01-08"), "push") == "ABCABCABCA"
+    expect school.letters_after([regular(january(8))], "push") == "ABCABCABCA"
   })
 }
 
 test "a skipped day isn't pushed while it's made up, or once it's past" with scenarios {
-  closure = in_2030("closure", "01-08")
   with_server(() => {
     wait_until("2030-01-08T07:00:00-06:00")
     school = open_school(winter.replace("01-07", "01-08"))
     expect school.publish(saturday_for_the_8th(), "skip").status() == 200
 
     wait_until("2030-01-08T23:59:00-06:00")
-    draft = school.draft(closure)
+    draft = school.draft([closure(january(8))])
     expect refusal_on(school.pat.post("{draft}/publish", school.decision(draft, "push")))
       == "409 made_up 01-08"
     wait(1m)
@@ -1512,18 +1524,19 @@ test "a skipped day isn't pushed while it's made up, or once it's past" with sce
 }
 
 test "one draft calls off a skipped day's make-up day, and then pushes that day" with scenarios {
-  (closure, call_off) = (in_2030("closure", "01-08"), in_2030("closure", "01-12"))
+  (snow, call_off) = (closure(january(8)), closure(january(12)))
+  too_soon: List<List<Change>> = [[snow], [snow, call_off]]
   with_server(() => {
     school = school_that_skipped_the_8th()
-    expect school.publish(make_up("01-12", "01-08"), "skip").status() == 200
-    for changes in [closure, closure + call_off] {
+    expect school.publish([make_up(january(12), january(8))], "skip").status() == 200
+    for changes in too_soon {
       seen = school.oli.get("{school.draft(changes)}/comparison")
       expect seen.int_at("refused.size") == 1 and seen.text_at("refused.0.recovery") == "push"
       expect seen.text_at("refused.0.error") == "made_up"
       expect seen.text_at("refused.0.date") == "2030-01-08"
     }
 
-    expect school.letters_after(call_off + closure, "push") == "A-BCABCABC"
+    expect school.letters_after([call_off, snow], "push") == "A-BCABCABC"
   })
 }
 
@@ -1549,8 +1562,7 @@ data ShownSwap is Json { date: Text, periods: List<Text> }
 test "when it takes two swaps to narrow the gap, they're suggested as a pair" with scenarios {
   with_server(() => {
     school = open_school(six_of_eight)
-    draft =
-      school.draft(["01-07", "01-08", "01-11", "01-14"].flat_map(date => in_2030("closure", date)))
+    draft = school.draft([7, 8, 11, 14].map(date => closure(january(date))))
     seen = school.oli.get("{draft}/comparison")
     expect seen.json_at("options.0.suggested_swaps") == "[]"
     expect seen.int_at("options.0.teaching.gap") == 120
@@ -1586,12 +1598,12 @@ test "a gap that can't be narrowed gets no pair" with scenarios {
 data ShownBlock is Json { start: Text, end: Text, kind: Text, name: Text? }
 
 data ShownDay is Json {
-  date: Text,
+  date: Date,
   schedule: Text,
   rotation_day: Text?,
   swapped: Bool,
   exam: Bool,
-  makes_up: Text?,
+  makes_up: Date?,
   blocks: List<ShownBlock>,
 }
 
@@ -1635,12 +1647,16 @@ fn ShownDay.for_sam(self, periods: [Text]) -> ToldDay {
 type DayIndex = Int where 0 <= it < 10
 type WaitHours = Int where 0 <= it <= 40
 
-table Mishap | kind: Str         | more: Str {
-  snow       | "closure"         | ""
-  fog        | "late_start"      | `,"start":"10:00"`
-  rally      | "assembly"        | `,"name":"Rally","start":"13:00","end":"13:30"`
-  storm      | "early_dismissal" | `,"end":"13:30"`
-  thaw       | "regular"         | ""
+type Mishap = snow | fog | rally | storm | thaw
+
+fn Mishap.on(self, date: Date) -> Change {
+  match self {
+    :snow => closure(date)
+    :fog => late_start(date, "10:00")
+    :rally => rally(date, "13:00", "13:30")
+    :storm => dismissal(date, "13:30")
+    :thaw => regular(date)
+  }
 }
 
 type Mishaps = List<(DayIndex, Mishap)> where it.size <= 3
@@ -1653,16 +1669,13 @@ type Steps = List<Step> where it.size <= 12
 
 // Returns the calendar that was previewed if that was published, and otherwise the one from before.
 fn School.try_plan(self, plan: Plan, before: [ShownDay]) -> List<ShownDay> {
-  drafted = @try_draft(plan.mishaps.map(((i, mishap)) => {
-    change(mishap.kind, before[i].date[8..].to_int() else panic("that's a date"), mishap.more)
-  }))
-
+  drafted = @try_draft(plan.mishaps.map(((i, mishap)) => mishap.on(before[i].date)))
   if drafted.status() == 409 { return before }
 
   draft = "/drafts/{drafted.text_at("id")}"
   recovery = if plan.pushes { "push" } else { "skip" }
   swaps = if plan.swapped is some(i) {
-    `[{"date":"` + before[i].date + `","periods":["3","2"]}]`
+    `[{"date":"` + "{before[i].date}" + `","periods":["3","2"]}]`
   } else {
     "[]"
   }
@@ -1722,7 +1735,9 @@ fn School.live_through(self, steps: [Step]) {
   for revision, seen in by_revision {
     var dates = List<Text>()
     for i, shown in calendar {
-      if shown.for_sam(periods) != seen[i].for_sam(periods) { dates.push(shown.date[8..]) }
+      if shown.for_sam(periods) != seen[i].for_sam(periods) {
+        dates.push(shown.date.day.zero_pad(2))
+      }
     }
 
     expect changed_dates(ann.get("{changes}&since={revision}")) == dates.join(" ")
@@ -1739,11 +1754,11 @@ test "all term, only what's previewed is published, fixed days stay, and a famil
 // In the next test, a family knows only what its student's changes tell it. It reads them a page at
 // a time, while the schedule goes on changing.
 data ToldDay { first_bell: Text? = none, last_bell: Text? = none, blocks: List<ShownBlock> }
-data ToldChange { date: Text, was: ToldDay, now: ToldDay }
+data ToldChange { date: Date, was: ToldDay, now: ToldDay }
 data ToldPage is Json { revision: Int, days: List<ToldChange>, next: Text? }
 
 // Sam's open days, by their dates.
-type Diary = Map<Text, ToldDay>
+type Diary = Map<Date, ToldDay>
 
 fn School.diary(self) -> Diary {
   if not @has_term() { return Map() }
@@ -1791,17 +1806,17 @@ table SpareDate | day: Int {
 
 // Whether this change closes a day that's skipped and made up. The calendar doesn't say how a day
 // was closed, but only a skipped day's make-up day can be called off with a skip.
-fn School.closes_a_made_up_skip(self, first: Str) -> Bool {
-  make_up_day = @calendar().first_where(shown => {
-    shown.makes_up is some(lost) and first == `{"kind":"closure","date":"` + lost + `"}`
-  }) else return false
+fn School.closes_a_made_up_skip(self, first: Change) -> Bool {
+  make_up_day = @calendar()
+      .first_where(shown => { shown.makes_up is some(lost) and first == closure(lost) })
+    else return false
 
-  call_off = @draft([`{"kind":"closure","date":"` + make_up_day.date + `"}`])
+  call_off = @draft([closure(make_up_day.date)])
   @oli.post("{call_off}/preview", `{"recovery":"skip"}`).status() == 200
 }
 
 // Publishes the changes, unless they're refused.
-fn School.try_publish(self, changes: [Text], pushes: Bool) {
+fn School.try_publish(self, changes: [Change], pushes: Bool) {
   drafted = @try_draft(changes)
   if drafted.status() == 409 { return }
 
@@ -1836,10 +1851,9 @@ fn School.be_followed(edit self, turns: [Turn]) {
         _ = @try_plan(Plan { mishaps: [(i, mishap)], pushes, swapped: none, delay: 0 }, @calendar())
       }
       :makes_up(i, spare, pushes) => if @calendar().get(i) is some(lost) {
-        closure = `{"kind":"closure","date":"` + lost.date + `"}`
-        @try_publish([closure, change("make_up", spare.day, `,"for":"` + lost.date + `"`)], pushes)
+        @try_publish([closure(lost.date), make_up(march(spare.day), lost.date)], pushes)
       }
-      :calls_off(spare) => if @has_term() { @try_publish([change("closure", spare.day)], true) }
+      :calls_off(spare) => if @has_term() { @try_publish([closure(march(spare.day))], true) }
       :deletes_the_term(redo) => {
         if @has_term() { expect @pat.delete("/terms/{@term}").status() == 204 }
         if redo is some(how) {
@@ -2002,8 +2016,8 @@ fn with_school(scene: fn()) { with_school_in(spring, scene) }
 fn with_school_in(term: Str, scene: fn()) {
   with_server(() => {
     school = open_school(term)
-    expect school.publish([change("closure", 9)], "push").status() == 200
-    expect school.publish([change("closure", 19)], "skip").status() == 200
+    expect school.publish([closure(march(9))], "push").status() == 200
+    expect school.publish([closure(march(19))], "skip").status() == 200
     expect school.pat.put("/exams/2027-03-18", "").status() == 204
     scene()
   })
@@ -2022,12 +2036,12 @@ fn set_up_family(name: Str) -> Customer {
   // The access test makes up each kind of change from the first date, start and end that it finds
   // here. So that date is a make-up day, and those times suit each kind.
   changes = [
-    change("make_up", 20, `,"for":"2027-03-19"`),
-    change("late_start", 10, `,"start":"10:00"`),
-    change("assembly", 11, `,"name":"Rally","start":"10:00","end":"10:30"`),
-    change("regular", 12),
-    change("closure", 15),
-    change("early_dismissal", 17, `,"end":"14:00"`),
+    make_up(march(20), march(19)),
+    late_start(march(10), "10:00"),
+    rally(march(11), "10:00", "10:30"),
+    regular(march(12)),
+    closure(march(15)),
+    dismissal(march(17), "14:00"),
   ]
 
   draft = school.draft(changes)
