@@ -328,6 +328,10 @@ fn rally(date: Date, start: Str, end: Str) -> Change {
 
 fn make_up(date: Date, lost: Date) -> Change { Change { kind: "make_up", date, lost } }
 
+data Swap is Json { date: Date, periods: List<Text> }
+
+fn swap_on(date: Date, periods: [Text]) -> Swap { Swap { date, periods } }
+
 fn School.try_draft(self, changes: [Change]) -> Reply {
   body = `{"term":"` + @term + `","title":"Snow","changes":` + json.encode(changes) + `}`
   @oli.post("/drafts", body)
@@ -413,13 +417,13 @@ test "a comparison shows what skipping and pushing would cost each period" with 
 test "a preview judges swaps of the office's own" with scenarios {
   with_server(() => {
     school = open_school()
-    preview = "{school.draft([closure(march(9))])}/preview"
-    body = `{"recovery":"skip","swaps":[{"date":"2027-03-10","periods":["2","1"]}]}`
-    reply = school.oli.post(preview, body)
+    draft = school.draft([closure(march(9))])
+    reply = school.preview(draft, "skip", [swap_on(march(10), ["2", "1"])])
     expect reply.json_at("options.0.swaps")
       == `[{"date":"2027-03-10","periods":["2","1"],"gap_before":350,"gap_after":525,"fairer":false}]`
     expect reply.json_at("options.0.changed_days.1.swapped") == "true"
-    expect refusal(school.oli.post(preview, body.replace("03-10", "03-09"))) == "409 closed_day"
+    expect refusal(school.preview(draft, "skip", [swap_on(march(9), ["2", "1"])]))
+      == "409 closed_day"
   })
 }
 
@@ -429,8 +433,8 @@ test "a preview judges each swap given those before it" with scenarios {
     draft = school.draft([closure(march(9)), closure(march(12))])
 
     // Either swap alone would be fairer, but after the first, the second goes too far.
-    swaps = `[{"date":"2027-03-08","periods":["1","3"]},{"date":"2027-03-11","periods":["1","3"]}]`
-    reply = school.oli.post("{draft}/preview", `{"recovery":"skip","swaps":` + swaps + `}`)
+    swaps = [swap_on(march(8), ["1", "3"]), swap_on(march(11), ["1", "3"])]
+    reply = school.preview(draft, "skip", swaps)
     expect reply.json_at("options.0.swaps")
       == `[{"date":"2027-03-08","periods":["1","3"],"gap_before":525,"gap_after":175,"fairer":true},`
         + `{"date":"2027-03-11","periods":["1","3"],"gap_before":175,"gap_after":175,"fairer":false}]`
@@ -453,21 +457,26 @@ test "a comparison says why a draft can no longer be carried out" with scenarios
   })
 }
 
-// The body that publishes a draft as it compares right now.
-fn School.decision(self, draft: Str, recovery: Str, swaps: Str = "[]") -> Text {
-  seen = @pat.get("{draft}/comparison")
-  `{"recovery":"`
-    + recovery
-    + `","swaps":`
-    + swaps
-    + `,"revision":`
-    + seen.json_at("revision")
-    + `,"draft_version":`
-    + seen.json_at("draft_version")
-    + `}`
+// A preview needs only the recovery. What's none is left out.
+data Choice is Json {
+  recovery: Text,
+  swaps: List<Swap>?,
+  revision: Int? = none,
+  draft_version: Int? = none,
 }
 
-fn School.publish(self, changes: [Change], recovery: Str, swaps: Str = "[]") -> Reply {
+fn School.preview(self, draft: Str, recovery: Str, swaps: List<Swap>? = none) -> Reply {
+  @oli.post("{draft}/preview", json.encode(Choice { recovery, swaps }))
+}
+
+// The body that publishes a draft as it compares right now.
+fn School.decision(self, draft: Str, recovery: Str, swaps: [Swap] = []) -> Text {
+  seen = @pat.get("{draft}/comparison")
+  (revision, draft_version) = (seen.int_at("revision"), seen.int_at("draft_version"))
+  json.encode(Choice { recovery, swaps: copy swaps, revision, draft_version })
+}
+
+fn School.publish(self, changes: [Change], recovery: Str, swaps: [Swap] = []) -> Reply {
   draft = @draft(changes)
   @pat.post("{draft}/publish", @decision(draft, recovery, swaps))
 }
@@ -487,9 +496,8 @@ test "the principal publishes exactly the days that were previewed" with scenari
     school = open_school()
     draft = school.draft([closure(march(9)), late_start(march(10), "10:00")])
     recovery = each("skip", "push")
-    swaps = `[{"date":"2027-03-16","periods":["3","2"]}]`
-    choice = `{"recovery":"` + recovery + `","swaps":` + swaps + `}`
-    preview = school.pat.post("{draft}/preview", choice)
+    swaps = [swap_on(march(16), ["3", "2"])]
+    preview = school.pat.post("{draft}/preview", json.encode(Choice { recovery, swaps }))
     decision = school.decision(draft, recovery, swaps)
     expect school.oli.post("{draft}/publish", decision).status() == 403
 
@@ -520,12 +528,8 @@ test "publishing suggestions from the top gives the gap that was promised" with 
     expect count == 2
 
     taken = each(1, 2)
-    swaps = List.filled_by(taken, i => {
-      at = "options.0.suggested_swaps.{i}"
-      `{"date":` + seen.json_at("{at}.date") + `,"periods":` + seen.json_at("{at}.periods") + `}`
-    })
-
-    decision = school.decision(draft, "skip", "[{swaps.join(",")}]")
+    swaps = json.decode<List<Swap>>(seen.json_at("options.0.suggested_swaps"))
+    decision = school.decision(draft, "skip", swaps[..taken])
     expect school.pat.post("{draft}/publish", decision).status() == 200
     saved = school.oli.get("{school.draft([])}/comparison")
     expect saved.int_at("published.gap")
@@ -539,8 +543,8 @@ test "publishing suggestions from the top gives the gap that was promised" with 
 test "a swap that was published moves with its rotation day in a later push" with scenarios {
   with_server(() => {
     school = open_school()
-    swap = `[{"date":"2027-03-10","periods":["3","1"]}]`
-    expect school.publish([], "skip", swap).status() == 200
+    swaps = [swap_on(march(10), ["3", "1"])]
+    expect school.publish([], "skip", swaps).status() == 200
     swapped = anonymous().get("/days/2027-03-10").body
 
     expect school.publish([closure(march(each(9, 10)))], "push").status() == 200
@@ -592,7 +596,7 @@ test "calling off a push restores the term's end behind a skipped closure" with 
 test "a swap that's pushed past the term's end comes back in its turn" with scenarios {
   with_server(() => {
     school = open_school(winter)
-    expect school.publish([], "skip", `[{"date":"2030-01-18","periods":["3","5"]}]`).status() == 200
+    expect school.publish([], "skip", [swap_on(january(18), ["3", "5"])]).status() == 200
     swapped = school.calendar()
     expect swapped[9].blocks.filter_map(block => block.name) == ["3", "Lunch", "5"]
 
@@ -635,7 +639,7 @@ test "a term and each option list the closed dates that are owed, earliest first
     draft = school.draft([closure(january(8))])
     seen = school.oli.get("{draft}/comparison")
     for i in 0..2 { expect dates_at(seen, "options.{i}.owed") == "01-08 01-15" }
-    preview = school.oli.post("{draft}/preview", `{"recovery":"push"}`)
+    preview = school.preview(draft, "push")
     expect dates_at(preview, "options.0.owed") == "01-08 01-15" and school.owed() == "01-15"
   })
 }
@@ -804,7 +808,7 @@ test "a family sees just the days that changed for its student" with scenarios {
     expect changed_dates(ann.get(changes)) == ""
 
     // Sam only takes period 3, so the second swap is nothing to him.
-    swaps = `[{"date":"2027-03-11","periods":["1","3"]},{"date":"2027-03-16","periods":["2","1"]}]`
+    swaps = [swap_on(march(11), ["1", "3"]), swap_on(march(16), ["2", "1"])]
     expect school.publish([closure(march(9))], "skip", swaps).status() == 200
     reply = ann.get(changes)
     expect changed_dates(reply) == "09 11"
@@ -893,7 +897,7 @@ test "an ordinary new term isn't a change" with scenarios {
 
 // Like Winter, but in February, and with its periods called P1 to P6.
 fn renamed_term() -> Text {
-  var term = winter.replace("01-07", "02-04").replace("01-18", "02-15")
+  var term = winter_between("02-04", "02-15")
   for i in 1..=6 { term = term.replace("\"{i}\"", "\"P{i}\"") }
   term
 }
@@ -977,7 +981,7 @@ test "making up a pushed day on a holiday pulls the later days back, around an e
 test "a skipped day's make-up day has its swap, and a push steps over it" with scenarios {
   with_server(() => {
     school = open_school(winter)
-    expect school.publish([], "skip", `[{"date":"2030-01-08","periods":["3","5"]}]`).status() == 200
+    expect school.publish([], "skip", [swap_on(january(8), ["3", "5"])]).status() == 200
     expect school.publish(saturday_for_the_8th(), "skip").status() == 200
     saturday = shown_on(january(12))
     expect saturday.rotation_day == "B" and saturday.swapped and saturday.classes() == ["3", "5"]
@@ -1009,8 +1013,8 @@ test "a called-off make-up day's swap moves on if the lost day was pushed, and g
   recovery = each("skip", "push")
   with_server(() => {
     school = open_school(winter)
-    swap = `[{"date":"2030-01-12","periods":["1","3"]}]`
-    expect school.publish(saturday_for_the_8th(), recovery, swap).status() == 200
+    swaps = [swap_on(january(12), ["1", "3"])]
+    expect school.publish(saturday_for_the_8th(), recovery, swaps).status() == 200
     expect school.publish([closure(january(12))], "push").status() == 200
     swapped = school.calendar().filter(shown => shown.swapped)
     expect swapped.map(shown => "{shown.date} {shown.classes().join(" ")}").join(",")
@@ -1071,9 +1075,9 @@ test "a make-up day can have a late start and a pin, and stays one when it's mad
   })
 }
 
-// Like Winter, but from this date in 2030 until March.
-fn term_from(first_day: Str) -> Text {
-  winter.replace("01-18", "03-01").replace("01-07", first_day)
+// Like Winter, but between these dates in 2030.
+fn winter_between(first_day: Str, last_day: Str) -> Text {
+  winter.replace("01-18", last_day).replace("01-07", first_day)
 }
 
 test "pushed days come back after the term's end, and the term holds those dates" with scenarios {
@@ -1092,12 +1096,12 @@ test "pushed days come back after the term's end, and the term holds those dates
     start([])
     expect school.letters() == "A--BCABCAB[C][A]" and school.owed() == ""
     expect anonymous().get("/terms/{school.term}").text_at("term.last_day") == "2030-01-18"
-    weekend = term_from("01-19").replace("03-01", "01-21")
-    for term in [term_from("01-22"), weekend] {
+    weekend = winter_between("01-19", "01-21")
+    for term in [winter_between("01-22", "03-01"), weekend] {
       expect refusal(school.pat.post("/terms", term)) == "409 terms_overlap"
     }
 
-    expect school.pat.post("/terms", term_from("01-23")).status() == 201
+    expect school.pat.post("/terms", winter_between("01-23", "03-01")).status() == 201
     expect school.letters() == "A--BCABCAB[C][A]"
   })
 }
@@ -1107,7 +1111,7 @@ test "a make-up day is within 28 days of the term's end, and before the next ter
     school = open_school(winter)
     expect school.publish([closure(january(8))], "skip").status() == 200
     draft = school.draft([make_up(february(15), january(8))])
-    expect school.pat.post("/terms", term_from("02-04")).status() == 201
+    expect school.pat.post("/terms", winter_between("02-04", "03-01")).status() == 201
     expect refusal_on(school.pat.post("{draft}/publish", school.decision(draft, "skip")))
       == "409 bad_make_up_date 02-15"
 
@@ -1121,10 +1125,7 @@ test "a make-up day is within 28 days of the term's end, and before the next ter
 }
 
 test "a make-up day is before the first of the later terms" with scenarios {
-  later = [
-    term_from("01-21").replace("03-01", "02-01"),
-    term_from("03-04").replace("03-01", "03-15"),
-  ]
+  later = [winter_between("01-21", "02-01"), winter_between("03-04", "03-15")]
   first = each(0, 1)
   with_server(() => {
     school = school_that_skipped_the_8th()
@@ -1144,7 +1145,7 @@ test "when a make-up day and a term want one date at once, only one gets it" wit
       if i == 0 {
         school.pat.post("{draft}/publish", decision)
       } else {
-        school.pat.post("/terms", term_from("01-21"))
+        school.pat.post("/terms", winter_between("01-21", "03-01"))
       }
     }))
 
@@ -1198,7 +1199,7 @@ test "deleting a term deletes its make-up days, and frees their dates" with scen
     expect shown_on(january(21)).schedule == "no_school"
     expect news(ann.get("{changes}?since={seen}&from=2030-01-19")) == ["21 regular>no_school"]
 
-    expect school.pat.post("/terms", term_from("01-21").replace("03-01", "01-22")).status() == 201
+    expect school.pat.post("/terms", winter_between("01-21", "01-22")).status() == 201
     expect news(ann.get("{changes}?since={seen}&from=2030-01-19")) == ["22 no_school>regular"]
     expect news(ann.get(changes)) == []
   })
@@ -1211,7 +1212,7 @@ test "a new term is news only on the date whose make-up day was called off" with
     expect school.publish([closure(january(8)), make_up(january(22), january(8))], "skip").status()
       == 200
     seen = school.publish([closure(january(22))], "skip").int_at("revision")
-    expect school.pat.post("/terms", term_from("01-21")).status() == 201
+    expect school.pat.post("/terms", winter_between("01-21", "03-01")).status() == 201
     expect news(ann.get("{changes}?since={seen}")) == ["22 no_school>regular"]
     expect news(ann.get(changes)) == ["08 regular>closed"]
   })
@@ -1230,7 +1231,7 @@ test "a make-up day after the term's end goes by its own term's periods" with sc
     // That's still so once the day and its term are gone, and another term has the date.
     expect school.publish([closure(february(18))], "skip").status() == 200
     expect school.pat.delete("/terms/{school.term}").status() == 204
-    expect school.pat.post("/terms", term_from("02-18")).status() == 201
+    expect school.pat.post("/terms", winter_between("02-18", "03-01")).status() == 201
     expect ann.get("{changes}?since={seen}&from=2030-02-18").json_at("days.0.was.blocks") == classes
   })
 }
@@ -1416,7 +1417,7 @@ test "a family that edits its courses is shown what had already changed for the 
   with_server(() => {
     school = open_school(winter)
     (ann, changes) = family_of(sam)
-    expect school.publish([], "skip", `[{"date":"2030-01-07","periods":["2","1"]}]`).status() == 200
+    expect school.publish([], "skip", [swap_on(january(7), ["2", "1"])]).status() == 200
     expect changed_dates(ann.get("{changes}?since=1")) == ""
     expect ann.put(changes.trim_suffix("/changes"), taking(["1"])).status() == 200
 
@@ -1557,8 +1558,6 @@ const six_of_eight = `{"name":"Winter","first_day":"2030-01-07","last_day":"2030
   + `"start":"08:00","end":"15:00","passing_minutes":5,"shortest_class_minutes":30,`
   + `"lunches":[{"name":"Lunch","start":"11:15","end":"11:45"}]}`
 
-data ShownSwap is Json { date: Text, periods: List<Text> }
-
 test "when it takes two swaps to narrow the gap, they're suggested as a pair" with scenarios {
   with_server(() => {
     school = open_school(six_of_eight)
@@ -1574,12 +1573,11 @@ test "when it takes two swaps to narrow the gap, they're suggested as a pair" wi
     expect seen.int_at("options.0.suggested_pair.size") == 2
     expect seen.json_at("options.0.suggested_pair.0.fairer") == "false"
     expect seen.int_at("options.0.suggested_pair.1.gap_after") == 0
-    expect school.oli.post("{draft}/preview", `{"recovery":"skip"}`).json_at("options.0")
-      == seen.json_at("options.0")
+    expect school.preview(draft, "skip").json_at("options.0") == seen.json_at("options.0")
 
     // A preview judges them just as they were suggested.
-    swaps = json.encode(json.decode<List<ShownSwap>>(pair))
-    taken = school.oli.post("{draft}/preview", `{"recovery":"skip","swaps":` + swaps + `}`)
+    swaps = json.decode<List<Swap>>(pair)
+    taken = school.preview(draft, "skip", swaps)
     expect taken.json_at("options.0.swaps") == pair and not taken.contains("suggested_pair")
     published = school.pat.post("{draft}/publish", school.decision(draft, "skip", swaps))
     for period in 1..=8 { expect published.int_at("teaching.minutes.{period}") == 540 }
@@ -1674,13 +1672,13 @@ fn School.try_plan(self, plan: Plan, before: [ShownDay]) -> List<ShownDay> {
 
   draft = "/drafts/{drafted.text_at("id")}"
   recovery = if plan.pushes { "push" } else { "skip" }
-  swaps = if plan.swapped is some(i) {
-    `[{"date":"` + "{before[i].date}" + `","periods":["3","2"]}]`
+  swaps: List<Swap> = if plan.swapped is some(i) {
+    [swap_on(before[i].date, ["3", "2"])]
   } else {
-    "[]"
+    []
   }
 
-  preview = @pat.post("{draft}/preview", `{"recovery":"` + recovery + `","swaps":` + swaps + `}`)
+  preview = @preview(draft, recovery, swaps)
   if preview.status() == 409 { return before }
 
   changed = json.decode<List<ShownDay>>(preview.json_at("options.0.changed_days"))
@@ -1812,7 +1810,7 @@ fn School.closes_a_made_up_skip(self, first: Change) -> Bool {
     else return false
 
   call_off = @draft([closure(make_up_day.date)])
-  @oli.post("{call_off}/preview", `{"recovery":"skip"}`).status() == 200
+  @preview(call_off, "skip").status() == 200
 }
 
 // Publishes the changes, unless they're refused.
@@ -2046,9 +2044,8 @@ fn set_up_family(name: Str) -> Customer {
 
   draft = school.draft(changes)
   _ = oli.put(draft, edited(1, "Snow", changes))
-  swap = `{"recovery":"skip","swaps":[{"date":"2027-03-16","periods":["3","2"]}]}`
   for recovery in ["skip", "push"] {
-    _ = oli.post("{draft}/preview", swap.replace("skip", recovery))
+    _ = school.preview(draft, recovery, [swap_on(march(16), ["3", "2"])])
   }
 
   Customer {
