@@ -756,14 +756,32 @@ test "a term can be deleted until it begins, unless it has an exam" with scenari
   })
 }
 
-const sam = `{"name":"Sam","courses":{"3":"Chemistry"}}`
+// A student's body, with a course of this name in each of these periods.
+fn taking(periods: [Text], name: Str = "Sam", course: Str = "Chemistry") -> Text {
+  courses = periods.map(period => "{json.quote(period)}:{json.quote(course)}")
+  `{"name":` + json.quote(name) + `,"courses":{` + courses.join(",") + `}}`
+}
+
+const sam = taking(["3"])
+const kim_without_courses = taking([], "Kim")
+
+// Returns the new student's path.
+fn add_student(family: TestClient, student: Str) -> Text {
+  "/students/{family.post("/students", student).text_at("id")}"
+}
+
+// Signs up a family, and returns it with its student's path.
+fn family_of(student: Str) -> (TestClient, Text) {
+  ann = sign_up("ann")
+  (ann, add_student(ann, student))
+}
 
 test "a family keeps its own students, who are deleted when it leaves" with scenarios {
   with_server(() => {
     school = open_school()
     (ann, bo) = (sign_up("ann"), sign_up("bo"))
     expect refusal(ann.post("/students", sam.replace("3", "9"))) == "400 unknown_period"
-    student = "/students/{ann.post("/students", sam).text_at("id")}"
+    student = add_student(ann, sam)
     expect bo.put(student, sam).status() == 404 and school.pat.delete(student).status() == 404
     expect ann.put(student, sam.replace("Chemistry", "Art")).status() == 200
     expect ann.get("/students").text_at("students.0.courses.3") == "Art"
@@ -783,8 +801,8 @@ fn wait_until(moment: Str) {
 test "a day that has begun stays fixed when a family deletes a student" with scenarios {
   with_server(() => {
     wait_until("2030-01-06T12:00:00Z")
-    (school, ann) = (open_school(winter), sign_up("ann"))
-    student = "/students/{ann.post("/students", sam).text_at("id")}"
+    school = open_school(winter)
+    (ann, student) = family_of(sam)
 
     wait_until("2030-01-08T08:30:00-06:00")
     expect refusal(school.try_draft([closure(january(8))])) == "409 past_day"
@@ -803,95 +821,97 @@ fn changed_dates(reply: Reply) -> Text {
 
 test "a family sees just the days that changed for its student" with scenarios {
   with_server(() => {
-    (school, ann) = (open_school(), sign_up("ann"))
-    changes = "/students/{ann.post("/students", sam).text_at("id")}/changes"
-    expect changed_dates(ann.get(changes)) == ""
+    school = open_school()
+    (ann, student) = family_of(sam)
+    expect changed_dates(ann.get("{student}/changes")) == ""
 
     // Sam only takes period 3, so the second swap is nothing to him.
     swaps = [swap_on(march(11), ["1", "3"]), swap_on(march(16), ["2", "1"])]
     expect school.publish([closure(march(9))], "skip", swaps).status() == 200
-    reply = ann.get(changes)
+    reply = ann.get("{student}/changes")
     expect changed_dates(reply) == "09 11"
     expect reply.json_at("days.0")
       == `{"date":"2027-03-09","was":{"schedule":"regular","rotation_day":"B","first_bell":"08:00",`
         + `"last_bell":"14:30",`
         + `"blocks":[{"start":"08:00","end":"10:55","kind":"class","name":"3","course":"Chemistry"}]},`
         + `"now":{"schedule":"closed","blocks":[]}}`
-    expect sign_up("bo").get(changes).status() == 404 and school.pat.get(changes).status() == 404
+    expect sign_up("bo").get("{student}/changes").status() == 404
+      and school.pat.get("{student}/changes").status() == 404
 
-    first = ann.get("{changes}?limit=1")
+    first = ann.get("{student}/changes?limit=1")
     expect changed_dates(first) == "09"
-    expect changed_dates(ann.get("{changes}?cursor={first.text_at("next")}")) == "11"
+    expect changed_dates(ann.get("{student}/changes?cursor={first.text_at("next")}")) == "11"
 
     wait(9 * day)
-    expect changed_dates(ann.get(changes)) == "11"
-    expect changed_dates(ann.get("{changes}?from=2027-03-01")) == "09 11"
+    expect changed_dates(ann.get("{student}/changes")) == "11"
+    expect changed_dates(ann.get("{student}/changes?from=2027-03-01")) == "09 11"
   })
 }
 
 test "a family that saw a closure is told when it's called off" with scenarios {
   with_server(() => {
-    (school, ann) = (open_school(), sign_up("ann"))
-    changes = "/students/{ann.post("/students", sam).text_at("id")}/changes"
+    school = open_school()
+    (ann, student) = family_of(sam)
     seen = school.publish([closure(march(9)), closure(march(10))], "skip").int_at("revision")
-    expect changed_dates(ann.get("{changes}?since={seen}")) == ""
+    expect changed_dates(ann.get("{student}/changes?since={seen}")) == ""
 
     latest = school.publish([regular(march(9))], "skip").int_at("revision")
-    expect changed_dates(ann.get(changes)) == "10"
-    news = ann.get("{changes}?since={seen}")
+    expect changed_dates(ann.get("{student}/changes")) == "10"
+    news = ann.get("{student}/changes?since={seen}")
     expect changed_dates(news) == "09" and news.text_at("days.0.was.schedule") == "closed"
     expect news.int_at("revision") == latest
-    expect refusal(ann.get("{changes}?since={latest + 1}")) == "400 unknown_revision"
+    expect refusal(ann.get("{student}/changes?since={latest + 1}")) == "400 unknown_revision"
   })
 }
 
 test "a family is told of a closure that's published between two of its pages" with scenarios {
   with_server(() => {
-    (school, ann) = (open_school(), sign_up("ann"))
-    changes = "/students/{ann.post("/students", sam).text_at("id")}/changes"
+    school = open_school()
+    (ann, student) = family_of(sam)
     expect school.publish([closure(march(9)), closure(march(12))], "skip").status() == 200
-    first = ann.get("{changes}?limit=1")
+    first = ann.get("{student}/changes?limit=1")
     expect changed_dates(first) == "09"
 
     meanwhile = [closure(march(8)), regular(march(9)), closure(march(15))]
     expect school.publish(meanwhile, "skip").status() == 200
-    last = ann.get("{changes}?cursor={first.text_at("next")}")
+    last = ann.get("{student}/changes?cursor={first.text_at("next")}")
     expect changed_dates(last) == "12"
-    expect changed_dates(ann.get("{changes}?since={last.int_at("revision")}")) == "08 09 15"
+    expect changed_dates(ann.get("{student}/changes?since={last.int_at("revision")}")) == "08 09 15"
 
-    expect refusal(ann.get("{changes}?cursor=nonsense")) == "400 bad_request"
-    expect refusal(ann.get("{changes}?cursor=9{first.text_at("next")}")) == "400 unknown_revision"
+    expect refusal(ann.get("{student}/changes?cursor=nonsense")) == "400 bad_request"
+    expect refusal(ann.get("{student}/changes?cursor=9{first.text_at("next")}"))
+      == "400 unknown_revision"
   })
 }
 
 test "a family that saw a closure is told when the term is set up again without it" with scenarios {
   with_server(() => {
-    (school, ann) = (open_school(), sign_up("ann"))
-    changes = "/students/{ann.post("/students", sam).text_at("id")}/changes"
+    school = open_school()
+    (ann, student) = family_of(sam)
     seen = school.publish([closure(march(9))], "skip").int_at("revision")
 
     // The term now ends a day sooner.
     expect school.pat.delete("/terms/{school.term}").status() == 204
     expect school.pat.post("/terms", spring.replace("03-19", "03-18")).status() == 201
-    news = ann.get("{changes}?since={seen}")
+    news = ann.get("{student}/changes?since={seen}")
     expect changed_dates(news) == "09 19"
     expect news.text_at("days.0.was.schedule") == "closed"
     expect news.text_at("days.0.now.schedule") == "regular"
     expect news.json_at("days.1.now") == `{"schedule":"no_school","blocks":[]}`
 
     // Someone who never saw the first term has nothing to be told.
-    expect changed_dates(ann.get(changes)) == ""
+    expect changed_dates(ann.get("{student}/changes")) == ""
   })
 }
 
 test "an ordinary new term isn't a change" with scenarios {
   with_server(() => {
-    (school, ann) = (open_school(), sign_up("ann"))
-    changes = "/students/{ann.post("/students", sam).text_at("id")}/changes"
+    school = open_school()
+    (ann, student) = family_of(sam)
     seen = school.publish([closure(march(9))], "skip").int_at("revision")
     april = spring.replace("03-08", "04-05").replace("03-19", "04-07")
     expect school.pat.post("/terms", april).status() == 201
-    expect changed_dates(ann.get("{changes}?since={seen}")) == ""
+    expect changed_dates(ann.get("{student}/changes?since={seen}")) == ""
   })
 }
 
@@ -905,9 +925,8 @@ fn renamed_term() -> Text {
 test "a student with no course in a term's periods is shown all of its classes" with scenarios {
   with_server(() => {
     var school = open_school(winter)
-    ann = sign_up("ann")
-    student = "/students/{ann.post("/students", sam).text_at("id")}"
-    kim = ann.post("/students", `{"name":"Kim","courses":{}}`).text_at("id")
+    (ann, student) = family_of(sam)
+    kim = add_student(ann, kim_without_courses)
     school.term = school.pat.post("/terms", renamed_term()).text_at("id")
     expect school.publish([closure(february(5))], "push").status() == 200
 
@@ -919,10 +938,9 @@ test "a student with no course in a term's periods is shown all of its classes" 
     expect reply.json_at("days.1.now.blocks")
       == `[{"start":"08:00","end":"11:10","kind":"class","name":"P3"},`
         + `{"start":"11:50","end":"15:00","kind":"class","name":"P4"}]`
-    expect changed_dates(ann.get("/students/{kim}/changes")) == "05"
+    expect changed_dates(ann.get("{kim}/changes")) == "05"
 
-    both = `{"name":"Sam","courses":{"3":"Chemistry","P3":"Chemistry"}}`
-    expect ann.put(student, both).status() == 200
+    expect ann.put(student, taking(["3", "P3"])).status() == 200
     expect changed_dates(ann.get("{student}/changes")) == "05 06 08 11 13 14"
   })
 }
@@ -1155,14 +1173,6 @@ test "when a make-up day and a term want one date at once, only one gets it" wit
   })
 }
 
-// Signs up a family, and returns it with the path of its student's changes.
-fn family_of(student: Str) -> (TestClient, Text) {
-  ann = sign_up("ann")
-  (ann, "/students/{ann.post("/students", student).text_at("id")}/changes")
-}
-
-const kim_without_courses = `{"name":"Kim","courses":{}}`
-
 // Writes each changed day as in "12 no_school>regular".
 fn news(reply: Reply) -> List<Text> {
   List.filled_by(reply.int_at("days.size"), i => {
@@ -1175,76 +1185,79 @@ test "every student is shown a make-up day, and then that it's called off" with 
   recovery = each("skip", "push")
   with_server(() => {
     school = open_school(winter)
-    (ann, changes) = family_of(kim_without_courses)
+    (ann, student) = family_of(kim_without_courses)
     seen = school.publish(saturday_for_the_8th(), recovery).int_at("revision")
-    expect news(ann.get(changes)) == ["08 regular>closed", "12 no_school>regular"]
+    expect news(ann.get("{student}/changes")) == ["08 regular>closed", "12 no_school>regular"]
 
     expect school.publish([closure(january(12))], recovery).status() == 200
-    expect news(ann.get("{changes}?since={seen}")) == ["12 regular>no_school"]
-    expect news(ann.get(changes)) == ["08 regular>closed"]
+    expect news(ann.get("{student}/changes?since={seen}")) == ["12 regular>no_school"]
+    expect news(ann.get("{student}/changes")) == ["08 regular>closed"]
 
     expect school.publish([make_up(january(12), january(8))], recovery).status() == 200
-    expect news(ann.get("{changes}?since={seen}")) == []
-    expect news(ann.get(changes)) == ["08 regular>closed", "12 no_school>regular"]
+    expect news(ann.get("{student}/changes?since={seen}")) == []
+    expect news(ann.get("{student}/changes")) == ["08 regular>closed", "12 no_school>regular"]
   })
 }
 
 test "deleting a term deletes its make-up days, and frees their dates" with scenarios {
   with_server(() => {
     school = open_school(winter)
-    (ann, changes) = family_of(kim_without_courses)
+    (ann, student) = family_of(kim_without_courses)
     snow = [closure(january(8)), make_up(january(21), january(8))]
     seen = school.publish(snow, "skip").int_at("revision")
     expect school.pat.delete("/terms/{school.term}").status() == 204
     expect shown_on(january(21)).schedule == "no_school"
-    expect news(ann.get("{changes}?since={seen}&from=2030-01-19")) == ["21 regular>no_school"]
+    expect news(ann.get("{student}/changes?since={seen}&from=2030-01-19"))
+      == ["21 regular>no_school"]
 
     expect school.pat.post("/terms", winter_between("01-21", "01-22")).status() == 201
-    expect news(ann.get("{changes}?since={seen}&from=2030-01-19")) == ["22 no_school>regular"]
-    expect news(ann.get(changes)) == []
+    expect news(ann.get("{student}/changes?since={seen}&from=2030-01-19"))
+      == ["22 no_school>regular"]
+    expect news(ann.get("{student}/changes")) == []
   })
 }
 
 test "a new term is news only on the date whose make-up day was called off" with scenarios {
   with_server(() => {
     school = open_school(winter)
-    (ann, changes) = family_of(kim_without_courses)
+    (ann, student) = family_of(kim_without_courses)
     expect school.publish([closure(january(8)), make_up(january(22), january(8))], "skip").status()
       == 200
     seen = school.publish([closure(january(22))], "skip").int_at("revision")
     expect school.pat.post("/terms", winter_between("01-21", "03-01")).status() == 201
-    expect news(ann.get("{changes}?since={seen}")) == ["22 no_school>regular"]
-    expect news(ann.get(changes)) == ["08 regular>closed"]
+    expect news(ann.get("{student}/changes?since={seen}")) == ["22 no_school>regular"]
+    expect news(ann.get("{student}/changes")) == ["08 regular>closed"]
   })
 }
 
 test "a make-up day after the term's end goes by its own term's periods" with scenarios {
   with_server(() => {
     var school = open_school(winter)
-    (ann, changes) = family_of(sam)
+    (ann, student) = family_of(sam)
     school.term = school.pat.post("/terms", renamed_term()).text_at("id")
     snow = [closure(february(5)), make_up(february(18), february(5))]
     seen = school.publish(snow, "skip").int_at("revision")
-    classes = ann.get("{changes}?from=2030-02-18").json_at("days.0.now.blocks")
+    classes = ann.get("{student}/changes?from=2030-02-18").json_at("days.0.now.blocks")
     expect json.decode<List<ShownBlock>>(classes).filter_map(block => block.name) == ["P3", "P4"]
 
     // That's still so once the day and its term are gone, and another term has the date.
     expect school.publish([closure(february(18))], "skip").status() == 200
     expect school.pat.delete("/terms/{school.term}").status() == 204
     expect school.pat.post("/terms", winter_between("02-18", "03-01")).status() == 201
-    expect ann.get("{changes}?since={seen}&from=2030-02-18").json_at("days.0.was.blocks") == classes
+    expect ann.get("{student}/changes?since={seen}&from=2030-02-18").json_at("days.0.was.blocks")
+      == classes
   })
 }
 
 test "every student is told when a term is set up again with another last bell" with scenarios {
   with_server(() => {
     school = open_school(winter)
-    (ann, changes) = family_of(kim_without_courses)
-    seen = ann.get(changes).int_at("revision")
+    (ann, student) = family_of(kim_without_courses)
+    seen = ann.get("{student}/changes").int_at("revision")
     expect school.pat.delete("/terms/{school.term}").status() == 204
     expect school.pat.post("/terms", winter.replace("15:00", "14:45")).status() == 201
 
-    reply = ann.get("{changes}?since={seen}")
+    reply = ann.get("{student}/changes?since={seen}")
     expect changed_dates(reply) == "07 08 09 10 11 14 15 16 17 18"
     expect reply.text_at("days.0.was.last_bell") == "15:00"
     expect reply.text_at("days.0.now.last_bell") == "14:45"
@@ -1260,8 +1273,8 @@ test "an early dismissal shortens its day alone, and every student is shown it" 
   recovery = each("skip", "push")
   with_server(() => {
     school = open_school(winter)
-    (ann, sams) = family_of(sam)
-    kims = "/students/{ann.post("/students", kim_without_courses).text_at("id")}/changes"
+    (ann, student) = family_of(sam)
+    kim = add_student(ann, kim_without_courses)
     seen = school.oli.get("{school.draft([dismissal(january(8), "13:30")])}/comparison")
     published = school.publish([dismissal(january(8), "13:30")], recovery)
     expect dates_at(published, "changed_dates") == "01-08"
@@ -1278,8 +1291,8 @@ test "an early dismissal shortens its day alone, and every student is shown it" 
       expect seen.int_at("{option}.teaching.gap") == 280 and dates_at(seen, "{option}.owed") == ""
     }
 
-    for changes in [sams, kims] {
-      reply = ann.get(changes)
+    for child in [student, kim] {
+      reply = ann.get("{child}/changes")
       expect news(reply) == ["08 regular>early_dismissal"]
       expect reply.text_at("days.0.was.last_bell") == "15:00"
       expect reply.text_at("days.0.now.last_bell") == "13:30"
@@ -1397,33 +1410,27 @@ test "a make-up day can be dismissed early" with scenarios {
 test "a family that saw an early dismissal is told when it's called off" with scenarios {
   with_server(() => {
     school = open_school(winter)
-    (ann, changes) = family_of(kim_without_courses)
+    (ann, student) = family_of(kim_without_courses)
     seen = school.publish([dismissal(january(8), "13:30")], "skip").int_at("revision")
     expect school.publish([regular(january(8))], "skip").int_at("teaching.gap") == 190
     expect shown_on(january(8)).blocks.last()?.end == "15:00"
-    expect news(ann.get("{changes}?since={seen}")) == ["08 early_dismissal>regular"]
-    expect news(ann.get(changes)) == []
+    expect news(ann.get("{student}/changes?since={seen}")) == ["08 early_dismissal>regular"]
+    expect news(ann.get("{student}/changes")) == []
   })
-}
-
-// A student's body, with a course of this name in each of these periods.
-fn taking(periods: [Text], name: Str = "Sam", course: Str = "Chemistry") -> Text {
-  courses = periods.map(period => "{json.quote(period)}:{json.quote(course)}")
-  `{"name":` + json.quote(name) + `,"courses":{` + courses.join(",") + `}}`
 }
 
 test "a family that edits its courses is shown what had already changed for the new ones"
     with scenarios {
   with_server(() => {
     school = open_school(winter)
-    (ann, changes) = family_of(sam)
+    (ann, student) = family_of(sam)
     expect school.publish([], "skip", [swap_on(january(7), ["2", "1"])]).status() == 200
-    expect changed_dates(ann.get("{changes}?since=1")) == ""
-    expect ann.put(changes.trim_suffix("/changes"), taking(["1"])).status() == 200
+    expect changed_dates(ann.get("{student}/changes?since=1")) == ""
+    expect ann.put(student, taking(["1"])).status() == 200
 
     kill()
     start([])
-    reply = ann.get("{changes}?since=2")
+    reply = ann.get("{student}/changes?since=2")
     expect changed_dates(reply) == "07" and reply.int_at("revision") == 2
     expect reply.json_at("days.0.was.blocks")
       == `[{"start":"08:00","end":"11:10","kind":"class","name":"1","course":"Chemistry"}]`
@@ -1431,24 +1438,23 @@ test "a family that edits its courses is shown what had already changed for the 
       == `[{"start":"11:50","end":"15:00","kind":"class","name":"1","course":"Chemistry"}]`
 
     expect school.publish([closure(january(9))], "skip").int_at("revision") == 3
-    expect changed_dates(ann.get("{changes}?since=2")) == "07 09"
-    expect changed_dates(ann.get("{changes}?since=3")) == ""
+    expect changed_dates(ann.get("{student}/changes?since=2")) == "07 09"
+    expect changed_dates(ann.get("{student}/changes?since=3")) == ""
   })
 }
 
 test "only a change of periods brings days up again, and only for that student" with scenarios {
   with_server(() => {
     school = open_school(winter)
-    (ann, changes) = family_of(sam)
-    student = changes.trim_suffix("/changes")
-    kim = ann.post("/students", taking(["3"], "Kim")).text_at("id")
+    (ann, student) = family_of(sam)
+    kim = add_student(ann, taking(["3"], "Kim"))
     expect school.publish([closure(january(8))], "skip").int_at("revision") == 2
 
     expect ann.put(student, taking(["3"], "Samuel", "Art")).status() == 200
-    expect news(ann.get("{changes}?since=2")) == []
+    expect news(ann.get("{student}/changes?since=2")) == []
     expect ann.put(student, taking(["3", "4"], "Samuel", "Art")).status() == 200
-    expect news(ann.get("{changes}?since=2")) == ["08 regular>closed"]
-    expect news(ann.get("/students/{kim}/changes?since=2")) == []
+    expect news(ann.get("{student}/changes?since=2")) == ["08 regular>closed"]
+    expect news(ann.get("{kim}/changes?since=2")) == []
   })
 }
 
@@ -1456,18 +1462,18 @@ test "an edit brings a day up as its term was last set up, unless it has changed
     with scenarios {
   with_server(() => {
     var school = open_school(winter)
-    (ann, changes) = family_of(sam)
+    (ann, student) = family_of(sam)
     expect school.publish([closure(january(7))], "skip").status() == 200
     expect school.pat.delete("/terms/{school.term}").status() == 204
     school.term = school.pat.post("/terms", winter.replace("15:00", "14:45")).text_at("id")
     seen = school.publish(saturday_for_the_8th() + [late_start(january(9), "09:00")], "skip")
     expect school.publish([closure(january(9))], "skip").status() == 200
-    expect ann.put(changes.trim_suffix("/changes"), taking(["1"])).status() == 200
+    expect ann.put(student, taking(["1"])).status() == 200
 
-    reply = ann.get("{changes}?since={seen.int_at("revision")}")
+    reply = ann.get("{student}/changes?since={seen.int_at("revision")}")
     expect news(reply) == ["08 regular>closed", "09 late_start>closed", "12 no_school>regular"]
     for i in [0, 2] {
-      expect reply.json_at("days.{i}") == ann.get(changes).json_at("days.{i}")
+      expect reply.json_at("days.{i}") == ann.get("{student}/changes").json_at("days.{i}")
     }
   })
 }
@@ -1492,13 +1498,13 @@ test "a skipped day that's pushed is a changed day, but isn't itself news" with 
   changes: List<Change> = if each(false, true) { [regular(january(8)), snow] } else { [snow] }
   with_server(() => {
     school = school_that_skipped_the_8th()
-    (ann, sams) = family_of(sam)
+    (ann, student) = family_of(sam)
     expect refusal(school.publish(changes, "skip")) == "409 no_change"
 
     expect dates_at(school.publish(changes, "push"), "changed_dates")
       == "01-08 01-09 01-10 01-11 01-14 01-15 01-16 01-17 01-18"
     expect school.letters() == "A-BCABCABC" and school.owed() == "01-08"
-    expect changed_dates(ann.get("{sams}?since=2")) == "09 11 14 16 17"
+    expect changed_dates(ann.get("{student}/changes?since=2")) == "09 11 14 16 17"
 
     for recovery in ["skip", "push"] {
       expect refusal(school.publish(changes, recovery)) == "409 no_change"
@@ -1695,8 +1701,8 @@ fn School.try_plan(self, plan: Plan, before: [ShownDay]) -> List<ShownDay> {
 }
 
 fn School.live_through(self, steps: [Step]) {
-  ann = sign_up("ann")
-  changes = "/students/{ann.post("/students", sam).text_at("id")}/changes?from=2027-03-01"
+  (ann, student) = family_of(sam)
+  changes = "{student}/changes?from=2027-03-01"
   var calendar = @calendar(), by_revision = Map.of_pairs([(0, calendar)])
   wait(6 * day)
   for step in steps {
@@ -1839,8 +1845,8 @@ type Turn =
 type Turns = List<Turn> where it.size <= 12
 
 fn School.be_followed(edit self, turns: [Turn]) {
-  client = sign_up("ann")
-  path = "/students/{client.post("/students", sam).text_at("id")}/changes"
+  (client, student) = family_of(sam)
+  path = "{student}/changes"
   var ann = Follower { client, path, diary: @diary(), since: client.get(path).int_at("revision") }
   var by_revision = Map.of_pairs([(ann.since, ann.diary)]), as_set_up = @diary()
   for turn in turns {
@@ -1952,8 +1958,8 @@ fn Follower.copy_page(edit self) -> Bool {
 }
 
 fn School.be_followed_through_edits(self, moves: [Move]) {
-  (client, path) = family_of(sam)
-  (student, as_set_up) = (path.trim_suffix("/changes"), @calendar())
+  (client, student) = family_of(sam)
+  (path, as_set_up) = ("{student}/changes", @calendar())
   var taken = Set<Text>.of(["3"]), edited_at = 0, by_revision = Map.of_pairs([(1, as_set_up)])
   var ann = Follower { client, path, diary: diary_for(as_set_up, taken), since: 1 }
   for i, move in moves {
@@ -2026,7 +2032,7 @@ fn set_up_family(name: Str) -> Customer {
   _ = sign_up(name).post("/password", passwords.replace("NAME", name))
   (parent, spare) = (log_in(name), log_in(name))
   student = `{"name":"NAME junior","courses":{"1":"Art","3":"NAME Latin"}}`.replace("NAME", name)
-  _ = parent.put("/students/{parent.post("/students", student).text_at("id")}", student)
+  _ = parent.put(add_student(parent, student), student)
 
   (pat, oli) = (log_in("pat"), log_in("oli"))
   school = School { pat, oli, term: anonymous().get("/terms").text_at("terms.0.id") }
@@ -2093,8 +2099,7 @@ test "nobody else, even the principal, can tell that Ann has a student" with sce
   set_time_limit(5m)
   two_worlds.run(with_school, worlds => {
     (ann, bo) = (set_up_family("ann").people[0], set_up_family("bo").people[0])
-    own = bo.post("/students", sam).text_at("id")
-    expect bo.put("/students/{own}", sam).status() == 200
+    expect bo.put(add_student(bo, sam), sam).status() == 200
     outsiders = [bo, anonymous(), log_in("oli"), log_in("pat")]
     _ = worlds.secretly(owner: ann, outsiders, () => ann.post("/students", sam))
   })
