@@ -1636,15 +1636,15 @@ fn ShownDay.is_filled(self) -> Bool {
       == @blocks[..@blocks.size - 1].map(block => block.end)
 }
 
-fn School.periods(self) -> List<Text> {
-  json.decode<List<Text>>(anonymous().get("/terms/{@term}").json_at("term.periods"))
+// Sam takes period 3. In a term that doesn't have it, any class could be his.
+fn School.sams_periods(self) -> Set<Text> {
+  periods = json.decode<List<Text>>(anonymous().get("/terms/{@term}").json_at("term.periods"))
+  if periods.has("3") { Set.of(["3"]) } else { Set.of(periods) }
 }
 
-// The first and last bells, and the blocks that Sam may have to be at, in a term with these
-// periods. If none is the one that he takes, any class could be his.
-fn ShownDay.for_sam(self, periods: [Text]) -> ToldDay {
-  kinds: List<Text> = if periods.has("3") { ["assembly"] } else { ["assembly", "class"] }
-  own = @blocks.filter(block => kinds.has(block.kind) or block.name == "3")
+// The first and last bells, the assemblies, and the classes in these periods.
+fn ShownDay.for_periods(self, taken: Set<Text>) -> ToldDay {
+  own = @blocks.filter(block => block.kind == "assembly" or taken.has(block.name else ""))
   ToldDay { first_bell: @blocks.first()?.start, last_bell: @blocks.last()?.end, blocks: own }
 }
 
@@ -1735,11 +1735,11 @@ fn School.live_through(self, steps: [Step]) {
     by_revision[ann.get(changes).int_at("revision")] = calendar
   }
 
-  periods = @periods()
+  periods = @sams_periods()
   for revision, seen in by_revision {
     var dates = List<Text>()
     for i, shown in calendar {
-      if shown.for_sam(periods) != seen[i].for_sam(periods) {
+      if shown.for_periods(periods) != seen[i].for_periods(periods) {
         dates.push(shown.date.day.zero_pad(2))
       }
     }
@@ -1761,27 +1761,39 @@ data ToldDay { first_bell: Text? = none, last_bell: Text? = none, blocks: List<S
 data ToldChange { date: Date, was: ToldDay, now: ToldDay }
 data ToldPage is Json { revision: Int, days: List<ToldChange>, next: Text? }
 
-// Sam's open days, by their dates.
+// A student's open days, by their dates.
 type Diary = Map<Date, ToldDay>
 
-fn School.diary(self) -> Diary {
-  if not @has_term() { return Map() }
+// What a date has if it isn't in the diary.
+const day_off = ToldDay { blocks: [] }
 
-  periods = @periods()
-  Map.of(@calendar().filter(shown => not shown.blocks.is_empty()), shown => {
-    (shown.date, shown.for_sam(periods))
-  })
+fn diary_for(calendar: [ShownDay], taken: Set<Text>) -> Diary {
+  open = calendar.filter(shown => not shown.blocks.is_empty())
+  Map.of(open, shown => (shown.date, shown.for_periods(taken)))
 }
 
-data Follower { client: TestClient, path: Text, diary: Diary, since: Int, cursor: Text = "" }
+fn School.sams_diary(self) -> Diary {
+  if @has_term() { diary_for(@calendar(), @sams_periods()) } else { Map() }
+}
+
+data Follower {
+  client: TestClient,
+  path: Text,
+  diary: Diary,
+  since: Int,
+  cursor: Text = "",
+  // After an edit, a day may be repeated, so its `was` needn't be what the diary has.
+  edits_courses: Bool = false,
+}
 
 // Returns whether that was the last page.
 fn Follower.read_page(edit self) -> Bool {
   reply = @client.get("{@path}?limit=1&since={@since}&cursor={@cursor}")
   page = json.decode<ToldPage>(reply.body)
   for ToldChange { date, was, now } in page.days {
-    expect was != now and was == (@diary.get(date) else ToldDay { blocks: [] })
-    if now.first_bell is none { _ = @diary.swap_remove(date) } else { @diary[date] = now }
+    expect was != now
+    expect @edits_courses or was == (@diary.get(date) else day_off)
+    if now == day_off { _ = @diary.swap_remove(date) } else { @diary[date] = now }
   }
 
   @cursor = page.next else ""
@@ -1847,8 +1859,14 @@ type Turns = List<Turn> where it.size <= 12
 fn School.be_followed(edit self, turns: [Turn]) {
   (client, student) = family_of(sam)
   path = "{student}/changes"
-  var ann = Follower { client, path, diary: @diary(), since: client.get(path).int_at("revision") }
-  var by_revision = Map.of_pairs([(ann.since, ann.diary)]), as_set_up = @diary()
+  var ann = Follower {
+    client,
+    path,
+    diary: @sams_diary(),
+    since: client.get(path).int_at("revision"),
+  }
+
+  var by_revision = Map.of_pairs([(ann.since, ann.diary)]), as_set_up = @sams_diary()
   for turn in turns {
     match turn {
       :publishes(i, mishap, pushes) => if i < @calendar().size {
@@ -1864,12 +1882,12 @@ fn School.be_followed(edit self, turns: [Turn]) {
           @term = @pat.post("/terms", spring.replace(how.old_text, how.new_text)).text_at("id")
         }
 
-        as_set_up = @diary()
+        as_set_up = @sams_diary()
       }
       :reads_a_page => if ann.read_page() { expect ann.diary == by_revision[ann.since] }
     }
 
-    by_revision[client.get(path).int_at("revision")] = @diary()
+    by_revision[client.get(path).int_at("revision")] = @sams_diary()
   }
 
   // She finishes the pages that she's begun, and then catches up.
@@ -1878,12 +1896,12 @@ fn School.be_followed(edit self, turns: [Turn]) {
     expect ann.diary == by_revision[ann.since]
   }
 
-  expect ann.diary == @diary()
+  expect ann.diary == @sams_diary()
 
   // Without `since`, she only needs the term as it was last set up.
   var afresh = Follower { ..ann, diary: as_set_up, since: 0 }
   while not afresh.read_page() {}
-  expect afresh.diary == @diary()
+  expect afresh.diary == @sams_diary()
 }
 
 test "after its last page, a family knows the calendar of the revision that it's given" (
@@ -1938,30 +1956,18 @@ type Move =
 
 type Moves = List<Move> where it.size <= 12
 
-// Each date of this calendar, for a student who takes these periods.
-fn diary_for(calendar: [ShownDay], taken: Set<Text>) -> Diary {
-  Map.of(calendar, shown => {
-    own = shown.blocks.filter(block => block.kind == "assembly" or taken.has(block.name else ""))
-    (first_bell, last_bell) = (shown.blocks.first()?.start, shown.blocks.last()?.end)
-    (shown.date, ToldDay { first_bell, last_bell, blocks: own })
-  })
-}
-
-// Takes down a page, on which a day may be repeated. Returns whether that was the last.
-fn Follower.copy_page(edit self) -> Bool {
-  reply = @client.get("{@path}?limit=1&since={@since}&cursor={@cursor}")
-  page = json.decode<ToldPage>(reply.body)
-  for told in page.days { @diary[told.date] = told.now }
-  @cursor = page.next else ""
-  if page.next is none { @since = page.revision }
-  page.next is none
-}
-
 fn School.be_followed_through_edits(self, moves: [Move]) {
   (client, student) = family_of(sam)
   (path, as_set_up) = ("{student}/changes", @calendar())
   var taken = Set<Text>.of(["3"]), edited_at = 0, by_revision = Map.of_pairs([(1, as_set_up)])
-  var ann = Follower { client, path, diary: diary_for(as_set_up, taken), since: 1 }
+  var ann = Follower {
+    client,
+    path,
+    diary: diary_for(as_set_up, taken),
+    since: 1,
+    edits_courses: true,
+  }
+
   for i, move in moves {
     quiet = Plan { mishaps: [], pushes: false, swapped: none, delay: 0 }
     match move {
@@ -1979,7 +1985,7 @@ fn School.be_followed_through_edits(self, moves: [Move]) {
       }
       :renames =>
         expect client.put(student, taking(taken.keys().reversed(), "{i}", "{i}")).status() == 200
-      :reads_a_page => _ = ann.copy_page()
+      :reads_a_page => _ = ann.read_page()
     }
 
     by_revision[client.get(path).int_at("revision")] = @calendar()
@@ -1987,7 +1993,7 @@ fn School.be_followed_through_edits(self, moves: [Move]) {
 
   // She finishes the pages that she's begun, and then catches up.
   for _ in 0..2 {
-    while not ann.copy_page() {}
+    while not ann.read_page() {}
   }
 
   latest = diary_for(@calendar(), taken)
@@ -1997,8 +2003,8 @@ fn School.be_followed_through_edits(self, moves: [Move]) {
   for since, calendar in by_revision {
     seen = diary_for(calendar, taken)
     expected = diary_for(as_set_up, taken).filter_map((date, first) => {
-      now = latest[date]
-      was = if seen[date] == now and since <= edited_at { first } else { seen[date] }
+      (last_seen, now) = (seen.get(date) else day_off, latest.get(date) else day_off)
+      was = if last_seen == now and since <= edited_at { first } else { last_seen }
       if was == now { none } else { ToldChange { date, was, now } }
     })
 
