@@ -6,13 +6,20 @@ import time { Date }
 import server/access_test { Customer }
 import server/request_search
 import server/scenarios {
-  becomes_true, checkpoint, run_command, stored_rows, Reply, TestClient, anonymous, as_user, day,
-  kill, start, wait,
+  Reply, TestClient, anonymous, as_user, becomes_true, checkpoint, day, kill, run_command, start,
+  stored_rows, wait,
 }
 import server/two_worlds
 import ./samples { march }
+import ./scenes/helpers {
+  Change, Choice, School, ShownBlock, ShownDay, Swap, add_student, changed_dates, closure, dates_at,
+  dismissal, edited, family_of, february, hire, january, kim_without_courses, late_start, log_in,
+  make_up, month_and_day, news, open_school, rally, refusal, refusal_on, regular, renamed_term, sam,
+  saturday_for_the_8th, school_that_skipped_the_8th, shown_on, sign_up, spring, swap_on, taking,
+  wait_until, winter, winter_between,
+}
 
-fn with_server(scene: fn()) {
+pub fn with_server(scene: fn()) {
   variables: List<Str> = [
     "SCHOOL_TIME_ZONE=America/Chicago",
     "PRINCIPAL_NAME=pat",
@@ -21,31 +28,6 @@ fn with_server(scene: fn()) {
 
   scenarios.run(main, settings: variables, scene)
 }
-
-fn sign_up(name: Str) -> TestClient {
-  as_user(name).with_login(anonymous().post("/join", "name={name}&password={name}+password", :form))
-}
-
-fn log_in(name: Str) -> TestClient {
-  as_user(name)
-    .with_login(anonymous().post("/login", "name={name}&password={name}+password", :form))
-}
-
-// Signs someone up, and has the principal appoint them to the office. Returns their id too.
-fn hire(principal: TestClient, name: Str) -> (TestClient, Text) {
-  joined = anonymous().post("/join", "name={name}&password={name}+password", :form)
-  id = joined.text_at("id")
-  expect principal.put("/staff/{id}", "").status() == 204
-  (as_user(name).with_login(joined), id)
-}
-
-fn refusal(reply: Reply) -> Text { "{reply.status()} {reply.text_at("error")}" }
-
-const spring = `{"name":"Spring","first_day":"2027-03-08","last_day":"2027-03-19",`
-  + `"periods":["1","2","3"],"rotation":[{"name":"A","periods":["1","2"]},`
-  + `{"name":"B","periods":["3","1"]},{"name":"C","periods":["2","3"]}],`
-  + `"start":"08:00","end":"14:30","passing_minutes":5,"shortest_class_minutes":30,`
-  + `"lunches":[{"name":"Lunch","start":"11:00","end":"11:30"}]}`
 
 test "only the principal sets up a term, and it survives a crash" with scenarios {
   with_server(() => {
@@ -288,62 +270,6 @@ test "the principal can replace the password that the server was started with" w
   })
 }
 
-// A school with one term, its principal and one person in the office.
-data School { pat: TestClient, oli: TestClient, term: Text }
-
-fn open_school(term: Str = spring) -> School {
-  pat = log_in("pat")
-  (oli, _) = hire(pat, "oli")
-  School { pat, oli, term: pat.post("/terms", term).text_at("id") }
-}
-
-// Spring is in March 2027, and Winter and the terms after it are in 2030.
-fn january(day_of_month: Int) -> Date { Date { year: 2030, month: 1, day: day_of_month } }
-
-fn february(day_of_month: Int) -> Date { Date { year: 2030, month: 2, day: day_of_month } }
-
-// One of a draft's changes, as it's sent. There's a function for each kind.
-data Change {
-  kind: Text,
-  date: Date,
-  name: Text? = none,
-  start: Text? = none,
-  end: Text? = none,
-  lost: Date? = none,
-}
-
-Change is Json { lost as "for" }
-
-fn closure(date: Date) -> Change { Change { kind: "closure", date } }
-
-fn regular(date: Date) -> Change { Change { kind: "regular", date } }
-
-fn late_start(date: Date, start: Str) -> Change { Change { kind: "late_start", date, start } }
-
-fn dismissal(date: Date, end: Str) -> Change { Change { kind: "early_dismissal", date, end } }
-
-fn rally(date: Date, start: Str, end: Str) -> Change {
-  Change { kind: "assembly", date, name: "Rally", start, end }
-}
-
-fn make_up(date: Date, lost: Date) -> Change { Change { kind: "make_up", date, lost } }
-
-data Swap is Json { date: Date, periods: List<Text> }
-
-fn swap_on(date: Date, periods: [Text]) -> Swap { Swap { date, periods } }
-
-fn School.try_draft(self, changes: [Change]) -> Reply {
-  body = `{"term":"` + @term + `","title":"Snow","changes":` + json.encode(changes) + `}`
-  @oli.post("/drafts", body)
-}
-
-// Returns the new draft's path.
-fn School.draft(self, changes: [Change]) -> Text { "/drafts/{@try_draft(changes).text_at("id")}" }
-
-fn edited(version: Int, title: Str, changes: [Change]) -> Text {
-  `{"version":` + "{version}" + `,"title":"` + title + `","changes":` + json.encode(changes) + `}`
-}
-
 fn one_of_each_change() -> List<Change> {
   [
     closure(march(9)),
@@ -457,40 +383,6 @@ test "a comparison says why a draft can no longer be carried out" with scenarios
   })
 }
 
-// A preview needs only the recovery. What's none is left out.
-data Choice is Json {
-  recovery: Text,
-  swaps: List<Swap>?,
-  revision: Int? = none,
-  draft_version: Int? = none,
-}
-
-fn School.preview(self, draft: Str, recovery: Str, swaps: List<Swap>? = none) -> Reply {
-  @oli.post("{draft}/preview", json.encode(Choice { recovery, swaps }))
-}
-
-// The body that publishes a draft as it compares right now.
-fn School.decision(self, draft: Str, recovery: Str, swaps: [Swap] = []) -> Text {
-  seen = @pat.get("{draft}/comparison")
-  (revision, draft_version) = (seen.int_at("revision"), seen.int_at("draft_version"))
-  json.encode(Choice { recovery, swaps: copy swaps, revision, draft_version })
-}
-
-fn School.publish(self, changes: [Change], recovery: Str, swaps: [Swap] = []) -> Reply {
-  draft = @draft(changes)
-  @pat.post("{draft}/publish", @decision(draft, recovery, swaps))
-}
-
-// Writes each day's rotation day, or a dash if it's closed. A make-up day is in brackets.
-fn School.letters(self) -> Text {
-  letters = @calendar().map(shown => {
-    letter = if shown.schedule == "closed" { "-" } else { shown.rotation_day else "?" }
-    if shown.makes_up is none { letter } else { "[{letter}]" }
-  })
-
-  letters.join("")
-}
-
 test "the principal publishes exactly the days that were previewed" with scenarios {
   with_server(() => {
     school = open_school()
@@ -554,18 +446,6 @@ test "a swap that was published moves with its rotation day in a later push" wit
   })
 }
 
-const winter = `{"name":"Winter","first_day":"2030-01-07","last_day":"2030-01-18",`
-  + `"periods":["1","2","3","4","5","6"],"rotation":[{"name":"A","periods":["1","2"]},`
-  + `{"name":"B","periods":["3","4"]},{"name":"C","periods":["5","6"]}],`
-  + `"start":"08:00","end":"15:00","passing_minutes":5,"shortest_class_minutes":30,`
-  + `"lunches":[{"name":"Lunch","start":"11:15","end":"11:45"}]}`
-
-// Publishes the changes, and returns the term's letters.
-fn School.letters_after(self, changes: [Change], recovery: Str) -> Text {
-  expect @publish(changes, recovery).status() == 200
-  @letters()
-}
-
 test "calling off a push restores the term's end behind an exam, even after a restart"
     with scenarios {
   with_server(() => {
@@ -619,15 +499,6 @@ test "what's pushed out counts for no minutes, and goes when its term is deleted
     expect school.pat.delete("/terms/{school.term}").status() == 204
     expect stored_rows("pushed_out").is_empty()
   })
-}
-
-// The term's owed dates, each as a month and a day.
-fn School.owed(self) -> Text { dates_at(anonymous().get("/terms/{@term}"), "owed") }
-
-fn month_and_day(date: Date) -> Text { "{date.month.zero_pad(2)}-{date.day.zero_pad(2)}" }
-
-fn dates_at(reply: Reply, path: Str) -> Text {
-  json.decode<List<Date>>(reply.json_at(path)).map(date => month_and_day(date)).join(" ")
 }
 
 test "a term and each option list the closed dates that are owed, earliest first" with scenarios {
@@ -756,26 +627,6 @@ test "a term can be deleted until it begins, unless it has an exam" with scenari
   })
 }
 
-// A student's body, with a course of this name in each of these periods.
-fn taking(periods: [Text], name: Str = "Sam", course: Str = "Chemistry") -> Text {
-  courses = periods.map(period => "{json.quote(period)}:{json.quote(course)}")
-  `{"name":` + json.quote(name) + `,"courses":{` + courses.join(",") + `}}`
-}
-
-const sam = taking(["3"])
-const kim_without_courses = taking([], "Kim")
-
-// Returns the new student's path.
-fn add_student(family: TestClient, student: Str) -> Text {
-  "/students/{family.post("/students", student).text_at("id")}"
-}
-
-// Signs up a family, and returns it with its student's path.
-fn family_of(student: Str) -> (TestClient, Text) {
-  ann = sign_up("ann")
-  (ann, add_student(ann, student))
-}
-
 test "a family keeps its own students, who are deleted when it leaves" with scenarios {
   with_server(() => {
     school = open_school()
@@ -794,10 +645,6 @@ test "a family keeps its own students, who are deleted when it leaves" with scen
   })
 }
 
-fn wait_until(moment: Str) {
-  wait((time.parse(moment) else panic("that's a time")) - Clock.now())
-}
-
 test "a day that has begun stays fixed when a family deletes a student" with scenarios {
   with_server(() => {
     wait_until("2030-01-06T12:00:00Z")
@@ -813,10 +660,6 @@ test "a day that has begun stays fixed when a family deletes a student" with sce
     start(["SCHOOL_TIME_ZONE=America/Los_Angeles"])
     expect school.try_draft([closure(january(8))]).status() == 201
   })
-}
-
-fn changed_dates(reply: Reply) -> Text {
-  List.filled_by(reply.int_at("days.size"), i => "{reply.text_at("days.{i}.date")[8..]}").join(" ")
 }
 
 test "a family sees just the days that changed for its student" with scenarios {
@@ -915,13 +758,6 @@ test "an ordinary new term isn't a change" with scenarios {
   })
 }
 
-// Like Winter, but in February, and with its periods called P1 to P6.
-fn renamed_term() -> Text {
-  var term = winter_between("02-04", "02-15")
-  for i in 1..=6 { term = term.replace("\"{i}\"", "\"P{i}\"") }
-  term
-}
-
 test "a student with no course in a term's periods is shown all of its classes" with scenarios {
   with_server(() => {
     var school = open_school(winter)
@@ -944,19 +780,6 @@ test "a student with no course in a term's periods is shown all of its classes" 
     expect changed_dates(ann.get("{student}/changes")) == "05 06 08 11 13 14"
   })
 }
-
-fn saturday_for_the_8th() -> List<Change> {
-  [closure(january(8)), make_up(january(12), january(8))]
-}
-
-fn shown_on(date: Date) -> ShownDay { json.decode<ShownDay>(anonymous().get("/days/{date}").body) }
-
-fn ShownDay.classes(self) -> List<Text> {
-  @blocks.filter(block => block.kind == "class").filter_map(block => block.name)
-}
-
-// A refusal, with the month and the day that are at fault.
-fn refusal_on(reply: Reply) -> Text { "{refusal(reply)} {reply.text_at("field")[5..]}" }
 
 test "one draft closes a day and makes it up on a Saturday" with scenarios {
   with_server(() => {
@@ -1093,11 +916,6 @@ test "a make-up day can have a late start and a pin, and stays one when it's mad
   })
 }
 
-// Like Winter, but between these dates in 2030.
-fn winter_between(first_day: Str, last_day: Str) -> Text {
-  winter.replace("01-18", last_day).replace("01-07", first_day)
-}
-
 test "pushed days come back after the term's end, and the term holds those dates" with scenarios {
   with_server(() => {
     school = open_school(winter)
@@ -1170,14 +988,6 @@ test "when a make-up day and a term want one date at once, only one gets it" wit
     is_made_up = replies[0].status() == 200
     expect replies.map(reply => reply.status()) == if is_made_up { [200, 409] } else { [409, 201] }
     expect (shown_on(january(22)).makes_up is not none) == is_made_up
-  })
-}
-
-// Writes each changed day as in "12 no_school>regular".
-fn news(reply: Reply) -> List<Text> {
-  List.filled_by(reply.int_at("days.size"), i => {
-    (was, now) = (reply.text_at("days.{i}.was.schedule"), reply.text_at("days.{i}.now.schedule"))
-    "{reply.text_at("days.{i}.date")[8..]} {was}>{now}"
   })
 }
 
@@ -1262,11 +1072,6 @@ test "every student is told when a term is set up again with another last bell" 
     expect reply.text_at("days.0.was.last_bell") == "15:00"
     expect reply.text_at("days.0.now.last_bell") == "14:45"
   })
-}
-
-// Writes each class, lunch and assembly as in "3 08:00-11:10".
-fn ShownDay.times(self) -> Text {
-  @blocks.filter_map(block => block.name.map(name => "{name} {block.start}-{block.end}")).join(", ")
 }
 
 test "an early dismissal shortens its day alone, and every student is shown it" with scenarios {
@@ -1478,13 +1283,6 @@ test "an edit brings a day up as its term was last set up, unless it has changed
   })
 }
 
-// Winter, with January 8 published as skipped.
-fn school_that_skipped_the_8th() -> School {
-  school = open_school(winter)
-  expect school.letters_after([closure(january(8))], "skip") == "A-CABCABCA"
-  school
-}
-
 test "a push takes in a skipped day that its draft closes again" with scenarios {
   (recovery, letters) = each(("push", "A--BCABCAB"), ("skip", "A--ABCABCA"))
   with_server(() => {
@@ -1598,27 +1396,6 @@ test "a gap that can't be narrowed gets no pair" with scenarios {
   })
 }
 
-// The next test lives through a term, and judges the server by nothing but its public calendar.
-data ShownBlock is Json { start: Text, end: Text, kind: Text, name: Text? }
-
-data ShownDay is Json {
-  date: Date,
-  schedule: Text,
-  rotation_day: Text?,
-  swapped: Bool,
-  exam: Bool,
-  makes_up: Date?,
-  blocks: List<ShownBlock>,
-}
-
-fn School.has_term(self) -> Bool { anonymous().get("/terms/{@term}").status() != 404 }
-
-fn School.calendar(self) -> List<ShownDay> {
-  if not @has_term() { return [] }
-
-  json.decode<List<ShownDay>>(anonymous().get("/terms/{@term}").json_at("days"))
-}
-
 // Chicago's clocks go forward in the middle of the term.
 fn ShownDay.has_begun(self) -> Bool {
   is_summer = "{Clock.now()}" >= "2027-03-14T08:00"
@@ -1700,6 +1477,7 @@ fn School.try_plan(self, plan: Plan, before: [ShownDay]) -> List<ShownDay> {
   before.map(old_day => changed.first_where(new_day => new_day.date == old_day.date) else old_day)
 }
 
+// The first history lives through a term, with its pins, crashes and delays.
 fn School.live_through(self, steps: [Step]) {
   (ann, student) = family_of(sam)
   changes = "{student}/changes?from=2027-03-01"
@@ -1755,9 +1533,9 @@ test "all term, only what's previewed is published, fixed days stay, and a famil
   with_server(() => open_school().live_through(steps))
 }
 
-// In the next test, a family knows only what its student's changes tell it. It reads them a page at
-// a time, while the schedule goes on changing.
+// A day as a student has it.
 data ToldDay { first_bell: Text? = none, last_bell: Text? = none, blocks: List<ShownBlock> }
+
 data ToldChange { date: Date, was: ToldDay, now: ToldDay }
 data ToldPage is Json { revision: Int, days: List<ToldChange>, next: Text? }
 
@@ -1856,6 +1634,8 @@ type Turn =
 
 type Turns = List<Turn> where it.size <= 12
 
+// In the second history, a family knows only what its student's changes tell it. It reads them a
+// page at a time, while the schedule goes on changing.
 fn School.be_followed(edit self, turns: [Turn]) {
   (client, student) = family_of(sam)
   path = "{student}/changes"
@@ -1943,8 +1723,6 @@ test "a family follows a made-up day that a push closes again" with scenarios {
   })
 }
 
-// In the next test, Sam's family edits its courses while the schedule changes. It knows the term as
-// it was set up, and then only what it's told since its last revision.
 type Period = Int where 1 <= it <= 3
 
 type Move =
@@ -1956,6 +1734,8 @@ type Move =
 
 type Moves = List<Move> where it.size <= 12
 
+// In the third history, Sam's family edits its courses while the schedule changes. It knows the
+// term as it was set up, and then only what it's told since its last revision.
 fn School.be_followed_through_edits(self, moves: [Move]) {
   (client, student) = family_of(sam)
   (path, as_set_up) = ("{student}/changes", @calendar())
