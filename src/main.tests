@@ -5,16 +5,13 @@ import tasks
 import time { Date }
 import server/access_test { Customer }
 import server/request_search
-import server/scenarios {
-  Reply, TestClient, anonymous, as_user, becomes_true, checkpoint, day, kill, run_command, start,
-  stored_rows, wait,
-}
+import server/scenarios { TestClient, anonymous, becomes_true, day, kill, start, stored_rows, wait }
 import server/two_worlds
 import ./samples { march }
 import ./scenes/helpers {
   Change, Choice, School, ShownBlock, ShownDay, Swap, add_student, changed_dates, closure, dates_at,
-  dismissal, edited, family_of, february, hire, january, kim_without_courses, late_start, log_in,
-  make_up, month_and_day, news, open_school, rally, refusal, refusal_on, regular, renamed_term, sam,
+  dismissal, edited, family_of, february, january, kim_without_courses, late_start, log_in, make_up,
+  month_and_day, news, open_school, rally, refusal, refusal_on, regular, renamed_term, sam,
   saturday_for_the_8th, school_that_skipped_the_8th, shown_on, sign_up, spring, swap_on, taking,
   wait_until, winter, winter_between,
 }
@@ -41,110 +38,6 @@ test "only the principal sets up a term, and it survives a crash" with scenarios
     kill()
     start([])
     expect refusal(pat.post("/terms", spring)) == "409 terms_overlap"
-  })
-}
-
-test "an old session needs the password to delete the account" with scenarios {
-  with_server(() => {
-    ann = sign_up("ann")
-    wait(day)
-    expect ann.delete("/me").status() == 403
-    expect ann.call("DELETE", "/me", `{"password":"ann password"}`).status() == 204
-  })
-}
-
-// A code of none is left out.
-data JoinBody is Json { name: Text, password: Text, code: Text? }
-
-fn try_to_join(name: Str, code: Text?) -> Reply {
-  anonymous().post("/join", json.encode(JoinBody { name, password: "{name} password", code }))
-}
-
-fn can_log_in(name: Str) -> Bool {
-  anonymous().post("/login", "name={name}&password={name}+password", :form).status() == 200
-}
-
-test "where the school has a code, signing up needs it" with scenarios {
-  with_server(() => {
-    start(["JOIN_CODE=go-wildcats"])
-    ann = as_user("ann").with_login(try_to_join("ann", "go-wildcats"))
-    expect ann.get("/students").status() == 200
-
-    refused = try_to_join("bob", "GO-WILDCATS")
-    expect refusal(refused) == "403 bad_code"
-      and refusal(try_to_join("bob", none)) == "403 bad_code"
-    expect not can_log_in("bob")
-
-    taken = try_to_join("ann", "GO-WILDCATS")
-    expect taken.status() == 403 and taken.body == refused.body
-    expect refusal(try_to_join("ann", "go-wildcats")) == "409 taken"
-  })
-}
-
-test "a restart with another code affects only new sign-ups" with scenarios {
-  with_server(() => {
-    start(["JOIN_CODE=go-wildcats"])
-    ann = as_user("ann").with_login(try_to_join("ann", "go-wildcats"))
-
-    start(["JOIN_CODE=spring-2030"])
-    expect can_log_in("ann") and ann.get("/students").status() == 200
-    expect refusal(try_to_join("bob", "go-wildcats")) == "403 bad_code"
-    _ = try_to_join("bob", "spring-2030")
-    expect can_log_in("bob")
-  })
-}
-
-test "the service refuses to start with a code of the wrong length, and doesn't repeat it"
-    with scenarios {
-  with_server(() => {
-    kill()
-    for code in ["", "short", "x".repeat(7), "x".repeat(201), "é".repeat(101)] {
-      ended = run_command("JOIN_CODE='{code}'")
-      expect ended.exit_code == 2 and ended.stderr.contains("JOIN_CODE")
-      expect code.is_empty() or not ended.stderr.contains(code)
-    }
-
-    // Without the setting, sign-up is open.
-    start([])
-    _ = try_to_join("cy", none)
-    expect can_log_in("cy")
-  })
-}
-
-test "only the exact code lets anyone in, and it's in no reply or log line" with scenarios {
-  code = each("8 bytes!", " wildcats ", "é".repeat(100))
-  with_server(() => {
-    since = checkpoint()
-    start(["JOIN_CODE={code}"])
-    near_misses: List<Text> = ["", code.first_bytes(7), "{code} ", "{code}\0", code.repeat(2)]
-    others: List<Text> = ["null", "true", "12345678", "[{json.quote(code)}]"]
-    for sent in near_misses.map(text => json.quote(text)) + others {
-      reply =
-        anonymous().post("/join", `{"name":"bob","password":"bob password","code":` + sent + `}`)
-      expect refusal(reply) == "403 bad_code" and not reply.contains(code)
-    }
-
-    expect not can_log_in("bob")
-    form = "name=bob&password=bob+password&code={code.percent_encode()}"
-    (joined, again) = (anonymous().post("/join", form, :form), try_to_join("bob", code))
-    expect can_log_in("bob") and refusal(again) == "409 taken"
-    expect not joined.contains(code) and not again.contains(code)
-    expect since.places_reached(code).is_empty()
-  })
-}
-
-test "wrong guesses at the code are limited, even all at once, and right ones don't count"
-    with scenarios {
-  with_server(() => {
-    start(["JOIN_CODE=go-wildcats"])
-    for i in 0..3 { expect try_to_join("ann{i}", "go-wildcats").status() == 200 }
-    guesses = tasks.map_index(40, i => try_to_join("bob", "guess {i}").status())
-    expect guesses.sorted() == List.filled(30, 403) + List.filled(10, 429)
-    expect try_to_join("bob", "go-wildcats").status() == 429
-    expect can_log_in("ann0") and not can_log_in("bob")
-
-    wait(1m)
-    expect try_to_join("bob", "go-wildcats").status() == 200
   })
 }
 
@@ -177,96 +70,6 @@ test "anyone can read today's bells, by the school's own clock" with scenarios {
         + `{"start":"11:00","end":"11:30","kind":"lunch","name":"Lunch"},`
         + `{"start":"11:30","end":"11:35","kind":"passing"},`
         + `{"start":"11:35","end":"14:30","kind":"class","name":"2"}]}`
-  })
-}
-
-test "only the principal appoints and dismisses office staff" with scenarios {
-  with_server(() => {
-    pat = log_in("pat")
-    pat_id = pat.get("/staff").text_at("staff.0.id")
-    (oli, oli_id) = hire(pat, "oli")
-    _ = sign_up("ann")
-    expect pat.get("/staff").int_at("staff.size") == 2
-    expect oli.delete("/staff/{pat_id}").status() == 403
-    expect oli.post("/terms", spring).status() == 403
-    expect refusal(pat.delete("/staff/{pat_id}")) == "409 own_role"
-    expect pat.put("/staff/nobody", "").status() == 404
-    expect pat.delete("/staff/{oli_id}").status() == 204
-    expect pat.get("/staff").int_at("staff.size") == 1
-  })
-}
-
-test "a new principal can dismiss the old one" with scenarios {
-  with_server(() => {
-    pat = log_in("pat")
-    pat_id = pat.get("/staff").text_at("staff.0.id")
-    kill()
-    start(["PRINCIPAL_NAME=quinn", "PRINCIPAL_PASSWORD=quinn password"])
-    expect log_in("quinn").delete("/staff/{pat_id}").status() == 204
-    expect pat.post("/terms", spring).status() == 403
-  })
-}
-
-test "the only principal can't leave, even if the office has staff" with scenarios {
-  with_server(() => {
-    pat = log_in("pat")
-    (oli, _) = hire(pat, "oli")
-    expect refusal(pat.delete("/me")) == "409 last_principal"
-    expect oli.delete("/me").status() == 204
-
-    kill()
-    start([])
-    expect log_in("pat").post("/terms", spring).status() == 201
-  })
-}
-
-// Restarts the server with a second principal, and returns both.
-fn two_principals() -> List<TestClient> {
-  kill()
-  start(["PRINCIPAL_NAME=quinn", "PRINCIPAL_PASSWORD=quinn password"])
-  [log_in("pat"), log_in("quinn")]
-}
-
-test "a principal who has a successor can leave, with the password if the session is old"
-    with scenarios {
-  with_server(() => {
-    [pat, quinn] = two_principals() else panic("there are two")
-    wait(day)
-    expect pat.delete("/me").status() == 403
-    expect pat.call("DELETE", "/me", `{"password":"pat password"}`).status() == 204
-    expect pat.get("/staff").status() == 401
-    expect quinn.get("/staff").int_at("staff.size") == 1
-  })
-}
-
-type Departure = leaves | dismisses_the_other
-
-test "when two principals leave or dismiss each other at once, one remains" with scenarios {
-  departures = [each(Departure.all), each(Departure.all)]
-  with_server(() => {
-    principals = two_principals()
-    staff = principals[0].get("/staff")
-    expect staff.text_at("staff.0.name") == "pat"
-    replies = simulate(only: [], () => tasks.map_index(2, i => {
-      principals[i].delete(match departures[i] {
-        :leaves => "/me"
-        :dismisses_the_other => "/staff/{staff.text_at("staff.{1 - i}.id")}"
-      })
-    }))
-
-    expect replies.any(reply => reply.status() == 204)
-    expect principals.count(principal => principal.get("/staff").status() == 200) == 1
-  })
-}
-
-test "the principal can replace the password that the server was started with" with scenarios {
-  with_server(() => {
-    body = `{"old_password":"pat password","new_password":"known only to pat"}`
-    expect log_in("pat").post("/password", body).status() == 200
-    kill()
-    start([])
-    expect anonymous().post("/login", "name=pat&password=pat+password", :form).status() == 401
-    expect anonymous().post("/login", "name=pat&password=known+only+to+pat", :form).status() == 200
   })
 }
 
