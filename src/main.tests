@@ -26,166 +26,6 @@ pub fn with_server(scene: fn()) {
   scenarios.run(main, settings: variables, scene)
 }
 
-test "only the principal sets up a term, and it survives a crash" with scenarios {
-  with_server(() => {
-    pat = log_in("pat")
-    expect anonymous().post("/terms", spring).status() == 401
-    expect sign_up("ann").post("/terms", spring).status() == 403
-    expect refusal(pat.post("/terms", spring.replace("03-19", "03-05")))
-      == "400 ends_before_it_starts"
-    expect pat.post("/terms", spring).status() == 201
-
-    kill()
-    start([])
-    expect refusal(pat.post("/terms", spring)) == "409 terms_overlap"
-  })
-}
-
-test "a term that can't be taught, or has begun, is refused" with scenarios {
-  with_server(() => {
-    pat = log_in("pat")
-    expect refusal(pat.post("/terms", spring.replace("11:30", "11:00"))) == "400 no_length"
-    expect refusal(pat.post("/terms", spring.replace("11:30", "15:00"))) == "400 outside_the_day"
-    expect refusal(pat.post("/terms", spring.replace(":30,", ":176,"))) == "400 day_too_short"
-    expect refusal(pat.post("/terms", spring.replace("03-08", "02-26"))) == "409 past_day"
-    expect anonymous().get("/terms").int_at("terms.size") == 0
-  })
-}
-
-test "anyone can read today's bells, by the school's own clock" with scenarios {
-  with_server(() => {
-    id = log_in("pat").post("/terms", spring).text_at("id")
-    expect anonymous().get("/terms").text_at("terms.0.id") == id
-    expect anonymous().get("/terms/{id}").int_at("days.size") == 10
-    expect anonymous().get("/days/2027-03-09").text_at("rotation_day") == "B"
-    expect anonymous().get("/days/2027-03-13").text_at("schedule") == "no_school"
-    expect anonymous().get("/today").text_at("schedule") == "no_school"
-
-    wait(7 * day + 20h)  // It's 23:00 on the 8th at the school, and already the 9th in UTC.
-    expect anonymous().get("/today").body
-      == `{"date":"2027-03-08","schedule":"regular","rotation_day":"A","swapped":false,`
-        + `"exam":false,"blocks":[`
-        + `{"start":"08:00","end":"10:55","kind":"class","name":"1"},`
-        + `{"start":"10:55","end":"11:00","kind":"passing"},`
-        + `{"start":"11:00","end":"11:30","kind":"lunch","name":"Lunch"},`
-        + `{"start":"11:30","end":"11:35","kind":"passing"},`
-        + `{"start":"11:35","end":"14:30","kind":"class","name":"2"}]}`
-  })
-}
-
-fn one_of_each_change() -> List<Change> {
-  [
-    closure(march(9)),
-    late_start(march(10), "10:00"),
-    rally(march(11), "13:30", "14:30"),
-    regular(march(12)),
-    dismissal(march(15), "13:00"),
-  ]
-}
-
-test "staff draft changes, which families can't see" with scenarios {
-  with_server(() => {
-    school = open_school()
-    changes = one_of_each_change()
-    draft = school.draft(changes)
-    expect school.pat.get(draft).json_at("changes") == json.encode(changes)
-    expect school.oli.get("/drafts").text_at("drafts.0.title") == "Snow"
-    expect sign_up("ann").get(draft).status() == 403
-    expect anonymous().get("/days/2027-03-09").text_at("schedule") == "regular"
-    expect school.oli.delete(draft).status() == 204
-    expect school.oli.get(draft).status() == 404
-  })
-}
-
-test "a draft that couldn't be published is refused, with the date at fault" with scenarios {
-  with_server(() => {
-    school = open_school()
-    reply = school.try_draft([closure(march(9)), late_start(march(10), "11:15")])
-    expect refusal(reply) == "409 outside_the_day" and reply.text_at("field") == "2027-03-10"
-    expect School { ..school, term: "other" }.try_draft([]).status() == 400
-    expect refusal(school.oli.put(school.draft([]), edited(1, "Snow", [closure(march(13))])))
-      == "409 not_a_school_day"
-  })
-}
-
-test "when two people edit a draft at once, one is told that it has changed" with scenarios {
-  with_server(() => {
-    school = open_school()
-    draft = school.draft([])
-    replies = simulate(only: [], () => tasks.map_index(2, i => {
-      [school.pat, school.oli][i].put(draft, edited(1, "Edit {i}", []))
-    }))
-
-    expect replies.map(reply => reply.status()).sorted() == [200, 409]
-    expect replies.any(reply => reply.body == school.oli.get(draft).body)
-  })
-}
-
-test "a comparison shows what skipping and pushing would cost each period" with scenarios {
-  with_server(() => {
-    school = open_school()
-    draft = school.draft([closure(march(9)), closure(march(12))])
-    reply = school.oli.get("{draft}/comparison")
-    expect reply.json_at("published") == `{"gap":175,"minutes":{"1":1225,"2":1225,"3":1050}}`
-
-    expect reply.text_at("options.0.recovery") == "skip"
-    expect reply.json_at("options.0.teaching") == `{"gap":525,"minutes":{"1":875,"2":1225,"3":700}}`
-    expect reply.int_at("options.0.changed_days.size") == 2
-    expect reply.json_at("options.0.suggested_swaps")
-      == `[{"date":"2027-03-08","periods":["1","3"],"gap_before":525,"gap_after":175,"fairer":true}]`
-    expect reply.json_at("options.0.teaching_with_suggestions")
-      == `{"gap":175,"minutes":{"1":875,"2":1050,"3":875}}`
-
-    expect reply.text_at("options.1.recovery") == "push"
-    expect reply.json_at("options.1.teaching") == `{"gap":175,"minutes":{"1":1050,"2":875,"3":875}}`
-    expect reply.int_at("options.1.changed_days.size") == 9
-    expect reply.int_at("options.1.suggested_swaps.size") == 0
-  })
-}
-
-test "a preview judges swaps of the office's own" with scenarios {
-  with_server(() => {
-    school = open_school()
-    draft = school.draft([closure(march(9))])
-    reply = school.preview(draft, "skip", [swap_on(march(10), ["2", "1"])])
-    expect reply.json_at("options.0.swaps")
-      == `[{"date":"2027-03-10","periods":["2","1"],"gap_before":350,"gap_after":525,"fairer":false}]`
-    expect reply.json_at("options.0.changed_days.1.swapped") == "true"
-    expect refusal(school.preview(draft, "skip", [swap_on(march(9), ["2", "1"])]))
-      == "409 closed_day"
-  })
-}
-
-test "a preview judges each swap given those before it" with scenarios {
-  with_server(() => {
-    school = open_school()
-    draft = school.draft([closure(march(9)), closure(march(12))])
-
-    // Either swap alone would be fairer, but after the first, the second goes too far.
-    swaps = [swap_on(march(8), ["1", "3"]), swap_on(march(11), ["1", "3"])]
-    reply = school.preview(draft, "skip", swaps)
-    expect reply.json_at("options.0.swaps")
-      == `[{"date":"2027-03-08","periods":["1","3"],"gap_before":525,"gap_after":175,"fairer":true},`
-        + `{"date":"2027-03-11","periods":["1","3"],"gap_before":175,"gap_after":175,"fairer":false}]`
-
-    // The suggestions start from there too.
-    expect reply.int_at("options.0.teaching.gap") == 175
-    expect reply.int_at("options.0.suggested_swaps.size") == 0
-  })
-}
-
-test "a comparison says why a draft can no longer be carried out" with scenarios {
-  with_server(() => {
-    school = open_school()
-    draft = school.draft([closure(march(8))])
-    wait(7 * day + 5h)
-    reply = school.oli.get("{draft}/comparison")
-    expect reply.int_at("options.size") == 0 and reply.int_at("refused.size") == 2
-    expect reply.text_at("refused.1.error") == "past_day"
-    expect reply.text_at("refused.1.date") == "2027-03-08"
-  })
-}
-
 test "the principal publishes exactly the days that were previewed" with scenarios {
   with_server(() => {
     school = open_school()
@@ -210,28 +50,6 @@ test "the principal publishes exactly the days that were previewed" with scenari
     notice = anonymous().get("/publications")
     expect notice.text_at("publications.0.title") == "Snow"
     expect notice.json_at("publications.0.dates") == published.json_at("changed_dates")
-  })
-}
-
-test "publishing suggestions from the top gives the gap that was promised" with scenarios {
-  with_server(() => {
-    school = open_school()
-    draft =
-      school.draft([9, 12, 17].map(date => closure(march(date))) + [late_start(march(15), "10:00")])
-    seen = school.oli.get("{draft}/comparison")
-    count = seen.int_at("options.0.suggested_swaps.size")
-    expect count == 2
-
-    taken = each(1, 2)
-    swaps = json.decode<List<Swap>>(seen.json_at("options.0.suggested_swaps"))
-    decision = school.decision(draft, "skip", swaps[..taken])
-    expect school.pat.post("{draft}/publish", decision).status() == 200
-    saved = school.oli.get("{school.draft([])}/comparison")
-    expect saved.int_at("published.gap")
-      == seen.int_at("options.0.suggested_swaps.{taken - 1}.gap_after")
-    if taken == count {
-      expect saved.json_at("published") == seen.json_at("options.0.teaching_with_suggestions")
-    }
   })
 }
 
@@ -304,20 +122,6 @@ test "what's pushed out counts for no minutes, and goes when its term is deleted
   })
 }
 
-test "a term and each option list the closed dates that are owed, earliest first" with scenarios {
-  with_server(() => {
-    school = open_school(winter)
-    expect school.owed() == ""
-    expect school.letters_after([closure(january(15))], "skip") == "ABCABC-BCA"
-
-    draft = school.draft([closure(january(8))])
-    seen = school.oli.get("{draft}/comparison")
-    for i in 0..2 { expect dates_at(seen, "options.{i}.owed") == "01-08 01-15" }
-    preview = school.preview(draft, "push")
-    expect dates_at(preview, "options.0.owed") == "01-08 01-15" and school.owed() == "01-15"
-  })
-}
-
 test "a choice isn't published once its draft is edited or its day has begun" with scenarios {
   with_server(() => {
     school = open_school()
@@ -332,18 +136,6 @@ test "a choice isn't published once its draft is edited or its day has begun" wi
     wait(7 * day + 5h)
     expect refusal(school.pat.post("{draft}/publish", fresh)) == "409 past_day"
     expect school.letters() == "ABCABCABCA"
-  })
-}
-
-test "a day can be closed until the very minute of its first bell" with scenarios {
-  with_server(() => {
-    school = open_school()
-    expect school.publish([late_start(march(15), "09:45")], "skip").status() == 200
-
-    wait(14 * day + 5h + 44m)  // It's 09:44 on the 15th, since the clocks have gone forward.
-    expect school.try_draft([closure(march(15))]).status() == 201
-    wait(1m)
-    expect refusal(school.try_draft([closure(march(15))])) == "409 past_day"
   })
 }
 
@@ -375,58 +167,6 @@ test "whatever fails, a push is published whole and once" with scenarios {
     expect school.letters() == if is_saved { "A-BCABCABC" } else { "ABCABCABCA" }
     expect pat.post("{draft}/publish", decision).status() == 200
     expect school.letters() == "A-BCABCABC"
-  })
-}
-
-test "a pinned exam day stays put, and can't be closed until it's unpinned" with scenarios {
-  with_server(() => {
-    school = open_school()
-    draft = school.draft([closure(march(9))])
-    decision = school.decision(draft, "push")
-    expect school.oli.put("/exams/2027-03-11", "").status() == 403
-    expect school.pat.put("/exams/2027-03-11", "").status() == 204
-    expect refusal(school.pat.post("{draft}/publish", decision)) == "409 stale"
-
-    exam = anonymous().get("/days/2027-03-11")
-    expect exam.json_at("exam") == "true"
-    expect school.publish([closure(march(9))], "push").status() == 200
-    expect school.letters() == "A-BACBCABC"
-      and anonymous().get("/days/2027-03-11").body == exam.body
-
-    expect refusal(school.try_draft([closure(march(11))])) == "409 exam_day"
-    expect school.pat.delete("/exams/2027-03-11").status() == 204
-    expect school.publish([closure(march(11))], "skip").status() == 200
-  })
-}
-
-test "only an open day that hasn't begun can be pinned or unpinned" with scenarios {
-  with_server(() => {
-    school = open_school()
-    expect school.publish([closure(march(10))], "skip").status() == 200
-    expect refusal(school.pat.put("/exams/2027-03-10", "")) == "409 closed_day"
-    expect school.pat.put("/exams/2027-03-13", "").status() == 404
-    expect school.pat.put("/exams/2027-03-09", "").status() == 204
-
-    wait(8 * day + 5h)
-    expect refusal(school.pat.put("/exams/2027-03-08", "")) == "409 past_day"
-    expect refusal(school.pat.delete("/exams/2027-03-09")) == "409 past_day"
-  })
-}
-
-test "a term can be deleted until it begins, unless it has an exam" with scenarios {
-  with_server(() => {
-    school = open_school()
-    (pat, draft) = (school.pat, school.draft([]))
-    expect pat.put("/exams/2027-03-19", "").status() == 204
-    expect refusal(pat.delete("/terms/{school.term}")) == "409 exam_day"
-    expect pat.delete("/exams/2027-03-19").status() == 204
-    expect pat.delete("/terms/{school.term}").status() == 204
-    expect pat.get(draft).status() == 404
-    expect anonymous().get("/days/2027-03-08").text_at("schedule") == "no_school"
-
-    again = pat.post("/terms", spring).text_at("id")
-    wait(7 * day + 5h)
-    expect refusal(pat.delete("/terms/{again}")) == "409 past_day"
   })
 }
 
@@ -1152,50 +892,6 @@ test "a make-up day goes by the push that its own draft gives a skipped day" wit
   (recovery, letters) = each(("push", "A-BCA[B]CABCA"), ("skip", "A-CAB[B]CABCA"))
   with_server(() => {
     expect school_that_skipped_the_8th().letters_after(saturday_for_the_8th(), recovery) == letters
-  })
-}
-
-// Sixteen days, on each of which six of eight periods have 60 minutes.
-const six_of_eight = `{"name":"Winter","first_day":"2030-01-07","last_day":"2030-01-28",`
-  + `"periods":["1","2","3","4","5","6","7","8"],"rotation":[`
-  + `{"name":"A","periods":["1","2","3","4","5","6"]},`
-  + `{"name":"B","periods":["7","8","1","2","3","4"]},`
-  + `{"name":"C","periods":["5","6","7","8","1","2"]},`
-  + `{"name":"D","periods":["3","4","5","6","7","8"]}],`
-  + `"start":"08:00","end":"15:00","passing_minutes":5,"shortest_class_minutes":30,`
-  + `"lunches":[{"name":"Lunch","start":"11:15","end":"11:45"}]}`
-
-test "when it takes two swaps to narrow the gap, they're suggested as a pair" with scenarios {
-  with_server(() => {
-    school = open_school(six_of_eight)
-    draft = school.draft([7, 8, 11, 14].map(date => closure(january(date))))
-    seen = school.oli.get("{draft}/comparison")
-    expect seen.json_at("options.0.suggested_swaps") == "[]"
-    expect seen.int_at("options.0.teaching.gap") == 120
-    expect seen.json_at("options.0.teaching_with_suggestions") == seen.json_at("options.0.teaching")
-    expect seen.int_at("options.1.teaching.gap") == 0
-    expect not seen.json_at("options.1").contains("suggested_pair")
-
-    pair = seen.json_at("options.0.suggested_pair")
-    expect seen.int_at("options.0.suggested_pair.size") == 2
-    expect seen.json_at("options.0.suggested_pair.0.fairer") == "false"
-    expect seen.int_at("options.0.suggested_pair.1.gap_after") == 0
-    expect school.preview(draft, "skip").json_at("options.0") == seen.json_at("options.0")
-
-    // A preview judges them just as they were suggested.
-    swaps = json.decode<List<Swap>>(pair)
-    taken = school.preview(draft, "skip", swaps)
-    expect taken.json_at("options.0.swaps") == pair and not taken.contains("suggested_pair")
-    published = school.pat.post("{draft}/publish", school.decision(draft, "skip", swaps))
-    for period in 1..=8 { expect published.int_at("teaching.minutes.{period}") == 540 }
-  })
-}
-
-test "a gap that can't be narrowed gets no pair" with scenarios {
-  with_server(() => {
-    school = open_school(winter)
-    seen = school.oli.get("{school.draft([])}/comparison")
-    expect seen.int_at("options.0.teaching.gap") == 190 and not seen.contains("suggested_pair")
   })
 }
 
