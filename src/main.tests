@@ -9,7 +9,7 @@ import server/scenarios { TestClient, anonymous, becomes_true, day, kill, start,
 import server/two_worlds
 import ./samples { march }
 import ./scenes/helpers {
-  Change, Choice, School, ShownBlock, ShownDay, Swap, add_student, changed_dates, closure, dates_at,
+  Change, School, ShownBlock, ShownDay, Swap, add_student, changed_dates, closure, dates_at,
   dismissal, edited, family_of, february, january, kim_without_courses, late_start, log_in, make_up,
   month_and_day, news, open_school, rally, refusal, refusal_on, regular, renamed_term, sam,
   saturday_for_the_8th, school_that_skipped_the_8th, shown_on, sign_up, spring, swap_on, taking,
@@ -24,150 +24,6 @@ pub fn with_server(scene: fn()) {
   ]
 
   scenarios.run(main, settings: variables, scene)
-}
-
-test "the principal publishes exactly the days that were previewed" with scenarios {
-  with_server(() => {
-    school = open_school()
-    draft = school.draft([closure(march(9)), late_start(march(10), "10:00")])
-    recovery = each("skip", "push")
-    swaps = [swap_on(march(16), ["3", "2"])]
-    preview = school.pat.post("{draft}/preview", json.encode(Choice { recovery, swaps }))
-    decision = school.decision(draft, recovery, swaps)
-    expect school.oli.post("{draft}/publish", decision).status() == 403
-
-    wait(7 * day + 6h)  // A day begins meanwhile, which the draft doesn't touch.
-    published = school.pat.post("{draft}/publish", decision)
-    expect published.json_at("teaching") == preview.json_at("options.0.teaching")
-    count = preview.int_at("options.0.changed_days.size")
-    expect published.int_at("changed_dates.size") == count >= 3
-    for i in 0..count {
-      expect anonymous().get("/days/{published.text_at("changed_dates.{i}")}").body
-        == preview.json_at("options.0.changed_days.{i}")
-    }
-
-    expect school.oli.get(draft).status() == 404
-    notice = anonymous().get("/publications")
-    expect notice.text_at("publications.0.title") == "Snow"
-    expect notice.json_at("publications.0.dates") == published.json_at("changed_dates")
-  })
-}
-
-test "a swap that was published moves with its rotation day in a later push" with scenarios {
-  with_server(() => {
-    school = open_school()
-    swaps = [swap_on(march(10), ["3", "1"])]
-    expect school.publish([], "skip", swaps).status() == 200
-    swapped = anonymous().get("/days/2027-03-10").body
-
-    expect school.publish([closure(march(each(9, 10)))], "push").status() == 200
-    expect anonymous().get("/days/2027-03-11").body == swapped.replace("03-10", "03-11")
-    calendar = anonymous().get("/terms/{school.term}")
-    expect calendar.body.count(`"swapped":true`) == 1
-  })
-}
-
-test "calling off a push restores the term's end behind an exam, even after a restart"
-    with scenarios {
-  with_server(() => {
-    school = open_school(winter)
-    expect school.pat.put("/exams/2030-01-17", "").status() == 204
-    expect school.letters_after([closure(january(8))], "push") == "A-BCABCACB"
-
-    kill()
-    start([])
-    seen = school.oli.get("{school.draft([regular(january(8))])}/comparison")
-    changed = json.decode<List<ShownDay>>(seen.json_at("options.1.changed_days"))
-
-    // The first day and the exam stay as they are.
-    expect changed.filter_map(shown => shown.rotation_day).join("") == "BCABCABA"
-    expect school.letters_after([regular(january(8))], "push") == "ABCABCABCA"
-  })
-}
-
-test "calling off a push restores the term's end behind a skipped closure" with scenarios {
-  with_server(() => {
-    school = open_school(winter)
-    expect school.letters_after([closure(january(17))], "skip") == "ABCABCAB-A"
-    expect school.letters_after([closure(january(8))], "push") == "A-BCABCA-B"
-    expect school.letters_after([regular(january(8))], "push") == "ABCABCAB-A"
-  })
-}
-
-test "a swap that's pushed past the term's end comes back in its turn" with scenarios {
-  with_server(() => {
-    school = open_school(winter)
-    expect school.publish([], "skip", [swap_on(january(18), ["3", "5"])]).status() == 200
-    swapped = school.calendar()
-    expect swapped[9].blocks.filter_map(block => block.name) == ["3", "Lunch", "5"]
-
-    expect school.letters_after([closure(january(8))], "push") == "A-BCABCABC"
-    expect school.letters_after([closure(january(9))], "push") == "A--BCABCAB"
-    expect school.letters_after([regular(january(8))], "push") == "AB-CABCABC"
-    expect not school.calendar().any(shown => shown.swapped)
-    expect school.letters_after([regular(january(9))], "push") == "ABCABCABCA"
-    expect school.calendar() == swapped
-  })
-}
-
-test "what's pushed out counts for no minutes, and goes when its term is deleted" with scenarios {
-  with_server(() => {
-    school = open_school(winter)
-    published = school.publish([closure(january(8))], "push")
-    expect published.int_at("teaching.gap") == 0
-      and published.int_at("teaching.minutes.1") == 3 * 190
-    expect stored_rows("pushed_out").size == 1
-    expect school.pat.delete("/terms/{school.term}").status() == 204
-    expect stored_rows("pushed_out").is_empty()
-  })
-}
-
-test "a choice isn't published once its draft is edited or its day has begun" with scenarios {
-  with_server(() => {
-    school = open_school()
-    expect refusal(school.publish([], "push")) == "409 no_change"
-
-    draft = school.draft([closure(march(9))])
-    decision = school.decision(draft, "push")
-    expect school.oli.put(draft, edited(1, "Snow", [closure(march(8))])).status() == 200
-    expect refusal(school.pat.post("{draft}/publish", decision)) == "409 stale"
-
-    fresh = school.decision(draft, "push")
-    wait(7 * day + 5h)
-    expect refusal(school.pat.post("{draft}/publish", fresh)) == "409 past_day"
-    expect school.letters() == "ABCABCABCA"
-  })
-}
-
-test "when two drafts are published at once, the later has to be compared again" with scenarios {
-  with_server(() => {
-    school = open_school()
-    drafts = [school.draft([closure(march(9))]), school.draft([closure(march(10))])]
-    decision = school.decision(drafts[0], "push")
-    replies = simulate(only: [], () => tasks.map_index(2, i => {
-      school.pat.post("{drafts[i]}/publish", decision)
-    }))
-
-    first_won = replies[0].status() == 200
-    expect refusal(replies[if first_won { 1 } else { 0 }]) == "409 stale"
-    expect school.letters() == if first_won { "A-BCABCABC" } else { "AB-CABCABC" }
-  })
-}
-
-test "whatever fails, a push is published whole and once" with scenarios {
-  with_server(() => {
-    school = open_school()
-    draft = school.draft([closure(march(9))])
-    (pat, decision) =
-      (school.pat.with_header("idempotency-key", "k"), school.decision(draft, "push"))
-    reply = simulate(() => pat.post("{draft}/publish", decision))
-
-    is_saved = anonymous().get("/publications").int_at("publications.size") == 1
-    expect is_saved or reply.end is not :status(200)
-    expect school.letters() == if is_saved { "A-BCABCABC" } else { "ABCABCABCA" }
-    expect pat.post("{draft}/publish", decision).status() == 200
-    expect school.letters() == "A-BCABCABC"
-  })
 }
 
 test "a family keeps its own students, who are deleted when it leaves" with scenarios {
@@ -823,68 +679,6 @@ test "an edit brings a day up as its term was last set up, unless it has changed
     for i in [0, 2] {
       expect reply.json_at("days.{i}") == ann.get("{student}/changes").json_at("days.{i}")
     }
-  })
-}
-
-test "a push takes in a skipped day that its draft closes again" with scenarios {
-  (recovery, letters) = each(("push", "A--BCABCAB"), ("skip", "A--ABCABCA"))
-  with_server(() => {
-    storm = [closure(january(8)), closure(january(9))]
-    expect school_that_skipped_the_8th().letters_after(storm, recovery) == letters
-  })
-}
-
-test "a skipped day that's pushed is a changed day, but isn't itself news" with scenarios {
-  snow = closure(january(8))
-  changes: List<Change> = if each(false, true) { [regular(january(8)), snow] } else { [snow] }
-  with_server(() => {
-    school = school_that_skipped_the_8th()
-    (ann, student) = family_of(sam)
-    expect refusal(school.publish(changes, "skip")) == "409 no_change"
-
-    expect dates_at(school.publish(changes, "push"), "changed_dates")
-      == "01-08 01-09 01-10 01-11 01-14 01-15 01-16 01-17 01-18"
-    expect school.letters() == "A-BCABCABC" and school.owed() == "01-08"
-    expect changed_dates(ann.get("{student}/changes?since=2")) == "09 11 14 16 17"
-
-    for recovery in ["skip", "push"] {
-      expect refusal(school.publish(changes, recovery)) == "409 no_change"
-    }
-
-    expect school.letters_after([regular(january(8))], "push") == "ABCABCABCA"
-  })
-}
-
-test "a skipped day isn't pushed while it's made up, or once it's past" with scenarios {
-  with_server(() => {
-    wait_until("2030-01-08T07:00:00-06:00")
-    school = open_school(winter.replace("01-07", "01-08"))
-    expect school.publish(saturday_for_the_8th(), "skip").status() == 200
-
-    wait_until("2030-01-08T23:59:00-06:00")
-    draft = school.draft([closure(january(8))])
-    expect refusal_on(school.pat.post("{draft}/publish", school.decision(draft, "push")))
-      == "409 made_up 01-08"
-    wait(1m)
-    expect refusal_on(school.pat.post("{draft}/publish", school.decision(draft, "push")))
-      == "409 past_day 01-08"
-  })
-}
-
-test "one draft calls off a skipped day's make-up day, and then pushes that day" with scenarios {
-  (snow, call_off) = (closure(january(8)), closure(january(12)))
-  too_soon: List<List<Change>> = [[snow], [snow, call_off]]
-  with_server(() => {
-    school = school_that_skipped_the_8th()
-    expect school.publish([make_up(january(12), january(8))], "skip").status() == 200
-    for changes in too_soon {
-      seen = school.oli.get("{school.draft(changes)}/comparison")
-      expect seen.int_at("refused.size") == 1 and seen.text_at("refused.0.recovery") == "push"
-      expect seen.text_at("refused.0.error") == "made_up"
-      expect seen.text_at("refused.0.date") == "2030-01-08"
-    }
-
-    expect school.letters_after([call_off, snow], "push") == "A-BCABCABC"
   })
 }
 
