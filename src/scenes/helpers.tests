@@ -1,5 +1,4 @@
-// What the scenes share: sample terms, requests, readers of replies, people and a school. A helper
-// that only one file uses is in that file.
+// What the scenes share: sample terms, requests, readers of replies, people and a school.
 import json { Json }
 import time { Date }
 import server/scenarios { Reply, TestClient, anonymous, as_user, wait }
