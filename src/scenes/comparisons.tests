@@ -86,6 +86,16 @@ test "a preview judges each swap given those before it" with scenarios {
   })
 }
 
+test "a preview has at most 100 swaps" with scenarios {
+  with_server(() => {
+    school = open_school(winter)
+    (draft, reversal) = (school.draft([closure(january(8))]), swap_on(january(7), ["2", "1"]))
+    expect school.preview(draft, "skip", List.filled(100, reversal)).int_at("options.0.swaps.size")
+      == 100
+    expect school.preview(draft, "skip", List.filled(101, reversal)).status() == 400
+  })
+}
+
 test "publishing suggestions from the top gives the gap that was promised" with scenarios {
   with_server(() => {
     school = open_school()

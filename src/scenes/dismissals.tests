@@ -3,8 +3,8 @@ import json
 import server/scenarios { kill, start, wait }
 import ../main { with_server }
 import ./helpers {
-  Change, ShownDay, add_student, closure, dates_at, dismissal, family_of, january,
-  kim_without_courses, late_start, news, open_school, rally, refusal_on, regular, sam,
+  Change, ShownBlock, ShownDay, add_student, closure, dates_at, dismissal, family_of, january,
+  kim_without_courses, late_start, news, open_school, rally, refusal, refusal_on, regular, sam,
   saturday_for_the_8th, shown_on, wait_until, winter,
 }
 
@@ -120,6 +120,48 @@ test "an early dismissal can't drop a lunch or cut it short" with scenarios {
 
     expect school.publish([dismissal(january(8), "11:45")], "skip").status() == 200
     expect shown_on(january(8)).times() == "3 08:00-09:33, 4 09:38-11:10, Lunch 11:15-11:45"
+  })
+}
+
+test "a dismissal that leaves no room for a class after lunch ends the day with a break"
+    with scenarios {
+  with_server(() => {
+    expect open_school(winter).publish([dismissal(january(8), "13:00")], "skip").status() == 200
+    shortened = shown_on(january(8))
+    expect shortened.times() == "3 08:00-09:33, 4 09:38-11:10, Lunch 11:15-11:45"
+    expect shortened.blocks.last()
+      == ShownBlock { start: "11:45", end: "13:00", kind: "break", name: none }
+  })
+}
+
+test "a dismissal can't drop a second lunch, but classes that don't fit are the first reason"
+    with scenarios {
+  with_server(() => {
+    snack = `{"name":"Snack","start":"13:30","end":"13:45"}`
+    school = open_school(winter.replace(`"11:45"}`, `"11:45"},` + snack))
+    usual = shown_on(january(8))
+    expect usual.times() == "3 08:00-11:10, Lunch 11:15-11:45, 4 11:50-13:25, Snack 13:30-13:45"
+    expect usual.blocks.last()
+      == ShownBlock { start: "13:45", end: "15:00", kind: "break", name: none }
+
+    expect refusal(school.try_draft([dismissal(january(8), "13:00")])) == "409 outside_the_day"
+    squeezed = [late_start(january(8), "11:00"), dismissal(january(8), "12:30")]
+    expect refusal(school.try_draft(squeezed)) == "409 day_too_short"
+  })
+}
+
+test "a day that's closed and reopened doesn't get its assembly or its dismissal back"
+    with scenarios {
+  with_server(() => {
+    school = open_school(winter)
+    plans = [rally(january(8), "08:00", "09:00"), dismissal(january(8), "13:30")]
+    expect school.publish(plans, "skip").status() == 200
+    expect school.publish([closure(january(8))], "skip").status() == 200
+    expect school.publish([regular(january(8))], "skip").status() == 200
+
+    reopened = shown_on(january(8))
+    expect reopened.schedule == "regular"
+    expect reopened.times() == "3 08:00-11:10, Lunch 11:15-11:45, 4 11:50-15:00"
   })
 }
 

@@ -5,8 +5,8 @@ import server/scenarios { anonymous, day, wait }
 import ../main { with_server }
 import ../samples { march }
 import ./helpers {
-  Change, School, closure, dismissal, edited, late_start, open_school, rally, refusal, regular,
-  sign_up,
+  Change, School, closure, dismissal, edited, january, late_start, open_school, rally, refusal,
+  regular, sign_up, winter,
 }
 
 fn one_of_each_change() -> List<Change> {
@@ -66,5 +66,13 @@ test "a day can be closed until the very minute of its first bell" with scenario
     expect school.try_draft([closure(march(15))]).status() == 201
     wait(1m)
     expect refusal(school.try_draft([closure(march(15))])) == "409 past_day"
+  })
+}
+
+test "a draft has at most 400 changes" with scenarios {
+  with_server(() => {
+    school = open_school(winter)
+    expect school.try_draft(List.filled(400, closure(january(8)))).status() == 201
+    expect school.try_draft(List.filled(401, closure(january(8)))).status() == 400
   })
 }

@@ -317,3 +317,17 @@ test "an edit brings a day up as its term was last set up, unless it has changed
     }
   })
 }
+
+test "an edit that's refused changes nothing" with scenarios {
+  with_server(() => {
+    school = open_school(winter)
+    (ann, student) = family_of(sam)
+    expect school.publish([closure(january(8))], "skip").int_at("revision") == 2
+
+    expect refusal(ann.put(student, taking(["3", "9"], "Samuel"))) == "400 unknown_period"
+    kept = ann.get("/students")
+    expect kept.text_at("students.0.name") == "Sam"
+    expect kept.json_at("students.0.courses") == `{"3":"Chemistry"}`
+    expect news(ann.get("{student}/changes?since=2")) == []
+  })
+}

@@ -1,10 +1,12 @@
 // Publishing a choice, even late, at the same time as another, or as things fail.
 import json
 import tasks
-import server/scenarios { anonymous, day, wait }
+import server/scenarios { Reply, anonymous, day, wait }
 import ../main { with_server }
 import ../samples { march }
-import ./helpers { Choice, closure, edited, late_start, open_school, refusal, swap_on }
+import ./helpers {
+  Choice, closure, dates_at, edited, january, late_start, open_school, refusal, swap_on, winter,
+}
 
 test "the principal publishes exactly the days that were previewed" with scenarios {
   with_server(() => {
@@ -78,5 +80,28 @@ test "whatever fails, a push is published whole and once" with scenarios {
     expect school.letters() == if is_saved { "A-BCABCABC" } else { "ABCABCABCA" }
     expect pat.post("{draft}/publish", decision).status() == 200
     expect school.letters() == "A-BCABCABC"
+  })
+}
+
+// Writes each publication's revision and dates, as in "2 01-08".
+fn publications_in(page: Reply) -> List<Text> {
+  List.filled_by(page.int_at("publications.size"), i => {
+    "{page.int_at("publications.{i}.revision")} {dates_at(page, "publications.{i}.dates")}"
+  })
+}
+
+test "publications come in pages, newest first, and outlast their term" with scenarios {
+  with_server(() => {
+    school = open_school(winter)
+    for date in 8..=10 {
+      expect school.publish([closure(january(date))], "skip").status() == 200
+    }
+
+    expect school.pat.delete("/terms/{school.term}").status() == 204
+
+    first = anonymous().get("/publications?limit=2")
+    expect publications_in(first) == ["4 01-10", "3 01-09"]
+    last = anonymous().get("/publications?limit=2&cursor={first.text_at("next")}")
+    expect publications_in(last) == ["2 01-08"] and not last.body.contains(`"next"`)
   })
 }

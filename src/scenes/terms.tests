@@ -1,8 +1,12 @@
 // Setting up and deleting terms, reading their days, and pinning exams.
+import json
 import server/scenarios { anonymous, day, kill, start, wait }
 import ../main { with_server }
 import ../samples { march }
-import ./helpers { closure, log_in, open_school, refusal, sign_up, spring }
+import ./helpers {
+  Choice, closure, january, log_in, open_school, refusal, regular, sign_up, spring, winter,
+  winter_between,
+}
 
 test "only the principal sets up a term, and it survives a crash" with scenarios {
   with_server(() => {
@@ -27,6 +31,19 @@ test "a term that can't be taught, or has begun, is refused" with scenarios {
     expect refusal(pat.post("/terms", spring.replace(":30,", ":176,"))) == "400 day_too_short"
     expect refusal(pat.post("/terms", spring.replace("03-08", "02-26"))) == "409 past_day"
     expect anonymous().get("/terms").int_at("terms.size") == 0
+  })
+}
+
+test "terms are listed by their first days" with scenarios {
+  with_server(() => {
+    pat = log_in("pat")
+    for term in [winter, winter_between("03-04", "03-15"), winter_between("01-21", "02-01")] {
+      expect pat.post("/terms", term).status() == 201
+    }
+
+    listed = anonymous().get("/terms")
+    expect List.filled_by(listed.int_at("terms.size"), i => listed.text_at("terms.{i}.first_day"))
+      == ["2030-01-07", "2030-01-21", "2030-03-04"]
   })
 }
 
@@ -100,5 +117,24 @@ test "only an open day that hasn't begun can be pinned or unpinned" with scenari
     wait(8 * day + 5h)
     expect refusal(school.pat.put("/exams/2027-03-08", "")) == "409 past_day"
     expect refusal(school.pat.delete("/exams/2027-03-09")) == "409 past_day"
+  })
+}
+
+test "a pin that changes nothing isn't a revision, and a real one can leave a push out of order"
+    with scenarios {
+  with_server(() => {
+    school = open_school(winter)
+    expect school.pat.put("/exams/2030-01-17", "").status() == 204
+    draft = school.draft([closure(january(8))])
+    decision = school.decision(draft, "push")
+    expect json.decode<Choice>(decision).revision == 2
+
+    expect school.pat.put("/exams/2030-01-17", "").status() == 204
+    expect school.pat.delete("/exams/2030-01-16").status() == 204
+    expect school.pat.post("{draft}/publish", decision).int_at("revision") == 3
+    expect school.letters() == "A-BCABCACB"
+
+    expect school.pat.delete("/exams/2030-01-17").status() == 204
+    expect school.letters_after([regular(january(8))], "push") == "ABCABCACBA"
   })
 }
