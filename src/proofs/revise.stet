@@ -1,5 +1,6 @@
-// The steps that prove revise's claims, that a push can be called off, and that an early dismissal
-// changes no other day.
+// The lemmas that prove the claims of `revise`, and the spec functions that only they and its
+// helpers use. It ends with two claims about whole drafts: that a push can be called off, and that
+// an early dismissal changes no other day.
 part of revise
 
 // A date's plan is what the changes ask for. Its day is the published one, unless they add it.
