@@ -27,16 +27,25 @@ pub data Calendar { days: List<Day>, pushed_out: List<Lineup> = [], next_term: D
   where every i in 1..@days.size { @days[i - 1].date < @days[i].date }
     and every each in @days { each.is_open() or each.makes_up is none }
 
-// A day, and the hours that a draft wants for it. Hours of none mean that it's closed, and then
-// `closed_by` says how. That's a skip unless a push has closed it, in this draft or as published.
-data Plan { day: Day, hours: Hours?, closed_by: Recovery }
+// A day, and whether a draft wants it open or closed. It has no new bells or lineup until the plan
+// is carried out.
+data Plan { day: Day, wanted: Wanted }
+type Wanted = open(Hours) | closed(Recovery)
 
 fn Plan.of(day: Day) -> Plan {
-  closed_by: Recovery = if day.status is :closed(:push) { :push } else { :skip }
-  Plan { day, hours: day.hours(), closed_by }
+  match day.status {
+    :open(hours, _) => Plan { day, wanted: :open(hours) }
+    :closed(recovery) => Plan { day, wanted: :closed(recovery) }
+  }
 }
 
-fn Plan.is_skipped(self) -> Bool { @hours is none and @closed_by is :skip }
+fn Plan.is_open(self) -> Bool { @wanted is :open(_) }
+
+fn Plan.is_skipped(self) -> Bool { @wanted is :closed(:skip) }
+
+fn Plan.hours(self) -> Hours? {
+  if @wanted is :open(hours) { hours } else { none }
+}
 
 // Returns the calendar as it would be after these changes, which apply in order.
 pub fn revise(
@@ -186,6 +195,15 @@ fn plans_after(
   plans
 }
 
+fn plans_for(calendar: Calendar) -> Map<Date, Plan> {
+  claim every date: Date {
+    result.get(date) == day.on(calendar.days, date).map(each => Plan.of(each))
+  }
+
+  proof finds_each_day(calendar.days)
+  Map.of(calendar.days, each => (each.date, Plan.of(each)))
+}
+
 // Returns the plan for this change's date, or none if it calls off a make-up day.
 fn plan_after(
   term: Term,
@@ -200,47 +218,67 @@ fn plan_after(
   claim if succeeds and not plans.has(change.date) { is_in_time(change.date, term, calendar) }
 
   Change { date, action } = change
-  plan = if action is :make_up(lost) {
-    Plan.of(make_up_day(term, calendar.next_term, plans, date, lost))
-  } else {
-    plans.get(date) else fail Refusal { date, reason: :not_a_school_day }
+  match action {
+    :closure => movable_plan(plans, date, now).closed(plans, recovery)
+    :regular => movable_plan(plans, date, now).made_regular(plans)
+    :late_start(start) => movable_plan(plans, date, now).starting_late(term, start)
+    :early_dismissal(end) => movable_plan(plans, date, now).ending_early(term, end)
+    :assembly(assembly) => movable_plan(plans, date, now).with_assembly(assembly)
+    :make_up(lost) => {
+      added = make_up_day(term, calendar.next_term, plans, date, lost)
+      added.check_movable(now)
+      check_push_if_needed(added, recovery)
+      Plan { day: added, wanted: :open(Hours {}) }
+    }
   }
+}
 
+fn movable_plan(plans: Map<Date, Plan>, date: Date, now: SchoolTime) -> read Plan {
+  plan = plans.get(date) else fail Refusal { date, reason: :not_a_school_day }
   plan.day.check_movable(now)
-  hours = hours_after(term, plan.hours, action) catch reason { fail Refusal { date, reason } }
-  closed_by: Recovery = if action is :closure and recovery is :push {
-    :push
-  } else {
-    plan.closed_by
-  }
-
-  // A day's make-up day relies on its staying closed, and in the same way.
-  if (hours is not none or closed_by != plan.closed_by) and is_made_up(plans, date) {
-    fail Refusal { date, reason: :made_up }
-  }
-
-  adds_or_calls_off = action is :make_up(_) | :closure
-  if adds_or_calls_off and plan.day.makes_up?.recovery == :push and recovery is :skip {
-    fail Refusal { date, reason: :needs_push }
-  }
-
-  if hours is none and plan.day.makes_up is not none { return none }
-  Plan { day: plan.day, hours, closed_by }
+  plan
 }
 
-fn plans_for(calendar: Calendar) -> Map<Date, Plan> {
-  claim every date: Date {
-    result.get(date) == day.on(calendar.days, date).map(each => Plan.of(each))
+fn Plan.refusal(self, reason: Reason) -> Refusal { Refusal { date: @day.date, reason } }
+
+// Returns none for a make-up day, which a closure calls off.
+fn Plan.closed(self, plans: Map<Date, Plan>, recovery: Recovery) -> Plan? {
+  if @day.makes_up is not none {
+    check_push_if_needed(@day, recovery)
+    return none
   }
 
-  proof finds_each_day(calendar.days)
-  Map.of(calendar.days, each => (each.date, Plan.of(each)))
+  // A day that's published as pushed stays pushed, even if this draft has reopened it.
+  @becoming(:closed(if @day.status is :closed(:push) { :push } else { recovery }), plans)
 }
 
-fn is_made_up(plans: Map<Date, Plan>, date: Date) -> Bool {
-  claim result or has_no_make_up(plans, date)
+fn Plan.made_regular(self, plans: Map<Date, Plan>) -> Plan { @becoming(:open(Hours {}), plans) }
 
-  plans.any((_, plan) => plan.day.makes_up?.date == date)
+// A day's make-up day relies on its staying closed, and in the same way.
+fn Plan.becoming(self, wanted: Wanted, plans: Map<Date, Plan>) -> Plan {
+  if not @is_open() and wanted != @wanted and is_made_up(plans, @day.date) {
+    fail @refusal(:made_up)
+  }
+
+  Plan { day: @day, wanted }
+}
+
+fn Plan.starting_late(self, term: Term, start: Minute) -> Plan {
+  hours = @hours() else fail @refusal(:closed_day)
+  if start <= term.bells.start { fail @refusal(:not_late) }
+  Plan { day: @day, wanted: :open(Hours { ..hours, late_start: start }) }
+}
+
+fn Plan.ending_early(self, term: Term, end: Minute) -> Plan {
+  hours = @hours() else fail @refusal(:closed_day)
+  if end >= term.bells.end { fail @refusal(:not_early) }
+  Plan { day: @day, wanted: :open(Hours { ..hours, early_dismissal: end }) }
+}
+
+fn Plan.with_assembly(self, assembly: Event) -> Plan {
+  hours = @hours() else fail @refusal(:closed_day)
+  if hours.assemblies.size >= max_assemblies { fail @refusal(:too_many_assemblies) }
+  Plan { day: @day, wanted: :open(Hours { ..hours, assemblies: hours.assemblies + [assembly] }) }
 }
 
 // A make-up day starts out as the lost day on a new date. It's still closed, so that it gets its
@@ -253,10 +291,8 @@ fn make_up_day(
   lost_date: Date,
 ) -> Day {
   lost = plans.get(lost_date) else fail Refusal { date, reason: :nothing_to_make_up }
-  if lost.hours is not none or is_made_up(plans, lost_date) {
-    fail Refusal { date, reason: :nothing_to_make_up }
-  }
-
+  :closed(recovery) = lost.wanted else fail Refusal { date, reason: :nothing_to_make_up }
+  if is_made_up(plans, lost_date) { fail Refusal { date, reason: :nothing_to_make_up } }
   if date <= lost_date or plans.has(date) or not term.can_run_to(date, next_term) {
     fail Refusal { date, reason: :bad_make_up_date }
   }
@@ -264,9 +300,23 @@ fn make_up_day(
   Day {
     date,
     lineup: lost.day.lineup,
-    status: :closed(lost.closed_by),
-    makes_up: LostDay { date: lost_date, recovery: lost.closed_by },
+    status: :closed(recovery),
+    makes_up: LostDay { date: lost_date, recovery },
   }
+}
+
+// A pushed day's make-up day takes its turn in the rotation, so only a push can add it or call it
+// off.
+fn check_push_if_needed(make_up: Day, recovery: Recovery) {
+  if make_up.makes_up?.recovery == :push and recovery is :skip {
+    fail Refusal { date: make_up.date, reason: :needs_push }
+  }
+}
+
+fn is_made_up(plans: Map<Date, Plan>, date: Date) -> Bool {
+  claim result or has_no_make_up(plans, date)
+
+  plans.any((_, plan) => plan.day.makes_up?.date == date)
 }
 
 // Gives each planned day its lineup and its bells.
@@ -330,29 +380,9 @@ fn Plan.carried_out(self, term: Term, lineup: Lineup, now: SchoolTime) -> Day {
   claim if succeeds { @gives(result, term, now) and result.lineup == lineup }
 
   if @day.is_fixed(now) { return @day }
-  if @hours is some(wanted) { return @day.opened(term, wanted, lineup, now) }
-  Day { ..@day, status: :closed(@closed_by) }
-}
-
-fn hours_after(term: Term, take hours: Hours?, action: Action) -> Hours? {
-  match action {
-    :closure => none
-    :regular | :make_up(_) => Hours {}
-    :late_start(start) => {
-      open = hours else fail Reason.closed_day
-      if start <= term.bells.start { fail Reason.not_late }
-      Hours { ..open, late_start: start }
-    }
-    :early_dismissal(end) => {
-      open = hours else fail Reason.closed_day
-      if end >= term.bells.end { fail Reason.not_early }
-      Hours { ..open, early_dismissal: end }
-    }
-    :assembly(assembly) => {
-      open = hours else fail Reason.closed_day
-      if open.assemblies.size >= max_assemblies { fail Reason.too_many_assemblies }
-      Hours { ..open, assemblies: open.assemblies + [assembly] }
-    }
+  match @wanted {
+    :open(hours) => @day.opened(term, hours, lineup, now)
+    :closed(recovery) => Day { ..@day, status: :closed(recovery) }
   }
 }
 
@@ -391,7 +421,7 @@ fn pushed_lineups(
   spec all = due + calendar.pushed_out
   var waiting = Deque.of(due + calendar.pushed_out)
   var lineups = List<Lineup>(), previous: Lineup? = none
-  for i, Plan { day: each, hours, .. } in plans {
+  for i, Plan { day: each, wanted } in plans {
     invariant lineups.size == i
     invariant every j in 0..i {
       plans[j].takes_turn(now) or lineups[j] == plans[j].day.lineup
@@ -399,7 +429,7 @@ fn pushed_lineups(
 
     invariant is_dealt(all, dealt_to(plans, lineups, now), waiting.items())
 
-    is_in_rotation = hours is not none and not each.is_stepped_over()
+    is_in_rotation = wanted is :open(_) and not each.is_stepped_over()
     lineup = if is_in_rotation and not each.has_begun(now) {
       waiting.pop_front() else previous.map(last => last.next_in(term)) else each.lineup
     } else {

@@ -18,13 +18,13 @@ spec fn is_planned(
         and (was.is_fixed(now) or not is_named(was, changes)) {
           asked.added_for is none and plan == Plan.of(was)
         })
-    and if plan is some(Plan { day: planned, hours, closed_by }) {
+    and if plan is some(Plan { day: planned, wanted }) {
+      is_pushed_now = recovery is :push and is_named(planned, changes)
       planned.date == date
-        and (recovery is :push or closed_by == Plan.of(planned).closed_by)
-        and (if recovery is :push and hours is none and is_named(planned, changes) {
-          closed_by is :push
+        and (if wanted is :closed(how) {
+          planned.makes_up is none
+            and (how is :push) == (is_pushed_now or planned.status is :closed(:push))
         })
-        and (hours is not none or planned.makes_up is none)
         and match asked.added_for {
           none => day.on(published, date) == planned
           some(lost) => day.on(published, lost) is some(closed)
@@ -37,9 +37,7 @@ spec fn is_planned(
     }
 }
 
-spec fn Plan.takes_turn(self, now: SchoolTime) -> Bool {
-  @hours is not none and can_move(@day, now)
-}
+spec fn Plan.takes_turn(self, now: SchoolTime) -> Bool { @is_open() and can_move(@day, now) }
 
 spec fn Plan.unskipped_date(self) -> Date? {
   if @is_skipped() { none } else { some(@day.date) }
@@ -75,9 +73,9 @@ spec fn is_next_plan(
   if change.action is :make_up(lost) {
     return plans.get(change.date) is none
       and plans.get(lost) is some(closed)
-      and closed.hours is none
+      and not closed.is_open()
       and next is some(added)
-      and added == Plan { ..Plan.of(added.day), hours: Hours {} }
+      and added.hours() == Hours {}
       and added.day.date == change.date
       and added.day.lineup == closed.day.lineup
       and added.day.makes_up?.date == lost
@@ -87,22 +85,20 @@ spec fn is_next_plan(
 
   earlier = plans.get(change.date) else return false
   asked = Asked {
-    is_open: earlier.hours is not none,
-    late_start: earlier.hours?.late_start,
-    early_dismissal: earlier.hours?.early_dismissal,
-    assemblies: earlier.hours?.assemblies else [],
+    is_open: earlier.is_open(),
+    late_start: earlier.hours()?.late_start,
+    early_dismissal: earlier.hours()?.early_dismissal,
+    assemblies: earlier.hours()?.assemblies else [],
     makes_up: earlier.day.makes_up?.date,
   }
 
   not earlier.day.is_fixed(now)
-    and (earlier.hours is not none or change.action is :closure | :regular)
+    and (earlier.is_open() or change.action is :closure | :regular)
     and asked_next(asked, change.action).is_met_by(next)
     and if next is some(plan) {
       plan.day == earlier.day
-        and if change.action is :closure and recovery is :push {
-          plan.closed_by is :push
-        } else {
-          plan.closed_by == earlier.closed_by
+        and if plan.wanted is :closed(how) {
+          (how is :push) == (recovery is :push or earlier.day.status is :closed(:push))
         }
     }
 }
@@ -157,12 +153,12 @@ spec fn Plan.gives(self, made: Day, term: Term, now: SchoolTime) -> Bool {
   made.date == @day.date
     and made.makes_up == @day.makes_up
     and made.is_exam == @day.is_exam
-    and made.hours() == @hours
+    and made.hours() == @hours()
     and (@takes_turn(now) or made.lineup == @day.lineup)
     and (made == @day
       or (made.has_own_bells(term) and not made.is_fixed(now) and not @day.is_fixed(now)))
     and (if self == Plan.of(@day) and made.lineup == @day.lineup { made == @day })
-    and if @hours is none { made.status == :closed(@closed_by) }
+    and if @wanted is :closed(how) { made.status == :closed(how) }
 }
 
 spec fn are_carried_out(
@@ -207,8 +203,7 @@ spec fn have_lost_days(plans: Map<Date, Plan>) -> Bool {
     if plans.get(date) is some(plan) and plan.day.makes_up is some(lost) {
       lost.date < date
         and plans.get(lost.date) is some(closed)
-        and closed.hours is none
-        and closed.closed_by == lost.recovery
+        and closed.wanted == :closed(lost.recovery)
         and every other: Date {
           if plans.get(other) is some(rival) and rival.day.makes_up?.date == lost.date {
             other == date
@@ -229,18 +224,16 @@ proof fn starts_with_lost_days(days: [Day], plans: Map<Date, Plan>) {
 // A new make-up day is for a closed day that has no other, and a day that's made up stays as it is.
 spec fn suits_lost_days(plans: Map<Date, Plan>, date: Date, next: Plan?) -> Bool {
   if plans.get(date) is some(earlier) {
-    plan = next else return earlier.hours is not none or earlier.day.makes_up is not none
+    plan = next else return earlier.is_open() or earlier.day.makes_up is not none
     return plan.day == earlier.day
-      and ((plan.hours is none and plan.closed_by == earlier.closed_by)
-        or has_no_make_up(plans, date))
+      and (earlier.is_open() or plan.wanted == earlier.wanted or has_no_make_up(plans, date))
   }
 
   next is some(plan)
     and plan.day.makes_up is some(lost)
     and lost.date < date
     and plans.get(lost.date) is some(closed)
-    and closed.hours is none
-    and closed.closed_by == lost.recovery
+    and closed.wanted == :closed(lost.recovery)
     and has_no_make_up(plans, lost.date)
 }
 
@@ -251,7 +244,7 @@ spec fn has_no_make_up(plans: Map<Date, Plan>, date: Date) -> Bool {
 proof fn still_have_lost_days(before: Map<Date, Plan>, after: Map<Date, Plan>, date: Date) {
   require every other: Date { other == date or after.get(other) == before.get(other) }
   require suits_lost_days(before, date, after.get(date))
-  require before.get(date) is not some(plan) or plan.hours is not none or plan.day.makes_up is none
+  require before.get(date) is not some(plan) or plan.is_open() or plan.day.makes_up is none
   claim if have_lost_days(before) { have_lost_days(after) }
 }
 

@@ -58,13 +58,13 @@ spec fn asked_next(earlier: Asked, action: Action) -> Asked {
 }
 
 spec fn Asked.is_met_by(self, plan: Plan?) -> Bool {
-  Plan { day: planned, hours, .. } = plan else return not @has_day
+  Plan { day: planned, wanted } = plan else return not @has_day
   if not @has_day or planned.makes_up?.date != @makes_up { return false }
-  open = hours else return not @is_open
+  :open(hours) = wanted else return not @is_open
   @is_open
-    and open.late_start == @late_start
-    and open.early_dismissal == @early_dismissal
-    and open.assemblies == @assemblies
+    and hours.late_start == @late_start
+    and hours.early_dismissal == @early_dismissal
+    and hours.assemblies == @assemblies
 }
 
 // The open days that can move get the lineups that were still to be taught, and then those that had
