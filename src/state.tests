@@ -5,19 +5,53 @@ import ./samples { at, early_on, march, spring }
 import ./term { RotationDay }
 import ./timetable { Event }
 
+const first_of_march = march(1).start_of_day()
+
+// The first rule that Ann breaks by making this edit, in this role and at this time. That's the
+// rule's message if it has one, and otherwise its name.
+fn broken_in(
+  before: State,
+  make_edit: fn(edit State),
+  role: Int = access.principal_role,
+  now: Moment = first_of_march,
+) -> Text? {
+  var after = copy before, tx = saved_state.fake_tx("ann", now, role)
+  make_edit(edit after)
+  saved_state.run_rules(before, after, edit tx)
+  tx.broken_rule.map(rule => "{rule.text()}")
+}
+
 fn with_term_but_no_days() -> State {
   var state = State {}
   state.terms.put("t", spring())
   state
 }
 
-// Whether the rules let Ann, in this role, make this edit.
-fn is_allowed(role: Int, make_edit: fn(edit State)) -> Bool {
-  before = with_term_but_no_days()
-  var after = copy before, tx = saved_state.fake_tx("ann", march(1).start_of_day(), role)
-  make_edit(edit after)
-  saved_state.run_rules(before, after, edit tx)
-  tx.broken_rule is none
+// The rule that someone in this role breaks by this edit to a term that has no days.
+fn broken_as(role: Int, make_edit: fn(edit State)) -> Text? {
+  broken_in(with_term_but_no_days(), make_edit, role)
+}
+
+// The rule that the principal breaks by this edit to the spring term, in which revision 2 closed
+// March 9.
+fn broken_by(make_edit: fn(edit State)) -> Text? {
+  var before = State {}
+  before.add_term("t", spring(), day.lay_out(spring()))
+  publish_on(edit before, march(9), closed_on(9))
+  broken_in(before, make_edit)
+}
+
+fn broken_by_publishing(changed: Day) -> Text? {
+  broken_by(state => publish_on(edit state, changed.date, changed))
+}
+
+fn closed_on(date: Int) -> Day {
+  Day { ..day.lay_out(spring())[0], date: march(date), status: :closed(:skip) }
+}
+
+fn publish_on(edit state: State, date: Date, after: Day?) {
+  changed = Difference { date, before: state.days.get(date), after }
+  state.publish("Snow", :skip, [changed], Moment.epoch())
 }
 
 fn put_day(edit state: State, published: Day) {
@@ -32,22 +66,28 @@ fn push_out(edit state: State, term_id: Str) {
 
 test "only the principal changes the published schedule" {
   role = each(access.family_role, access.office_role, access.principal_role)
-  is_principal = role == access.principal_role
+  rule: Text? = if role == access.principal_role {
+    none
+  } else {
+    "only the principal changes the published schedule"
+  }
+
   next = Term { ..spring(), first_day: march(22), last_day: march(26) }
-  expect is_allowed(role, state => state.terms.put("u", next)) == is_principal
+  expect broken_as(role, state => state.terms.put("u", next)) == rule
   first = day.lay_out(spring())[0]
-  expect is_allowed(role, state => put_day(edit state, first)) == is_principal
-  expect is_allowed(role, state => state.replaced_days.put((first.date, 0), Version { day: none }))
-    == is_principal
-  expect is_allowed(role, state => push_out(edit state, "t")) == is_principal
-  expect is_allowed(role, state => state.deleted_periods.put(0, next.periods)) == is_principal
-  expect is_allowed(role, state => state.publish("Nothing", :skip, [], Moment.epoch()))
-    == is_principal
+  expect broken_as(role, state => put_day(edit state, first)) == rule
+  expect broken_as(role, state => state.replaced_days.put((first.date, 0), Version { day: none }))
+    == rule
+  expect broken_as(role, state => push_out(edit state, "t")) == rule
+  expect broken_as(role, state => state.deleted_periods.put(0, next.periods)) == rule
+  nothing = Publication { title: "Nothing", recovery: :skip, at: Moment.epoch(), dates: [] }
+  expect broken_as(role, state => state.publications.put(0, nothing)) == rule
 }
 
 test "no request changes the school's time zone" {
   role = each(access.family_role, access.office_role, access.principal_role)
-  expect not is_allowed(role, state => { state.time_zone = "Etc/GMT+12" })
+  expect broken_as(role, state => { state.time_zone = "Etc/GMT+12" })
+    == "no request changes the school's time zone"
 }
 
 fn add_drafts(edit state: State, count: Int) {
@@ -57,80 +97,49 @@ fn add_drafts(edit state: State, count: Int) {
 }
 
 test "only staff change drafts, and there are at most 1,000" {
-  expect not is_allowed(access.family_role, state => add_drafts(edit state, 1))
-  expect is_allowed(access.office_role, state => add_drafts(edit state, 1_000))
-  expect not is_allowed(access.office_role, state => add_drafts(edit state, 1_001))
+  expect broken_as(access.family_role, state => add_drafts(edit state, 1))
+    == "only staff change drafts"
+  expect broken_as(access.office_role, state => add_drafts(edit state, 1_000)) is none
+  expect broken_as(access.office_role, state => add_drafts(edit state, 1_001))
+    == "there are too many drafts"
 }
 
 test "each change to the days makes a new revision" {
+  (role, rule) = (access.principal_role, "each change to the days makes a new revision")
   first = day.lay_out(spring())[0]
-  expect not is_allowed(access.principal_role, state => state.days.put(first.date, first))
-  expect not is_allowed(access.principal_role, state => state.pushed_out.put("t", [first.lineup]))
-  expect not is_allowed(access.principal_role, state => { state.revision -= 1 })
+  expect broken_as(role, state => state.days.put(first.date, first)) == rule
+  expect broken_as(role, state => state.pushed_out.put("t", [first.lineup])) == rule
+  expect broken_as(role, state => { state.revision -= 1 }) == rule
 }
 
-// Whether the principal may replace a day at this time on March 8.
-fn may_save(old_day: Day?, new_day: Day?, minute: Int) -> Bool {
+// The rule that the principal breaks by replacing a day at this time on March 8.
+fn broken_by_replacing(old_day: Day?, new_day: Day?, minute: Int = 0) -> Text? {
   var before = with_term_but_no_days()
   if old_day is some(saved) { put_day(edit before, saved) }
   now = march(8).start_of_day() + 1m * minute
-  var after = copy before, tx = saved_state.fake_tx("pat", now, access.principal_role)
-  after.days.remove(march(8))
-  after.revision += 1
-  if new_day is some(saved) { put_day(edit after, saved) }
-  if old_day is some(saved) {
-    after.replaced_days.put((march(8), after.revision), Version { day: saved })
-  }
-
-  saved_state.run_rules(before, after, edit tx)
-  tx.broken_rule is none
+  broken_in(before, state => publish_on(edit state, march(8), new_day), now: now)
 }
+
+const fixed_days = "past days and pinned exam days never move"
 
 test "a day can't be changed, removed or added once it has begun" {
   open = day.lay_out(spring())[0]
   closed = Day { ..open, status: :closed(:skip) }
   minute = each(at(7, 59), at(8, 0))
-  in_time = minute < at(8, 0)
-  expect may_save(open, closed, minute) == in_time and may_save(closed, open, minute) == in_time
-  expect may_save(open, none, minute) == in_time and may_save(none, open, minute) == in_time
+  rule: Text? = if minute < at(8, 0) { none } else { fixed_days }
+  expect broken_by_replacing(open, closed, minute) == rule
+  expect broken_by_replacing(closed, open, minute) == rule
+  expect broken_by_replacing(open, none, minute) == rule
+  expect broken_by_replacing(none, open, minute) == rule
 }
 
 test "an exam day can lose its pin, and nothing else" {
   open = day.lay_out(spring())[0]
   exam = Day { ..open, is_exam: true }
-  expect may_save(exam, open, 0) and not may_save(exam, none, 0)
-  expect not may_save(exam, Day { ..exam, status: :closed(:skip) }, 0)
-  expect not may_save(exam, Day { ..open, status: :closed(:skip) }, 0)
-}
-
-fn closed_on(date: Int) -> Day {
-  Day { ..day.lay_out(spring())[0], date: march(date), status: :closed(:skip) }
-}
-
-fn publish_on(edit state: State, date: Date, after: Day?) {
-  changed = Difference { date, before: state.days.get(date), after }
-  state.publish("Snow", :skip, [changed], Moment.epoch())
-}
-
-// The name of the first rule that the principal would break by this edit to the spring term, in
-// which revision 2 closed March 9.
-fn broken_by(make_edit: fn(edit State)) -> Text? {
-  var before = State {}
-  before.add_term("t", spring(), day.lay_out(spring()))
-  publish_on(edit before, march(9), closed_on(9))
-  broken_in(before, make_edit)
-}
-
-fn broken_in(before: State, make_edit: fn(edit State)) -> Text? {
-  var after = copy before
-  var tx = saved_state.fake_tx("pat", march(1).start_of_day(), access.principal_role)
-  make_edit(edit after)
-  saved_state.run_rules(before, after, edit tx)
-  tx.broken_rule.map(rule => "{rule.text()}")
-}
-
-fn broken_by_publishing(changed: Day) -> Text? {
-  broken_by(state => publish_on(edit state, changed.date, changed))
+  expect broken_by_replacing(exam, open) is none
+  expect broken_by_replacing(exam, none) == fixed_days
+  expect broken_by_replacing(exam, Day { ..exam, status: :closed(:skip) }) == fixed_days
+  expect broken_by_replacing(exam, Day { ..open, status: :closed(:skip) }) == fixed_days
 }
 
 const own_bells = "a day's bells are those of its own hours and periods"
@@ -392,8 +401,10 @@ fn add_students(edit state: State, family: Str, owner: Str, count: Int) {
 
 test "a family changes only its own students, and has at most 20" {
   role = each(access.family_role, access.principal_role)
-  expect is_allowed(role, state => add_students(edit state, "ann", "ann", 20))
-  expect not is_allowed(role, state => add_students(edit state, "ann", "ann", 21))
-  expect not is_allowed(role, state => add_students(edit state, "bo", "ann", 1))
-  expect not is_allowed(role, state => add_students(edit state, "ann", "bo", 1))
+  rule = "a family changes only its own students"
+  expect broken_as(role, state => add_students(edit state, "ann", "ann", 20)) is none
+  expect broken_as(role, state => add_students(edit state, "ann", "ann", 21))
+    == "you have too many students"
+  expect broken_as(role, state => add_students(edit state, "bo", "ann", 1)) == rule
+  expect broken_as(role, state => add_students(edit state, "ann", "bo", 1)) == rule
 }
