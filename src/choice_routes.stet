@@ -169,9 +169,7 @@ fn publish(principal: Principal, request: Request, id: Str, body: Decision) -> R
       fail error.conflict("that would change no day", code: "no_change")
     }
 
-    state.publish(situation.draft.title, body.recovery, changed, tx.now)
-    state.pushed_out.put(situation.draft.term, pushed_out)
-    state.drafts.remove(id)
+    state.publish(id, situation.draft, body.recovery, changed, pushed_out, tx.now)
     http.json_of(200, Published {
       revision: state.revision,
       teaching: Teaching.of(situation.term, days),

@@ -179,8 +179,9 @@ pub fn State.add_term(edit self, id: Str, term: Term, days: [Day]) {
   }
 }
 
-// Deletes these days, as a new revision.
-pub fn State.remove_days(edit self, days: [Day]) {
+// Deletes a term with its days and its drafts, as a new revision. Its periods and its days' last
+// versions are kept, for the families who saw them.
+pub fn State.remove_term(edit self, id: Str, term: Term, days: [Day]) {
   claim @revision > old @revision
   claim every date: Date {
     @days.row(date) == (old @days).row(date)
@@ -194,14 +195,22 @@ pub fn State.remove_days(edit self, days: [Day]) {
     @replaced_days.insert((each.date, @revision), Version { day: @days.get(each.date) })
     @days.remove(each.date)
   }
+
+  @deleted_periods.insert(@revision, term.periods)
+  for draft_id in @drafts.all_with_key(it => it.term, id).keys() { @drafts.remove(draft_id) }
+  @pushed_out.remove(id)
+  @terms.remove(id)
 }
 
-// Saves the days that a draft changes, as a new revision.
+// Saves the days that a draft changes and the lineups that it leaves pushed out, as a new revision,
+// and deletes the draft.
 pub fn State.publish(
   edit self,
-  title: Name,
+  draft_id: Str,
+  draft: Draft,
   recovery: Recovery,
   changed: [Difference],
+  take pushed_out: List<Lineup>,
   now: Moment,
 ) {
   claim @revision > old @revision
@@ -221,7 +230,9 @@ pub fn State.publish(
   }
 
   dates = changed.map(each => each.date)
-  @publications.insert(@revision, Publication { title, recovery, at: now, dates })
+  @publications.insert(@revision, Publication { title: draft.title, recovery, at: now, dates })
+  @pushed_out.put(draft.term, pushed_out)
+  @drafts.remove(draft_id)
 }
 
 // Deletes what a removed member kept. The library calls it as that member.

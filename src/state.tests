@@ -49,9 +49,11 @@ fn closed_on(date: Int) -> Day {
   Day { ..day.lay_out(spring())[0], date: march(date), status: :closed(:skip) }
 }
 
+const snow_draft = Draft { term: "t", title: "Snow", changes: [] }
+
 fn publish_on(edit state: State, date: Date, after: Day?) {
   changed = Difference { date, before: state.days.get(date), after }
-  state.publish("Snow", :skip, [changed], Moment.epoch())
+  state.publish("d", snow_draft, :skip, [changed], [], Moment.epoch())
 }
 
 fn put_day(edit state: State, published: Day) {
@@ -91,9 +93,7 @@ test "no request changes the school's time zone" {
 }
 
 fn add_drafts(edit state: State, count: Int) {
-  for i in 0..count {
-    state.drafts.put("{i}", Draft { term: "t", title: "Snow", changes: [] })
-  }
+  for i in 0..count { state.drafts.put("{i}", snow_draft) }
 }
 
 test "only staff change drafts, and there are at most 1,000" {
@@ -194,11 +194,7 @@ test "a day can't be saved outside its term, or under another date" {
   }) == own_bells
 }
 
-fn delete_spring(edit state: State, kept_periods: Periods?) {
-  state.remove_days(state.days_of(spring()))
-  state.terms.remove("t")
-  if kept_periods is some(periods) { state.deleted_periods.put(state.revision, periods) }
-}
+fn delete_spring(edit state: State) { state.remove_term("t", spring(), state.days_of(spring())) }
 
 test "a term is never edited, overlapped or deleted without its days" {
   rule = "a term is never edited, overlapped or deleted without its days"
@@ -207,7 +203,7 @@ test "a term is never edited, overlapped or deleted without its days" {
   expect broken_by(state => state.terms.put("u", Term { ..next, first_day: march(19) })) == rule
   expect broken_by(state => state.terms.put("t", Term { ..spring(), name: "Fall" })) == rule
   expect broken_by(state => state.terms.remove("t")) == rule
-  expect broken_by(state => delete_spring(edit state, spring().periods)) is none
+  expect broken_by(state => delete_spring(edit state)) is none
 }
 
 fn make_up_on(date: Int, lost: Int, recovery: Recovery = :skip) -> Day {
@@ -304,17 +300,18 @@ test "however many terms there are, a booking is refused just if a date would be
 
 test "a term isn't deleted without its make-up days" {
   before = with_a_make_up_day()
-  expect broken_in(before, state => delete_spring(edit state, spring().periods)) is none
-  expect broken_in(before, state => {
-    state.remove_days(day.lay_out(spring()))
-    state.terms.remove("t")
-    state.deleted_periods.put(state.revision, spring().periods)
-  }) == "a term is never edited, overlapped or deleted without its days"
+  expect broken_in(before, state => delete_spring(edit state)) is none
+  expect broken_in(before, state => state.remove_term("t", spring(), day.lay_out(spring())))
+    == "a term is never edited, overlapped or deleted without its days"
 }
 
 test "a deleted term's periods are kept" {
   rule = "a deleted term's periods are kept"
-  expect broken_by(state => delete_spring(edit state, each(none, Periods(["1"])))) == rule
+  expect broken_by(state => {
+    delete_spring(edit state)
+    state.deleted_periods.remove(state.revision)
+    if each(false, true) { state.deleted_periods.put(state.revision, ["1"]) }
+  }) == rule
 
   var before = State {}
   before.deleted_periods.put(1, spring().periods)
@@ -324,7 +321,8 @@ test "a deleted term's periods are kept" {
 test "a term that an earlier release deleted borrows its successor's periods, if they fit" {
   var state = State {}
   state.add_term("t", spring(), day.lay_out(spring()))
-  delete_spring(edit state, none)
+  delete_spring(edit state)
+  state.deleted_periods.remove(state.revision)
   expect state.day_as_of(march(8), 1) is some(found) and found.periods is none
 
   fits = each(false, true)
@@ -384,7 +382,8 @@ test "a date's versions are kept when its day is deleted, and when it gets anoth
 
   var before = State {}
   before.add_term("t", spring(), day.lay_out(spring()))
-  before.remove_days(before.days_of(spring()))
+  delete_spring(edit before)
+  before.terms.put("t", spring())
   is_recorded = each(false, true)
   expect broken_in(before, state => {
     put_day(edit state, closed_on(8))

@@ -117,11 +117,7 @@ fn delete(principal: Principal, request: Request, id: Str) -> Response {
       each.check_movable(now) catch refusal { fail refusal.to_error() }
     }
 
-    state.remove_days(days)
-    state.deleted_periods.insert(state.revision, term.periods)
-    for draft in state.drafts.all_with_key(it => it.term, id).keys() { state.drafts.remove(draft) }
-    state.pushed_out.remove(id)
-    state.terms.remove(id)
+    state.remove_term(id, term, days)
     http.empty(204)
   })
 }
