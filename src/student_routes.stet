@@ -7,6 +7,7 @@ import server/private_rows { Private }
 import server/verbs { Verbs }
 import ./access
 import ./names { Name }
+import ./news
 import ./state { database, State }
 import ./student { Courses, DayInTerm, Student }
 import ./views { BlockView, ClockTime, DayView, PageSize, Schedule }
@@ -138,20 +139,8 @@ fn list_changes(caller: SignedIn<Text>, request: Request, id: Str, wanted: Wante
     page = history.page(wanted.cursor?.place else "", wanted.limit, ((date, changed_at), _) => {
       if not state.is_first_change(date, changed_at) { return none }
 
-      var earlier = if wanted.since == 0 {
-        state.day_as_set_up(date, revision)
-      } else {
-        state.day_as_of(date, wanted.since)
-      }
-
-      // A family that saw that revision for other periods may have missed what came before it.
-      later = state.day_as_of(date, revision)
-      if 0 < wanted.since <= student.periods_edited_at and not student.notices(earlier, later) {
-        earlier = state.day_as_set_up(date, revision)
-      }
-
-      if not student.notices(earlier, later) { return none }
-      ChangedDay { date, was: OwnDay.of(student, earlier), now: OwnDay.of(student, later) }
+      found = try news.on(state, student, date, wanted.since, revision)
+      ChangedDay { date, was: OwnDay.of(student, found.was), now: OwnDay.of(student, found.now) }
     })
 
     next = page.next.map(place => Cursor { revision, place })
