@@ -95,11 +95,10 @@ fn open_day(term: Term, date: Date, hours: Hours, lineup: Lineup) -> Day {
 
   start = hours.late_start else term.bells.start
   end = hours.early_dismissal else term.bells.end
-
-  // A dismissal before a lunch is over is refused below. But if the classes wouldn't fit even
-  // without the rest of that lunch, that's the reason to give.
   if hours.early_dismissal is not none and term.bells.lunches.any(lunch => lunch.end > end) {
-    _ = timetable.build(term.bells.cut_off_at(end), start, end, hours.assemblies, lineup.periods)
+    fail timetable.reason_against_dismissal(
+      term.bells, start, end, hours.assemblies, lineup.periods,
+    )
   }
 
   times = timetable.build(term.bells, start, end, hours.assemblies, lineup.periods)

@@ -21,15 +21,6 @@ pub data Bells {
   lunches: List<Event>,
 }
 
-// These bells, with only as much of their lunches as is before this time.
-pub fn Bells.cut_off_at(self, end: Minute) -> Bells {
-  lunches = @lunches.filter_map(lunch => {
-    if lunch.start < end { Event { ..lunch, end: min(lunch.end, end) } } else { none }
-  })
-
-  Bells { ..self, end, lunches }
-}
-
 pub type Activity = class(Name) | passing | free | lunch(Name) | assembly(Name)
 pub data Block { start: Minute, end: Minute, activity: Activity } where start < end
 
@@ -125,6 +116,28 @@ pub fn build(
   }
 
   timetable
+}
+
+// Returns the reason to refuse a dismissal at `end`, which is before a lunch is over. The lunch is
+// only to blame if the day could be built without the rest of it.
+pub fn reason_against_dismissal(
+  bells: Bells,
+  start: Minute,
+  end: Minute,
+  assemblies: [Event],
+  periods: [Name],
+) -> Reason {
+  _ = build(bells.cut_off_at(end), start, end, assemblies, periods) catch reason { return reason }
+  :outside_the_day
+}
+
+// These bells, with only as much of their lunches as is before this time.
+fn Bells.cut_off_at(self, end: Minute) -> Bells {
+  lunches = @lunches.filter_map(lunch => {
+    if lunch.start < end { Event { ..lunch, end: min(lunch.end, end) } } else { none }
+  })
+
+  Bells { ..self, end, lunches }
 }
 
 fn Event.as_lunch(self) -> Block { Block { start: @start, end: @end, activity: :lunch(@name) } }
