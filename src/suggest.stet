@@ -153,10 +153,11 @@ fn propose(term: Term, days: [Day], earlier: [Verdict], now: SchoolTime) -> Swap
 
     // When several periods are equally far behind, no one trade narrows the gap. So trade for as
     // long as the minutes get more even, and weigh each lineup on the way.
-    var trial = Trial.of(term, each, totals)
-    while trial.best_trade() is some((giver, taker)) {
+    var trial = Trial.of(term, each)
+    elsewhere = minus(totals, trial.minutes)
+    while trial.best_trade(elsewhere) is some((giver, taker)) {
       trial.trade(giver, taker)
-      (gain, moved) = (gap - spread(trial.totals), trial.classes_moved())
+      (gain, moved) = (gap - spread(plus(elsewhere, trial.minutes)), trial.classes_moved())
       if gain * best_moved > best_gain * moved {
         best = trial.to_swap(term)
         best_gain = gain
@@ -168,47 +169,58 @@ fn propose(term: Term, days: [Day], earlier: [Verdict], now: SchoolTime) -> Swap
   best
 }
 
-// Returns swaps for the two days that leave the narrowest gap, the earliest if there's a tie. Both
-// days are emptied, and then each in turn gives its longest classes to the least taught periods.
-// With classes of one length, no other way to fill the two leaves a narrower gap.
+// Returns swaps for two days that together narrow the gap. The first day is evened out as if the
+// second weren't taught, and then the second against all the rest. With classes of one length, no
+// other way to fill the two leaves a narrower gap.
 fn propose_pair(term: Term, days: [Day], earlier: [Verdict], now: SchoolTime) -> (Swap, Swap)? {
   totals = term.periods.map(period => fairness.minutes_taught(days, period))
   trials = days.filter_map(each => {
-    if is_free(each, earlier, now) { Trial.of(term, each, totals) } else { none }
+    if is_free(each, earlier, now) { Trial.of(term, each) } else { none }
   })
 
-  // There are too many pairs to trade on each, and the gap doesn't depend on which period is which.
+  (i, j) = try best_two_days(trials, totals)
+  var first = copy trials[i], second = copy trials[j]
+  elsewhere = minus(minus(totals, first.minutes), second.minutes)
+  first.even_out(elsewhere)
+  second.even_out(plus(elsewhere, first.minutes))
+  (first.to_swap(term), second.to_swap(term))
+}
+
+// Returns the positions of the two days that would leave the narrowest gap once they're evened out,
+// the earliest if there's a tie. It's none if no two would narrow it.
+fn best_two_days(trials: [Trial], totals: [Int]) -> (Size, Size)? {
   lengths = trials.map(trial => trial.minutes.sorted().reversed())
   var best: (Size, Size)? = none, best_gap = spread(totals)
-  for i, one in trials {
+  for i, first in trials {
+    without_first = minus(totals, first.minutes)
     for j in i + 1..trials.size {
-      var left = List.filled_by(totals.size, period => {
-        totals[period] - one.minutes[period] - trials[j].minutes[period]
-      })
-
-      give_to_least_taught(edit left, lengths[i])
-      give_to_least_taught(edit left, lengths[j])
-      if spread(left) < best_gap {
+      elsewhere = minus(without_first, trials[j].minutes)
+      gap = spread(evened_totals(evened_totals(elsewhere, lengths[i]), lengths[j]))
+      if gap < best_gap {
         best = (i, j)
-        best_gap = spread(left)
+        best_gap = gap
       }
     }
   }
 
-  // Trading fills them in the same way, and leaves a period where it is if it can.
-  (i, j) = try best
-  var first = copy trials[i], second = copy trials[j]
-  for period, minutes in second.minutes { first.totals[period] -= minutes }
-  first.even_out()
-  for period, minutes in second.minutes { second.totals[period] = first.totals[period] + minutes }
-  second.even_out()
-  (first.to_swap(term), second.to_swap(term))
+  best
 }
 
-// This leaves the totals in no period's order.
-fn give_to_least_taught(edit totals: List<Int>, longest_first: [Int]) {
+// The totals that `Trial.even_out` would leave, in no period's order. That's enough for the gap,
+// and there are too many pairs of days to trade on each.
+fn evened_totals(take elsewhere: List<Int>, longest_first: [Int]) -> List<Int> {
+  var totals = elsewhere
   totals.sort()
   for i, minutes in longest_first { totals[i] += minutes }
+  totals
+}
+
+fn plus(totals: [Int], minutes: [Int]) -> List<Int> {
+  List.filled_by(totals.size, period => totals[period] + minutes[period])
+}
+
+fn minus(totals: [Int], minutes: [Int]) -> List<Int> {
+  List.filled_by(totals.size, period => totals[period] - minutes[period])
 }
 
 fn spread(totals: [Int]) -> Int {
@@ -217,22 +229,22 @@ fn spread(totals: [Int]) -> Int {
   most - least
 }
 
-// A day whose periods are being traded. Here a period is its position in the term's list.
+// A day whose periods are being traded. Here a period is its position in the term's list, and
+// `elsewhere` is each one's minutes on the other days.
 type Trial {
   date: Date,
   planned: List<Size>,
   lineup: List<Size>,
   minutes: List<Int>,  // Each period's on this day, which is 0 if it doesn't meet.
-  totals: List<Int>,   // Each period's over the whole term.
 }
 
-fn Trial.of(term: Term, day: Day, totals: [Int]) -> Trial {
+fn Trial.of(term: Term, day: Day) -> Trial {
   planned: List<Size> = day.lineup.periods.map(period => {
     term.periods.find(period) else panic("a lineup has only its term's periods")
   })
 
   minutes = term.periods.map(period => fairness.minutes_in_day(day, period))
-  Trial { date: day.date, planned, lineup: planned, minutes, totals }
+  Trial { date: day.date, planned, lineup: planned, minutes }
 }
 
 fn Trial.to_swap(self, term: Term) -> Swap {
@@ -241,12 +253,11 @@ fn Trial.to_swap(self, term: Term) -> Swap {
 
 // Returns the two periods whose trading places would most lower the sum of the totals' squares.
 // Once no trade lowers it, no lineup for this day leaves a narrower gap.
-fn Trial.best_trade(self) -> (Size, Size)? {
+fn Trial.best_trade(self, elsewhere: [Int]) -> (Size, Size)? {
   var best: (Size, Size)? = none, best_drop = 0
   for giver in @lineup {
-    for taker in 0..@totals.size {
-      given = @minutes[giver] - @minutes[taker]
-      drop = given * (@totals[giver] - @totals[taker] - given)
+    for taker in 0..elsewhere.size {
+      drop = (@minutes[giver] - @minutes[taker]) * (elsewhere[giver] - elsewhere[taker])
       if drop > best_drop {
         best = (giver, taker)
         best_drop = drop
@@ -258,17 +269,16 @@ fn Trial.best_trade(self) -> (Size, Size)? {
 }
 
 fn Trial.trade(edit self, giver: Size, taker: Size) {
-  given = @minutes[giver] - @minutes[taker]
-  @totals[giver] -= given
-  @totals[taker] += given
   @minutes.swap(giver, taker)
   for edit period in @lineup {
     if period == giver { period = taker } else if period == taker { period = giver }
   }
 }
 
-fn Trial.even_out(edit self) {
-  while @best_trade() is some((giver, taker)) { @trade(giver, taker) }
+// Gives the longest classes to the periods that are least taught elsewhere. Doing it by trades
+// leaves a period where it is if it can.
+fn Trial.even_out(edit self, elsewhere: [Int]) {
+  while @best_trade(elsewhere) is some((giver, taker)) { @trade(giver, taker) }
 }
 
 fn Trial.classes_moved(self) -> Int {
