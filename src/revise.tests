@@ -1,6 +1,6 @@
 import ./choice
 import ./fairness { Swap }
-import ./samples { at, early_on, march, spring }
+import ./samples { DayIndex, at, early_on, march, spring }
 import ./term { RotationDay }
 
 // Writes each day's rotation day, or a dash if it's closed.
@@ -115,8 +115,6 @@ test "a push is refused if it brings a dismissed day more classes than fit" {
     reason: :day_too_short,
   }
 }
-
-type DayIndex = Int where 0 <= it < 10
 
 test "pushed closures, one after another, never break the rotation's order" (
   closed: List<DayIndex>,
@@ -296,10 +294,10 @@ test "once a draft has pushed a skipped day and made it up, closing it again cha
   }
 }
 
-// The next two tests live through the spring term, with these things happening to it. A number is
-// counted round the days that it could mean, so that most of them are accepted.
+// A number that's counted round the days that it could mean, so that most wishes are accepted.
 type Pick = Int where 0 <= it < 60
 
+// A drawn change to the spring term.
 type Wish =
   | close(Pick)
   | close_again(Pick)
@@ -417,7 +415,8 @@ fn cells_of(calendar: Calendar) -> Map<Int, Cell> {
   })
 }
 
-// Returns the calendar at the end, having checked each step against the model.
+// Lives through the spring term, and checks each step against the model. Returns the calendar at
+// the end.
 fn live_through(happenings: [Happening]) -> Calendar {
   var calendar = regular_days(), model = Model { cells: cells_of(calendar) }
   for happening in happenings {

@@ -24,6 +24,9 @@ pub fn spring() -> Term {
   }
 }
 
+// The position of one of those ten days.
+pub type DayIndex = Int where 0 <= it < 10
+
 pub fn at(hour: Int, minute: Int) -> Minute { hour * 60 + minute }
 
 // With two classes a day, each has 175 minutes.

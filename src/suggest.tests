@@ -1,7 +1,7 @@
 import random
 import ./names { Name }
 import ./revise { Action }
-import ./samples { at, early_on, march, spring }
+import ./samples { DayIndex, at, early_on, march, spring }
 import ./term { RotationDay }
 import ./timetable { Bells }
 
@@ -64,7 +64,6 @@ test "a pair follows up to 19 suggestions, and not 20" {
   expect suggest_pair(term, days, List.filled(20, used), early_on(1)) is none
 }
 
-type DayIndex = Int where 0 <= it < 10
 type Delay = Int where 1 <= it <= 180
 type Mishap = snow | late(Delay) | early(Delay) | exam
 

@@ -4,13 +4,12 @@ import json { Json }
 import time { Date }
 import server/scenarios { TestClient, anonymous, day, kill, start, wait }
 import ../main { with_server }
-import ../samples { march }
+import ../samples { DayIndex, march }
 import ./helpers {
   Change, School, ShownBlock, ShownDay, Swap, changed_dates, closure, dismissal, family_of,
   late_start, make_up, open_school, rally, refusal, regular, sam, spring, swap_on, taking,
 }
 
-type DayIndex = Int where 0 <= it < 10
 type WaitHours = Int where 0 <= it <= 40
 
 type Mishap = snow | fog | rally | storm | thaw
