@@ -1,5 +1,7 @@
-// Runs the built server on the largest term, draft and choice that its limits allow, and kills it
-// to see that what was published is on the disk. PROGRAM is the server, and URL is its address.
+// Runs the built server on the largest term that its limits allow, through four trials: the largest
+// draft and choice, with a kill to see that they're on the disk; the most early dismissals; the
+// most make-up days; and the longest search for a pair of swaps. Each starts from what the one
+// before it published. PROGRAM is the server, and URL is its address.
 import exec
 import json
 import settings
@@ -60,10 +62,18 @@ data Change {
 Change is json.Json { lost as "for" }
 data Draft is json.Json { term: Text, title: Text, changes: List<Change> }
 data Swap is json.Json { date: Date, periods: List<Text> }
-data Choice is json.Json { recovery: Text, swaps: List<Swap>, revision: Int?, draft_version: Int? }
+
+data Choice is json.Json {
+  recovery: Text = "push",
+  swaps: List<Swap>,
+  revision: Int? = none,
+  draft_version: Int? = none,
+}
+
 data Student is json.Json { name: Text, courses: Map<Text, Text> }
 
-fn changes_for(dates: [Date]) -> List<Change> {
+// Closes the first day, and fills the rest of a draft with assemblies.
+fn assemblies_for(dates: [Date]) -> List<Change> {
   var changes: List<Change> = [Change { kind: "closure", date: dates[0] }]
   for i in 0..399 {
     (date, hour) = (dates[1 + i / 10], 1 + i % 10)
@@ -100,9 +110,12 @@ fn call(api: web.Client, label: Str, path: Url, body: Str = "") -> json.Tree {
   reply
 }
 
-fn main() {
-  url = settings.url("URL") else panic("URL isn't set")
-  var api = web.Client { site: web.site(url) }, server = start()
+// The term's id and its school days, the principal's client, and the id of a student who takes
+// every period.
+data School { api: web.Client, term: Text, dates: List<Date>, last_day: Date, student: Text }
+
+fn open_school(url: Url) -> School {
+  var api = web.Client { site: web.site(url) }
   ann = `{"name":"ann","password":"a long password","code":"go-wildcats"}`
   _ = call(api, "join", "/join", ann)
   login = call(api, "login", "/login", `{"name":"pat","password":"a long password"}`)
@@ -123,40 +136,65 @@ fn main() {
   }
 
   term_id = copy call(api, "term", "/terms", json.encode(term)).at("id").text()
-  draft = Draft { term: term_id, title: name(0), changes: changes_for(dates) }
-  draft_id = copy call(api, "draft", "/drafts", json.encode(draft)).at("id").text()
-  comparison = call(api, "comparison", "/drafts/{draft_id}/comparison")
-  if comparison.at("options").items().count() != 2 { panic("an option is missing") }
-
-  swaps = dates[1..101].map(date => Swap { date, periods: periods_from(0) })
-  choice = Choice { recovery: "push", swaps, revision: none, draft_version: none }
-  preview = call(api, "preview", "/drafts/{draft_id}/preview", json.encode(choice))
-  decision = Choice { ..choice, revision: preview.at("revision").int(), draft_version: 1 }
-  _ = call(api, "publish", "/drafts/{draft_id}/publish", json.encode(decision))
-
   student = Student { name: name(0), courses: Map.of(term.periods, period => (period, period)) }
   student_id = copy call(api, "student", "/students", json.encode(student)).at("id").text()
+  School { api, term: term_id, dates, last_day, student: student_id }
+}
+
+// Drafts the changes, and returns the draft's id and its comparison.
+fn School.compare(self, trial: Str, changes: [Change]) -> (Text, json.Tree) {
+  draft = Draft { term: @term, title: name(0), changes }
+  id = copy call(@api, "{trial} draft", "/drafts", json.encode(draft)).at("id").text()
+  comparison = call(@api, "{trial} comparison", "/drafts/{id}/comparison")
+  (id, comparison)
+}
+
+// Publishes the draft with a push, as of the comparison or the preview that was seen.
+fn School.publish(self, trial: Str, id: Str, seen: json.Tree, swaps: [Swap]) {
+  decision = Choice { swaps, revision: seen.at("revision").int(), draft_version: 1 }
+  _ = call(@api, "{trial} publish", "/drafts/{id}/publish", json.encode(decision))
+}
+
+fn School.calendar(self, trial: Str) -> json.Tree {
+  call(@api, "{trial} calendar", "/terms/{@term}")
+}
+
+fn School.changes(self, trial: Str) -> json.Tree {
+  call(@api, "{trial} changes", "/students/{@student}/changes?limit=200")
+}
+
+fn swaps_on(dates: [Date]) -> List<Swap> {
+  dates.map(date => Swap { date, periods: periods_from(0) })
+}
+
+fn try_the_largest_choice(school: School, edit server: exec.Child) {
+  (id, comparison) = school.compare("largest", assemblies_for(school.dates))
+  if comparison.at("options").items().count() != 2 { panic("an option is missing") }
+
+  swaps = swaps_on(school.dates[1..101])
+  preview =
+    call(school.api, "largest preview", "/drafts/{id}/preview", json.encode(Choice { swaps }))
+  school.publish("largest", id, preview, swaps)
 
   _ = exec.stop(server, :kill, 0s)
   server = start()
-  calendar = call(api, "calendar", "/terms/{term_id}")
+  calendar = school.calendar("largest")
   for shown in preview.at("options").item(0).at("changed_days").items() {
     if not calendar.at("days").items().any(saved => saved.json() == shown.json()) {
       panic("a previewed day wasn't saved")
     }
   }
 
-  changes = call(api, "changes", "/students/{student_id}/changes?limit=200")
-  if changes.at("days").item(0).at("now").at("schedule").text() != "closed" {
+  if school.changes("largest").at("days").item(0).at("now").at("schedule").text() != "closed" {
     panic("the family isn't shown the closure")
   }
+}
 
-  storms = Draft { ..draft, changes: dismissals_for(dates) }
-  storms_id = copy call(api, "dismissal draft", "/drafts", json.encode(storms)).at("id").text()
-  compared = call(api, "dismissal comparison", "/drafts/{storms_id}/comparison")
-  dismissing = Choice { ..decision, revision: compared.at("revision").int() }
-  _ = call(api, "dismissal publish", "/drafts/{storms_id}/publish", json.encode(dismissing))
-  shortened = call(api, "dismissal changes", "/students/{student_id}/changes?limit=200")
+fn try_the_most_dismissals(school: School) {
+  (id, comparison) = school.compare("dismissal", dismissals_for(school.dates))
+  school.publish("dismissal", id, comparison, swaps_on(school.dates[1..101]))
+
+  shortened = school.changes("dismissal")
   last_bells = shortened.at("days").items().filter_map(shown => {
     shown.at("now").at("last_bell").opt_text().map(bell => "{bell}")
   })
@@ -164,28 +202,35 @@ fn main() {
   if last_bells.is_empty() or last_bells.any(bell => bell != "21:00") {
     panic("the family isn't shown the dismissals")
   }
+}
 
-  make_ups = Draft { ..draft, changes: make_ups_for(dates, last_day) }
-  make_ups_id = copy call(api, "make-up draft", "/drafts", json.encode(make_ups)).at("id").text()
-  weighed = call(api, "make-up comparison", "/drafts/{make_ups_id}/comparison")
-  last_swaps = dates.last_items(100).map(date => Swap { date, periods: periods_from(0) })
-  repaying = Choice { ..decision, swaps: last_swaps, revision: weighed.at("revision").int() }
-  _ = call(api, "make-up publish", "/drafts/{make_ups_id}/publish", json.encode(repaying))
-  repaid = call(api, "make-up calendar", "/terms/{term_id}")
+fn try_the_most_make_up_days(school: School) {
+  (id, comparison) = school.compare("make-up", make_ups_for(school.dates, school.last_day))
+  school.publish("make-up", id, comparison, swaps_on(school.dates.last_items(100)))
+
+  repaid = school.calendar("make-up")
   if repaid.at("owed").items().count() != 1 { panic("only the first closure should be owed") }
-  _ = call(api, "make-up changes", "/students/{student_id}/changes?limit=200")
+  _ = school.changes("make-up")
+}
 
-  // Every pair of days is tried once there are fewer than 20 suggestions, so take them until then.
-  no_changes = json.encode(Draft { ..draft, changes: [] })
+// Every pair of days is tried once there are fewer than 20 suggestions, so take them until then.
+fn try_every_pair_of_days(school: School) {
   loop {
-    id = copy call(api, "evening draft", "/drafts", no_changes).at("id").text()
-    seen = call(api, "evening comparison", "/drafts/{id}/comparison")
-    suggested = seen.at("options").item(0).at("suggested_swaps").decode<List<Swap>>()
-    if suggested.size < 20 { break }
+    (id, comparison) = school.compare("evening", [])
+    suggested = comparison.at("options").item(0).at("suggested_swaps").decode<List<Swap>>()
+    if suggested.size < 20 { return }
 
-    evening = Choice { ..decision, swaps: suggested, revision: seen.at("revision").int() }
-    _ = call(api, "evening publish", "/drafts/{id}/publish", json.encode(evening))
+    school.publish("evening", id, comparison, suggested)
   }
+}
 
+fn main() {
+  url = settings.url("URL") else panic("URL isn't set")
+  var server = start()
+  school = open_school(url)
+  try_the_largest_choice(school, edit server)
+  try_the_most_dismissals(school)
+  try_the_most_make_up_days(school)
+  try_every_pair_of_days(school)
   if exec.stop(server, :term, 10s) is not :exited(0) { panic("the server didn't stop cleanly") }
 }
