@@ -137,6 +137,12 @@ pub fn revise(
   }
 
   plans = plans_after(term, calendar, changes, recovery, now)
+  prove if day.are_in(term, calendar.days) {
+    every date: Date {
+      if plans.get(date) is some(plan) { term.covers(plan.day.date_in_term()) }
+    }
+  }
+
   revised = carry_out(term, calendar, plans, recovery, now)
   proof finds_each_day(calendar.days)
   proof finds_each_day(revised.days)
@@ -213,6 +219,7 @@ fn plan_after(
   recovery: Recovery,
   now: SchoolTime,
 ) -> Plan? {
+  proved require plans.get(change.date) is not some(plan) or plan.day.date == change.date
   claim if succeeds { is_next_plan(plans, change, result, recovery, now) }
   claim if succeeds { suits_lost_days(plans, change.date, result) }
   claim if succeeds and not plans.has(change.date) { is_in_time(change.date, term, calendar) }
