@@ -20,7 +20,6 @@
 ### Terms and bells
 - School days are a term's Mondays to Fridays, apart from its holidays, and its make-up days. The rotation starts on the first of them, and doesn't count the other dates.
 - A term holds every date through its `last_day` or its last make-up day, whichever is later. A new one can't start on a day that has begun, so a school that starts in mid-year begins its term tomorrow.
-- A term can't be edited, only deleted and set up again before it begins. So a forgotten holiday can only be closed, and is then `owed`, and a `last_day` that's too late keeps the next term off those dates.
 - Deleting a term drops its drafts, its make-up days, its other published changes and the rotation days that were pushed past its end. Its publications stay in the list.
 - A day may have several lunches, but each is for the whole school, since nothing may overlap.
 - Classes between the same two lunches or assemblies are equally long, and odd minutes go to the earliest. There's passing time between a class and whatever is next to it.
@@ -29,13 +28,10 @@
 
 ### Drafts and publishing
 - A draft's changes apply in order, on top of what's published. A closure drops the day's late start, early dismissal and assemblies, and reopening the day doesn't bring them back. A closed day needs `regular` before it can have new ones (`closed_day`).
-- A day can change until its first bell, since a snow day is called that morning.
 - A closure that nobody published by the day's first bell can't be recorded afterward, so that day is never `owed`.
-- Any change to an exam day gets `exam_day`, until the principal takes the pin off.
-- A late start can't be after a lunch starts.
+- A late start can't be after a lunch starts (`outside_the_day`).
 - An early dismissal needs an `end` before the regular one (`not_early`), and a second one replaces the first. Whether the day fits goes by all that the draft gives it: no assembly may run past `end` (`outside_the_day`), the classes have to fit (`day_too_short`), and only then is a lunch that isn't over the reason (`outside_the_day`).
 - A draft that neither recovery can carry out is refused with the reason for `skip`, or with that for `push` if the first is `needs_push`.
-- Any change to the schedule, even a pin, makes earlier comparisons stale.
 - Publishing removes the draft, and is refused if it would change no day.
 
 ### Skipping and pushing
@@ -54,8 +50,6 @@
 - While a day is made up, reopening it or turning its skip into a push gets `made_up`, or `past_day` if it's past. One draft may call off the make-up day and then do either.
 
 ### Swaps
-- A swap changes which periods meet in one day's class times. It doesn't trade two dates.
-- A comparison suggests up to 20 swaps, on different days after today. Each is fairer given the ones before it, so take them from the top.
 - Every period is meant to get the same time over the whole term, so an advisory that meets less often always counts as the least taught.
 - The principal may publish any valid swap, fairer or not. Suggestions that are taken count toward a choice's 100 swaps, and so does a suggested pair.
 
